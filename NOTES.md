@@ -1,0 +1,19 @@
+# Notes
+
+## Open questions about the spec
+- **From where is "nearer" measured?** From the nearest point of the label's rectangle, and not from
+  its center, since a reader sees the white space between a label and a line.
+- **When is a label "in the proper half"?** The line is halved by its length. The whole label has to
+  be nearer to its own half than to the other, so one that reaches past the midpoint is refused.
+- **Is a middle label confined too?** No. It goes as near to the midpoint as it can, but anywhere
+  along its line is better than a key.
+- **What's the difference between "keyed" and "reported"?** A label with no room gets a key, and is
+  listed under its number. If even the key has no room, the label is reported as unplaced.
+
+## Rules that must always hold
+1. My label is nearer to its own line than to any other.
+2. My label covers no box and no other label, and no line runs through it.
+3. A label for the start or the end of my line is in that half of it.
+4. Every label of mine is placed, keyed or reported, exactly once.
+5. A key follows the same rules as a label, and its number leads to that label alone.
+6. A label isn't keyed or reported while there's a free spot for it beside its line.
