@@ -1,0 +1,72 @@
+// Points, rectangles and segments, in whole units, with y growing downward. Every test here is
+// exact, and the ranges are there so that its products fit in 128 bits.
+
+pub type Coordinate = Int where -100_000_000 <= it <= 100_000_000
+pub type Length = Int where 0 <= it <= 100_000_000
+
+// A rectangle has a wider range than a point, so that a label fits beside any line.
+pub type Position = Int where -500_000_000 <= it <= 500_000_000
+
+// A distance that's the sum of a few Lengths.
+pub type Distance = Int where 0 <= it <= 500_000_000
+
+pub data Point { x: Coordinate, y: Coordinate }
+
+// x and y are the top left corner.
+pub data Rect { x: Position, y: Position, width: Length, height: Length }
+
+pub data Segment { from: Point, to: Point }
+
+type Component = Int where -1_000_000_000 <= it <= 1_000_000_000
+data Direction { x: Component, y: Component }
+
+pub fn Rect.right(self) -> Int { @x + @width }
+pub fn Rect.bottom(self) -> Int { @y + @height }
+
+// Rectangles that only touch don't overlap.
+pub fn Rect.overlaps(self, other: Rect) -> Bool { @crowds(other, 0) }
+
+// Whether the rectangles are less than `padding` apart, both across and down.
+pub fn Rect.crowds(self, other: Rect, padding: Length) -> Bool {
+  @x < other.right() + padding
+    and other.x < @right() + padding
+    and @y < other.bottom() + padding
+    and other.y < @bottom() + padding
+}
+
+pub fn Segment.length(self) -> F64 { F64(@to.x - @from.x).hypot(F64(@to.y - @from.y)) }
+
+// Whether every point of the segment is at least `distance` from the rectangle, which is solid. The
+// shortest way between the two leaves the segment either at an end or at a right angle, so there
+// are only four directions to try.
+pub fn Segment.keeps_away(self, rect: Rect, distance: Distance) -> Bool {
+  across = Direction { x: @to.y - @from.y, y: @from.x - @to.x }
+  distance == 0
+    or is_beyond(self, rect, distance, direction_to(rect, @from))
+    or is_beyond(self, rect, distance, direction_to(rect, @to))
+    or is_beyond(self, rect, distance, across)
+    or is_beyond(self, rect, distance, Direction { x: -across.x, y: -across.y })
+}
+
+// From the nearest point of the rectangle.
+fn direction_to(rect: Rect, point: Point) -> Direction {
+  Direction {
+    x: point.x - point.x.clamp(rect.x, rect.right()),
+    y: point.y - point.y.clamp(rect.y, rect.bottom()),
+  }
+}
+
+// Whether all of the segment lies at least `distance` past the rectangle, in one direction.
+fn is_beyond(segment: Segment, rect: Rect, distance: Distance, direction: Direction) -> Bool {
+  corner_x = if direction.x > 0 { rect.right() } else { rect.x }
+  corner_y = if direction.y > 0 { rect.bottom() } else { rect.y }
+
+  // This is the gap, multiplied by the direction's length.
+  gap = min(
+    direction.x * (segment.from.x - corner_x) + direction.y * (segment.from.y - corner_y),
+    direction.x * (segment.to.x - corner_x) + direction.y * (segment.to.y - corner_y),
+  )
+
+  squared_length = direction.x * direction.x + direction.y * direction.y
+  gap > 0 and i128(gap) * gap >= i128(distance * distance) * squared_length
+}
