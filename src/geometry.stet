@@ -17,6 +17,9 @@ pub data Rect { x: Position, y: Position, width: Length, height: Length }
 
 pub data Segment { from: Point, to: Point }
 
+// An area to search. Unlike a Rect, it includes its edges and can be any size.
+pub data Bounds { left: Int, top: Int, right: Int, bottom: Int }
+
 type Component = Int where -1_000_000_000 <= it <= 1_000_000_000
 data Direction { x: Component, y: Component }
 
@@ -32,6 +35,37 @@ pub fn Rect.crowds(self, other: Rect, padding: Length) -> Bool {
     and other.x < @right() + padding
     and @y < other.bottom() + padding
     and other.y < @bottom() + padding
+}
+
+pub fn Rect.bounds(self, margin: Distance = 0) -> Bounds {
+  Bounds {
+    left: @x - margin,
+    top: @y - margin,
+    right: @right() + margin,
+    bottom: @bottom() + margin,
+  }
+}
+
+pub fn Segment.bounds(self) -> Bounds {
+  Bounds {
+    left: min(@from.x, @to.x),
+    top: min(@from.y, @to.y),
+    right: max(@from.x, @to.x),
+    bottom: max(@from.y, @to.y),
+  }
+}
+
+pub fn Bounds.meets(self, other: Bounds) -> Bool {
+  @left <= other.right and other.left <= @right and @top <= other.bottom and other.top <= @bottom
+}
+
+pub fn Bounds.joined(self, other: Bounds) -> Bounds {
+  Bounds {
+    left: min(@left, other.left),
+    top: min(@top, other.top),
+    right: max(@right, other.right),
+    bottom: max(@bottom, other.bottom),
+  }
 }
 
 pub fn Segment.length(self) -> F64 { F64(@to.x - @from.x).hypot(F64(@to.y - @from.y)) }
