@@ -1,0 +1,34 @@
+fn route_through(points: [(Coordinate, Coordinate)]) -> Route {
+  Route.of(Line { points: points.map(((x, y)) => Point { x, y }) })
+}
+
+test "a line is halved by its length, and not by its bends" {
+  route = route_through([(0, 0), (10, 0), (10, 10), (110, 10)])
+  midpoint = Point { x: 50, y: 10 }
+  expect route.length == 120.0 and route.starts == [0.0, 10.0, 20.0]
+  expect route.wrong_half(:start) == [Segment { from: midpoint, to: Point { x: 110, y: 10 } }]
+  expect route.wrong_half(:end).map(segment => segment.to.x) == [10, 10, 50]
+  expect route.wrong_half(:middle).is_empty()
+}
+
+test "a line of no length has a point for each half" {
+  route = route_through([(4, 5), (4, 5), (4, 5)])
+  expect route.second_half == [route.segments[0]] and route.length == 0.0
+}
+
+test "the halves join up, and are as long as each other" (
+  first: Point,
+  second: Point,
+  rest: List<Point>,
+) {
+  line = Line { points: [first, second] + rest }
+  route = Route.of(line)
+  halves = route.first_half + route.second_half
+  expect halves[0].from == first and halves.last()?.to == line.points.last()
+  expect every i in 1..halves.size { halves[i - 1].to == halves[i].from }
+
+  var difference = 0.0
+  for segment in route.first_half { difference += segment.length() }
+  for segment in route.second_half { difference -= segment.length() }
+  expect difference.abs() <= 1.42  // Rounding moves the midpoint by up to 0.71.
+}
