@@ -1,5 +1,5 @@
 // What the user provides.
-import ./geometry { Length, Point, Rect }
+import ./geometry { Distance, Length, Point, Rect }
 
 // A line's start is its first point.
 pub data Line { points: List<Point> }
@@ -11,6 +11,15 @@ pub type Role = start | middle | end
 pub data Label { line: Int, role: Role = :middle, width: Length, height: Length }
 
 pub data Diagram { boxes: List<Rect> = [], lines: List<Line>, labels: List<Label> }
+
+// `gap` is the space between a label and its own line, `clearance` is how much farther off any
+// other line has to be, and `padding` is the space between a label and a box or another label. The
+// defaults suit pixels.
+pub data Options { gap: Length = 3, clearance: Length = 4, padding: Length = 2 } where gap >= 1
+
+// A label is less than this far from its own line. Beside a slanting line, rounding its position to
+// whole units can add up to 1.42 to the gap.
+pub fn Options.reach(self) -> Distance { @gap + 2 }
 
 pub type Problem = too_few_points(Int) | no_such_line(Int)
 

@@ -17,6 +17,9 @@ pub data Rect { x: Position, y: Position, width: Length, height: Length }
 
 pub data Segment { from: Point, to: Point }
 
+// How far along a segment a point is.
+pub data Fraction { part: Distance, whole: Distance } where part <= whole, whole > 0
+
 // An area to search. Unlike a Rect, it includes its edges and can be any size.
 pub data Bounds { left: Int, top: Int, right: Int, bottom: Int }
 
@@ -36,6 +39,8 @@ pub fn Rect.crowds(self, other: Rect, padding: Length) -> Bool {
     and @y < other.bottom() + padding
     and other.y < @bottom() + padding
 }
+
+pub fn Point.bounds(self) -> Bounds { Bounds { left: @x, top: @y, right: @x, bottom: @y } }
 
 pub fn Rect.bounds(self, margin: Distance = 0) -> Bounds {
   Bounds {
@@ -69,6 +74,17 @@ pub fn Bounds.joined(self, other: Bounds) -> Bounds {
 }
 
 pub fn Segment.length(self) -> F64 { F64(@to.x - @from.x).hypot(F64(@to.y - @from.y)) }
+
+// Whether one point of the segment is less than `distance` from the rectangle.
+pub fn Segment.is_near_at(self, at: Fraction, rect: Rect, distance: Distance) -> Bool {
+  // Everything is multiplied by at.whole, so that it stays a whole number.
+  x = @from.x * at.whole + (@to.x - @from.x) * at.part
+  y = @from.y * at.whole + (@to.y - @from.y) * at.part
+  across = i128(max(0, max(rect.x * at.whole - x, x - rect.right() * at.whole)))
+  down = i128(max(0, max(rect.y * at.whole - y, y - rect.bottom() * at.whole)))
+  limit = i128(distance * at.whole)
+  across * across + down * down < limit * limit
+}
 
 // Whether every point of the segment is at least `distance` from the rectangle, which is solid. The
 // shortest way between the two leaves the segment either at an end or at a right angle, so there

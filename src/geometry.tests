@@ -27,6 +27,13 @@ test "a segment keeps away by its exact distance, and no more" {
   expect line.keeps_away(square, distance) and not line.keeps_away(square, distance + 1)
 }
 
+test "a point between whole coordinates is measured exactly" {
+  line = segment(0, 12, 1, 13)
+  halfway = Fraction { part: 1, whole: 2 }
+  expect line.is_near_at(halfway, square, 3) and not line.is_near_at(halfway, square, 2)
+  expect not line.is_near_at(Fraction { part: 2, whole: 2 }, square, 3)
+}
+
 test "the largest coordinates are still exact" {
   diagonal = segment(-100_000_000, -75_000_000, 100_000_000, 75_000_000)
   rect = Rect { x: 500_000_000, y: -500_000_000, width: 100_000_000, height: 100_000_000 }

@@ -33,6 +33,15 @@ pub fn Route.of(line: Line) -> Route {
   Route { segments, starts, length, first_half, second_half }
 }
 
+// The point that a label would like to be near.
+pub fn Route.home(self, role: Role) -> Point {
+  match role {
+    :start => @segments[0].from
+    :middle => @second_half[0].from
+    :end => @segments[@segments.size - 1].to
+  }
+}
+
 // The part of the line that a label has to stay away from.
 pub fn Route.wrong_half(self, role: Role) -> [Segment] {
   match role {

@@ -1,0 +1,15 @@
+// Short ways to write a diagram in a test.
+import ./diagram { Label, Line, Role }
+import ./geometry { Coordinate, Length, Point, Position, Rect }
+
+pub fn line(points: [(Coordinate, Coordinate)]) -> Line {
+  Line { points: points.map(((x, y)) => Point { x, y }) }
+}
+
+pub fn rect(x: Position, y: Position, width: Length, height: Length) -> Rect {
+  Rect { x, y, width, height }
+}
+
+pub fn label(line: Int, role: Role = :middle, width: Length = 40, height: Length = 10) -> Label {
+  Label { line, role, width, height }
+}
