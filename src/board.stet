@@ -75,6 +75,17 @@ pub fn Board.obstacle(self, label: Size, rect: Rect) -> Obstacle? {
     else @wrong_half_in_way(label, rect)
 }
 
+// Whether a line that isn't the label's own is within twice the distance that it has to keep.
+pub fn Board.has_other_line_near(self, label: Size, rect: Rect) -> Bool {
+  distance = 2 * (@options.reach() + @options.clearance)
+  other = @stroke_index.find(rect.bounds(distance), found => {
+    stroke = @strokes[found]
+    stroke.line != @labels[label].line and not stroke.segment.keeps_away(rect, distance)
+  })
+
+  other is not none
+}
+
 fn Board.is_beside_line(self, label: Size, placement: Placement) -> Bool {
   segment = @routes[@labels[label].line].segments[placement.anchor.segment]
   segment.is_near_at(placement.anchor.at, placement.rect, @options.reach())

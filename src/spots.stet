@@ -1,0 +1,73 @@
+// Finds the free spots for a label, cheapest first.
+import ./board { Board, Obstacle, Placement }
+import ./track { Shape, Track, straying_cost, tracks_beside }
+
+// A label, or its key, that needs a place.
+pub data Request { label: Size, shape: Shape }
+
+pub data Spot { label: Size, placement: Placement, cost: Int }
+
+// A walk goes along a track from its cheapest step, in a direction that's 1 or -1.
+data Walk { track: Size, direction: Int, step: Int, cost: Int }
+
+// Returns up to `limit` spots, spaced out along the line. It returns none only if no step of any
+// track is free.
+pub fn free_spots(board: Board, request: Request, limit: Size) -> List<Spot> {
+  label = board.labels[request.label]
+  tracks = tracks_beside(board.routes[label.line], label.role, request.shape, board.options.gap)
+  var walks = Heap<Walk>(), spots = List<Spot>()
+  for at, track in tracks {
+    step = track.cheapest_step()
+    for direction in [1, -1] {
+      walks.push(Walk { track: at, direction, step, cost: track.cost(step) }, goes_first)
+    }
+  }
+
+  while spots.size < limit and walks.pop(goes_first) is some(walk) {
+    track = tracks[walk.track]
+    end = if walk.direction == 1 { track.last } else { track.first }
+    if board.obstacle(request.label, track.rect(walk.step)) is some(obstacle) {
+      step = step_past(obstacle, track, walk.step, end) else continue
+      walks.push(Walk { ..walk, step, cost: track.cost(step) }, goes_first)
+      continue
+    }
+
+    // Both walks start at the cheapest step, and only one should report it.
+    if walk.direction == 1 or walk.step != track.cheapest_step() {
+      spots.push(spot_at(board, request, track.placement(walk.step), walk.cost))
+    }
+
+    if walk.step != end {
+      step = walk.step + walk.direction * min(track.extent / 2 + 1, (end - walk.step).abs())
+      walks.push(Walk { ..walk, step, cost: track.cost(step) }, goes_first)
+    }
+  }
+
+  spots
+}
+
+fn goes_first(a: Walk, b: Walk) -> Bool {
+  (a.cost, a.track, b.direction) < (b.cost, b.track, a.direction)
+}
+
+// The first step from `blocked` toward `end` that's clear of an obstacle. An obstacle is convex, so
+// the steps that it blocks are all together, and a search by halves finds where they stop. That
+// makes a long line as quick as a short one.
+fn step_past(obstacle: Obstacle, track: Track, blocked: Int, end: Int) -> Int? {
+  if obstacle.blocks(track.rect(end)) { return none }
+  var inside = blocked, outside = end
+  while (outside - inside).abs() > 1 {
+    middle = inside + (outside - inside) / 2
+    if obstacle.blocks(track.rect(middle)) { inside = middle } else { outside = middle }
+  }
+
+  outside
+}
+
+// A spot where another line is only just far enough away is allowed, but it's worth straying by
+// twice the label's thickness to avoid one.
+fn spot_at(board: Board, request: Request, placement: Placement, cost: Int) -> Spot {
+  thickness = min(request.shape.width, request.shape.height)
+  penalty = if board.has_other_line_near(request.label, placement.rect) { 2 * thickness } else { 0 }
+  Spot { label: request.label, placement, cost: cost + penalty * straying_cost }
+}

@@ -1,0 +1,45 @@
+import ./diagram { Diagram, Line, Options }
+import ./geometry { Rect }
+import ./samples { label, line, rect }
+
+const request = Request { label: 0, shape: Shape { width: 40, height: 10 } }
+
+// The spots for a middle label of the first line.
+fn spots_among(boxes: [Rect], lines: [Line], limit: Size) -> List<Spot> {
+  free_spots(Board.new(Diagram { boxes, lines, labels: [label(0)] }, Options {}), request, limit)
+}
+
+fn corners(spots: [Spot]) -> List<(Int, Int)> {
+  spots.map(spot => (Int(spot.placement.rect.x), Int(spot.placement.rect.y)))
+}
+
+test "spots spread out from the ideal place, on both sides" {
+  expect corners(spots_among([], [line([(0, 0), (200, 0)])], 5))
+    == [(80, -13), (80, 3), (101, -13), (59, -13), (101, 3)]
+}
+
+test "no spot is between two lines that are close together" {
+  spots = spots_among([], [line([(0, 0), (200, 0)]), line([(0, -20), (200, -20)])], 100)
+  expect spots.size == 11 and spots.all(spot => spot.placement.rect.y == 3)
+}
+
+test "a spot that's only just clear of another line costs more" {
+  spots = spots_among([], [line([(0, 0), (200, 0)]), line([(0, -25), (200, -25)])], 2)
+  expect corners(spots) == [(80, -13), (80, 3)] and spots[0].cost > spots[1].cost
+}
+
+test "the one exact fit is found on a very long line" {
+  boxes = [
+    rect(-100_000_100, -50, 100_000_000, 100),
+    rect(-100, -50, 77_000_100, 100),
+    rect(77_000_044, -50, 100_000_000, 100),
+  ]
+
+  spots = spots_among(boxes, [line([(-100_000_000, 0), (100_000_000, 0)])], 100)
+  expect corners(spots) == [(77_000_002, -13), (77_000_002, 3)]
+}
+
+test "a line that's drawn over another has no spots" {
+  long = line([(-100_000_000, -99_999_999), (100_000_000, 33_333_333)])
+  expect spots_among([], [long, long], 100).is_empty()
+}
