@@ -73,6 +73,16 @@ pub fn Bounds.joined(self, other: Bounds) -> Bounds {
   }
 }
 
+// An area meets the result exactly when it meets both.
+pub fn Bounds.shared_with(self, other: Bounds) -> Bounds {
+  Bounds {
+    left: max(@left, other.left),
+    top: max(@top, other.top),
+    right: min(@right, other.right),
+    bottom: min(@bottom, other.bottom),
+  }
+}
+
 pub fn Segment.length(self) -> F64 { F64(@to.x - @from.x).hypot(F64(@to.y - @from.y)) }
 
 // Whether one point of the segment is less than `distance` from the rectangle.
