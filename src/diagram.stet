@@ -19,7 +19,7 @@ pub data Options { gap: Length = 3, clearance: Length = 4, padding: Length = 2 }
 
 // A label is less than this far from its own line. Beside a slanting line, rounding its position to
 // whole units can add up to 1.42 to the gap.
-pub fn Options.reach(self) -> Distance { @gap + 2 }
+internal fn Options.reach(self) -> Distance { @gap + 2 }
 
 pub type Problem = too_few_points(Int) | no_such_line(Int)
 

@@ -33,16 +33,16 @@ pub fn Rect.bottom(self) -> Int { @y + @height }
 pub fn Rect.overlaps(self, other: Rect) -> Bool { @crowds(other, 0) }
 
 // Whether the rectangles are less than `padding` apart, both across and down.
-pub fn Rect.crowds(self, other: Rect, padding: Length) -> Bool {
+internal fn Rect.crowds(self, other: Rect, padding: Length) -> Bool {
   @x < other.right() + padding
     and other.x < @right() + padding
     and @y < other.bottom() + padding
     and other.y < @bottom() + padding
 }
 
-pub fn Point.bounds(self) -> Bounds { Bounds { left: @x, top: @y, right: @x, bottom: @y } }
+internal fn Point.bounds(self) -> Bounds { Bounds { left: @x, top: @y, right: @x, bottom: @y } }
 
-pub fn Rect.bounds(self, margin: Distance = 0) -> Bounds {
+internal fn Rect.bounds(self, margin: Distance = 0) -> Bounds {
   Bounds {
     left: @x - margin,
     top: @y - margin,

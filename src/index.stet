@@ -75,7 +75,7 @@ pub fn Index.find(self, area: Bounds, matches: pure fn(Size) -> Bool) -> Size? {
 
 // Makes the nodes in from..to a balanced tree, whose root is the first of them.
 fn shape_subtree(edit ends: [Size], from: Size, to: Size) {
-  max_depth 64
+  decreases max(to - from, 0)
 
   if from >= to { return }
   ends[from] = to

@@ -1,0 +1,69 @@
+// Shares the free spots among the labels that want them.
+import ./board { Board }
+import ./geometry { Length }
+import ./groups { group_conflicts }
+import ./matching { Offer, cheapest_matching }
+import ./spots { Request, Spot, free_spots }
+
+// How many spots a label asks for at first. That's plenty unless many labels share a line.
+const first_limit = 16
+
+// Puts labels on the board until none that's left has a free spot. Grouping leaves some spots out,
+// so those that lose a round try again among the winners, and ask for more.
+pub fn fill(edit board: Board, requests: [Request]) {
+  var waiting = requests.filter(request => board.placements[request.label] is none)
+  var limit = first_limit
+  while not waiting.is_empty() {
+    spots = waiting.map(request => free_spots(board, request, limit))
+    for spot in match_spots(spots, board.options.padding) { board.put(spot.label, spot.placement) }
+
+    var losers = List<Request>()
+    for at, request in waiting {
+      if board.placements[request.label] is none and not spots[at].is_empty() {
+        losers.push(request)
+      }
+    }
+
+    if losers.size == waiting.size {
+      panic("the first spot always has a group, so some label wins")
+    }
+
+    waiting = losers
+    limit = min(2 * limit, first_limit + waiting.size)
+  }
+}
+
+// Takes each label's spots, and chooses at most one of them, so that no two conflict.
+fn match_spots(spots: [List<Spot>], padding: Length) -> List<Spot> {
+  ranked = in_order_of_need(spots)
+  var offers = List.filled(spots.size, List<Offer>())
+  var offered = List.filled(spots.size, List<Spot>())
+  for at, group in group_conflicts(ranked.map(entry => entry.spot.placement.rect), padding) {
+    if group is some(name) {
+      offers[ranked[at].row].push(Offer { group: name, cost: ranked[at].spot.cost })
+      offered[ranked[at].row].push(ranked[at].spot)
+    }
+  }
+
+  var chosen = List<Spot>()
+  for row, choice in cheapest_matching(offers, ranked.size) {
+    if choice is some(at) { chosen.push(offered[row][at]) }
+  }
+
+  chosen
+}
+
+data Ranked { row: Size, rank: Size, spot: Spot }
+
+// Every label's best spot comes before any label's second best, and labels with few spots go first.
+fn in_order_of_need(spots: [List<Spot>]) -> List<Ranked> {
+  var ranked = List<Ranked>()
+  for row, choices in spots {
+    for rank, spot in choices.sorted_by(choice => choice.cost) {
+      ranked.push(Ranked { row, rank, spot })
+    }
+  }
+
+  ranked.sort_by(entry => (entry.rank, spots[entry.row].size))
+  ranked
+}
