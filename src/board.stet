@@ -67,6 +67,18 @@ pub fn Board.put(edit self, label: Size, placement: Placement) {
   @label_index.put(label, placement.rect.bounds())
 }
 
+pub fn Board.remove(edit self, label: Size) { @placements[label] = none }
+
+// The labels that aren't on the board, in order.
+pub fn Board.missing_labels(self) -> List<Size> {
+  var missing = List<Size>()
+  for label, placement in @placements {
+    if placement is none { missing.push(label) }
+  }
+
+  missing
+}
+
 // Returns something that keeps a label out of a rectangle, if anything does.
 pub fn Board.obstacle(self, label: Size, rect: Rect) -> Obstacle? {
   @box_in_way(rect)

@@ -12,10 +12,17 @@ pub data Label { line: Int, role: Role = :middle, width: Length, height: Length 
 
 pub data Diagram { boxes: List<Rect> = [], lines: List<Line>, labels: List<Label> }
 
-// `gap` is the space between a label and its own line, `clearance` is how much farther off any
-// other line has to be, and `padding` is the space between a label and a box or another label. The
-// defaults suit pixels.
-pub data Options { gap: Length = 3, clearance: Length = 4, padding: Length = 2 } where gap >= 1
+// The widest key has to fit in a Length.
+pub type KeyLength = Int where 0 <= it <= 1_000_000
+
+// The defaults suit pixels.
+pub data Options {
+  gap: Length = 3,             // The space between a label and its own line.
+  clearance: Length = 4,       // Any other line is more than this much farther off.
+  padding: Length = 2,         // The space between a label and a box or another label.
+  key_size: KeyLength = 12,    // A key with one digit is a square this big.
+  digit_width: KeyLength = 6,  // Each further digit makes it this much wider.
+} where gap >= 1
 
 // A label is less than this far from its own line. Beside a slanting line, rounding its position to
 // whole units can add up to 1.42 to the gap.
