@@ -1,0 +1,84 @@
+// Places the labels of some large and awkward diagrams, and prints how long each took.
+import link_labels { Diagram, Label, Line, Point, Rect, Role, place }
+import random { Rng }
+
+data TooFewPlaced { name: Text }
+
+fn line(points: [(Int, Int)]) -> Line { Line { points: points.map(((x, y)) => Point { x, y }) } }
+
+fn three_labels_each(lines: [Line], edit rng: Rng) -> List<Label> {
+  List.filled_by(3 * lines.size, at => {
+    role = Role.all[at % 3]
+    Label {
+      line: at / 3,
+      role,
+      width: if role == :middle { 25 + rng.below(50) } else { 10 + rng.below(20) },
+      height: 13,
+    }
+  })
+}
+
+// Rows of boxes. Each has two links to the next box, one to the box below, and one that slants.
+fn grid(side: Size, edit rng: Rng) -> Diagram {
+  var boxes = List<Rect>(), lines = List<Line>()
+  for at in 0..side * side {
+    (x, y) = (at % side * 190, at / side * 130)
+    boxes.push(Rect { x, y, width: 80, height: 50 })
+    lines.push(line([(x + 80, y + 5), (x + 190, y + 5)]))
+    back = y + 15 + rng.below(30)
+    lines.push(line([(x + 190, back), (x + 80, back)]))
+    (left, right) = (x + rng.below(30), x + 30 + rng.below(40))
+    lines.push(line([(left, y + 50), (left, y + 90), (right, y + 90), (right, y + 130)]))
+    lines.push(line([(x + 80, y + 50), (x + 190, y + 130)]))
+  }
+
+  Diagram { boxes, lines, labels: three_labels_each(lines, edit rng) }
+}
+
+// Long straight lines that nearly all cross.
+fn tangle(count: Size, edit rng: Rng) -> Diagram {
+  lines =
+    List.filled_by(count, _ => line(List.filled_by(2, _ => (rng.below(20_000), rng.below(20_000)))))
+  Diagram { lines, labels: three_labels_each(lines, edit rng) }
+}
+
+// Labels that all want the same place, on a line with room for every one.
+fn pile(count: Size) -> Diagram {
+  Diagram {
+    lines: [line([(0, 0), (100 * count, 0)])],
+    labels: List.filled(count, Label { line: 0, width: 40, height: 13 }),
+  }
+}
+
+// Curves that were flattened into many short segments.
+fn waves(count: Size, points: Size, edit rng: Rng) -> Diagram {
+  lines = List.filled_by(count, row => {
+    line(
+      List.filled_by(
+        points,
+        at => (5 * at, 60 * row + (40.0 * (F64(at) / 20.0).sin()).to_int_clamped(-40, 40)),
+      )
+    )
+  })
+
+  Diagram { lines, labels: three_labels_each(lines, edit rng) }
+}
+
+fn run(name: Str, diagram: Diagram, least_percent_placed: Int) {
+  started = Clock.monotonic()
+  layout = place(diagram)
+  took = Clock.monotonic() - started
+  placed = layout.outcomes.count(outcome => outcome is :placed(_))
+  Console.print(
+    "{name}: {placed} placed, {layout.legend.size} keyed and {layout.unplaced.size} unplaced in {took}"
+  )
+  if 100 * placed < least_percent_placed * diagram.labels.size { fail TooFewPlaced { name } }
+}
+
+fn main() {
+  var rng = random.new(1)
+  run("grid", grid(100, edit rng), 90)
+  run("tangle", tangle(1000, edit rng), 99)
+  run("pile", pile(1000), 100)
+  run("waves", waves(20, 5000, edit rng), 100)
+}
