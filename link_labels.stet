@@ -46,7 +46,7 @@ pub fn place(drawing: Diagram, options: Options = Options {}) -> Layout fails Pr
     }
   })
 
-  arrange.fill(edit board, requests)
+  arrange.arrange(edit board, requests)
   legend = keys.add_keys(edit board)
   layout_of(board, legend)
 }

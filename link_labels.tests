@@ -50,6 +50,17 @@ fn corridor(room: Int, length: Int, labels: [Label]) -> Diagram {
   }
 }
 
+test "a label slides over to make room for another" {
+  // There's one free side, and the first label's best spot leaves too little at either end of it.
+  lane = Diagram {
+    boxes: [rect(-500, 1, 1000, 50), rect(-50, -50, 50, 50), rect(90, -50, 50, 50)],
+    lines: [line([(0, 0), (90, 0)])],
+    labels: [label(0), label(0)],
+  }
+
+  expect place(lane).outcomes.all(outcome => outcome is :placed(_))
+}
+
 test "a label with no room gets a key, in its own half" {
   layout =
     place(corridor(17, 200, [label(0), label(0, :end, height: 13), label(0, :start, height: 30)]))

@@ -1,16 +1,55 @@
 // Shares the free spots among the labels that want them.
-import ./board { Board }
+import ./board { Board, Placement }
 import ./geometry { Length }
 import ./groups { group_conflicts }
 import ./matching { Offer, cheapest_matching }
-import ./spots { Request, Spot, free_spots }
+import ./spots { Request, Spot, free_spots, possible_spots }
 
 // How many spots a label asks for at first. That's plenty unless many labels share a line.
-const first_limit = 16
+const first_limit = 8
+
+// Puts as many of the labels on the board as it can. Those that were there already don't move.
+pub fn arrange(edit board: Board, requests: [Request]) {
+  fill(edit board, requests)
+
+  movable = Map.of(requests, request => (request.label, request))
+  for request in requests {
+    if board.placements[request.label] is not none { continue }
+    for spot in possible_spots(board, request, first_limit) {
+      if push_in(edit board, spot, movable) { break }
+    }
+  }
+
+  fill(edit board, requests)  // Moves may have opened new spots.
+}
+
+// Takes a spot if the labels in its way can all move elsewhere, and otherwise changes nothing.
+fn push_in(edit board: Board, spot: Spot, movable: Map<Size, Request>) -> Bool {
+  var displaced = List<(Size, Placement)>()
+  while board.label_in_way(spot.label, spot.placement.rect) is some(other) {
+    displaced.push((other, board.placement(other)))
+    board.remove(other)
+  }
+
+  board.put(spot.label, spot.placement)
+  var moved = 0
+  for (label, _) in displaced {
+    request = movable.get(label) else break
+    [refuge] = free_spots(board, request, 1) else break
+    board.put(label, refuge.placement)
+    moved += 1
+  }
+
+  if moved == displaced.size { return true }
+  board.remove(spot.label)
+  for (label, _) in displaced { board.remove(label) }
+  for (label, was) in displaced { board.put(label, was) }
+  false
+}
 
 // Puts labels on the board until none that's left has a free spot. Grouping leaves some spots out,
 // so those that lose a round try again among the winners, and ask for more.
-pub fn fill(edit board: Board, requests: [Request]) {
+fn fill(edit board: Board, requests: [Request]) {
   var waiting = requests.filter(request => board.placements[request.label] is none)
   var limit = first_limit
   while not waiting.is_empty() {
@@ -35,7 +74,7 @@ pub fn fill(edit board: Board, requests: [Request]) {
 
 // Takes each label's spots, and chooses at most one of them, so that no two conflict.
 fn match_spots(spots: [List<Spot>], padding: Length) -> List<Spot> {
-  ranked = in_order_of_need(spots)
+  ranked = in_grouping_order(spots)
   var offers = List.filled(spots.size, List<Offer>())
   var offered = List.filled(spots.size, List<Spot>())
   for at, group in group_conflicts(ranked.map(entry => entry.spot.placement.rect), padding) {
@@ -55,8 +94,9 @@ fn match_spots(spots: [List<Spot>], padding: Length) -> List<Spot> {
 
 data Ranked { row: Size, rank: Size, spot: Spot }
 
-// Every label's best spot comes before any label's second best, and labels with few spots go first.
-fn in_order_of_need(spots: [List<Spot>]) -> List<Ranked> {
+// Every label's best spot comes before any label's second best. Among equals the small ones go
+// first, since a large one would draw into its group several that could all have fitted.
+fn in_grouping_order(spots: [List<Spot>]) -> List<Ranked> {
   var ranked = List<Ranked>()
   for row, choices in spots {
     for rank, spot in choices.sorted_by(choice => choice.cost) {
@@ -64,6 +104,10 @@ fn in_order_of_need(spots: [List<Spot>]) -> List<Ranked> {
     }
   }
 
-  ranked.sort_by(entry => (entry.rank, spots[entry.row].size))
+  ranked.sort_by(entry => {
+    rect = entry.spot.placement.rect
+    (entry.rank, rect.width * rect.height)
+  })
+
   ranked
 }

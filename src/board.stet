@@ -81,10 +81,26 @@ pub fn Board.missing_labels(self) -> List<Size> {
 
 // Returns something that keeps a label out of a rectangle, if anything does.
 pub fn Board.obstacle(self, label: Size, rect: Rect) -> Obstacle? {
-  @box_in_way(rect)
-    else @line_in_way(label, rect)
-    else @label_in_way(label, rect)
-    else @wrong_half_in_way(label, rect)
+  other = @label_in_way(label, rect) else return @fixed_obstacle(label, rect)
+  :area(@placement(other).rect, @options.padding)
+}
+
+// The same, if there were no other labels.
+pub fn Board.fixed_obstacle(self, label: Size, rect: Rect) -> Obstacle? {
+  @box_in_way(rect) else @line_in_way(label, rect) else @wrong_half_in_way(label, rect)
+}
+
+// Returns another label that's too near a rectangle, if there is one.
+pub fn Board.label_in_way(self, label: Size, rect: Rect) -> Size? {
+  padding = @options.padding
+  @label_index.find(rect.bounds(padding), found => {
+    found != label and @placements[found] is some(placed) and placed.rect.crowds(rect, padding)
+  })
+}
+
+// Where a label that's on the board is.
+pub fn Board.placement(self, label: Size) -> Placement {
+  @placements[label] else panic("the label is on the board")
 }
 
 // Whether a line that isn't the label's own is within twice the distance that it has to keep.
@@ -107,15 +123,6 @@ fn Board.box_in_way(self, rect: Rect) -> Obstacle? {
   padding = @options.padding
   box = try @box_index.find(rect.bounds(padding), found => @boxes[found].crowds(rect, padding))
   :area(@boxes[box], padding)
-}
-
-fn Board.label_in_way(self, label: Size, rect: Rect) -> Obstacle? {
-  padding = @options.padding
-  other = try @label_index.find(rect.bounds(padding), found => {
-    found != label and @placements[found] is some(placed) and placed.rect.crowds(rect, padding)
-  })
-
-  :area(try @placements[other]?.rect, padding)
 }
 
 fn Board.line_in_way(self, label: Size, rect: Rect) -> Obstacle? {

@@ -17,7 +17,7 @@ pub fn add_keys(edit board: Board) -> List<Size> {
       height: options.key_size,
     }
 
-    arrange.fill(edit board, waiting.map(label => Request { label, shape }))
+    arrange.arrange(edit board, waiting.map(label => Request { label, shape }))
 
     highest_number = 10.pow(extra_digits + 1) - 1
     for label in waiting {

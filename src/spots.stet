@@ -1,5 +1,6 @@
 // Finds the free spots for a label, cheapest first.
 import ./board { Board, Obstacle, Placement }
+import ./geometry { Rect }
 import ./track { Shape, Track, straying_cost, tracks_beside }
 
 // A label, or its key, that needs a place.
@@ -13,6 +14,20 @@ data Walk { track: Size, direction: Int, step: Int, cost: Int }
 // Returns up to `limit` spots, spaced out along the line. It returns none only if no step of any
 // track is free.
 pub fn free_spots(board: Board, request: Request, limit: Size) -> List<Spot> {
+  spots_clear_of(board, request, limit, rect => board.obstacle(request.label, rect))
+}
+
+// The spots that would be free if there were no other labels.
+pub fn possible_spots(board: Board, request: Request, limit: Size) -> List<Spot> {
+  spots_clear_of(board, request, limit, rect => board.fixed_obstacle(request.label, rect))
+}
+
+fn spots_clear_of(
+  board: Board,
+  request: Request,
+  limit: Size,
+  obstacle_at: pure fn(Rect) -> Obstacle?,
+) -> List<Spot> {
   label = board.labels[request.label]
   tracks = tracks_beside(board.routes[label.line], label.role, request.shape, board.options.gap)
   var walks = Heap<Walk>(), spots = List<Spot>()
@@ -26,7 +41,7 @@ pub fn free_spots(board: Board, request: Request, limit: Size) -> List<Spot> {
   while spots.size < limit and walks.pop(goes_first) is some(walk) {
     track = tracks[walk.track]
     end = if walk.direction == 1 { track.last } else { track.first }
-    if board.obstacle(request.label, track.rect(walk.step)) is some(obstacle) {
+    if obstacle_at(track.rect(walk.step)) is some(obstacle) {
       step = step_past(obstacle, track, walk.step, end) else continue
       walks.push(Walk { ..walk, step, cost: track.cost(step) }, goes_first)
       continue

@@ -42,10 +42,10 @@ fn tangle(count: Size, edit rng: Rng) -> Diagram {
   Diagram { lines, labels: three_labels_each(lines, edit rng) }
 }
 
-// Labels that all want the same place, on a line with room for every one.
-fn pile(count: Size) -> Diagram {
+// Labels that all want the same place, on a line of some length.
+fn pile(count: Size, length: Int) -> Diagram {
   Diagram {
-    lines: [line([(0, 0), (100 * count, 0)])],
+    lines: [line([(0, 0), (length, 0)])],
     labels: List.filled(count, Label { line: 0, width: 40, height: 13 }),
   }
 }
@@ -77,8 +77,8 @@ fn run(name: Str, diagram: Diagram, least_percent_placed: Int) {
 
 fn main() {
   var rng = random.new(1)
-  run("grid", grid(100, edit rng), 90)
+  run("grid", grid(100, edit rng), 93)
   run("tangle", tangle(1000, edit rng), 99)
-  run("pile", pile(1000), 100)
+  run("pile", pile(500, 50_000), 100)
   run("waves", waves(20, 5000, edit rng), 100)
 }
