@@ -36,6 +36,13 @@ test "a label leaves its best spot to one that has no other" {
   expect place(contest).outcomes == [:placed(rect(80, 3, 40, 10)), :placed(rect(80, -29, 40, 16))]
 }
 
+test "labels that share a line are packed around its midpoint, with no gaps" {
+  crowd = Diagram { lines: [line([(0, 0), (1000, 0)])], labels: List.filled(10, label(0)) }
+  lefts = place(crowd).outcomes
+    .filter_map(outcome => if outcome is :placed(found) { some(Int(found.x)) } else { none })
+  expect lefts.sorted() == [396, 396, 438, 438, 480, 480, 522, 522, 564, 564]
+}
+
 test "many labels can share a line" {
   crowd = Diagram { lines: [line([(0, 0), (10_000, 0)])], labels: List.filled(100, label(0)) }
   expect not place(crowd).outcomes.has(:unplaced)

@@ -10,7 +10,7 @@ const first_limit = 8
 
 // Puts as many of the labels on the board as it can. Those that were there already don't move.
 pub fn arrange(edit board: Board, requests: [Request]) {
-  fill(edit board, requests)
+  _ = fill(edit board, requests)
 
   movable = Map.of(requests, request => (request.label, request))
   for request in requests {
@@ -20,7 +20,23 @@ pub fn arrange(edit board: Board, requests: [Request]) {
     }
   }
 
-  fill(edit board, requests)  // Moves may have opened new spots.
+  settle(edit board, requests)
+
+  // Moves may have opened new spots, and so may the settling that follows each round.
+  while fill(edit board, requests) > 0 {}
+}
+
+// Moves each label to a cheaper spot, if one is free. Matching only sees spots that are some way
+// apart, so this also closes the gaps that it leaves. The cheapest go first, to clear the way.
+fn settle(edit board: Board, requests: [Request]) {
+  var placed = requests.filter(request => board.placements[request.label] is not none)
+  placed.sort_by_int(request => board.placement(request.label).cost)
+  for request in placed {
+    cost = board.placement(request.label).cost
+    if cost == 0 { continue }
+    best = free_spots(board, request, first_limit).min_by(spot => spot.placement.cost) else continue
+    if best.placement.cost < cost { board.put(request.label, best.placement) }
+  }
 }
 
 // Takes a spot if the labels in its way can all move elsewhere, and otherwise changes nothing.
@@ -47,14 +63,17 @@ fn push_in(edit board: Board, spot: Spot, movable: Map<Size, Request>) -> Bool {
   false
 }
 
-// Puts labels on the board until none that's left has a free spot. Grouping leaves some spots out,
-// so those that lose a round try again among the winners, and ask for more.
-fn fill(edit board: Board, requests: [Request]) {
+// Puts labels on the board in rounds, and returns how many. Grouping leaves some spots out, so
+// those that lose a round try again among the winners, and ask for more.
+fn fill(edit board: Board, requests: [Request]) -> Size {
   var waiting = requests.filter(request => board.placements[request.label] is none)
-  var limit = first_limit
+  var limit = first_limit, added = 0
   while not waiting.is_empty() {
     spots = waiting.map(request => free_spots(board, request, limit))
-    for spot in match_spots(spots, board.options.padding) { board.put(spot.label, spot.placement) }
+    winners = match_spots(spots, board.options.padding)
+    for spot in winners { board.put(spot.label, spot.placement) }
+    added += winners.size
+    settle(edit board, waiting)
 
     var losers = List<Request>()
     for at, request in waiting {
@@ -70,6 +89,8 @@ fn fill(edit board: Board, requests: [Request]) {
     waiting = losers
     limit = min(2 * limit, first_limit + waiting.size)
   }
+
+  added
 }
 
 // Takes each label's spots, and chooses at most one of them, so that no two conflict.
@@ -79,7 +100,7 @@ fn match_spots(spots: [List<Spot>], padding: Length) -> List<Spot> {
   var offered = List.filled(spots.size, List<Spot>())
   for at, group in group_conflicts(ranked.map(entry => entry.spot.placement.rect), padding) {
     if group is some(name) {
-      offers[ranked[at].row].push(Offer { group: name, cost: ranked[at].spot.cost })
+      offers[ranked[at].row].push(Offer { group: name, cost: ranked[at].spot.placement.cost })
       offered[ranked[at].row].push(ranked[at].spot)
     }
   }
@@ -99,7 +120,7 @@ data Ranked { row: Size, rank: Size, spot: Spot }
 fn in_grouping_order(spots: [List<Spot>]) -> List<Ranked> {
   var ranked = List<Ranked>()
   for row, choices in spots {
-    for rank, spot in choices.sorted_by(choice => choice.cost) {
+    for rank, spot in choices.sorted_by(choice => choice.placement.cost) {
       ranked.push(Ranked { row, rank, spot })
     }
   }

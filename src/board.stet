@@ -8,7 +8,7 @@ import ./route { Route }
 // The point on a label's own line that it sits beside.
 pub data Anchor { segment: Size, at: Fraction }
 
-pub data Placement { rect: Rect, anchor: Anchor }
+pub data Placement { rect: Rect, anchor: Anchor, cost: Int = 0 }
 
 // Something that a label has to stay away from.
 pub type Obstacle = area(Rect, Length) | stroke(Segment, Distance)

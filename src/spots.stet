@@ -6,7 +6,7 @@ import ./track { Shape, Track, straying_cost, tracks_beside }
 // A label, or its key, that needs a place.
 pub data Request { label: Size, shape: Shape }
 
-pub data Spot { label: Size, placement: Placement, cost: Int }
+pub data Spot { label: Size, placement: Placement }
 
 // A walk goes along a track from its cheapest step, in a direction that's 1 or -1.
 data Walk { track: Size, direction: Int, step: Int, cost: Int }
@@ -49,7 +49,7 @@ fn spots_clear_of(
 
     // Both walks start at the cheapest step, and only one should report it.
     if walk.direction == 1 or walk.step != track.cheapest_step() {
-      spots.push(spot_at(board, request, track.placement(walk.step), walk.cost))
+      spots.push(spot_at(board, request, track.placement(walk.step)))
     }
 
     if walk.step != end {
@@ -81,8 +81,9 @@ fn step_past(obstacle: Obstacle, track: Track, blocked: Int, end: Int) -> Int? {
 
 // A spot where another line is only just far enough away is allowed, but it's worth straying by
 // twice the label's thickness to avoid one.
-fn spot_at(board: Board, request: Request, placement: Placement, cost: Int) -> Spot {
+fn spot_at(board: Board, request: Request, placement: Placement) -> Spot {
   thickness = min(request.shape.width, request.shape.height)
   penalty = if board.has_other_line_near(request.label, placement.rect) { 2 * thickness } else { 0 }
-  Spot { label: request.label, placement, cost: cost + penalty * straying_cost }
+  cost = placement.cost + penalty * straying_cost
+  Spot { label: request.label, placement: Placement { ..placement, cost } }
 }

@@ -25,7 +25,8 @@ test "no spot is between two lines that are close together" {
 
 test "a spot that's only just clear of another line costs more" {
   spots = spots_among([], [line([(0, 0), (200, 0)]), line([(0, -25), (200, -25)])], 2)
-  expect corners(spots) == [(80, -13), (80, 3)] and spots[0].cost > spots[1].cost
+  expect corners(spots) == [(80, -13), (80, 3)]
+    and spots[0].placement.cost > spots[1].placement.cost
 }
 
 test "the one exact fit is found on a very long line" {

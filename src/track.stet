@@ -115,7 +115,7 @@ pub fn Track.rect(self, step: Int) -> Rect {
 
 pub fn Track.placement(self, step: Int) -> Placement {
   at = Fraction { part: step.clamp(0, @steps), whole: @steps }
-  Placement { rect: @rect(step), anchor: Anchor { segment: @segment, at } }
+  Placement { rect: @rect(step), anchor: Anchor { segment: @segment, at }, cost: @cost(step) }
 }
 
 // On one axis, where a label begins if it faces the line from `facing`. It's rounded away from the

@@ -80,5 +80,6 @@ fn main() {
   run("grid", grid(100, edit rng), 93)
   run("tangle", tangle(1000, edit rng), 99)
   run("pile", pile(500, 50_000), 100)
+  run("overfull pile", pile(500, 5000), 40)
   run("waves", waves(20, 5000, edit rng), 100)
 }
