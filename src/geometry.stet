@@ -1,5 +1,6 @@
 // Points, rectangles and segments, in whole units, with y growing downward. Every test here is
 // exact, and the ranges are there so that its products fit in 128 bits.
+part proofs/geometry
 
 pub type Coordinate = Int where -100_000_000 <= it <= 100_000_000
 pub type Length = Int where 0 <= it <= 100_000_000
@@ -87,6 +88,10 @@ pub fn Segment.length(self) -> F64 { F64(@to.x - @from.x).hypot(F64(@to.y - @fro
 
 // Whether one point of the segment is less than `distance` from the rectangle.
 pub fn Segment.is_near_at(self, at: Fraction, rect: Rect, distance: Distance) -> Bool {
+  claim if result { @comes_within(rect, distance) } by {
+    near_point_is_enough(self, Share { part: at.part, whole: at.whole }, rect, distance)
+  }
+
   // Everything is multiplied by at.whole, so that it stays a whole number.
   x = @from.x * at.whole + (@to.x - @from.x) * at.part
   y = @from.y * at.whole + (@to.y - @from.y) * at.part
@@ -100,6 +105,9 @@ pub fn Segment.is_near_at(self, at: Fraction, rect: Rect, distance: Distance) ->
 // shortest way between the two leaves the segment either at an end or at a right angle, so there
 // are only four directions to try.
 pub fn Segment.keeps_away(self, rect: Rect, distance: Distance) -> Bool {
+  claim if result { not @comes_within(rect, distance) }
+
+  proof nothing_is_within_zero(self, rect)
   across = Direction { x: @to.y - @from.y, y: @from.x - @to.x }
   distance == 0
     or is_beyond(self, rect, distance, direction_to(rect, @from))
@@ -118,6 +126,8 @@ fn direction_to(rect: Rect, point: Point) -> Direction {
 
 // Whether all of the segment lies at least `distance` past the rectangle, in one direction.
 fn is_beyond(segment: Segment, rect: Rect, distance: Distance, direction: Direction) -> Bool {
+  claim if result { not segment.comes_within(rect, distance) }
+
   corner_x = if direction.x > 0 { rect.right() } else { rect.x }
   corner_y = if direction.y > 0 { rect.bottom() } else { rect.y }
 
@@ -127,6 +137,29 @@ fn is_beyond(segment: Segment, rect: Rect, distance: Distance, direction: Direct
     direction.x * (segment.to.x - corner_x) + direction.y * (segment.to.y - corner_y),
   )
 
+  proof gap_keeps_away(segment, rect, distance, direction.x, direction.y, corner_x, corner_y, gap)
   squared_length = direction.x * direction.x + direction.y * direction.y
   gap > 0 and i128(gap) * gap >= i128(distance * distance) * squared_length
+}
+
+// What the claims mean by "near". A Share picks a point of a segment, as finely as you like.
+pub spec data Share { part: Int, whole: Int }
+
+// Whether any point of the segment is less than `distance` from the rectangle.
+pub spec fn Segment.comes_within(self, rect: Rect, distance: Int) -> Bool {
+  opaque
+  any share: Share { is_near(self, share, rect, distance) }
+}
+
+spec fn is_near(segment: Segment, share: Share, rect: Rect, distance: Int) -> Bool {
+  across = shortfall(segment.from.x, segment.to.x, share, rect.x, rect.x + rect.width)
+  down = shortfall(segment.from.y, segment.to.y, share, rect.y, rect.y + rect.height)
+  limit = distance * share.whole
+  0 <= share.part <= share.whole and limit > 0 and across * across + down * down < limit * limit
+}
+
+// On one axis, how far a point of from..to is outside low..high, multiplied by share.whole.
+spec fn shortfall(from: Int, to: Int, share: Share, low: Int, high: Int) -> Int {
+  point = from * share.whole + (to - from) * share.part
+  max(0, max(low * share.whole - point, point - high * share.whole))
 }
