@@ -21,32 +21,70 @@ pub type Index {
   bounds: List<Bounds>,
   hulls: List<Bounds>,
 }
+  claim @items.size == @node_of.size and @ends.size == @node_of.size
+  claim @bounds.size == @node_of.size and @hulls.size == @node_of.size
+  claim every item, node in @node_of { node < @items.size and @items[node] == item }
+  claim is_subtree(@ends, 0, @ends.size)
+  claim every node, end in @ends {
+    every inner in node..end { covers(@hulls[node], @bounds[inner]) }
+  }
 
 // An index whose items aren't anywhere yet.
 pub fn Index.expecting(expected: [Bounds]) -> Index {
+  claim result.count() == expected.size
+
   count = expected.size
   ranks = expected.map(curve_rank)
   var items = List<Size>.filled_by(count, item => item)
   items.sort_by_int(item => ranks[item])
 
   var node_of = List<Size>.filled(count, 0), ends = List<Size>.filled(count, 0)
-  for node, item in items { node_of[item] = node }
+  for node, item in items {
+    invariant every done in items[..node] { node_of[done] < node and items[node_of[done]] == done }
+
+    node_of[item] = node
+  }
+
+  prove every item in 0..count { items.has(item) }
   shape_subtree(edit ends, 0, count)
   empty = List.filled(count, nowhere)
   Index { node_of, items, ends, bounds: empty, hulls: empty }
 }
 
 pub fn Index.of(bounds: [Bounds]) -> Index {
+  claim result.count() == bounds.size
+  claim every item, area in bounds { result.area_of(item) == area }
+
   var index = Index.expecting(bounds)
-  for item, area in bounds { index.put(item, area) }
+  for item, area in bounds {
+    invariant index.count() == bounds.size
+    invariant every done in 0..item { index.area_of(done) == bounds[done] }
+
+    index.put(item, area)
+  }
+
   index
 }
 
 // Says where an item is from now on.
 pub fn Index.put(edit self, item: Size, area: Bounds) {
+  require item < @node_of.size
+
+  claim @count() == (old self).count() and @area_of(item) == area
+  claim every other in 0..@count() {
+    other == item or @area_of(other) == (old self).area_of(other)
+  }
+
   target = @node_of[item]
   var node = 0
   while node <= target {
+    invariant every at, hull in @hulls { covers(hull, old @hulls[at]) }
+    invariant every at in 0..min(node, target + 1) {
+      @ends[at] <= target or covers(@hulls[at], area)
+    }
+
+    decreases @ends.size - node
+
     if @ends[node] <= target {
       node = @ends[node]
     } else {
@@ -60,8 +98,16 @@ pub fn Index.put(edit self, item: Size, area: Bounds) {
 
 // Returns an item that meets the area and passes the test, if there is one.
 pub fn Index.find(self, area: Bounds, matches: pure fn(Size) -> Bool) -> Size? {
+  claim if result is none {
+    every item in 0..@count() { not (@area_of(item).meets(area) and matches(item)) }
+  }
+
   var node = 0
   while node < @items.size {
+    invariant node <= @items.size
+    invariant every done in 0..node { not (@bounds[done].meets(area) and matches(@items[done])) }
+    decreases @items.size - node
+
     if @hulls[node].meets(area) {
       if @bounds[node].meets(area) and matches(@items[node]) { return @items[node] }
       node += 1
@@ -75,9 +121,13 @@ pub fn Index.find(self, area: Bounds, matches: pure fn(Size) -> Bool) -> Size? {
 
 // Makes the nodes in from..to a balanced tree, whose root is the first of them.
 fn shape_subtree(edit ends: [Size], from: Size, to: Size) {
-  decreases max(to - from, 0)
+  require from <= to <= ends.size
+  decreases to - from
 
-  if from >= to { return }
+  claim is_subtree(ends, from, to)
+  claim every node in 0..ends.size { from <= node < to or ends[node] == old ends[node] }
+
+  if from == to { return }
   ends[from] = to
   middle = (from + 1 + to) / 2
   shape_subtree(edit ends, from + 1, middle)
@@ -99,4 +149,25 @@ fn curve_rank(area: Bounds) -> Int {
   }
 
   rank
+}
+
+pub spec fn Index.count(self) -> Int { @node_of.size }
+
+// Where an item was last put.
+pub spec fn Index.area_of(self, item: Int) -> Bounds {
+  if 0 <= item < @node_of.size { @bounds[@node_of[item]] } else { nowhere }
+}
+
+// Each node's descendants are within from..to, and so are theirs within its own.
+spec fn is_subtree(ends: [Size], from: Int, to: Int) -> Bool {
+  0 <= from and to <= ends.size and every node in from..to {
+    node < ends[node] <= to and every inner in node..ends[node] { ends[inner] <= ends[node] }
+  }
+}
+
+spec fn covers(outer: Bounds, inner: Bounds) -> Bool {
+  outer.left <= inner.left
+    and outer.top <= inner.top
+    and outer.right >= inner.right
+    and outer.bottom >= inner.bottom
 }
