@@ -8,6 +8,7 @@ import ./src/board { Board }
 import ./src/diagram
 import ./src/geometry
 import ./src/keys
+import ./src/scene { Scene }
 import ./src/spots { Request }
 import ./src/track { Shape }
 
@@ -38,7 +39,7 @@ pub data Layout { outcomes: List<Outcome>, legend: List<Size>, unplaced: List<Si
 pub fn place(drawing: Diagram, options: Options = Options {}) -> Layout fails Problem {
   if drawing.problem() is some(problem) { fail problem }
 
-  var board = Board.new(drawing, options)
+  var board = Board.new(Scene.new(drawing, options))
   requests = List.filled_by(drawing.labels.size, at => {
     Request {
       label: at,

@@ -70,7 +70,7 @@ fn fill(edit board: Board, requests: [Request]) -> Size {
   var limit = first_limit, added = 0
   while not waiting.is_empty() {
     spots = waiting.map(request => free_spots(board, request, limit))
-    winners = match_spots(spots, board.options.padding)
+    winners = match_spots(spots, board.scene.options.padding)
     for spot in winners { board.put(spot.label, spot.placement) }
     added += winners.size
     settle(edit board, waiting)

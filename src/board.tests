@@ -1,3 +1,5 @@
+import ./diagram { Diagram, Options }
+import ./geometry { Distance, Fraction }
 import ./samples { label, line, rect }
 
 // Line 0 has a label for each role, and line 1 runs 40 below it.
@@ -8,7 +10,7 @@ fn two_lines() -> Board {
     labels: [label(0, :start), label(0, :middle), label(0, :end)],
   }
 
-  Board.new(diagram, Options {})
+  Board.new(Scene.new(diagram, Options {}))
 }
 
 fn Board.is_free(self, at: Size, x: Int, y: Int) -> Bool {
@@ -47,6 +49,6 @@ test "a label is in the way of others, but not of itself, until it moves" {
 }
 
 test "a label that has drifted from its line isn't beside it" {
-  expect two_lines().is_beside_line(1, Placement { ..above(80), rect: rect(80, -14, 40, 10) })
-  expect not two_lines().is_beside_line(1, Placement { ..above(80), rect: rect(80, -15, 40, 10) })
+  expect two_lines().scene.is_beside_line(label(0), rect(80, -14, 40, 10), above(80).anchor)
+  expect not two_lines().scene.is_beside_line(label(0), rect(80, -15, 40, 10), above(80).anchor)
 }

@@ -11,7 +11,7 @@ import ./track { Shape }
 pub fn add_keys(edit board: Board) -> List<Size> {
   var legend = List<Size>(), waiting = board.missing_labels()
   for extra_digits in 0..18 {
-    options = board.options
+    options = board.scene.options
     shape = Shape {
       width: options.key_size + extra_digits * options.digit_width,
       height: options.key_size,

@@ -1,6 +1,7 @@
 // Finds the free spots for a label, cheapest first.
-import ./board { Board, Obstacle, Placement }
+import ./board { Board, Placement }
 import ./geometry { Rect }
+import ./scene { Obstacle }
 import ./track { Shape, Track, straying_cost, tracks_beside }
 
 // A label, or its key, that needs a place.
@@ -19,7 +20,12 @@ pub fn free_spots(board: Board, request: Request, limit: Size) -> List<Spot> {
 
 // The spots that would be free if there were no other labels.
 pub fn possible_spots(board: Board, request: Request, limit: Size) -> List<Spot> {
-  spots_clear_of(board, request, limit, rect => board.fixed_obstacle(request.label, rect))
+  spots_clear_of(
+    board,
+    request,
+    limit,
+    rect => board.scene.obstacle(board.label(request.label), rect),
+  )
 }
 
 fn spots_clear_of(
@@ -28,8 +34,13 @@ fn spots_clear_of(
   limit: Size,
   obstacle_at: pure fn(Rect) -> Obstacle?,
 ) -> List<Spot> {
-  label = board.labels[request.label]
-  tracks = tracks_beside(board.routes[label.line], label.role, request.shape, board.options.gap)
+  label = board.label(request.label)
+  tracks = tracks_beside(
+    board.scene.routes[label.line],
+    label.role,
+    request.shape,
+    board.scene.options.gap,
+  )
   var walks = Heap<Walk>(), spots = List<Spot>()
   for at, track in tracks {
     step = track.cheapest_step()
@@ -83,7 +94,12 @@ fn step_past(obstacle: Obstacle, track: Track, blocked: Int, end: Int) -> Int? {
 // twice the label's thickness to avoid one.
 fn spot_at(board: Board, request: Request, placement: Placement) -> Spot {
   thickness = min(request.shape.width, request.shape.height)
-  penalty = if board.has_other_line_near(request.label, placement.rect) { 2 * thickness } else { 0 }
+  penalty = if board.scene.has_other_line_near(board.label(request.label), placement.rect) {
+    2 * thickness
+  } else {
+    0
+  }
+
   cost = placement.cost + penalty * straying_cost
   Spot { label: request.label, placement: Placement { ..placement, cost } }
 }

@@ -1,12 +1,14 @@
 import ./diagram { Diagram, Line, Options }
 import ./geometry { Rect }
 import ./samples { label, line, rect }
+import ./scene { Scene }
 
 const request = Request { label: 0, shape: Shape { width: 40, height: 10 } }
 
 // The spots for a middle label of the first line.
 fn spots_among(boxes: [Rect], lines: [Line], limit: Size) -> List<Spot> {
-  free_spots(Board.new(Diagram { boxes, lines, labels: [label(0)] }, Options {}), request, limit)
+  scene = Scene.new(Diagram { boxes, lines, labels: [label(0)] }, Options {})
+  free_spots(Board.new(scene), request, limit)
 }
 
 fn corners(spots: [Spot]) -> List<(Int, Int)> {

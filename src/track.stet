@@ -1,8 +1,9 @@
 // The positions that a label takes as it slides along one side of one segment, and what each costs.
-import ./board { Anchor, Placement }
+import ./board { Placement }
 import ./diagram { Role }
 import ./geometry { Distance, Fraction, Length, Point, Position, Rect }
 import ./route { Route }
+import ./scene { Anchor }
 
 // What a unit of each fault costs. Overhang has to cost less than straying, or the cheapest step
 // wouldn't be the one that's nearest to the ideal.

@@ -1,0 +1,92 @@
+// The boxes and lines of a diagram, which never move, and the rules that they set for a label.
+import ./diagram { Diagram, Label, Options }
+import ./geometry { Distance, Fraction, Length, Rect, Segment }
+import ./index { Index }
+import ./route { Route }
+
+// The point on a label's own line that it sits beside.
+pub data Anchor { segment: Size, at: Fraction }
+
+// Something that a label has to stay away from.
+pub type Obstacle = area(Rect, Length) | stroke(Segment, Distance)
+
+data Stroke { line: Size, segment: Segment }
+
+pub type Scene {
+  pub readonly diagram: Diagram,
+  pub readonly options: Options,
+  pub readonly routes: List<Route>,
+  strokes: List<Stroke>,
+  box_index: Index,
+  stroke_index: Index,
+}
+
+pub fn Obstacle.blocks(self, rect: Rect) -> Bool {
+  match self {
+    :area(area, padding) => area.crowds(rect, padding)
+    :stroke(segment, distance) => not segment.keeps_away(rect, distance)
+  }
+}
+
+pub fn Scene.new(diagram: Diagram, options: Options) -> Scene {
+  require diagram.problem() is none
+
+  routes = diagram.lines.map(Route.of)
+  var strokes = List<Stroke>()
+  for line, route in routes {
+    strokes.append(route.segments.map(segment => Stroke { line, segment }))
+  }
+
+  Scene {
+    diagram,
+    options,
+    routes,
+    strokes,
+    box_index: Index.of(diagram.boxes.map(box => box.bounds())),
+    stroke_index: Index.of(strokes.map(stroke => stroke.segment.bounds())),
+  }
+}
+
+// Returns something that keeps a label out of a rectangle, if anything does.
+pub fn Scene.obstacle(self, label: Label, rect: Rect) -> Obstacle? {
+  @box_in_way(rect) else @line_in_way(label, rect) else @wrong_half_in_way(label, rect)
+}
+
+pub fn Scene.is_beside_line(self, label: Label, rect: Rect, anchor: Anchor) -> Bool {
+  @routes[label.line].segments[anchor.segment].is_near_at(anchor.at, rect, @options.reach())
+}
+
+// Whether a line that isn't the label's own is within twice the distance that it has to keep.
+pub fn Scene.has_other_line_near(self, label: Label, rect: Rect) -> Bool {
+  distance = 2 * (@options.reach() + @options.clearance)
+  other = @stroke_index.find(rect.bounds(distance), found => {
+    @strokes[found].line != label.line and not @strokes[found].segment.keeps_away(rect, distance)
+  })
+
+  other is not none
+}
+
+fn Scene.box_in_way(self, rect: Rect) -> Obstacle? {
+  (boxes, padding) = (@diagram.boxes[..], @options.padding)
+  box = try @box_index.find(rect.bounds(padding), found => boxes[found].crowds(rect, padding))
+  :area(boxes[box], padding)
+}
+
+fn Scene.line_in_way(self, label: Label, rect: Rect) -> Obstacle? {
+  area = rect.bounds(@options.reach() + @options.clearance)
+  at = try @stroke_index.find(area, found => {
+    not @strokes[found].segment.keeps_away(rect, @distance_to_keep(label, @strokes[found]))
+  })
+
+  :stroke(@strokes[at].segment, @distance_to_keep(label, @strokes[at]))
+}
+
+fn Scene.distance_to_keep(self, label: Label, stroke: Stroke) -> Distance {
+  if stroke.line == label.line { @options.gap } else { @options.reach() + @options.clearance }
+}
+
+fn Scene.wrong_half_in_way(self, label: Label, rect: Rect) -> Obstacle? {
+  distance = @options.reach() + 1  // The extra unit allows for the rounded midpoint.
+  half = @routes[label.line].wrong_half(label.role)
+  :stroke(try half.first_where(segment => not segment.keeps_away(rect, distance)), distance)
+}
