@@ -15,6 +15,8 @@ pub data Route {
 pub fn Route.of(line: Line) -> Route {
   require line.points.size >= 2
 
+  claim result.follows(line)
+
   segments = List.filled_by(line.points.size - 1, i => Segment {
     from: line.points[i],
     to: line.points[i + 1],
@@ -48,6 +50,12 @@ pub fn Route.wrong_half(self, role: Role) -> [Segment] {
     :start => @second_half
     :middle => []
     :end => @first_half
+  }
+}
+
+pub spec fn Route.follows(self, line: Line) -> Bool {
+  @segments.size == line.points.size - 1 and every at, segment in @segments {
+    segment == Segment { from: line.points[at], to: line.points[at + 1] }
   }
 }
 

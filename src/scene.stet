@@ -1,8 +1,9 @@
 // The boxes and lines of a diagram, which never move, and the rules that they set for a label.
 import ./diagram { Diagram, Label, Options }
-import ./geometry { Distance, Fraction, Length, Rect, Segment }
+import ./geometry { Distance, Fraction, Length, Rect, Segment, near_segment_meets_bounds }
 import ./index { Index }
 import ./route { Route }
+import ./rules
 
 // The point on a label's own line that it sits beside.
 pub data Anchor { segment: Size, at: Fraction }
@@ -20,6 +21,15 @@ pub type Scene {
   box_index: Index,
   stroke_index: Index,
 }
+  claim @routes.size == @diagram.lines.size
+  claim every at, route in @routes { route.follows(@diagram.lines[at]) }
+  claim every label in @diagram.labels { 0 <= label.line < @routes.size }
+  claim every line, route in @routes {
+    every segment in route.segments { @strokes.has(Stroke { line, segment }) }
+  }
+  claim @box_index.count() == @diagram.boxes.size and @stroke_index.count() == @strokes.size
+  claim every at, box in @diagram.boxes { @box_index.area_of(at) == box.bounds() }
+  claim every at, stroke in @strokes { @stroke_index.area_of(at) == stroke.segment.bounds() }
 
 pub fn Obstacle.blocks(self, rect: Rect) -> Bool {
   match self {
@@ -31,9 +41,16 @@ pub fn Obstacle.blocks(self, rect: Rect) -> Bool {
 pub fn Scene.new(diagram: Diagram, options: Options) -> Scene {
   require diagram.problem() is none
 
+  claim result.diagram == diagram and result.options == options
+  claim every at, line in diagram.lines { identical(result.routes[at], Route.of(line)) }
+
   routes = diagram.lines.map(Route.of)
   var strokes = List<Stroke>()
   for line, route in routes {
+    invariant every done in 0..line {
+      every segment in routes[done].segments { strokes.has(Stroke { line: done, segment }) }
+    }
+
     strokes.append(route.segments.map(segment => Stroke { line, segment }))
   }
 
@@ -49,10 +66,23 @@ pub fn Scene.new(diagram: Diagram, options: Options) -> Scene {
 
 // Returns something that keeps a label out of a rectangle, if anything does.
 pub fn Scene.obstacle(self, label: Label, rect: Rect) -> Obstacle? {
+  require 0 <= label.line < @routes.size
+
+  claim if result is none
+      and rules.comes_within(@diagram.lines[label.line], rect, @options.gap + 2) {
+    @allows(label, rect)
+  }
+
   @box_in_way(rect) else @line_in_way(label, rect) else @wrong_half_in_way(label, rect)
 }
 
 pub fn Scene.is_beside_line(self, label: Label, rect: Rect, anchor: Anchor) -> Bool {
+  require 0 <= label.line < @routes.size
+
+  claim if result {
+    rules.comes_within(@diagram.lines[label.line], rect, @options.gap + 2)
+  }
+
   @routes[label.line].segments[anchor.segment].is_near_at(anchor.at, rect, @options.reach())
 }
 
@@ -67,12 +97,30 @@ pub fn Scene.has_other_line_near(self, label: Label, rect: Rect) -> Bool {
 }
 
 fn Scene.box_in_way(self, rect: Rect) -> Obstacle? {
+  claim if result is none {
+    every box in @diagram.boxes { rules.are_apart(rect, box, @options.padding) }
+  }
+
   (boxes, padding) = (@diagram.boxes[..], @options.padding)
   box = try @box_index.find(rect.bounds(padding), found => boxes[found].crowds(rect, padding))
   :area(boxes[box], padding)
 }
 
 fn Scene.line_in_way(self, label: Label, rect: Rect) -> Obstacle? {
+  claim if result is none {
+    every stroke in @strokes {
+      not stroke.segment.comes_within(rect, @distance_to_keep(label, stroke))
+    }
+  }
+
+  prove every stroke in @strokes {
+    if stroke.segment.comes_within(rect, @distance_to_keep(label, stroke)) {
+      stroke.segment.bounds().meets(rect.bounds(@distance_to_keep(label, stroke)))
+    }
+  } by {
+    near_segment_meets_bounds(stroke.segment, rect, @distance_to_keep(label, stroke))
+  }
+
   area = rect.bounds(@options.reach() + @options.clearance)
   at = try @stroke_index.find(area, found => {
     not @strokes[found].segment.keeps_away(rect, @distance_to_keep(label, @strokes[found]))
@@ -86,7 +134,20 @@ fn Scene.distance_to_keep(self, label: Label, stroke: Stroke) -> Distance {
 }
 
 fn Scene.wrong_half_in_way(self, label: Label, rect: Rect) -> Obstacle? {
+  claim if result is none {
+    rules.is_in_its_half(rect, label, @routes[label.line], @options)
+  }
+
   distance = @options.reach() + 1  // The extra unit allows for the rounded midpoint.
   half = @routes[label.line].wrong_half(label.role)
   :stroke(try half.first_where(segment => not segment.keeps_away(rect, distance)), distance)
+}
+
+// All the rules that don't involve another label.
+pub spec fn Scene.allows(self, label: Label, rect: Rect) -> Bool {
+  opaque
+  0 <= label.line < @routes.size
+    and rules.belongs_to_line(rect, label.line, @diagram.lines, @options)
+    and rules.is_in_its_half(rect, label, @routes[label.line], @options)
+    and every box in @diagram.boxes { rules.are_apart(rect, box, @options.padding) }
 }
