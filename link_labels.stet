@@ -8,6 +8,8 @@ import ./src/board { Board }
 import ./src/diagram
 import ./src/geometry
 import ./src/keys
+import ./src/route { Route }
+import ./src/rules
 import ./src/scene { Scene }
 import ./src/spots { Request }
 import ./src/track { Shape }
@@ -37,6 +39,21 @@ pub data Layout { outcomes: List<Outcome>, legend: List<Size>, unplaced: List<Si
 
 // Finds a place for each label. The same input always gives the same layout.
 pub fn place(drawing: Diagram, options: Options = Options {}) -> Layout fails Problem {
+  claim fails
+    == (drawing.lines.any(line => line.points.size < 2)
+      or drawing.labels.any(label => label.line < 0 or label.line >= drawing.lines.size))
+  claim if succeeds { accounts_for_each_label(result, drawing.labels.size) }
+  claim if succeeds { nothing_overlaps(result, options.padding) }
+  claim if succeeds {
+    every at, label in drawing.labels {
+      if rect_of(result.outcomes[at]) is some(rect) {
+        rules.belongs_to_line(rect, label.line, drawing.lines, options)
+          and rules.is_in_its_half(rect, label, Route.of(drawing.lines[label.line]), options)
+          and every box in drawing.boxes { rules.are_apart(rect, box, options.padding) }
+      }
+    }
+  }
+
   if drawing.problem() is some(problem) { fail problem }
 
   var board = Board.new(Scene.new(drawing, options))
@@ -53,14 +70,60 @@ pub fn place(drawing: Diagram, options: Options = Options {}) -> Layout fails Pr
 }
 
 fn layout_of(board: Board, legend: [Size]) -> Layout {
+  claim accounts_for_each_label(result, board.placements.size)
+  claim every at, placement in board.placements { rect_of(result.outcomes[at]) == placement?.rect }
+
   var outcomes = board.placements.map(placement => {
     if placement is some(found) { Outcome.placed(found.rect) } else { Outcome.unplaced }
   })
 
   for at, label in legend {
+    invariant outcomes.size == board.placements.size
+    invariant every i, outcome in outcomes { rect_of(outcome) == board.placements[i]?.rect }
+    invariant every i, outcome in outcomes {
+      if outcome is :keyed(key) { 1 <= key.number <= at and legend[key.number - 1] == i }
+    }
+
+    invariant every i in 0..at {
+      legend[i] < outcomes.size and outcomes[legend[i]] is :keyed(key) and key.number == i + 1
+    }
+
     :placed(rect) = outcomes[label] else panic("each label in the legend has one key on the board")
     outcomes[label] = :keyed(Key { number: at + 1, rect })
   }
 
   Layout { outcomes, legend, unplaced: board.missing_labels() }
+}
+
+// The claims above are written in terms of these definitions and src/rules.stet.
+
+spec fn rect_of(outcome: Outcome) -> Rect? {
+  match outcome {
+    :placed(rect) => rect
+    :keyed(key) => key.rect
+    :unplaced => none
+  }
+}
+
+// Keys and the legend lead to each other, and the other list has each unplaced label once.
+spec fn accounts_for_each_label(layout: Layout, count: Int) -> Bool {
+  layout.outcomes.size == count
+    and (every label, outcome in layout.outcomes {
+      layout.unplaced.count_of(label) == Int(outcome is :unplaced)
+        and if outcome is :keyed(key) { layout.legend.get(key.number - 1) == label }
+    })
+    and (every label in layout.unplaced { label < count })
+    and every at, label in layout.legend {
+      label < count and layout.outcomes[label] is :keyed(key) and key.number == at + 1
+    }
+}
+
+spec fn nothing_overlaps(layout: Layout, padding: Int) -> Bool {
+  every i, first in layout.outcomes {
+    every j, second in layout.outcomes {
+      if i != j and rect_of(first) is some(a) and rect_of(second) is some(b) {
+        rules.are_apart(a, b, padding)
+      }
+    }
+  }
 }

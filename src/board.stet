@@ -3,6 +3,7 @@
 import ./diagram { Label }
 import ./geometry { Rect }
 import ./index { Index }
+import ./rules
 import ./scene { Anchor, Obstacle, Scene }
 
 pub data Placement { rect: Rect, anchor: Anchor, cost: Int = 0 }
@@ -12,6 +13,20 @@ pub type Board {
   pub readonly placements: List<Placement?>,
   index: Index,
 }
+  claim @placements.size == @scene.diagram.labels.size and @index.count() == @placements.size
+  claim every at, placement in @placements {
+    if placement is some(placed) {
+      @scene.allows(@scene.diagram.labels[at], placed.rect)
+        and @index.area_of(at) == placed.rect.bounds()
+    }
+  }
+  claim every i, first in @placements {
+    every j, second in @placements {
+      if i != j and first is some(a) and second is some(b) {
+        rules.are_apart(a.rect, b.rect, @scene.options.padding)
+      }
+    }
+  }
 
 pub fn Board.new(take scene: Scene) -> Board {
   homes = scene.diagram.labels.map(label => scene.routes[label.line].home(label.role).bounds())
@@ -40,8 +55,14 @@ pub fn Board.placement(self, label: Size) -> Placement {
 
 // The labels that aren't on the board, in order.
 pub fn Board.missing_labels(self) -> List<Size> {
+  claim every label in result { label < @placements.size }
+  claim every label, placement in @placements { result.count_of(label) == Int(placement is none) }
+
   var missing = List<Size>()
   for label, placement in @placements {
+    invariant every done in missing { done < label }
+    invariant every done in 0..label { missing.count_of(done) == Int(@placements[done] is none) }
+
     if placement is none { missing.push(label) }
   }
 
@@ -56,6 +77,14 @@ pub fn Board.obstacle(self, label: Size, rect: Rect) -> Obstacle? {
 
 // Returns another label that's too near a rectangle, if there is one.
 pub fn Board.label_in_way(self, label: Size, rect: Rect) -> Size? {
+  claim if result is none {
+    every other, placement in @placements {
+      if other != label and placement is some(placed) {
+        rules.are_apart(rect, placed.rect, @scene.options.padding)
+      }
+    }
+  }
+
   padding = @scene.options.padding
   @index.find(rect.bounds(padding), found => {
     found != label and @placements[found] is some(placed) and placed.rect.crowds(rect, padding)
