@@ -1,7 +1,7 @@
 // The rules for where a label may be, as the claims state them. None of this is compiled, and it
 // mustn't be merged with the code in board.stet, which it's there to check.
 import ./diagram { Label, Line, Options }
-import ./geometry { Rect, Segment }
+import ./geometry { Rect, Segment, within_grows }
 import ./route { Route }
 
 // A label is from `gap` to `gap + 2` away from its own line, and every other line is farther off
@@ -14,6 +14,33 @@ pub spec fn belongs_to_line(rect: Rect, own: Int, lines: [Line], options: Option
       not comes_within(line, rect, options.gap + 2 + options.clearance)
     }
   }
+}
+
+// Whatever the options are, a reader can't be misled. No line touches the label, and its own line
+// is reached before any other is.
+pub proof fn no_line_is_mistaken(rect: Rect, own: Size, lines: [Line], options: Options) {
+  require own < lines.size, belongs_to_line(rect, own, lines, options)
+
+  claim every line in lines { not comes_within(line, rect, 1) }
+  claim any distance: Int {
+    every at, line in lines { comes_within(line, rect, distance) == (at == own) }
+  }
+
+  prove every segment: Segment {
+    (if segment.comes_within(rect, 1) { segment.comes_within(rect, options.gap) })
+      and (if segment.comes_within(rect, options.gap) {
+        segment.comes_within(rect, options.gap + 2)
+      })
+      and if segment.comes_within(rect, options.gap + 2) {
+        segment.comes_within(rect, options.gap + 2 + options.clearance)
+      }
+  } by {
+    within_grows(segment, rect, 1, options.gap)
+    within_grows(segment, rect, options.gap, options.gap + 2)
+    within_grows(segment, rect, options.gap + 2, options.gap + 2 + options.clearance)
+  }
+
+  prove every at, line in lines { comes_within(line, rect, options.gap + 2) == (at == own) }
 }
 
 // A start or end label is at least a unit farther from the other half than its line can be.

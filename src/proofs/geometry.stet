@@ -8,6 +8,19 @@ proof fn nothing_is_within_zero(segment: Segment, rect: Rect) {
   claim not segment.comes_within(rect, 0)
 }
 
+pub proof fn within_grows(segment: Segment, rect: Rect, less: Int, more: Int) {
+  require less <= more
+
+  claim if segment.comes_within(rect, less) { segment.comes_within(rect, more) }
+
+  prove every share: Share {
+    if is_near(segment, share, rect, less) { is_near(segment, share, rect, more) }
+  } by {
+    mul_monotonic(less, more, share.whole)
+    product_grows(less * share.whole, less * share.whole, more * share.whole, more * share.whole)
+  }
+}
+
 // A segment that comes near a rectangle is found by a search around it.
 pub proof fn near_segment_meets_bounds(segment: Segment, rect: Rect, distance: Distance) {
   claim if segment.comes_within(rect, distance) { segment.bounds().meets(rect.bounds(distance)) }
