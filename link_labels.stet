@@ -78,14 +78,9 @@ fn layout_of(board: Board, legend: [Size]) -> Layout {
   })
 
   for at, label in legend {
-    invariant outcomes.size == board.placements.size
     invariant every i, outcome in outcomes { rect_of(outcome) == board.placements[i]?.rect }
     invariant every i, outcome in outcomes {
       if outcome is :keyed(key) { 1 <= key.number <= at and legend[key.number - 1] == i }
-    }
-
-    invariant every i in 0..at {
-      legend[i] < outcomes.size and outcomes[legend[i]] is :keyed(key) and key.number == i + 1
     }
 
     :placed(rect) = outcomes[label] else panic("each label in the legend has one key on the board")

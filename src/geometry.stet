@@ -107,7 +107,6 @@ pub fn Segment.is_near_at(self, at: Fraction, rect: Rect, distance: Distance) ->
 pub fn Segment.keeps_away(self, rect: Rect, distance: Distance) -> Bool {
   claim if result { not @comes_within(rect, distance) }
 
-  proof nothing_is_within_zero(self, rect)
   across = Direction { x: @to.y - @from.y, y: @from.x - @to.x }
   distance == 0
     or is_beyond(self, rect, distance, direction_to(rect, @from))

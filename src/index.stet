@@ -45,7 +45,6 @@ pub fn Index.expecting(expected: [Bounds]) -> Index {
     node_of[item] = node
   }
 
-  prove every item in 0..count { items.has(item) }
   shape_subtree(edit ends, 0, count)
   empty = List.filled(count, nowhere)
   Index { node_of, items, ends, bounds: empty, hulls: empty }
@@ -56,12 +55,7 @@ pub fn Index.of(bounds: [Bounds]) -> Index {
   claim every item, area in bounds { result.area_of(item) == area }
 
   var index = Index.expecting(bounds)
-  for item, area in bounds {
-    invariant index.count() == bounds.size
-    invariant every done in 0..item { index.area_of(done) == bounds[done] }
-
-    index.put(item, area)
-  }
+  for item, area in bounds { index.put(item, area) }
 
   index
 }
@@ -78,7 +72,7 @@ pub fn Index.put(edit self, item: Size, area: Bounds) {
   target = @node_of[item]
   var node = 0
   while node <= target {
-    invariant every at, hull in @hulls { covers(hull, old @hulls[at]) }
+    // Each ancestor of the target that has been passed now covers the area.
     invariant every at in 0..min(node, target + 1) {
       @ends[at] <= target or covers(@hulls[at], area)
     }
@@ -104,7 +98,6 @@ pub fn Index.find(self, area: Bounds, matches: pure fn(Size) -> Bool) -> Size? {
 
   var node = 0
   while node < @items.size {
-    invariant node <= @items.size
     invariant every done in 0..node { not (@bounds[done].meets(area) and matches(@items[done])) }
     decreases @items.size - node
 

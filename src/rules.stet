@@ -1,7 +1,7 @@
 // The rules for where a label may be, as the claims state them. None of this is compiled, and it
 // mustn't be merged with the code in board.stet, which it's there to check.
 import ./diagram { Label, Line, Options }
-import ./geometry { Rect, Segment, within_grows }
+import ./geometry { Rect, Segment }
 import ./route { Route }
 
 // A label is from `gap` to `gap + 2` away from its own line, and every other line is farther off
@@ -26,6 +26,7 @@ pub proof fn no_line_is_mistaken(rect: Rect, own: Size, lines: [Line], options: 
     every at, line in lines { comes_within(line, rect, distance) == (at == own) }
   }
 
+  // What's within one distance is within a larger one.
   prove every segment: Segment {
     (if segment.comes_within(rect, 1) { segment.comes_within(rect, options.gap) })
       and (if segment.comes_within(rect, options.gap) {
@@ -34,13 +35,7 @@ pub proof fn no_line_is_mistaken(rect: Rect, own: Size, lines: [Line], options: 
       and if segment.comes_within(rect, options.gap + 2) {
         segment.comes_within(rect, options.gap + 2 + options.clearance)
       }
-  } by {
-    within_grows(segment, rect, 1, options.gap)
-    within_grows(segment, rect, options.gap, options.gap + 2)
-    within_grows(segment, rect, options.gap + 2, options.gap + 2 + options.clearance)
   }
-
-  prove every at, line in lines { comes_within(line, rect, options.gap + 2) == (at == own) }
 }
 
 // A start or end label is at least a unit farther from the other half than its line can be.

@@ -47,10 +47,6 @@ pub fn Scene.new(diagram: Diagram, options: Options) -> Scene {
   routes = diagram.lines.map(Route.of)
   var strokes = List<Stroke>()
   for line, route in routes {
-    invariant every done in 0..line {
-      every segment in routes[done].segments { strokes.has(Stroke { line: done, segment }) }
-    }
-
     strokes.append(route.segments.map(segment => Stroke { line, segment }))
   }
 

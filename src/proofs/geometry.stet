@@ -4,23 +4,6 @@ proof fn near_point_is_enough(segment: Segment, share: Share, rect: Rect, distan
   claim if is_near(segment, share, rect, distance) { segment.comes_within(rect, distance) }
 }
 
-proof fn nothing_is_within_zero(segment: Segment, rect: Rect) {
-  claim not segment.comes_within(rect, 0)
-}
-
-pub proof fn within_grows(segment: Segment, rect: Rect, less: Int, more: Int) {
-  require less <= more
-
-  claim if segment.comes_within(rect, less) { segment.comes_within(rect, more) }
-
-  prove every share: Share {
-    if is_near(segment, share, rect, less) { is_near(segment, share, rect, more) }
-  } by {
-    mul_monotonic(less, more, share.whole)
-    product_grows(less * share.whole, less * share.whole, more * share.whole, more * share.whole)
-  }
-}
-
 // A segment that comes near a rectangle is found by a search around it.
 pub proof fn near_segment_meets_bounds(segment: Segment, rect: Rect, distance: Distance) {
   claim if segment.comes_within(rect, distance) { segment.bounds().meets(rect.bounds(distance)) }
@@ -31,34 +14,17 @@ pub proof fn near_segment_meets_bounds(segment: Segment, rect: Rect, distance: D
     across = shortfall(segment.from.x, segment.to.x, share, rect.x, rect.x + rect.width)
     down = shortfall(segment.from.y, segment.to.y, share, rect.y, rect.y + rect.height)
     sides_are_shorter(across, down, distance * share.whole)
-    near_on_axis(segment.from.x, segment.to.x, share, rect.x, rect.x + rect.width, distance)
-    near_on_axis(segment.from.y, segment.to.y, share, rect.y, rect.y + rect.height, distance)
   }
 }
 
 proof fn sides_are_shorter(a: Int, b: Int, limit: Int) {
   require limit > 0, a * a + b * b < limit * limit
   claim a < limit and b < limit
-
-  product_grows(limit, limit, a, a)
-  product_grows(limit, limit, b, b)
-}
-
-proof fn near_on_axis(from: Int, to: Int, share: Share, low: Int, high: Int, distance: Int) {
-  require 0 <= share.part <= share.whole, share.whole > 0
-  require shortfall(from, to, share, low, high) < distance * share.whole
-  claim min(from, to) <= high + distance and low - distance <= max(from, to)
-
-  mix_is_at_least(from, to, share, min(from, to))
-  mix_is_at_least(-from, -to, share, -max(from, to))
 }
 
 proof fn mix_is_at_least(from: Int, to: Int, share: Share, least: Int) {
   require 0 <= share.part <= share.whole, least <= from, least <= to
   claim from * share.whole + (to - from) * share.part >= least * share.whole
-
-  mul_nonnegative(from - least, share.whole - share.part)
-  mul_nonnegative(to - least, share.part)
 }
 
 // If both ends of a segment are far enough past a rectangle's foremost corner in the direction
@@ -92,10 +58,10 @@ proof fn gap_keeps_away(
       start = x * (segment.from.x - corner_x) + y * (segment.from.y - corner_y)
       end = x * (segment.to.x - corner_x) + y * (segment.to.y - corner_y)
       mix_is_at_least(start, end, share, gap)
+
+      // On each axis, the point leads the corner by no more than it's outside the rectangle.
       lead_on_axis(segment.from.x, segment.to.x, share, rect.x, rect.x + rect.width, x, corner_x)
       lead_on_axis(segment.from.y, segment.to.y, share, rect.y, rect.y + rect.height, y, corner_y)
-      prove gap * share.whole <= max(x, -x) * across + max(y, -y) * down
-      prove max(x, -x) * max(x, -x) + max(y, -y) * max(y, -y) == x * x + y * y
       projection_is_shorter(max(x, -x), max(y, -y), across, down, gap, distance, share.whole)
     }
   }
@@ -105,13 +71,6 @@ proof fn lead_on_axis(from: Int, to: Int, share: Share, low: Int, high: Int, x: 
   require corner == if x > 0 { high } else { low }
   claim x * ((from - corner) * share.whole + (to - from) * share.part)
     <= max(x, -x) * shortfall(from, to, share, low, high)
-
-  lead = (from - corner) * share.whole + (to - from) * share.part
-  if x > 0 {
-    mul_monotonic(lead, shortfall(from, to, share, low, high), x)
-  } else {
-    mul_monotonic(-lead, shortfall(from, to, share, low, high), -x)
-  }
 }
 
 // The Cauchy-Schwarz inequality: (a, b) is at least as long as its projection on (x, y).
@@ -131,11 +90,8 @@ proof fn projection_is_shorter(
   dot = x * a + y * b
   cross = x * b - y * a
   norm = x * x + y * y
-  prove gap * scale > 0
-  prove norm > 0
   product_grows(gap * scale, gap * scale, dot, dot)
   prove cross * cross >= 0
-  prove dot * dot + cross * cross == norm * (a * a + b * b)
+  prove dot * dot + cross * cross == norm * (a * a + b * b)  // Lagrange's identity.
   mul_monotonic(distance * distance * norm, gap * gap, scale * scale)
-  prove norm * (a * a + b * b) >= norm * ((distance * scale) * (distance * scale))
 }
