@@ -17,3 +17,16 @@
 4. Every label of mine is placed, keyed or reported, exactly once.
 5. A key follows the same rules as a label, and its number leads to that label alone.
 6. A label isn't keyed or reported while there's a free spot for it beside its line.
+
+## Other rules that a user would notice
+- A label prefers the place that it's meant for, then not to stick out past a bend, and it strays by
+  up to twice its thickness to get well away from another line. In a tie it goes above a line, or to
+  the right of an upright one.
+- Labels are never rotated, and one faces a slanting line with a corner.
+- Beside a slanting line, a spot that fits by less than a unit may be missed.
+- Labels come before keys. No label moves or loses its place to make room for a key.
+- Keys are numbered from 1 with no gaps. Those with the same number of digits follow the labels' order.
+- A line whose points are all the same has no sides, so its labels are reported. It still keeps other
+  lines' labels away.
+- Where two lines run together, neither gets a label or a key along that stretch.
+- A label or a box may have no width or height.

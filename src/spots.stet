@@ -12,8 +12,8 @@ pub data Spot { label: Size, placement: Placement }
 // A walk goes along a track from its cheapest step, in a direction that's 1 or -1.
 data Walk { track: Size, direction: Int, step: Int, cost: Int }
 
-// Returns up to `limit` spots, spaced out along the line. It returns none only if no step of any
-// track is free.
+// Returns up to `limit` spots, spaced out along the line. If any step of a track is free, it finds
+// at least one, unless that's beside a slanting segment and only fits by the luck of rounding.
 pub fn free_spots(board: Board, request: Request, limit: Size) -> List<Spot> {
   spots_clear_of(board, request, limit, rect => board.obstacle(request.label, rect))
 }
