@@ -67,6 +67,17 @@ test "a label is only keyed or reported when it has no free spot" (seed: u32) {
   }
 }
 
+test "no label moves or loses its place for a key" (seed: u32) {
+  var rng = random.new(seed)
+  diagram = crowded_diagram(edit rng)
+  with_keys = place(diagram, Options { key_size: 4 })
+  for at, outcome in place(diagram, Options { key_size: 1_000_000 }).outcomes {
+    if outcome is :placed(_) or with_keys.outcomes[at] is :placed(_) {
+      expect with_keys.outcomes[at] == outcome
+    }
+  }
+}
+
 test "sizes and coordinates from the whole range follow every rule" (
   boxes: List<Rect>,
   paths: [(Point, Point, Point); 3],
