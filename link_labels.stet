@@ -8,7 +8,6 @@ import ./src/board { Board }
 import ./src/diagram
 import ./src/geometry
 import ./src/keys
-import ./src/route { Route }
 import ./src/rules
 import ./src/scene { Scene }
 import ./src/spots { Request }
@@ -48,7 +47,7 @@ pub fn place(drawing: Diagram, options: Options = Options {}) -> Layout fails Pr
     every at, label in drawing.labels {
       if rect_of(result.outcomes[at]) is some(rect) {
         rules.belongs_to_line(rect, label.line, drawing.lines, options)
-          and rules.is_in_its_half(rect, label, Route.of(drawing.lines[label.line]), options)
+          and rules.is_in_its_half(rect, label, drawing.lines[label.line], options)
           and every box in drawing.boxes { rules.are_apart(rect, box, options.padding) }
       }
     }

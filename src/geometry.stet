@@ -11,6 +11,8 @@ pub type Position = Int where -500_000_000 <= it <= 500_000_000
 // A distance that's the sum of a few Lengths.
 pub type Distance = Int where 0 <= it <= 500_000_000
 
+pub const million = 1_000_000
+
 pub data Point { x: Coordinate, y: Coordinate }
 
 // x and y are the top left corner.
@@ -86,6 +88,21 @@ pub fn Bounds.shared_with(self, other: Bounds) -> Bounds {
 
 pub fn Segment.length(self) -> F64 { F64(@to.x - @from.x).hypot(F64(@to.y - @from.y)) }
 
+// The length in millionths of a unit, rounded down. Unlike floats, these add up exactly.
+pub fn Segment.millionths(self) -> i128 {
+  claim result == @true_length()
+
+  (across, down) = (@to.x - @from.x, @to.y - @from.y)
+  squared = i128(across * across + down * down) * million * million
+
+  // The float is off by one at most.
+  var root = i128((@length() * F64(million)).to_int(0, 1 << 49) else panic("a length is in range"))
+  while root * root > squared { root -= 1 }
+  while (root + 1) * (root + 1) <= squared { root += 1 }
+  proof root_is_unique(root, squared)
+  root
+}
+
 // Whether one point of the segment is less than `distance` from the rectangle.
 pub fn Segment.is_near_at(self, at: Fraction, rect: Rect, distance: Distance) -> Bool {
   claim if result { @comes_within(rect, distance) } by {
@@ -139,6 +156,22 @@ fn is_beyond(segment: Segment, rect: Rect, distance: Distance, direction: Direct
   proof gap_keeps_away(segment, rect, distance, direction.x, direction.y, corner_x, corner_y, gap)
   squared_length = direction.x * direction.x + direction.y * direction.y
   gap > 0 and i128(gap) * gap >= i128(distance * distance) * squared_length
+}
+
+// What the claims mean by a length. It's in millionths of a unit.
+pub spec fn Segment.true_length(self) -> Int {
+  claim result >= 0 and (result == 0) == (@from == @to)
+
+  (across, down) = (@to.x - @from.x, @to.y - @from.y)
+  square_root((across * across + down * down) * 1_000_000_000_000)
+}
+
+spec fn square_root(n: Int) -> Int {
+  claim result >= 0 and (n < 0 or result * result <= n < (result + 1) * (result + 1))
+
+  if n <= 0 { return 0 }
+  odd = 2 * square_root(n / 4) + 1
+  if odd * odd <= n { odd } else { odd - 1 }
 }
 
 // What the claims mean by "near". A Share picks a point of a segment, as finely as you like.

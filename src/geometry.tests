@@ -64,3 +64,10 @@ test "distances agree with walking along the segment" (
     expect least < F64(distance) + 0.05
   }
 }
+
+test "a length is rounded down to a millionth" {
+  expect segment(0, 0, 3, -4).millionths() == 5_000_000
+  expect segment(0, 0, 1, 1).millionths() == 1_414_213
+  expect segment(-100_000_000, -100_000_000, 100_000_000, 100_000_000).millionths()
+    == 282_842_712_474_619
+}

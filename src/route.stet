@@ -1,13 +1,15 @@
 // A line that has been measured and halved.
 import ./diagram { Line, Role }
 import ./geometry { Coordinate, Point, Segment }
+import ./rules { Midpoint }
 
-// `starts` says how far along the line each segment begins. The halves meet at the point with whole
-// coordinates that's nearest to the midpoint, so they stray less than a unit from the true halves.
+// `starts` says how far along the line each segment begins, and like `length` it's in millionths of
+// a unit. The halves meet at the point with whole coordinates that's nearest to halfway.
 pub data Route {
   segments: List<Segment>,
-  starts: List<F64>,
-  length: F64,
+  starts: List<i128>,
+  length: i128,
+  midpoint: Midpoint,
   first_half: List<Segment>,
   second_half: List<Segment>,
 }
@@ -22,24 +24,32 @@ pub fn Route.of(line: Line) -> Route {
     to: line.points[i + 1],
   })
 
-  var starts = List<F64>(), length = 0.0
-  for segment in segments {
+  var starts = List<i128>(), length: i128 = 0
+  for at, segment in segments {
+    invariant starts.size == at and length == rules.length_to(line, at)
+    invariant every i, start in starts { start == rules.length_to(line, i) }
+
     starts.push(length)
-    length += segment.length()
+    length += segment.millionths()
   }
 
-  cut = starts.find_last_where(start => start <= length / 2.0) else panic("the first start is 0")
-  midpoint = point_along(segments[cut], length / 2.0 - starts[cut])
-  first_half = segments[..cut] + [Segment { ..segments[cut], to: midpoint }]
-  second_half = [Segment { ..segments[cut], from: midpoint }] + segments[cut + 1..]
-  Route { segments, starts, length, first_half, second_half }
+  cut = starts.find_last_where(start => 2 * start <= length) else panic("the first start is 0")
+  point = point_along(segments[cut], length - 2 * starts[cut])
+  Route {
+    segments,
+    starts,
+    length,
+    midpoint: Midpoint { segment: cut, point },
+    first_half: segments[..cut] + [Segment { ..segments[cut], to: point }],
+    second_half: [Segment { ..segments[cut], from: point }] + segments[cut + 1..],
+  }
 }
 
 // The point that a label would like to be near.
 pub fn Route.home(self, role: Role) -> Point {
   match role {
     :start => @segments[0].from
-    :middle => @second_half[0].from
+    :middle => @midpoint.point
     :end => @segments[@segments.size - 1].to
   }
 }
@@ -54,21 +64,28 @@ pub fn Route.wrong_half(self, role: Role) -> [Segment] {
 }
 
 pub spec fn Route.follows(self, line: Line) -> Bool {
-  @segments.size == line.points.size - 1 and every at, segment in @segments {
-    segment == Segment { from: line.points[at], to: line.points[at + 1] }
-  }
+  @segments.size == line.points.size - 1
+    and (every at, segment in @segments { segment == rules.segment_of(line, at) })
+    and @starts.size == @segments.size
+    and (every at, start in @starts { start == rules.length_to(line, at) })
+    and @length == rules.length_of(line)
+    and rules.is_midpoint(line, @midpoint)
+    and @first_half == rules.first_half(line, @midpoint)
+    and @second_half == rules.second_half(line, @midpoint)
 }
 
-fn point_along(segment: Segment, distance: F64) -> Point {
-  if segment.from == segment.to { return segment.from }
-  share = distance / segment.length()
+// The distance is doubled, so that half of a line's length is a whole number.
+fn point_along(segment: Segment, twice_distance: i128) -> Point {
+  claim rules.is_nearest_to(result, segment, twice_distance)
+
+  length = segment.millionths()
+  if length == 0 { return segment.from }
   Point {
-    x: between(segment.from.x, segment.to.x, share),
-    y: between(segment.from.y, segment.to.y, share),
+    x: between(segment.from.x, segment.to.x, twice_distance, length),
+    y: between(segment.from.y, segment.to.y, twice_distance, length),
   }
 }
 
-fn between(from: Coordinate, to: Coordinate, share: F64) -> Coordinate {
-  exact = F64(from) + F64(to - from) * share
-  exact.round().to_int(min(from, to), max(from, to)) else panic("the share is from 0 to 1")
+fn between(from: Coordinate, to: Coordinate, twice_distance: i128, length: i128) -> Coordinate {
+  from + Int((twice_distance * (to - from) + length).floor_div(2 * length))
 }

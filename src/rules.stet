@@ -1,8 +1,7 @@
 // The rules for where a label may be, as the claims state them. None of this is compiled, and it
 // mustn't be merged with the code in board.stet, which it's there to check.
-import ./diagram { Label, Line, Options }
-import ./geometry { Rect, Segment }
-import ./route { Route }
+import ./diagram { Label, Line, Options, Role }
+import ./geometry { Point, Rect, Segment }
 
 // A label is from `gap` to `gap + 2` away from its own line, and every other line is farther off
 // than that by the clearance.
@@ -38,13 +37,71 @@ pub proof fn no_line_is_mistaken(rect: Rect, own: Size, lines: [Line], options: 
   }
 }
 
-// A start or end label is at least a unit farther from the other half than its line can be.
-pub spec fn is_in_its_half(rect: Rect, label: Label, route: Route, options: Options) -> Bool {
-  match label.role {
-    :start => every segment in route.second_half { not segment.comes_within(rect, options.gap + 3) }
-    :middle => true
-    :end => every segment in route.first_half { not segment.comes_within(rect, options.gap + 3) }
+// A start or end label is at least `gap + 3` from the other half, which is a unit farther than its
+// own line can be.
+pub spec fn is_in_its_half(rect: Rect, label: Label, line: Line, options: Options) -> Bool {
+  any midpoint: Midpoint {
+    is_midpoint(line, midpoint) and every segment in wrong_half(line, midpoint, label.role) {
+      not segment.comes_within(rect, options.gap + 3)
+    }
   }
+}
+
+// Where a line is cut in two, and which of its segments is cut.
+pub data Midpoint { segment: Size, point: Point }
+
+// Halfway by length, rounded to whole coordinates. A line of no length is cut at its end.
+pub spec fn is_midpoint(line: Line, midpoint: Midpoint) -> Bool {
+  (at, length) = (midpoint.segment, length_of(line))
+  at < line.points.size - 1
+    and 2 * length_to(line, at) <= length
+    and (length < 2 * length_to(line, at + 1) or at == line.points.size - 2)
+    and is_nearest_to(midpoint.point, segment_of(line, at), length - 2 * length_to(line, at))
+}
+
+// Whether a point is what you get by going some way along a segment and rounding. A half rounds up.
+pub spec fn is_nearest_to(point: Point, segment: Segment, twice_distance: Int) -> Bool {
+  (from, to, length) = (segment.from, segment.to, segment.true_length())
+  if length == 0 { return point == from }
+  -length < 2 * length * (point.x - from.x) - twice_distance * (to.x - from.x) <= length
+    and -length < 2 * length * (point.y - from.y) - twice_distance * (to.y - from.y) <= length
+}
+
+pub spec fn wrong_half(line: Line, midpoint: Midpoint, role: Role) -> [Segment] {
+  match role {
+    :start => second_half(line, midpoint)
+    :middle => []
+    :end => first_half(line, midpoint)
+  }
+}
+
+pub spec fn first_half(line: Line, midpoint: Midpoint) -> [Segment] {
+  range_list(0, midpoint.segment).map(at => segment_of(line, at))
+    + [Segment { ..segment_of(line, midpoint.segment), to: midpoint.point }]
+}
+
+pub spec fn second_half(line: Line, midpoint: Midpoint) -> [Segment] {
+  [Segment { ..segment_of(line, midpoint.segment), from: midpoint.point }]
+    + range_list(midpoint.segment + 1, line.points.size - 1).map(at => segment_of(line, at))
+}
+
+pub spec fn length_of(line: Line) -> Int { length_to(line, line.points.size - 1) }
+
+// How far along a line one of its points is, in millionths of a unit.
+pub spec fn length_to(line: Line, point: Int) -> Int {
+  claim result >= 0
+
+  if point <= 0 {
+    0
+  } else {
+    length_to(line, point - 1) + segment_of(line, point - 1).true_length()
+  }
+}
+
+// No claim depends on the answer for a segment that the line doesn't have.
+pub spec fn segment_of(line: Line, at: Int) -> Segment {
+  origin = Point { x: 0, y: 0 }
+  Segment { from: line.points.get(at) else origin, to: line.points.get(at + 1) else origin }
 }
 
 pub spec fn are_apart(a: Rect, b: Rect, padding: Int) -> Bool {
@@ -55,7 +112,5 @@ pub spec fn are_apart(a: Rect, b: Rect, padding: Int) -> Bool {
 }
 
 pub spec fn comes_within(line: Line, rect: Rect, distance: Int) -> Bool {
-  any at in 0..line.points.size - 1 {
-    Segment { from: line.points[at], to: line.points[at + 1] }.comes_within(rect, distance)
-  }
+  any at in 0..line.points.size - 1 { segment_of(line, at).comes_within(rect, distance) }
 }

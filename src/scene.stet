@@ -42,7 +42,6 @@ pub fn Scene.new(diagram: Diagram, options: Options) -> Scene {
   require diagram.problem() is none
 
   claim result.diagram == diagram and result.options == options
-  claim every at, line in diagram.lines { identical(result.routes[at], Route.of(line)) }
 
   routes = diagram.lines.map(Route.of)
   var strokes = List<Stroke>()
@@ -131,7 +130,7 @@ fn Scene.distance_to_keep(self, label: Label, stroke: Stroke) -> Distance {
 
 fn Scene.wrong_half_in_way(self, label: Label, rect: Rect) -> Obstacle? {
   claim if result is none {
-    rules.is_in_its_half(rect, label, @routes[label.line], @options)
+    rules.is_in_its_half(rect, label, @diagram.lines[label.line], @options)
   }
 
   distance = @options.reach() + 1  // The extra unit allows for the rounded midpoint.
@@ -144,6 +143,6 @@ pub spec fn Scene.allows(self, label: Label, rect: Rect) -> Bool {
   opaque
   0 <= label.line < @routes.size
     and rules.belongs_to_line(rect, label.line, @diagram.lines, @options)
-    and rules.is_in_its_half(rect, label, @routes[label.line], @options)
+    and rules.is_in_its_half(rect, label, @diagram.lines[label.line], @options)
     and every box in @diagram.boxes { rules.are_apart(rect, box, @options.padding) }
 }

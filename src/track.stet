@@ -1,7 +1,7 @@
 // The positions that a label takes as it slides along one side of one segment, and what each costs.
 import ./board { Placement }
 import ./diagram { Role }
-import ./geometry { Distance, Fraction, Length, Point, Position, Rect }
+import ./geometry { Distance, Fraction, Length, Point, Position, Rect, million }
 import ./route { Route }
 import ./scene { Anchor }
 
@@ -42,9 +42,9 @@ pub fn tracks_beside(route: Route, role: Role, shape: Shape, gap: Length) -> Lis
   var tracks = List<Track>()
   for at, segment in route.segments {
     is_in_part = match role {
-      :start => route.starts[at] < route.length / 2.0
+      :start => at <= route.midpoint.segment
       :middle => true
-      :end => route.starts[at] + segment.length() > route.length / 2.0
+      :end => at >= route.midpoint.segment
     }
 
     if segment.from == segment.to or not is_in_part { continue }
@@ -68,8 +68,8 @@ fn Track.new(route: Route, at: Size, side: F64, role: Role, shape: Shape, gap: L
   // How far along the line the label's center belongs, and how far that's ahead of where it faces.
   wanted = match role {
     :start => extent / 2.0
-    :middle => route.length / 2.0
-    :end => route.length - extent / 2.0
+    :middle => in_units(route.length) / 2.0
+    :end => in_units(route.length) - extent / 2.0
   }
 
   lead = (sign(outward.x) * across + sign(outward.y) * down) / 2.0
@@ -78,8 +78,8 @@ fn Track.new(route: Route, at: Size, side: F64, role: Role, shape: Shape, gap: L
   is_slanting = span.x != 0.0 and span.y != 0.0
   overrun = if is_slanting { 0 } else { whole(extent) / 2 }
   Track {
-    first: if route.starts[at] > 0.0 { -overrun } else { 0 },
-    last: steps + if route.starts[at] + length < route.length { overrun } else { 0 },
+    first: if route.starts[at] > 0 { -overrun } else { 0 },
+    last: steps + if route.starts[at] + segment.millionths() < route.length { overrun } else { 0 },
     extent: whole(extent),
     overrun,
     segment: at,
@@ -89,7 +89,7 @@ fn Track.new(route: Route, at: Size, side: F64, role: Role, shape: Shape, gap: L
     outward,
     gap: F64(gap) + if is_slanting { float_error } else { 0.0 },
     shape,
-    ideal: whole(((wanted - lead - route.starts[at]) * F64(steps) / length).round()),
+    ideal: whole(((wanted - lead - in_units(route.starts[at])) * F64(steps) / length).round()),
   }
 }
 
@@ -130,6 +130,8 @@ fn low_edge(facing: F64, outward: F64, size: Length) -> Position {
     whole(facing) - size / 2
   }
 }
+
+fn in_units(millionths: i128) -> F64 { F64(millionths) / F64(million) }
 
 fn sign(x: F64) -> F64 { F64(Int(x > 0.0) - Int(x < 0.0)) }
 

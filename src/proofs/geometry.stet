@@ -95,3 +95,8 @@ proof fn projection_is_shorter(
   prove dot * dot + cross * cross == norm * (a * a + b * b)  // Lagrange's identity.
   mul_monotonic(distance * distance * norm, gap * gap, scale * scale)
 }
+
+proof fn root_is_unique(root: Int, n: Int) {
+  require root >= 0, root * root <= n < (root + 1) * (root + 1)
+  claim root == square_root(n)
+}
