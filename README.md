@@ -85,7 +85,8 @@ It's proved that in every layout that `place` returns:
   line touches it. That's measured from its rectangle to every point of the lines.
 - It's at least the padding away from every box, and from every other label and key.
 - One for a start or an end is nearer to its line than to the wrong half of it, by more than a unit.
-  Halving a line, to within a unit, is only tested.
+  The halves meet at the whole point that's nearest to halfway, with each segment's length measured
+  to a millionth of a unit. Without that rounding of the midpoint, it's still nearer to its own half.
 - Every label is placed, keyed or reported, exactly once, and keys and the legend lead to each other.
 
 These rules are checked on every call, as each label is put down, and the proof is that the checks

@@ -183,7 +183,7 @@ pub spec fn Segment.comes_within(self, rect: Rect, distance: Int) -> Bool {
   any share: Share { is_near(self, share, rect, distance) }
 }
 
-spec fn is_near(segment: Segment, share: Share, rect: Rect, distance: Int) -> Bool {
+pub spec fn is_near(segment: Segment, share: Share, rect: Rect, distance: Int) -> Bool {
   across = shortfall(segment.from.x, segment.to.x, share, rect.x, rect.x + rect.width)
   down = shortfall(segment.from.y, segment.to.y, share, rect.y, rect.y + rect.height)
   limit = distance * share.whole

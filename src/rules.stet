@@ -1,7 +1,9 @@
 // The rules for where a label may be, as the claims state them. None of this is compiled, and it
 // mustn't be merged with the code in board.stet, which it's there to check.
+part proofs/rules
+
 import ./diagram { Label, Line, Options, Role }
-import ./geometry { Point, Rect, Segment }
+import ./geometry { Point, Rect, Segment, Share, is_near }
 
 // A label is from `gap` to `gap + 2` away from its own line, and every other line is farther off
 // than that by the clearance.
@@ -44,6 +46,33 @@ pub spec fn is_in_its_half(rect: Rect, label: Label, line: Line, options: Option
     is_midpoint(line, midpoint) and every segment in wrong_half(line, midpoint, label.role) {
       not segment.comes_within(rect, options.gap + 3)
     }
+  }
+}
+
+// However the midpoint was rounded, a reader can't take a label for the other end's. Its line comes
+// within `gap + 2` of it, and no point that does so is on the wrong side of halfway.
+pub proof fn no_end_is_mistaken(rect: Rect, label: Label, line: Line, options: Options) {
+  require is_in_its_half(rect, label, line, options)
+
+  claim every at in 0..line.points.size - 1 {
+    every share: Share {
+      if is_near(segment_of(line, at), share, rect, options.gap + 2) {
+        is_on_side_of(label.role, line, at, share)
+      }
+    }
+  } by {
+    near_point_is_on_its_side(rect, label, line, options, at, share)
+  }
+}
+
+spec fn is_on_side_of(role: Role, line: Line, at: Int, share: Share) -> Bool {
+  // Both are multiplied by share.whole.
+  behind = length_to(line, at) * share.whole + segment_of(line, at).true_length() * share.part
+  ahead = length_of(line) * share.whole - behind
+  match role {
+    :start => behind <= ahead
+    :middle => true
+    :end => behind >= ahead
   }
 }
 

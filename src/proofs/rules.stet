@@ -1,0 +1,72 @@
+part of rules
+
+proof fn length_grows(line: Line, from: Int, to: Int) {
+  require from <= to
+  decreases to - from
+  claim length_to(line, from) <= length_to(line, to)
+
+  if from < to { length_grows(line, from, to - 1) }
+}
+
+proof fn near_point_is_on_its_side(
+  rect: Rect,
+  label: Label,
+  line: Line,
+  options: Options,
+  at: Int,
+  share: Share,
+) {
+  require is_in_its_half(rect, label, line, options), 0 <= at < line.points.size - 1
+  require is_near(segment_of(line, at), share, rect, options.gap + 2)
+  claim is_on_side_of(label.role, line, at, share)
+
+  prove every midpoint: Midpoint {
+    if is_midpoint(line, midpoint) and not is_on_side_of(label.role, line, at, share) {
+      any segment in wrong_half(line, midpoint, label.role) {
+        segment.comes_within(rect, options.gap + 3)
+      }
+    }
+  } by {
+    (cut, segment) = (midpoint.segment, segment_of(line, at))
+    length = segment.true_length()
+    mul_monotonic(share.part, share.whole, length)
+    mul_nonnegative(share.part, length)
+    geometry.near_point_is_enough(segment, share, rect, options.gap + 3)
+    if at < cut {
+      length_grows(line, at + 1, cut)
+      mul_monotonic(2 * (length_to(line, at) + length), length_of(line), share.whole)
+      prove label.role == :end
+      prove first_half(line, midpoint)[at] == segment
+    } else if at > cut {
+      length_grows(line, cut + 1, at)
+      mul_monotonic(length_of(line), 2 * length_to(line, at), share.whole)
+      prove label.role == :start
+      prove second_half(line, midpoint)[at - cut] == segment
+    } else {
+      twice_distance = length_of(line) - 2 * length_to(line, at)
+      prove 0 <= twice_distance <= 2 * length
+      prove length > 0
+      if label.role == :start {
+        geometry.cut_rest_is_near(
+          segment,
+          midpoint.point,
+          Share { part: twice_distance, whole: 2 * length },
+          share,
+          rect,
+          options.gap + 2,
+        )
+        prove second_half(line, midpoint)[0] == Segment { ..segment, from: midpoint.point }
+      } else {
+        geometry.cut_start_is_near(
+          segment,
+          midpoint.point,
+          Share { part: twice_distance, whole: 2 * length },
+          share,
+          rect,
+          options.gap + 2,
+        )
+        prove first_half(line, midpoint)[at] == Segment { ..segment, to: midpoint.point }
+      }
+    }
+  }
+}
