@@ -5,18 +5,26 @@
   its center, since a reader sees the white space between a label and a line.
 - **When is a label "in the proper half"?** The line is halved by its length. The whole label has to
   be nearer to its own half than to the other, so one that reaches past the midpoint is refused.
+- **How much nearer is near enough?** The other half has to be at least `gap + 3` away, on every
+  line. Two of those units allow for rounding the label's position, and one for rounding the
+  midpoint. A level line could do with less, and would then place a few labels that are now keyed,
+  such as one that's 3 from its line and 5.8 from the other half. The safer limit was kept.
 - **Is a middle label confined too?** No. It goes as near to the midpoint as it can, but anywhere
   along its line is better than a key.
 - **What's the difference between "keyed" and "reported"?** A label with no room gets a key, and is
   listed under its number. If even the key has no room, the label is reported as unplaced.
 
 ## Rules that must always hold
-1. My label is nearer to its own line than to any other.
+1. My label is nearer to its own line than to any other. It's less than `gap + 2` from its own, and
+   at least `gap + 2 + clearance` from the rest.
 2. My label covers no box and no other label, and no line runs through it.
-3. A label for the start or the end of my line is in that half of it.
+3. A label for the start or the end of my line is in that half of it, and at least `gap + 3` from
+   the other half. The halves meet at the whole point nearest to halfway, and a tie rounds up.
+   Each segment is measured to a millionth of a unit.
 4. Every label of mine is placed, keyed or reported, exactly once.
 5. A key follows the same rules as a label, and its number leads to that label alone.
-6. A label isn't keyed or reported while there's a free spot for it beside its line.
+6. A label isn't keyed or reported while there's a free spot for it beside its line. A spot is
+   free if it meets rules 1 to 3 and the padding, with nothing to spare.
 
 ## Other rules that a user would notice
 - A label prefers the place that it's meant for, then not to stick out past a bend, and it strays by

@@ -66,6 +66,9 @@ Pass `Options { … }` as a second argument to change these:
 | `key_size` | 12 | The height of a key, and its width with one digit. |
 | `digit_width` | 6 | What each further digit adds to a key's width. |
 
+A start or end label also stays at least `gap + 3` from the other half of its line. So beside a level
+line, with the default gap, it stops 6 short of the midpoint.
+
 ## How it works
 
 Each label slides along both sides of its line, and skips the spots that are blocked or ambiguous.

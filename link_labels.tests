@@ -48,6 +48,40 @@ test "many labels can share a line" {
   expect not place(crowd).outcomes.has(:unplaced)
 }
 
+test "a start or end label is placed exactly when it can be `gap + 3` from the other half" {
+  // The label stops 5 or 6 short of the midpoint, which is 5.83 or 6.71 from its corner.
+  (length, role, expected) = each<(Int, Role, Rect?)>(
+    (70, :start, none),
+    (71, :start, rect(2, -16, 28, 13)),
+    (71, :end, none),
+    (72, :start, rect(2, -16, 28, 13)),
+    (72, :end, rect(42, -16, 28, 13)),
+  )
+
+  layout = place(Diagram {
+    boxes: [rect(-80, -30, 80, 60), rect(length, -30, 80, 60)],
+    lines: [line([(0, 0), (length, 0)])],
+    labels: [label(0, role, 28, 13)],
+  })
+
+  if expected is some(spot) {
+    expect layout.outcomes == [:placed(spot)]
+  } else {
+    expect layout.legend == [0]
+  }
+}
+
+test "a label is placed exactly when it can be `gap + 2 + clearance` from another line" {
+  apart = each(21, 22)
+  layout = place(Diagram {
+    boxes: [rect(-100, -50, 400, 50)],
+    lines: [line([(0, 0), (200, 0)]), line([(-100, apart), (300, apart)])],
+    labels: [label(0)],
+  })
+
+  expect layout.outcomes == [if apart == 22 { :placed(rect(80, 3, 40, 10)) } else { :unplaced }]
+}
+
 // A level line with walls on both sides, each `room` away from it.
 fn corridor(room: Int, length: Int, labels: [Label]) -> Diagram {
   Diagram {

@@ -1,5 +1,5 @@
-// The rules, written from the spec in plain floating point. It calls none of the package's code.
-import link_labels { Diagram, Label, Layout, Line, Options, Outcome, Rect, Role }
+// The rules, written from the spec as plainly as can be. It calls none of the package's code.
+import link_labels { Diagram, Label, Layout, Line, Options, Outcome, Point, Rect, Role }
 
 data Dot { x: F64, y: F64 }
 
@@ -31,16 +31,13 @@ pub fn fault(diagram: Diagram, options: Options, layout: Layout) -> Text? {
 
     if not is_accounted_for { return "label {at} isn't accounted for exactly once" }
     rect = rect_of(layout.outcomes[at]) else continue
-    if place_fault(diagram, options, layout, at, rect, 0.0) is some(text) {
-      return "label {at} {text}"
-    }
+    if place_fault(diagram, options, layout, at, rect) is some(text) { return "label {at} {text}" }
   }
 
   none
 }
 
-// A place of some size that a label could still take, beside a level or upright segment. It asks
-// for a few units more room than the rules do, since the package needs those for rounding.
+// A place of some size that a label could still take, beside a level or upright segment.
 pub fn missed_spot(
   diagram: Diagram,
   options: Options,
@@ -64,7 +61,7 @@ pub fn missed_spot(
 
       for (left, top) in corners {
         rect = Rect { x: left, y: top, width, height }
-        if place_fault(diagram, options, layout, at, rect, 4.0) is none { return rect }
+        if place_fault(diagram, options, layout, at, rect) is none { return rect }
       }
     }
   }
@@ -72,14 +69,7 @@ pub fn missed_spot(
   none
 }
 
-fn place_fault(
-  diagram: Diagram,
-  options: Options,
-  layout: Layout,
-  at: Size,
-  rect: Rect,
-  spare: F64,
-) -> Str? {
+fn place_fault(diagram: Diagram, options: Options, layout: Layout, at: Size, rect: Rect) -> Str? {
   if diagram.boxes.any(box => are_close(rect, box, options.padding)) { return "covers a box" }
   for other, outcome in layout.outcomes {
     if other != at and rect_of(outcome) is some(taken) and are_close(rect, taken, options.padding) {
@@ -94,19 +84,26 @@ fn place_fault(
   }
 
   for other, line in diagram.lines {
-    if other != label.line and distance(rect, dots(line)) <= own + F64(options.clearance) + spare {
+    if other != label.line and is_within(rect, dots(line), options.gap + 2 + options.clearance) {
       return "is too near another line"
     }
   }
 
+  // The limit is measured from the rounded midpoint, but a reader goes by the true one.
   path = dots(diagram.lines[label.line])
-  wrong_half = match label.role {
-    :start => first_half(path.reversed())
+  (first, second) = rounded_halves(diagram.lines[label.line])
+  (true_half, rounded_half) = match label.role {
+    :start => (first_half(path.reversed()), second)
     :middle => return none
-    :end => first_half(path)
+    :end => (first_half(path), first)
   }
 
-  if distance(rect, wrong_half) <= own + spare { "is in the wrong half" } else { none }
+  is_too_near = distance(rect, true_half) <= own or is_within(rect, rounded_half, options.gap + 3)
+  if is_too_near { "is in the wrong half" } else { none }
+}
+
+fn is_within(rect: Rect, path: [Dot], limit: Int) -> Bool {
+  distance(rect, path) < F64(limit) - tolerance
 }
 
 fn are_close(a: Rect, b: Rect, padding: Int) -> Bool {
@@ -137,6 +134,39 @@ fn first_half(path: [Dot]) -> List<Dot> {
   }
 
   path
+}
+
+// This is in whole numbers, since a float can't tell which way a near tie rounds.
+fn rounded_halves(line: Line) -> (List<Dot>, List<Dot>) {
+  lengths =
+    List.filled_by(line.points.size - 1, i => millionths(line.points[i], line.points[i + 1]))
+  var twice_left = lengths.sum()
+  for i, length in lengths {
+    if twice_left < 2 * length {
+      (a, b, path) = (line.points[i], line.points[i + 1], dots(line))
+      midpoint = Dot {
+        x: F64((twice_left * (b.x - a.x) + length).floor_div(2 * length) + a.x),
+        y: F64((twice_left * (b.y - a.y) + length).floor_div(2 * length) + a.y),
+      }
+
+      return (path[..i + 1] + [midpoint], [midpoint] + path[i + 1..])
+    }
+
+    twice_left -= 2 * length
+  }
+
+  (dots(line), dots(line))
+}
+
+fn millionths(a: Point, b: Point) -> i128 {
+  squared = i128((b.x - a.x).pow(2) + (b.y - a.y).pow(2)) * 1_000_000_000_000
+  var root: i128 = 0
+  for bit in reverse 0..50 {
+    guess = root + (1 << bit)
+    if guess * guess <= squared { root = guess }
+  }
+
+  root
 }
 
 // The distance to a rectangle falls and then rises along a segment, so a ternary search finds it.

@@ -93,6 +93,14 @@ test "sizes and coordinates from the whole range follow every rule" (
   expect model.fault(diagram, options, place(diagram, options)) is none
 }
 
+test "a midpoint within a millionth of a tie follows every rule" {
+  points = [Point { x: 0, y: 0 }, Point { x: -1, y: 0 }, Point { x: 0, y: -393_214 }]
+  label = Label { line: 0, role: :start, width: 0, height: 196_605 }
+  diagram = Diagram { lines: [Line { points }], labels: [label] }
+  options = Options { gap: 1 }
+  expect model.fault(diagram, options, place(diagram, options)) is none
+}
+
 test "the model notices each kind of fault" {
   lines = [0, 30].map(y => Line { points: [Point { x: 0, y }, Point { x: 200, y }] })
   label = Label { line: 0, role: :start, width: 20, height: 20 }
@@ -108,6 +116,7 @@ test "the model notices each kind of fault" {
     (70, -40, "isn't beside its line"),
     (70, 3, "is too near another line"),
     (85, -23, "is in the wrong half"),
+    (75, -23, "is in the wrong half"),
   )
 
   var layout = place(diagram)
