@@ -90,6 +90,7 @@ It's proved that in every layout that `place` returns:
 - One for a start or an end is nearer to its line than to the wrong half of it, by more than a unit.
   The halves meet at the whole point that's nearest to halfway, with each segment's length measured
   to a millionth of a unit. Without that rounding of the midpoint, it's still nearer to its own half.
+- A placed rectangle has its label's size, and a key has the size for its number.
 - Every label is placed, keyed or reported, exactly once, and keys and the legend lead to each other.
 
 These rules are checked on every call, as each label is put down, and the proof is that the checks
@@ -98,7 +99,6 @@ also proved that `place` fails exactly for the two problems above.
 
 These are only tested, mostly on random diagrams against a plain model:
 
-- A placed rectangle has its label's size, and a key has the size for its number.
 - A label is keyed or reported only if no spot is free. The model searches for missed spots beside
   level and upright segments, and not beside slanting ones.
 - The matching is the cheapest, and labels land near the places that they're meant for.

@@ -10,8 +10,6 @@ import ./src/geometry
 import ./src/keys
 import ./src/rules
 import ./src/scene { Scene }
-import ./src/spots { Request }
-import ./src/track { Shape }
 
 pub type Coordinate = geometry.Coordinate
 pub type Position = geometry.Position
@@ -42,6 +40,10 @@ pub fn place(drawing: Diagram, options: Options = Options {}) -> Layout fails Pr
     == (drawing.lines.any(line => line.points.size < 2)
       or drawing.labels.any(label => label.line < 0 or label.line >= drawing.lines.size))
   claim if succeeds { accounts_for_each_label(result, drawing.labels.size) }
+  claim if succeeds {
+    every at, label in drawing.labels { has_its_size(result.outcomes[at], label, options) }
+  }
+
   claim if succeeds { nothing_overlaps(result, options.padding) }
   claim if succeeds {
     every at, label in drawing.labels {
@@ -56,14 +58,7 @@ pub fn place(drawing: Diagram, options: Options = Options {}) -> Layout fails Pr
   if drawing.problem() is some(problem) { fail problem }
 
   var board = Board.new(Scene.new(drawing, options))
-  requests = List.filled_by(drawing.labels.size, at => {
-    Request {
-      label: at,
-      shape: Shape { width: drawing.labels[at].width, height: drawing.labels[at].height },
-    }
-  })
-
-  arrange.arrange(edit board, requests)
+  arrange.arrange(edit board, board.missing_labels())
   legend = keys.add_keys(edit board)
   layout_of(board, legend)
 }
@@ -71,6 +66,7 @@ pub fn place(drawing: Diagram, options: Options = Options {}) -> Layout fails Pr
 fn layout_of(board: Board, legend: [Size]) -> Layout {
   claim accounts_for_each_label(result, board.placements.size)
   claim every at, placement in board.placements { rect_of(result.outcomes[at]) == placement?.rect }
+  claim result.legend == legend
 
   var outcomes = board.placements.map(placement => {
     if placement is some(found) { Outcome.placed(found.rect) } else { Outcome.unplaced }
@@ -96,6 +92,14 @@ spec fn rect_of(outcome: Outcome) -> Rect? {
     :placed(rect) => rect
     :keyed(key) => key.rect
     :unplaced => none
+  }
+}
+
+spec fn has_its_size(outcome: Outcome, label: Label, options: Options) -> Bool {
+  match outcome {
+    :placed(rect) => rect.width == label.width and rect.height == label.height
+    :keyed(key) => rules.fits_number(key.rect, key.number, options)
+    :unplaced => true
   }
 }
 

@@ -3,83 +3,131 @@ import ./board { Board, Placement }
 import ./geometry { Length }
 import ./groups { group_conflicts }
 import ./matching { Offer, cheapest_matching }
-import ./spots { Request, Spot, free_spots, possible_spots }
+import ./spots { Spot, free_spots, possible_spots }
 
 // How many spots a label asks for at first. That's plenty unless many labels share a line.
 const first_limit = 8
 
-// Puts as many of the labels on the board as it can. Those that were there already don't move.
-pub fn arrange(edit board: Board, requests: [Request]) {
-  _ = fill(edit board, requests)
+// Puts as many of the labels on the board as it can. The others don't move.
+pub fn arrange(edit board: Board, labels: [Size]) {
+  claim board.only_moved(labels, old board)
 
-  movable = Map.of(requests, request => (request.label, request))
-  for request in requests {
-    if board.placements[request.label] is not none { continue }
-    for spot in possible_spots(board, request, first_limit) {
+  _ = fill(edit board, labels)
+
+  movable = Set.of(labels)
+  for label in labels {
+    if board.placements[label] is not none { continue }
+    for spot in possible_spots(board, label, first_limit) {
       if push_in(edit board, spot, movable) { break }
     }
   }
 
-  settle(edit board, requests)
+  settle(edit board, labels)
 
   // Moves may have opened new spots, and so may the settling that follows each round.
-  while fill(edit board, requests) > 0 {}
+  while fill(edit board, labels) > 0 {}
 }
 
 // Moves each label to a cheaper spot, if one is free. Matching only sees spots that are some way
 // apart, so this also closes the gaps that it leaves. The cheapest go first, to clear the way.
-fn settle(edit board: Board, requests: [Request]) {
-  var placed = requests.filter(request => board.placements[request.label] is not none)
-  placed.sort_by_int(request => board.placement(request.label).cost)
-  for request in placed {
-    cost = board.placement(request.label).cost
+fn settle(edit board: Board, labels: [Size]) {
+  claim board.only_moved(labels, old board)
+
+  var placed = labels.filter(label => board.placements[label] is not none)
+  placed.sort_by_int(label => board.placement(label).cost)
+  for label in placed {
+    cost = board.placement(label).cost
     if cost == 0 { continue }
-    best = free_spots(board, request, first_limit).min_by(spot => spot.placement.cost) else continue
-    if best.placement.cost < cost { board.put(request.label, best.placement) }
+    best = free_spots(board, label, first_limit).min_by(spot => spot.placement.cost) else continue
+    if best.placement.cost < cost { board.put(label, best.placement) }
   }
 }
 
 // Takes a spot if the labels in its way can all move elsewhere, and otherwise changes nothing.
-fn push_in(edit board: Board, spot: Spot, movable: Map<Size, Request>) -> Bool {
+fn push_in(edit board: Board, spot: Spot, movable: Set<Size>) -> Bool {
+  require movable.has(spot.label), board.placements[spot.label] is none
+
+  claim board.only_moved(movable.keys(), old board)
+  claim result or board.placements == old board.placements
+
   var displaced = List<(Size, Placement)>()
   while board.label_in_way(spot.label, spot.placement.rect) is some(other) {
+    invariant can_be_undone(board, old board, displaced, none)
+    invariant board.placements[spot.label] is none
+    invariant every (label, _) in displaced { board.placements[label] is none }
+
     displaced.push((other, board.placement(other)))
     board.remove(other)
   }
 
   board.put(spot.label, spot.placement)
   var moved = 0
-  for (label, _) in displaced {
-    request = movable.get(label) else break
-    [refuge] = free_spots(board, request, 1) else break
+  for at, (label, _) in displaced {
+    invariant can_be_undone(board, old board, displaced, spot.label)
+    invariant moved == at and every (done, _) in displaced[..at] { movable.has(done) }
+
+    if not movable.has(label) { break }
+    [refuge] = free_spots(board, label, 1) else break
     board.put(label, refuge.placement)
     moved += 1
   }
 
   if moved == displaced.size { return true }
   board.remove(spot.label)
-  for (label, _) in displaced { board.remove(label) }
-  for (label, was) in displaced { board.put(label, was) }
+  for (label, _) in displaced {
+    invariant can_be_undone(board, old board, displaced, none)
+
+    board.remove(label)
+  }
+
+  for at, (label, was) in displaced {
+    invariant can_be_undone(board, old board, displaced[at..], none)
+
+    board.put(label, was)
+  }
+
   false
+}
+
+// Putting the displaced labels back, and taking the newcomer off, would give the earlier board.
+spec fn can_be_undone(
+  board: Board,
+  before: Board,
+  displaced: [(Size, Placement)],
+  newcomer: Size?,
+) -> Bool {
+  identical(board.scene, before.scene)
+    and board.shapes == before.shapes
+    and (every (label, was) in displaced {
+      label < before.placements.size and before.placements[label] == was
+    })
+    and every label, placement in board.placements {
+      placement == before.placements[label]
+        or newcomer == label
+        or any (other, _) in displaced { other == label }
+    }
 }
 
 // Puts labels on the board in rounds, and returns how many. Grouping leaves some spots out, so
 // those that lose a round try again among the winners, and ask for more.
-fn fill(edit board: Board, requests: [Request]) -> Size {
-  var waiting = requests.filter(request => board.placements[request.label] is none)
+fn fill(edit board: Board, labels: [Size]) -> Size {
+  claim board.only_moved(labels, old board)
+
+  var waiting = labels.filter(label => board.placements[label] is none)
   var limit = first_limit, added = 0
   while not waiting.is_empty() {
-    spots = waiting.map(request => free_spots(board, request, limit))
+    invariant board.only_moved(labels, old board) and every label in waiting { labels.has(label) }
+
+    spots = waiting.map(label => free_spots(board, label, limit))
     winners = match_spots(spots, board.scene.options.padding)
+    prove every spot in winners { labels.has(spot.label) }
     for spot in winners { board.put(spot.label, spot.placement) }
     added += winners.size
     settle(edit board, waiting)
 
-    var losers = List<Request>()
-    for at, request in waiting {
-      if board.placements[request.label] is none and not spots[at].is_empty() {
-        losers.push(request)
-      }
+    var losers = List<Size>()
+    for at, label in waiting {
+      if board.placements[label] is none and not spots[at].is_empty() { losers.push(label) }
     }
 
     if losers.size == waiting.size {
@@ -95,10 +143,16 @@ fn fill(edit board: Board, requests: [Request]) -> Size {
 
 // Takes each label's spots, and chooses at most one of them, so that no two conflict.
 fn match_spots(spots: [List<Spot>], padding: Length) -> List<Spot> {
+  claim every spot in result { spots.any(row => row.has(spot)) }
+
   ranked = in_grouping_order(spots)
   var offers = List.filled(spots.size, List<Offer>())
   var offered = List.filled(spots.size, List<Spot>())
   for at, group in group_conflicts(ranked.map(entry => entry.spot.placement.rect), padding) {
+    invariant offered.size == spots.size and every row, choices in offered {
+      every spot in choices { spots[row].has(spot) }
+    }
+
     if group is some(name) {
       offers[ranked[at].row].push(Offer { group: name, cost: ranked[at].spot.placement.cost })
       offered[ranked[at].row].push(ranked[at].spot)
@@ -107,6 +161,8 @@ fn match_spots(spots: [List<Spot>], padding: Length) -> List<Spot> {
 
   var chosen = List<Spot>()
   for row, choice in cheapest_matching(offers, ranked.size) {
+    invariant every spot in chosen { spots.any(choices => choices.has(spot)) }
+
     if choice is some(at) { chosen.push(offered[row][at]) }
   }
 
@@ -118,6 +174,8 @@ data Ranked { row: Size, rank: Size, spot: Spot }
 // Every label's best spot comes before any label's second best. Among equals the small ones go
 // first, since a large one would draw into its group several that could all have fitted.
 fn in_grouping_order(spots: [List<Spot>]) -> List<Ranked> {
+  claim every entry in result { entry.row < spots.size and spots[entry.row].has(entry.spot) }
+
   var ranked = List<Ranked>()
   for row, choices in spots {
     for rank, spot in choices.sorted_by(choice => choice.placement.cost) {

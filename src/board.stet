@@ -1,22 +1,26 @@
 // A scene and the labels that have been put on it so far. Every placement goes through `put`, so no
 // search can get past the rules.
 import ./diagram { Label }
-import ./geometry { Rect }
+import ./geometry { Rect, Shape }
 import ./index { Index }
 import ./rules
 import ./scene { Anchor, Obstacle, Scene }
 
 pub data Placement { rect: Rect, anchor: Anchor, cost: Int = 0 }
 
+// `shapes` has the size that each label is to be put down at, which is its own or its key's.
 pub type Board {
   pub readonly scene: Scene,
+  pub readonly shapes: List<Shape>,
   pub readonly placements: List<Placement?>,
   index: Index,
 }
   claim @placements.size == @scene.diagram.labels.size and @index.count() == @placements.size
+  claim @shapes.size == @placements.size
   claim every at, placement in @placements {
     if placement is some(placed) {
       @scene.allows(@scene.diagram.labels[at], placed.rect)
+        and placed.rect.shape() == @shapes[at]
         and @index.area_of(at) == placed.rect.bounds()
     }
   }
@@ -30,13 +34,15 @@ pub type Board {
 
 pub fn Board.new(take scene: Scene) -> Board {
   homes = scene.diagram.labels.map(label => scene.routes[label.line].home(label.role).bounds())
-  Board { scene, placements: List.filled(homes.size, none), index: Index.expecting(homes) }
+  shapes = scene.diagram.labels.map(label => Shape { width: label.width, height: label.height })
+  Board { scene, shapes, placements: List.filled(homes.size, none), index: Index.expecting(homes) }
 }
 
 // Puts a label, or its key, in a place that a search has found to be free. It may be a move.
 pub fn Board.put(edit self, label: Size, placement: Placement) {
   is_beside_line = @scene.is_beside_line(@label(label), placement.rect, placement.anchor)
-  if not is_beside_line or @obstacle(label, placement.rect) is not none {
+  has_its_size = placement.rect.shape() == @shapes[label]
+  if not is_beside_line or not has_its_size or @obstacle(label, placement.rect) is not none {
     panic("a search chose a place that breaks the rules")
   }
 
@@ -45,6 +51,13 @@ pub fn Board.put(edit self, label: Size, placement: Placement) {
 }
 
 pub fn Board.remove(edit self, label: Size) { @placements[label] = none }
+
+// Gives a new size to a label that isn't on the board.
+pub fn Board.resize(edit self, label: Size, shape: Shape) {
+  require @placements[label] is none
+
+  @shapes[label] = shape
+}
 
 pub fn Board.label(self, label: Size) -> Label { @scene.diagram.labels[label] }
 
@@ -89,4 +102,13 @@ pub fn Board.label_in_way(self, label: Size, rect: Rect) -> Size? {
   @index.find(rect.bounds(padding), found => {
     found != label and @placements[found] is some(placed) and placed.rect.crowds(rect, padding)
   })
+}
+
+// Whether all that differs from an earlier board is where some labels are.
+pub spec fn Board.only_moved(self, labels: [Size], before: Board) -> Bool {
+  identical(@scene, before.scene)
+    and @shapes == before.shapes
+    and every label, placement in @placements {
+      labels.has(label) or placement == before.placements[label]
+    }
 }

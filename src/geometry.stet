@@ -18,6 +18,9 @@ pub data Point { x: Coordinate, y: Coordinate }
 // x and y are the top left corner.
 pub data Rect { x: Position, y: Position, width: Length, height: Length }
 
+// The size of a label or a key.
+pub data Shape { width: Length, height: Length }
+
 pub data Segment { from: Point, to: Point }
 
 // How far along a segment a point is.
@@ -31,6 +34,8 @@ data Direction { x: Component, y: Component }
 
 pub fn Rect.right(self) -> Int { @x + @width }
 pub fn Rect.bottom(self) -> Int { @y + @height }
+
+internal fn Rect.shape(self) -> Shape { Shape { width: @width, height: @height } }
 
 // Rectangles that only touch don't overlap.
 pub fn Rect.overlaps(self, other: Rect) -> Bool { @crowds(other, 0) }

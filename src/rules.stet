@@ -133,6 +133,16 @@ pub spec fn segment_of(line: Line, at: Int) -> Segment {
   Segment { from: line.points.get(at) else origin, to: line.points.get(at + 1) else origin }
 }
 
+// A key is a square, and wider for each digit after the first.
+pub spec fn fits_number(rect: Rect, number: Int, options: Options) -> Bool {
+  rect.width == options.key_size + (digit_count(number) - 1) * options.digit_width
+    and rect.height == options.key_size
+}
+
+pub spec fn digit_count(number: Int) -> Int {
+  if number < 10 { 1 } else { 1 + digit_count(number / 10) }
+}
+
 pub spec fn are_apart(a: Rect, b: Rect, padding: Int) -> Bool {
   a.x + a.width + padding <= b.x
     or b.x + b.width + padding <= a.x

@@ -2,10 +2,7 @@
 import ./board { Board, Placement }
 import ./geometry { Rect }
 import ./scene { Obstacle }
-import ./track { Shape, Track, straying_cost, tracks_beside }
-
-// A label, or its key, that needs a place.
-pub data Request { label: Size, shape: Shape }
+import ./track { Track, straying_cost, tracks_beside }
 
 pub data Spot { label: Size, placement: Placement }
 
@@ -14,33 +11,24 @@ data Walk { track: Size, direction: Int, step: Int, cost: Int }
 
 // Returns up to `limit` spots, spaced out along the line. If any step of a track is free, it finds
 // at least one, unless that's beside a slanting segment and only fits by the luck of rounding.
-pub fn free_spots(board: Board, request: Request, limit: Size) -> List<Spot> {
-  spots_clear_of(board, request, limit, rect => board.obstacle(request.label, rect))
+pub fn free_spots(board: Board, label: Size, limit: Size) -> List<Spot> {
+  spots_clear_of(board, label, limit, rect => board.obstacle(label, rect))
 }
 
 // The spots that would be free if there were no other labels.
-pub fn possible_spots(board: Board, request: Request, limit: Size) -> List<Spot> {
-  spots_clear_of(
-    board,
-    request,
-    limit,
-    rect => board.scene.obstacle(board.label(request.label), rect),
-  )
+pub fn possible_spots(board: Board, label: Size, limit: Size) -> List<Spot> {
+  spots_clear_of(board, label, limit, rect => board.scene.obstacle(board.label(label), rect))
 }
 
 fn spots_clear_of(
   board: Board,
-  request: Request,
+  label: Size,
   limit: Size,
   obstacle_at: pure fn(Rect) -> Obstacle?,
 ) -> List<Spot> {
-  label = board.label(request.label)
-  tracks = tracks_beside(
-    board.scene.routes[label.line],
-    label.role,
-    request.shape,
-    board.scene.options.gap,
-  )
+  claim every spot in result { spot.label == label }
+
+  tracks = tracks_of(board, label)
   var walks = Heap<Walk>(), spots = List<Spot>()
   for at, track in tracks {
     step = track.cheapest_step()
@@ -60,7 +48,7 @@ fn spots_clear_of(
 
     // Both walks start at the cheapest step, and only one should report it.
     if walk.direction == 1 or walk.step != track.cheapest_step() {
-      spots.push(spot_at(board, request, track.placement(walk.step)))
+      spots.push(spot_at(board, label, track.placement(walk.step)))
     }
 
     if walk.step != end {
@@ -70,6 +58,11 @@ fn spots_clear_of(
   }
 
   spots
+}
+
+fn tracks_of(board: Board, label: Size) -> List<Track> {
+  route = board.scene.routes[board.label(label).line]
+  tracks_beside(route, board.label(label).role, board.shapes[label], board.scene.options.gap)
 }
 
 fn goes_first(a: Walk, b: Walk) -> Bool {
@@ -92,14 +85,14 @@ fn step_past(obstacle: Obstacle, track: Track, blocked: Int, end: Int) -> Int? {
 
 // A spot where another line is only just far enough away is allowed, but it's worth straying by
 // twice the label's thickness to avoid one.
-fn spot_at(board: Board, request: Request, placement: Placement) -> Spot {
-  thickness = min(request.shape.width, request.shape.height)
-  penalty = if board.scene.has_other_line_near(board.label(request.label), placement.rect) {
+fn spot_at(board: Board, label: Size, placement: Placement) -> Spot {
+  thickness = min(placement.rect.width, placement.rect.height)
+  penalty = if board.scene.has_other_line_near(board.label(label), placement.rect) {
     2 * thickness
   } else {
     0
   }
 
   cost = placement.cost + penalty * straying_cost
-  Spot { label: request.label, placement: Placement { ..placement, cost } }
+  Spot { label, placement: Placement { ..placement, cost } }
 }

@@ -3,12 +3,10 @@ import ./geometry { Rect }
 import ./samples { label, line, rect }
 import ./scene { Scene }
 
-const request = Request { label: 0, shape: Shape { width: 40, height: 10 } }
-
 // The spots for a middle label of the first line.
 fn spots_among(boxes: [Rect], lines: [Line], limit: Size) -> List<Spot> {
   scene = Scene.new(Diagram { boxes, lines, labels: [label(0)] }, Options {})
-  free_spots(Board.new(scene), request, limit)
+  free_spots(Board.new(scene), 0, limit)
 }
 
 fn corners(spots: [Spot]) -> List<(Int, Int)> {

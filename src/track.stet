@@ -1,7 +1,7 @@
 // The positions that a label takes as it slides along one side of one segment, and what each costs.
 import ./board { Placement }
 import ./diagram { Role }
-import ./geometry { Distance, Fraction, Length, Point, Position, Rect, million }
+import ./geometry { Distance, Fraction, Length, Point, Position, Rect, Shape, million }
 import ./route { Route }
 import ./scene { Anchor }
 
@@ -13,9 +13,6 @@ const other_side_cost = 4    // It's below or to the left. This is charged once,
 
 // More than floats can be off by beside a slanting segment, at the largest coordinates.
 const float_error = 1e-6
-
-// The size of a label or a key.
-pub data Shape { width: Length, height: Length }
 
 data Vector { x: F64, y: F64 }
 

@@ -1,5 +1,5 @@
 import ./diagram { Line }
-import ./geometry { Coordinate, Segment }
+import ./geometry { Coordinate, Segment, Shape }
 import ./samples { line, rect }
 
 fn tracks_of(points: [(Coordinate, Coordinate)], role: Role) -> List<Track> {

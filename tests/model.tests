@@ -13,6 +13,10 @@ pub fn rect_of(outcome: Outcome) -> Rect? {
   }
 }
 
+pub fn key_width(number: Int, options: Options) -> Int {
+  options.key_size + ("{number}".size - 1) * options.digit_width
+}
+
 // Says what's wrong with a layout, if anything is.
 pub fn fault(diagram: Diagram, options: Options, layout: Layout) -> Text? {
   if layout.outcomes.size != diagram.labels.size { return "a label has no outcome" }
@@ -25,7 +29,9 @@ pub fn fault(diagram: Diagram, options: Options, layout: Layout) -> Text? {
       (layout.legend.count(other => other == at), layout.unplaced.count(other => other == at))
     is_accounted_for = match layout.outcomes[at] {
       :placed(rect) => listed == (0, 0) and (rect.width, rect.height) == (label.width, label.height)
-      :keyed(key) => listed == (1, 0) and layout.legend.get(key.number - 1) == at
+      :keyed(key) => listed == (1, 0)
+        and layout.legend.get(key.number - 1) == at
+        and (key.rect.width, key.rect.height) == (key_width(key.number, options), options.key_size)
       :unplaced => listed == (0, 1)
     }
 

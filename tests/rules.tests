@@ -61,7 +61,7 @@ test "a label is only keyed or reported when it has no free spot" (seed: u32) {
     expect model.missed_spot(diagram, options, without_keys, at, label.width, label.height) is none
   }
 
-  key_width = options.key_size + if layout.legend.size < 9 { 0 } else { options.digit_width }
+  key_width = model.key_width(layout.legend.size + 1, options)
   for at in layout.unplaced {
     expect model.missed_spot(diagram, options, layout, at, key_width, options.key_size) is none
   }
