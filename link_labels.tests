@@ -91,6 +91,32 @@ fn corridor(room: Int, length: Int, labels: [Label]) -> Diagram {
   }
 }
 
+// Four boxes that leave just the default padding around a rectangle.
+fn walls_around(room: Rect) -> List<Rect> {
+  [
+    rect(room.x - 502, -500, 500, 1000),
+    rect(room.right() + 2, -500, 500, 1000),
+    rect(-500, room.y - 502, 1000, 500),
+    rect(-500, room.bottom() + 2, 1000, 500),
+  ]
+}
+
+fn fits_walled_in(path: Line, room: Rect) -> Bool {
+  labels = [label(0, :middle, room.width, room.height)]
+  place(Diagram { boxes: walls_around(room), lines: [path], labels }).outcomes == [:placed(room)]
+}
+
+test "a label can lie across the tip of a bend" {
+  expect fits_walled_in(line([(0, 50), (50, 0), (100, 50)]), rect(30, -13, 40, 10))
+  expect fits_walled_in(line([(0, 50), (50, 0), (50, 0), (100, 50)]), rect(30, -13, 40, 10))
+  expect fits_walled_in(line([(0, 0), (50, 0), (0, 40)]), rect(53, -5, 40, 10))
+}
+
+test "a label of odd width slides past a bend until just its corner is beside the line" {
+  expect fits_walled_in(line([(0, 50), (0, 0), (100, 0)]), rect(-41, -13, 41, 10))
+  expect fits_walled_in(line([(100, 0), (0, 0), (0, 50)]), rect(-41, -13, 41, 10))
+}
+
 test "a label slides over to make room for another" {
   // There's one free side, and the first label's best spot leaves too little at either end of it.
   lane = Diagram {

@@ -54,6 +54,9 @@ pub fn Route.home(self, role: Role) -> Point {
   }
 }
 
+// Whether a segment starts at a point that has some of the line before it, and some after.
+pub fn Route.is_bend(self, at: Size) -> Bool { at < @starts.size and 0 < @starts[at] < @length }
+
 // The part of the line that a label has to stay away from.
 pub fn Route.wrong_half(self, role: Role) -> [Segment] {
   match role {

@@ -1,5 +1,6 @@
 // Finds the free spots for a label, cheapest first.
 import ./board { Board, Placement }
+import ./course { Course }
 import ./geometry { Rect }
 import ./scene { Obstacle }
 import ./track { Track, straying_cost, tracks_beside }
@@ -39,9 +40,9 @@ fn spots_clear_of(
 
   while spots.size < limit and walks.pop(goes_first) is some(walk) {
     track = tracks[walk.track]
-    end = if walk.direction == 1 { track.last } else { track.first }
-    if obstacle_at(track.rect(walk.step)) is some(obstacle) {
-      step = step_past(obstacle, track, walk.step, end) else continue
+    end = if walk.direction == 1 { track.course.last } else { track.course.first }
+    if obstacle_at(track.course.rect(walk.step)) is some(obstacle) {
+      step = step_past(obstacle, track.course, walk.step, end) else continue
       walks.push(Walk { ..walk, step, cost: track.cost(step) }, goes_first)
       continue
     }
@@ -72,12 +73,12 @@ fn goes_first(a: Walk, b: Walk) -> Bool {
 // The first step from `blocked` toward `end` that's clear of an obstacle. An obstacle is convex, so
 // the steps that it blocks are all together, and a search by halves finds where they stop. That
 // makes a long line as quick as a short one.
-fn step_past(obstacle: Obstacle, track: Track, blocked: Int, end: Int) -> Int? {
-  if obstacle.blocks(track.rect(end)) { return none }
+fn step_past(obstacle: Obstacle, course: Course, blocked: Int, end: Int) -> Int? {
+  if obstacle.blocks(course.rect(end)) { return none }
   var inside = blocked, outside = end
   while (outside - inside).abs() > 1 {
     middle = inside + (outside - inside) / 2
-    if obstacle.blocks(track.rect(middle)) { inside = middle } else { outside = middle }
+    if obstacle.blocks(course.rect(middle)) { inside = middle } else { outside = middle }
   }
 
   outside

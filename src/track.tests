@@ -1,5 +1,5 @@
 import ./diagram { Line }
-import ./geometry { Coordinate, Segment, Shape }
+import ./geometry { Coordinate, Rect, Segment, Shape }
 import ./samples { line, rect }
 
 fn tracks_of(points: [(Coordinate, Coordinate)], role: Role) -> List<Track> {
@@ -9,7 +9,7 @@ fn tracks_of(points: [(Coordinate, Coordinate)], role: Role) -> List<Track> {
 fn best_rect(points: [(Coordinate, Coordinate)], role: Role) -> Rect? {
   track =
     try tracks_of(points, role).min_by(each_track => each_track.cost(each_track.cheapest_step()))
-  track.rect(track.cheapest_step())
+  track.course.rect(track.cheapest_step())
 }
 
 test "a label goes above a level line, at the part that it's meant for" {
@@ -29,19 +29,20 @@ test "a label beside a slight slope is still centered on the midpoint" {
 }
 
 test "a label can slide past a bend, but not off the end of its line" {
-  expect tracks_of([(0, 0), (100, 0), (100, 50)], :middle).map(track => (track.first, track.last))
+  expect tracks_of([(0, 0), (100, 0), (100, 50)], :middle)
+      .map(track => (track.course.first, track.course.last))
     == [(0, 120), (0, 120), (-5, 50), (-5, 50)]
 }
 
 test "there are no tracks in the wrong half, or beside a repeated point" {
-  expect tracks_of([(0, 0), (0, 0), (100, 0), (100, 50)], :start).map(track => track.segment)
+  expect tracks_of([(0, 0), (0, 0), (100, 0), (100, 50)], :start).map(track => track.course.segment)
     == [1, 1]
 }
 
 test "a float's rounding doesn't bring a label inside the gap" {
   route = Route.of(line([(59_771_999, 0), (59_772_000, -74_445_729)]))
   for track in tracks_beside(route, :middle, Shape { width: 0, height: 0 }, 74_445_729) {
-    expect route.segments[0].keeps_away(track.rect(1), 74_445_729)
+    expect route.segments[0].keeps_away(track.course.rect(1), 74_445_729)
   }
 }
 
@@ -54,7 +55,7 @@ test "every step is the gap away from its segment, and none is cheaper than the 
 ) {
   route = Route.of(Line { points: [segment.from, segment.to] })
   for track in tracks_beside(route, role, shape, gap) {
-    step = track.first + Int(pick) % (track.last - track.first + 1)
+    step = track.course.first + Int(pick) % (track.course.last - track.course.first + 1)
     placement = track.placement(step)
     expect segment.is_near_at(placement.anchor.at, placement.rect, gap + 2)
     expect segment.keeps_away(placement.rect, gap)
