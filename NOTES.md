@@ -30,7 +30,8 @@
 - A label prefers the place that it's meant for, then not to stick out past a bend, and it strays by
   up to twice its thickness to get well away from another line. In a tie it goes above a line, or to
   the right of an upright one.
-- Labels are never rotated, and one faces a slanting line with a corner.
+- Labels are never rotated, and one faces a slanting line with a corner. At a bend it may lie across
+  the tip, or face the outside with a corner.
 - Beside a slanting line, a spot that fits by less than a unit may be missed.
 - Labels come before keys. No label moves or loses its place to make room for a key.
 - Keys are numbered from 1 with no gaps. Those with the same number of digits follow the labels' order.

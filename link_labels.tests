@@ -112,6 +112,17 @@ test "a label can lie across the tip of a bend" {
   expect fits_walled_in(line([(0, 0), (50, 0), (0, 40)]), rect(53, -5, 40, 10))
 }
 
+test "a label can face the outside of a bend with a corner" {
+  expect fits_walled_in(line([(0, 0), (100, 0), (100, 50)]), rect(103, -13, 40, 10))
+}
+
+test "a curve that's been flattened into single steps has room for a label at its middle" {
+  stairs = line(List.filled_by(401, at => ((at + 1) / 2, at / 2)))
+  [outcome] =
+    place(Diagram { lines: [stairs], labels: [label(0)] }).outcomes else panic("one label")
+  expect outcome is :placed(found) and (found.x + 20 + found.y + 5 - 200).abs() <= 4
+}
+
 test "a label of odd width slides past a bend until just its corner is beside the line" {
   expect fits_walled_in(line([(0, 50), (0, 0), (100, 0)]), rect(-41, -13, 41, 10))
   expect fits_walled_in(line([(100, 0), (0, 0), (0, 50)]), rect(-41, -13, 41, 10))

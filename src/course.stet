@@ -22,11 +22,13 @@ data Square { heading: Way, outward: Way }
 // It faces a slanting segment with a corner.
 data Slant { heading: Vector, outward: Vector, step_size: Vector }
 
-type Motion = square(Square) | slant(Slant)
+// It swings around the outside of a bend with a corner, through a quarter of a circle.
+data Swing { from: Way, to: Way }
 
-// One side of a segment, or of the bend at its start. Step 0 is beside `origin`, the segment's
-// first point, and step `steps` beside its last. A bend has no length. Each step is at most a unit
-// long.
+type Motion = square(Square) | slant(Slant) | swing(Swing)
+
+// One side of a segment, or of the bend at its start, which is `origin`. Beside a segment, step 0
+// is at its first point and step `steps` at its last. Each step is at most a unit long.
 pub type Course {
   pub readonly first: Int,
   pub readonly last: Int,
@@ -44,7 +46,11 @@ pub fn courses_beside(route: Route, role: Role, shape: Shape, gap: Length) -> Li
   to = if role == :start { route.midpoint.segment + 1 } else { route.segments.size }
   var courses = List<Course>()
   for at in from..to {
-    if at > from and route.is_bend(at) { add_bend(edit courses, route, at, shape, gap) }
+    if at > from and route.is_bend(at) {
+      add_tip(edit courses, route, at, shape, gap)
+      add_swings(edit courses, route, at, shape, gap)
+    }
+
     add_sides(edit courses, route, at, shape, gap)
   }
 
@@ -67,12 +73,12 @@ fn add_sides(edit courses: List<Course>, route: Route, at: Size, shape: Shape, g
 }
 
 // A label can lie across the tip of a bend, wherever both of its arms slant away.
-fn add_bend(edit courses: List<Course>, route: Route, at: Size, shape: Shape, gap: Length) {
+fn add_tip(edit courses: List<Course>, route: Route, at: Size, shape: Shape, gap: Length) {
   (before, tip, after) =
     (route.segments[at - 1].from, route.segments[at].from, route.segments[at].to)
   for outward in ways {
     if not falls_away(tip, before, outward) or not falls_away(tip, after, outward) { continue }
-    heading = Way { x: -outward.y, y: outward.x }
+    heading = outward.turned()
     forward = if heading.lead(before, after) < 0 { heading.reversed() } else { heading }
     courses.push(Course.square(route, at, 0, Square { heading: forward, outward }, shape, gap))
   }
@@ -81,6 +87,46 @@ fn add_bend(edit courses: List<Course>, route: Route, at: Size, shape: Shape, ga
 // An arm that doesn't either is in the label's way, or has a course of its own past the tip.
 fn falls_away(tip: Point, end: Point, outward: Way) -> Bool {
   outward.lead(tip, end) < 0 or end == tip
+}
+
+// The swings join up the other courses. A finely flattened curve has few spots without them.
+fn add_swings(edit courses: List<Course>, route: Route, at: Size, shape: Shape, gap: Length) {
+  (before, tip, after) =
+    (route.segments[at - 1].from, route.segments[at].from, route.segments[at].to)
+  steps = 2 * gap
+  for way in ways {
+    is_forward = way.turned().lead(before, after) >= way.lead(before, after)
+    swing = if is_forward {
+      Swing { from: way, to: way.turned() }
+    } else {
+      Swing { from: way.turned(), to: way }
+    }
+
+    // Keep the steps at which the label leans away from both arms.
+    var first = 1, last = steps - 1
+    for end in [before, after] {
+      (early, late) = (swing.from.lead(tip, end), swing.to.lead(tip, end))
+      if early < late {
+        last = min(last, (-early * steps - 1).floor_div(late - early))
+      } else if early > late {
+        first = max(first, (early * steps + 1).ceil_div(early - late))
+      } else if early > 0 {
+        last = 0
+      }
+    }
+
+    if first > last { continue }
+    courses.push(Course {
+      first,
+      last,
+      steps,
+      segment: at,
+      shape,
+      origin: tip,
+      gap,
+      motion: :swing(swing),
+    })
+  }
 }
 
 fn Course.square(
@@ -131,40 +177,71 @@ fn Course.slanting(route: Route, at: Size, side: F64, shape: Shape, gap: Length)
 }
 
 pub fn Course.rect(self, step: Int) -> Rect {
-  (width, height) = (@shape.width, @shape.height)
   match @motion {
     :square(square) => Rect {
-      x: exact_edge(@origin.x + square.heading.x * step, square.outward.x, @gap, width),
-      y: exact_edge(@origin.y + square.heading.y * step, square.outward.y, @gap, height),
-      width,
-      height,
+      x: exact_edge(@origin.x + square.heading.x * step, square.outward.x, @gap, @shape.width),
+      y: exact_edge(@origin.y + square.heading.y * step, square.outward.y, @gap, @shape.height),
+      width: @shape.width,
+      height: @shape.height,
     }
-    :slant(slant) => {
-      x = F64(@origin.x) + slant.step_size.x * F64(step)
-      y = F64(@origin.y) + slant.step_size.y * F64(step)
-      Rect {
-        x: rounded_edge(x, slant.outward.x, @gap, width),
-        y: rounded_edge(y, slant.outward.y, @gap, height),
-        width,
-        height,
-      }
-    }
+    :slant(slant) => @rounded_rect(slant.step_size.times(F64(step)), slant.outward)
+    :swing(swing) => @rounded_rect(Vector { x: 0.0, y: 0.0 }, blend(swing, @steps - step, step))
+  }
+}
+
+// The label faces the point at `offset` from the origin with a corner.
+fn Course.rounded_rect(self, offset: Vector, outward: Vector) -> Rect {
+  Rect {
+    x: rounded_edge(F64(@origin.x) + offset.x, outward.x, @gap, @shape.width),
+    y: rounded_edge(F64(@origin.y) + offset.y, outward.y, @gap, @shape.height),
+    width: @shape.width,
+    height: @shape.height,
   }
 }
 
 pub fn Course.anchor(self, step: Int) -> Anchor {
-  Anchor { segment: @segment, at: Fraction { part: step.clamp(0, @steps), whole: max(@steps, 1) } }
+  part = if @motion is :swing(_) { 0 } else { step.clamp(0, @steps) }
+  Anchor { segment: @segment, at: Fraction { part, whole: max(@steps, 1) } }
 }
 
-// The direction that the label slides in, and the one that leads away from the line.
+// The direction that the label slides in, and the one that leads away from the line. A swing's are
+// those at its middle.
 pub fn Course.directions(self) -> (Vector, Vector) {
   match @motion {
     :square(square) => (square.heading.vector(), square.outward.vector())
     :slant(slant) => (slant.heading, slant.outward)
+    :swing(swing) => (blend(swing, -1, 1), blend(swing, 1, 1))
   }
 }
 
 pub fn Course.is_slanting(self) -> Bool { @motion is :slant(_) }
+
+// The step at which the label has gone some way past the origin.
+pub fn Course.step_at(self, distance: F64) -> Int {
+  step = match @motion {
+    :square(_) => distance
+    :slant(slant) => distance / slant.step_size.x.hypot(slant.step_size.y)
+    :swing(_) => distance + F64(@steps / 2)
+  }
+
+  whole(step.round())
+}
+
+// The farthest step toward `end` that the label reaches in a straight line. A piece of a swing is
+// straight to within an 8,000th of the gap.
+pub fn Course.straight_until(self, step: Int, end: Int) -> Int {
+  piece = max(1, @steps / 64)
+  if @motion is :swing(_) { end.clamp(step - piece, step + piece) } else { end }
+}
+
+// A direction between a swing's two ways, which are weighted by `early` and `late`.
+fn blend(swing: Swing, early: Int, late: Int) -> Vector {
+  x = F64(swing.from.x * early + swing.to.x * late)
+  y = F64(swing.from.y * early + swing.to.y * late)
+  Vector { x, y }.times(1.0 / x.hypot(y))
+}
+
+fn Vector.times(self, factor: F64) -> Vector { Vector { x: @x * factor, y: @y * factor } }
 
 // On one axis, where a label begins if it faces a point of the line. Along the line, it's centered.
 fn exact_edge(faced: Int, outward: Sign, gap: Length, size: Length) -> Position {
@@ -183,6 +260,8 @@ fn rounded_edge(faced: F64, outward: F64, gap: Length, size: Length) -> Position
 
 // How much farther this way one point is than another.
 fn Way.lead(self, from: Point, to: Point) -> Int { @x * (to.x - from.x) + @y * (to.y - from.y) }
+
+fn Way.turned(self) -> Way { Way { x: -@y, y: @x } }
 
 fn Way.reversed(self) -> Way { Way { x: -@x, y: -@y } }
 

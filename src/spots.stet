@@ -71,11 +71,15 @@ fn goes_first(a: Walk, b: Walk) -> Bool {
 }
 
 // The first step from `blocked` toward `end` that's clear of an obstacle. An obstacle is convex, so
-// the steps that it blocks are all together, and a search by halves finds where they stop. That
-// makes a long line as quick as a short one.
+// on a straight run the steps that it blocks are all together, and a search by halves finds where
+// they stop. That makes a long line as quick as a short one.
 fn step_past(obstacle: Obstacle, course: Course, blocked: Int, end: Int) -> Int? {
-  if obstacle.blocks(course.rect(end)) { return none }
-  var inside = blocked, outside = end
+  var inside = blocked, outside = course.straight_until(blocked, end)
+  while obstacle.blocks(course.rect(outside)) {
+    if outside == end { return none }
+    (inside, outside) = (outside, course.straight_until(outside, end))
+  }
+
   while (outside - inside).abs() > 1 {
     middle = inside + (outside - inside) / 2
     if obstacle.blocks(course.rect(middle)) { inside = middle } else { outside = middle }

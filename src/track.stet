@@ -37,17 +37,12 @@ fn Track.new(route: Route, role: Role, course: Course) -> Track {
   }
 
   lead = (sign(outward.x) * across + sign(outward.y) * down) / 2.0
-  var ideal = wanted - lead - in_units(route.starts[course.segment])
-  if course.is_slanting() {
-    ideal = ideal * F64(course.steps) / route.segments[course.segment].length()
-  }
-
   Track {
     course,
     extent: whole(extent),
     overrun: if course.is_slanting() { 0 } else { whole(extent) / 2 },
     is_usual_side: outward.y < 0.0 or outward.x == 1.0,
-    ideal: whole(ideal.round()),
+    ideal: course.step_at(wanted - lead - in_units(route.starts[course.segment])),
   }
 }
 

@@ -1,5 +1,5 @@
 import ./diagram { Line }
-import ./geometry { Coordinate, Rect, Segment, Shape }
+import ./geometry { Coordinate, Point, Rect, Segment, Shape }
 import ./samples { line, rect }
 
 fn tracks_of(points: [(Coordinate, Coordinate)], role: Role) -> List<Track> {
@@ -28,10 +28,10 @@ test "a label beside a slight slope is still centered on the midpoint" {
   expect best_rect([(0, 0), (1000, 10)], :middle) == rect(481, -9, 40, 10)
 }
 
-test "a label can slide past a bend, but not off the end of its line" {
+test "a label can slide past a bend and swing around it, but not slide off the end of its line" {
   expect tracks_of([(0, 0), (100, 0), (100, 50)], :middle)
       .map(track => (track.course.first, track.course.last))
-    == [(0, 120), (0, 120), (-5, 50), (-5, 50)]
+    == [(0, 120), (0, 120), (1, 5), (-5, 50), (-5, 50)]
 }
 
 test "there are no tracks in the wrong half, or beside a repeated point" {
@@ -59,6 +59,24 @@ test "every step is the gap away from its segment, and none is cheaper than the 
     placement = track.placement(step)
     expect segment.is_near_at(placement.anchor.at, placement.rect, gap + 2)
     expect segment.keeps_away(placement.rect, gap)
+    expect track.cost(track.cheapest_step()) <= track.cost(step)
+  }
+}
+
+test "every step of a swing is the gap away from both arms" (
+  points: [Point; 3],
+  shape: Shape,
+  gap: Length,
+  pick: u32,
+) {
+  route = Route.of(Line { points })
+  for track in tracks_beside(route, :middle, shape, gap) {
+    (heading, _) = track.course.directions()
+    if track.course.is_slanting() or heading.x == 0.0 or heading.y == 0.0 { continue }
+    step = track.course.first + Int(pick) % (track.course.last - track.course.first + 1)
+    placement = track.placement(step)
+    expect route.segments[1].is_near_at(placement.anchor.at, placement.rect, gap + 2)
+    expect route.segments.all(segment => segment.keeps_away(placement.rect, gap))
     expect track.cost(track.cheapest_step()) <= track.cost(step)
   }
 }
