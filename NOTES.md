@@ -24,7 +24,9 @@
 4. Every label of mine is placed, keyed or reported, exactly once.
 5. A key follows the same rules as a label, and its number leads to that label alone.
 6. A label isn't keyed or reported while there's a free spot for it beside its line. A spot is
-   free if it meets rules 1 to 3 and the padding, with nothing to spare.
+   anywhere that's `gap` from the line, other than off an end of it. It's free if it meets rules 1
+   to 3 and the padding. One that faces the line with a side needs nothing to spare. One that faces
+   it with a corner has to be rounded, and may be missed if it can't move by a unit across and down.
 
 ## Other rules that a user would notice
 - A label prefers the place that it's meant for, then not to stick out past a bend, and it strays by
@@ -32,7 +34,10 @@
   the right of an upright one.
 - Labels are never rotated, and one faces a slanting line with a corner. At a bend it may lie across
   the tip, or face the outside with a corner.
-- Beside a slanting line, a spot that fits by less than a unit may be missed.
+- A label isn't off the end of its line while some of it is beside a bend, or its middle is beside a
+  level or upright segment, or the corner that faces a slanting segment is beside that.
+- With a `gap` in the thousands, a spot around the outside of a bend may need a further 8,000th of
+  the gap to spare.
 - Labels come before keys. No label moves or loses its place to make room for a key.
 - Keys are numbered from 1 with no gaps. Those with the same number of digits follow the labels' order.
 - A line whose points are all the same has no sides, so its labels are reported. It still keeps other

@@ -99,7 +99,7 @@ also proved that `place` fails exactly for the two problems above.
 
 These are only tested, mostly on random diagrams against a plain model:
 
-- A label is keyed or reported only if no spot is free. The model searches for missed spots beside
-  level and upright segments, and not beside slanting ones.
+- A label is keyed or reported only if no spot is free. The model tries every position around the
+  line, including slanting segments, bends and flattened curves.
 - The matching is the cheapest, and labels land near the places that they're meant for.
 - `place` finishes, without a panic.

@@ -123,6 +123,10 @@ test "a curve that's been flattened into single steps has room for a label at it
   expect outcome is :placed(found) and (found.x + 20 + found.y + 5 - 200).abs() <= 4
 }
 
+test "a label can be anywhere beside a bend that's near the end of its line" {
+  expect fits_walled_in(line([(100, 0), (101, 0), (101, 50)]), rect(61, -13, 40, 10))
+}
+
 test "a label of odd width slides past a bend until just its corner is beside the line" {
   expect fits_walled_in(line([(0, 50), (0, 0), (100, 0)]), rect(-41, -13, 41, 10))
   expect fits_walled_in(line([(100, 0), (0, 0), (0, 50)]), rect(-41, -13, 41, 10))

@@ -137,12 +137,18 @@ fn Course.square(
   shape: Shape,
   gap: Length,
 ) -> Course {
-  // At a bend, a label may slide on until just its corner is beside the line.
+  // The label's middle is beside the segment, or else some of it is beside a bend at either end.
   size = if square.heading.x == 0 { shape.height } else { shape.width }
   behind = if square.heading.x + square.heading.y > 0 { size / 2 } else { size - size / 2 }
+  var first = 0, last: Int = steps
+  if route.is_bend(at) { (first, last) = (behind - size, max(last, behind)) }
+  if route.is_bend(at + 1) {
+    (first, last) = (min(first, steps + behind - size), steps + behind)
+  }
+
   Course {
-    first: if route.is_bend(at) { behind - size } else { 0 },
-    last: steps + if steps == 0 or route.is_bend(at + 1) { behind } else { 0 },
+    first,
+    last,
     steps,
     segment: at,
     shape,

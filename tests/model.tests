@@ -1,7 +1,9 @@
 // The rules, written from the spec as plainly as can be. It calls none of the package's code.
 import link_labels { Diagram, Label, Layout, Line, Options, Outcome, Point, Rect, Role }
+import ./plane { Area, Dot, apart, area_of, distance, dots, hull_of, mix, nearest_dots, whole }
 
-data Dot { x: F64, y: F64 }
+// `room` is what has to be free for a spot to count. It's larger if the spot has to be rounded.
+pub data Spot { area: Area, room: Area }
 
 const tolerance = 1e-6
 
@@ -43,7 +45,8 @@ pub fn fault(diagram: Diagram, options: Options, layout: Layout) -> Text? {
   none
 }
 
-// A place of some size that a label could still take, beside a level or upright segment.
+// A spot of some size that a label could still take. It starts from every whole position that's
+// less than a unit farther from the line than the gap.
 pub fn missed_spot(
   diagram: Diagram,
   options: Options,
@@ -51,80 +54,122 @@ pub fn missed_spot(
   at: Size,
   width: Int,
   height: Int,
-) -> Rect? {
-  points = diagram.lines[diagram.labels[at].line].points
-  for i in 1..points.size {
-    (a, b) = (points[i - 1], points[i])
-    if (a.x == b.x) == (a.y == b.y) { continue }
-    for step in 0..=(b.x - a.x).abs() + (b.y - a.y).abs() {
-      x = a.x + step * (b.x - a.x).sign()
-      y = a.y + step * (b.y - a.y).sign()
-      corners = if a.y == b.y {
-        [(x - width / 2, y - options.gap - height), (x - width / 2, y + options.gap)]
-      } else {
-        [(x - options.gap - width, y - height / 2), (x + options.gap, y - height / 2)]
+) -> Spot? {
+  path = dots(diagram.lines[diagram.labels[at].line])
+  hull = hull_of(path).grown(F64(options.gap + 1))
+  for y in whole(hull.top) - height..=whole(hull.bottom) {
+    var x = whole(hull.left) - width
+    while x <= whole(hull.right) {
+      area = area_of(Rect { x, y, width, height })
+      excess = distance(area, path) - F64(options.gap)
+      if excess < 1.0
+          and spot_toward(path, area, options.gap) is some(spot)
+          and obstruction(diagram, options, layout, at, spot.room) is none {
+        return spot
       }
 
-      for (left, top) in corners {
-        rect = Rect { x: left, y: top, width, height }
-        if place_fault(diagram, options, layout, at, rect) is none { return rect }
-      }
+      // A step of one unit changes the distance by one at most.
+      x += max(1, whole(max(excess - 1.0, -excess)))
     }
   }
 
   none
 }
 
+// Slides a label straight toward its line until it's the gap away, if that makes it a spot.
+pub fn spot_toward(path: [Dot], start: Area, gap: Int) -> Spot? {
+  (on_line, on_label) = nearest_dots(start, path)
+  away = apart(on_line, on_label)
+  if away < F64(gap) { return none }
+
+  outward = Dot { x: (on_label.x - on_line.x) / away, y: (on_label.y - on_line.y) / away }
+  area = start.moved(outward, F64(gap) - away)
+  if min(outward.x.abs(), outward.y.abs()) < 1e-12 {
+    side = area.facing_side(outward).moved(outward, -F64(gap))
+    return if lies_beside(side, outward, path) { Spot { area, room: area } } else { none }
+  }
+
+  // It faces the line with a corner, so it needs room to be rounded away from the line.
+  diagonal = Dot { x: outward.x / outward.x.abs(), y: outward.y / outward.y.abs() }
+  is_off_end = [path[0], path[path.size - 1]].any(end => apart(end, on_line) < tolerance)
+  if is_off_end or is_within(area.joined(area.moved(diagonal, 1.0)), path, gap) { return none }
+  Spot { area, room: area.grown(1.0) }
+}
+
+// Whether the side of a label, once it's been moved onto the line, has a bend on it, or has its
+// middle on a segment that runs the same way.
+fn lies_beside(side: Area, outward: Dot, path: [Dot]) -> Bool {
+  if bends(path).any(bend => apart(bend, side.nearest_to(bend)) < tolerance) { return true }
+
+  middle = Dot {
+    x: ((side.left + side.right) / 2.0 + tolerance).floor(),
+    y: ((side.top + side.bottom) / 2.0 + tolerance).floor(),
+  }
+
+  for i in 1..path.size {
+    (a, b) = (path[i - 1], path[i])
+    is_parallel = a != b and if outward.x.abs() > 0.5 { a.x == b.x } else { a.y == b.y }
+    if is_parallel and hull_of([a, b]).nearest_to(middle) == middle { return true }
+  }
+
+  false
+}
+
+// Every point with some of the line before it and some after.
+fn bends(path: [Dot]) -> List<Dot> {
+  first = path.find_where(dot => dot != path[0]) else return []
+  last = path.find_last_where(dot => dot != path[path.size - 1]) else return []
+  path[first..max(first, last + 1)]
+}
+
 fn place_fault(diagram: Diagram, options: Options, layout: Layout, at: Size, rect: Rect) -> Str? {
-  if diagram.boxes.any(box => are_close(rect, box, options.padding)) { return "covers a box" }
+  if obstruction(diagram, options, layout, at, area_of(rect)) is some(text) { return text }
+
+  label = diagram.labels[at]
+  path = dots(diagram.lines[label.line])
+  own = distance(area_of(rect), path)
+  if not (F64(options.gap) - tolerance <= own < F64(options.gap + 2)) {
+    return "isn't beside its line"
+  }
+
+  // The limit is measured from the rounded midpoint, but a reader goes by the true one.
+  true_half = first_half(if label.role == :start { path.reversed() } else { path })
+  if label.role != :middle and distance(area_of(rect), true_half) <= own {
+    return "is in the wrong half"
+  }
+
+  none
+}
+
+fn obstruction(diagram: Diagram, options: Options, layout: Layout, at: Size, area: Area) -> Str? {
+  if diagram.boxes.any(box => are_close(area, box, options.padding)) { return "covers a box" }
   for other, outcome in layout.outcomes {
-    if other != at and rect_of(outcome) is some(taken) and are_close(rect, taken, options.padding) {
+    if other != at and rect_of(outcome) is some(taken) and are_close(area, taken, options.padding) {
       return "covers another"
     }
   }
 
   label = diagram.labels[at]
-  own = distance(rect, dots(diagram.lines[label.line]))
-  if not (F64(options.gap) - tolerance <= own < F64(options.gap + 2)) {
-    return "isn't beside its line"
-  }
-
   for other, line in diagram.lines {
-    if other != label.line and is_within(rect, dots(line), options.gap + 2 + options.clearance) {
+    if other != label.line and is_within(area, dots(line), options.gap + 2 + options.clearance) {
       return "is too near another line"
     }
   }
 
-  // The limit is measured from the rounded midpoint, but a reader goes by the true one.
-  path = dots(diagram.lines[label.line])
+  if label.role == :middle { return none }
   (first, second) = rounded_halves(diagram.lines[label.line])
-  (true_half, rounded_half) = match label.role {
-    :start => (first_half(path.reversed()), second)
-    :middle => return none
-    :end => (first_half(path), first)
-  }
-
-  is_too_near = distance(rect, true_half) <= own or is_within(rect, rounded_half, options.gap + 3)
-  if is_too_near { "is in the wrong half" } else { none }
+  wrong_half = if label.role == :start { second } else { first }
+  if is_within(area, wrong_half, options.gap + 3) { "is in the wrong half" } else { none }
 }
 
-fn is_within(rect: Rect, path: [Dot], limit: Int) -> Bool {
-  distance(rect, path) < F64(limit) - tolerance
+fn is_within(area: Area, path: [Dot], limit: Int) -> Bool {
+  distance(area, path) < F64(limit) - tolerance
 }
 
-fn are_close(a: Rect, b: Rect, padding: Int) -> Bool {
-  max(a.x - b.x - b.width, b.x - a.x - a.width) < padding
-    and max(a.y - b.y - b.height, b.y - a.y - a.height) < padding
-}
-
-fn dots(line: Line) -> List<Dot> {
-  line.points.map(point => Dot { x: F64(point.x), y: F64(point.y) })
-}
-
-fn apart(a: Dot, b: Dot) -> F64 { (a.x - b.x).hypot(a.y - b.y) }
-
-fn mix(a: Dot, b: Dot, share: F64) -> Dot {
-  Dot { x: a.x + (b.x - a.x) * share, y: a.y + (b.y - a.y) * share }
+fn are_close(a: Area, rect: Rect, padding: Int) -> Bool {
+  b = area_of(rect)
+  max(max(a.left - b.right, b.left - a.right), max(a.top - b.bottom, b.top - a.bottom))
+    < F64(padding) - tolerance
 }
 
 fn first_half(path: [Dot]) -> List<Dot> {
@@ -173,26 +218,4 @@ fn millionths(a: Point, b: Point) -> i128 {
   }
 
   root
-}
-
-// The distance to a rectangle falls and then rises along a segment, so a ternary search finds it.
-fn distance(rect: Rect, path: [Dot]) -> F64 {
-  var least = F64.infinity()
-  for i in 1..path.size {
-    var low = path[i - 1], high = path[i]
-    while apart(low, high) > tolerance / 4.0 {
-      (a, b) = (mix(low, high, 1.0 / 3.0), mix(low, high, 2.0 / 3.0))
-      if dot_distance(rect, a) < dot_distance(rect, b) { high = b } else { low = a }
-    }
-
-    least = min(least, min(dot_distance(rect, low), dot_distance(rect, high)))
-  }
-
-  least
-}
-
-fn dot_distance(rect: Rect, dot: Dot) -> F64 {
-  x = dot.x.clamp(F64(rect.x), F64(rect.x + rect.width))
-  y = dot.y.clamp(F64(rect.y), F64(rect.y + rect.height))
-  apart(dot, Dot { x, y })
 }

@@ -1,15 +1,23 @@
 // Holds the package to the model, as a user sees it.
-import link_labels { Diagram, Label, Line, Options, Point, Rect, Role, place }
+import link_labels { Diagram, Label, Layout, Line, Options, Point, Rect, Role, place }
 import random { Rng }
 import ./model
+import ./plane { Area, Dot, area_of, dots, mix, whole }
 
-// A small, crowded diagram. Its lines bend, slant, cross, double back and repeat points.
+// A small, crowded diagram. Its lines bend, slant, curve, cross, double back and repeat points.
 fn crowded_diagram(edit rng: Rng) -> Diagram {
   boxes = List.filled_by(rng.below(6), _ => {
     Rect { x: rng.below(200), y: rng.below(200), width: rng.below(60), height: rng.below(40) }
   })
 
-  lines = List.filled_by(1 + rng.below(6), _ => wandering_line(edit rng))
+  lines = List.filled_by(1 + rng.below(6), _ => {
+    if rng.below(5) == 0 {
+      curve(edit rng, 4 + rng.below(20))
+    } else {
+      wandering_line(edit rng, 200)
+    }
+  })
+
   labels = List.filled_by(rng.below(14), _ => {
     role = Role.all[rng.below(3)]
     Label { line: rng.below(lines.size), role, width: rng.below(70), height: rng.below(25) }
@@ -18,17 +26,43 @@ fn crowded_diagram(edit rng: Rng) -> Diagram {
   Diagram { boxes, lines, labels }
 }
 
-fn wandering_line(edit rng: Rng) -> Line {
-  var point = Point { x: rng.below(200), y: rng.below(200) }
+fn wandering_line(edit rng: Rng, size: Size) -> Line {
+  var point = Point { x: rng.below(size), y: rng.below(size) }
   var points: List<Point> = [point]
   for _ in 0..=rng.below(4) {
     kind = rng.below(10)
-    if kind < 6 { point.x = rng.below(200) }
-    if 3 <= kind < 9 { point.y = rng.below(200) }
+    if kind < 6 { point.x = rng.below(size) }
+    if 3 <= kind < 9 { point.y = rng.below(size) }
     points.push(point)
   }
 
   Line { points }
+}
+
+// A Bézier curve, flattened into some number of segments.
+fn curve(edit rng: Rng, segments: Size) -> Line {
+  controls = List.filled_by(4, _ => Dot { x: F64(rng.below(200)), y: F64(rng.below(200)) })
+  points = List.filled_by(segments + 1, at => {
+    var row = copy controls
+    while row.size > 1 {
+      row = List.filled_by(row.size - 1, i => mix(row[i], row[i + 1], F64(at) / F64(segments)))
+    }
+
+    Point { x: whole(row[0].x.round()), y: whole(row[0].y.round()) }
+  })
+
+  Line { points }
+}
+
+// Four boxes that leave as little as they can around an area.
+fn walls_around(room: Area, padding: Int) -> List<Rect> {
+  inner = room.grown(F64(padding) - 1e-9)
+  [
+    Rect { x: whole(inner.left.floor()) - 1000, y: -1000, width: 1000, height: 3000 },
+    Rect { x: whole(inner.right.ceil()), y: -1000, width: 1000, height: 3000 },
+    Rect { x: -1000, y: whole(inner.top.floor()) - 1000, width: 3000, height: 1000 },
+    Rect { x: -1000, y: whole(inner.bottom.ceil()), width: 3000, height: 1000 },
+  ]
 }
 
 fn any_options(edit rng: Rng) -> Options {
@@ -64,6 +98,35 @@ test "a label is only keyed or reported when it has no free spot" (seed: u32) {
   key_width = model.key_width(layout.legend.size + 1, options)
   for at in layout.unplaced {
     expect model.missed_spot(diagram, options, layout, at, key_width, options.key_size) is none
+  }
+}
+
+type Drawing = bends | tight_bends | coarse_curve | fine_curve | single_steps
+
+test "a label finds the one spot that's left for it" (seed: u32, drawing: Drawing) {
+  var rng = random.new(seed)
+  line = match drawing {
+    :bends => wandering_line(edit rng, 200)
+    :tight_bends => wandering_line(edit rng, 12)
+    :coarse_curve => curve(edit rng, 4 + rng.below(10))
+    :fine_curve => curve(edit rng, 20 + rng.below(80))
+    :single_steps => curve(edit rng, 400)
+  }
+
+  options = Options { ..any_options(edit rng), gap: [1, 3, 3, 10, 40, 100][rng.below(6)] }
+  for _ in 0..10 {
+    label = Label { line: 0, width: rng.below(70), height: rng.below(25) }
+    (x, y) = (rng.below(400) - 130, rng.below(400) - 110)
+    start = area_of(Rect { x, y, width: label.width, height: label.height })
+    spot = model.spot_toward(dots(line), start, options.gap) else continue
+    diagram = Diagram {
+      boxes: walls_around(spot.room, options.padding),
+      lines: [line],
+      labels: [label],
+    }
+
+    layout = place(diagram, options)
+    expect layout.outcomes[0] is :placed(_) and model.fault(diagram, options, layout) is none
   }
 }
 
@@ -123,4 +186,27 @@ test "the model notices each kind of fault" {
   layout.outcomes[0] = :placed(Rect { x, y, width: 20, height: 20 })
   layout.outcomes[1] = :placed(Rect { x: 0, y: -23, width: 20, height: 20 })
   expect model.fault(diagram, Options {}, layout) == "label 0 {expected}"
+}
+
+test "the model finds a missed spot of each kind, and none off the end of a line" {
+  (corners, room, is_spot) = each<(List<(Int, Int)>, (Int, Int, Int), Bool)>(
+    ([(0, 0), (100, 0)], (30, -13, 0), true),              // Beside a level segment.
+    ([(0, 0), (100, 0), (100, 50)], (100, -13, 0), true),  // Past a bend.
+    ([(0, 50), (50, 0), (100, 50)], (30, -13, 0), true),   // Across the tip of one.
+    ([(0, 0), (100, 0), (100, 50)], (102, -12, 2), true),  // Around one.
+    ([(0, 0), (100, 100)], (52, 38, 2), true),             // Beside a slanting segment.
+    ([(0, 0), (100, 0)], (80, -13, 0), true),              // Half of it is past the end.
+    ([(0, 0), (100, 0)], (81, -13, 0), false),
+    ([(0, 0), (100, 0)], (103, -5, 2), false),
+  )
+
+  (x, y, spare) = room
+  diagram = Diagram {
+    boxes: walls_around(area_of(Rect { x, y, width: 40, height: 10 }), 2 + spare),
+    lines: [Line { points: corners.map(((across, down)) => Point { x: across, y: down }) }],
+    labels: [Label { line: 0, width: 40, height: 10 }],
+  }
+
+  reported = Layout { outcomes: [:unplaced], legend: [], unplaced: [0] }
+  expect (model.missed_spot(diagram, Options {}, reported, 0, 40, 10) is not none) == is_spot
 }
