@@ -1,6 +1,6 @@
 // Points, rectangles and segments, in whole units, with y growing downward. Every test here is
 // exact, and the ranges are there so that its products fit in 128 bits.
-part proofs/geometry
+part proofs/geometry, proofs/nearest
 
 pub type Coordinate = Int where -100_000_000 <= it <= 100_000_000
 pub type Length = Int where 0 <= it <= 100_000_000
@@ -127,9 +127,10 @@ pub fn Segment.is_near_at(self, at: Fraction, rect: Rect, distance: Distance) ->
 // shortest way between the two leaves the segment either at an end or at a right angle, so there
 // are only four directions to try.
 pub fn Segment.keeps_away(self, rect: Rect, distance: Distance) -> Bool {
-  claim if result { not @comes_within(rect, distance) }
+  claim result == not @comes_within(rect, distance)
 
   across = Direction { x: @to.y - @from.y, y: @from.x - @to.x }
+  proof four_directions_are_enough(self, rect, distance)
   distance == 0
     or is_beyond(self, rect, distance, direction_to(rect, @from))
     or is_beyond(self, rect, distance, direction_to(rect, @to))
