@@ -84,6 +84,8 @@ pub fn Board.missing_labels(self) -> List<Size> {
 
 // Returns something that keeps a label out of a rectangle, if anything does.
 pub fn Board.obstacle(self, label: Size, rect: Rect) -> Obstacle? {
+  claim if result is some(found) { found.covers(rect) and @upholds(label, found) }
+
   other = @label_in_way(label, rect) else return @scene.obstacle(@label(label), rect)
   :area(@placement(other).rect, @scene.options.padding)
 }
@@ -102,6 +104,22 @@ pub fn Board.label_in_way(self, label: Size, rect: Rect) -> Size? {
   @index.find(rect.bounds(padding), found => {
     found != label and @placements[found] is some(placed) and placed.rect.crowds(rect, padding)
   })
+}
+
+// Whether the rules let a label go in a rectangle, with the others where they are.
+pub spec fn Board.permits(self, label: Size, rect: Rect) -> Bool {
+  label < @placements.size
+    and @scene.allows(@scene.diagram.labels[label], rect)
+    and every other, placement in @placements {
+      if other != label and placement is some(placed) {
+        rules.are_apart(rect, placed.rect, @scene.options.padding)
+      }
+    }
+}
+
+// Whether the label is kept out of all that an obstacle covers.
+pub spec fn Board.upholds(self, label: Size, obstacle: Obstacle) -> Bool {
+  every rect: Rect { not (obstacle.covers(rect) and @permits(label, rect)) }
 }
 
 // Whether all that differs from an earlier board is where some labels are.

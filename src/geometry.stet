@@ -164,6 +164,16 @@ fn is_beyond(segment: Segment, rect: Rect, distance: Distance, direction: Direct
   gap > 0 and i128(gap) * gap >= i128(distance * distance) * squared_length
 }
 
+// Whether a rectangle passes through this one as it slides across, or down, from one place to
+// another.
+pub spec fn Rect.is_between(self, a: Rect, b: Rect) -> Bool {
+  a.shape() == @shape()
+    and b.shape() == @shape()
+    and (a.x == b.x or a.y == b.y)
+    and min(a.x, b.x) <= @x <= max(a.x, b.x)
+    and min(a.y, b.y) <= @y <= max(a.y, b.y)
+}
+
 // What the claims mean by a length. It's in millionths of a unit.
 pub spec fn Segment.true_length(self) -> Int {
   claim result >= 0 and (result == 0) == (@from == @to)

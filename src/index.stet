@@ -96,6 +96,8 @@ pub fn Index.find(self, area: Bounds, matches: pure fn(Size) -> Bool) -> Size? {
     every item in 0..@count() { not (@area_of(item).meets(area) and matches(item)) }
   }
 
+  claim if result is some(item) { matches(item) }
+
   var node = 0
   while node < @items.size {
     invariant every done in 0..node { not (@bounds[done].meets(area) and matches(@items[done])) }

@@ -2,8 +2,17 @@
 // mustn't be merged with the code in board.stet, which it's there to check.
 part proofs/rules
 
-import ./diagram { Label, Line, Options, Role }
+import ./diagram { Diagram, Label, Line, Options, Role }
 import ./geometry { Point, Rect, Segment, Share, is_near }
+
+// All the rules that don't involve another label.
+pub spec fn is_allowed(rect: Rect, label: Label, diagram: Diagram, options: Options) -> Bool {
+  opaque
+  0 <= label.line < diagram.lines.size
+    and belongs_to_line(rect, label.line, diagram.lines, options)
+    and is_in_its_half(rect, label, diagram.lines[label.line], options)
+    and every box in diagram.boxes { are_apart(rect, box, options.padding) }
+}
 
 // A label is from `gap` to `gap + 2` away from its own line, and every other line is farther off
 // than that by the clearance.

@@ -27,11 +27,16 @@ pub type Scene {
   claim every line, route in @routes {
     every segment in route.segments { @strokes.has(Stroke { line, segment }) }
   }
+  claim every stroke in @strokes {
+    stroke.line < @routes.size and @routes[stroke.line].segments.has(stroke.segment)
+  }
   claim @box_index.count() == @diagram.boxes.size and @stroke_index.count() == @strokes.size
   claim every at, box in @diagram.boxes { @box_index.area_of(at) == box.bounds() }
   claim every at, stroke in @strokes { @stroke_index.area_of(at) == stroke.segment.bounds() }
 
 pub fn Obstacle.blocks(self, rect: Rect) -> Bool {
+  claim result == @covers(rect)
+
   match self {
     :area(area, padding) => area.crowds(rect, padding)
     :stroke(segment, distance) => not segment.keeps_away(rect, distance)
@@ -68,6 +73,8 @@ pub fn Scene.obstacle(self, label: Label, rect: Rect) -> Obstacle? {
     @allows(label, rect)
   }
 
+  claim if result is some(found) { found.covers(rect) and @upholds(label, found) }
+
   @box_in_way(rect) else @line_in_way(label, rect) else @wrong_half_in_way(label, rect)
 }
 
@@ -96,6 +103,10 @@ fn Scene.box_in_way(self, rect: Rect) -> Obstacle? {
     every box in @diagram.boxes { rules.are_apart(rect, box, @options.padding) }
   }
 
+  claim if result is some(found) {
+    found.covers(rect) and any box in @diagram.boxes { found == :area(box, @options.padding) }
+  }
+
   (boxes, padding) = (@diagram.boxes[..], @options.padding)
   box = try @box_index.find(rect.bounds(padding), found => boxes[found].crowds(rect, padding))
   :area(boxes[box], padding)
@@ -107,6 +118,8 @@ fn Scene.line_in_way(self, label: Label, rect: Rect) -> Obstacle? {
       not stroke.segment.comes_within(rect, @distance_to_keep(label, stroke))
     }
   }
+
+  claim if result is some(found) { found.covers(rect) and @upholds(label, found) }
 
   prove every stroke in @strokes {
     if stroke.segment.comes_within(rect, @distance_to_keep(label, stroke)) {
@@ -129,8 +142,23 @@ fn Scene.distance_to_keep(self, label: Label, stroke: Stroke) -> Distance {
 }
 
 fn Scene.wrong_half_in_way(self, label: Label, rect: Rect) -> Obstacle? {
+  require 0 <= label.line < @routes.size
+
   claim if result is none {
     rules.is_in_its_half(rect, label, @diagram.lines[label.line], @options)
+  }
+
+  claim if result is some(found) { found.covers(rect) and @upholds(label, found) }
+
+  spec midpoint = @routes[label.line].midpoint
+  prove every other: Rect {
+    if @allows(label, other) {
+      every segment in rules.wrong_half(@diagram.lines[label.line], midpoint, label.role) {
+        not segment.comes_within(other, @options.gap + 3)
+      }
+    }
+  } by {
+    rules.keeps_from_half(other, label, @diagram.lines[label.line], @options, midpoint)
   }
 
   distance = @options.reach() + 1  // The extra unit allows for the rounded midpoint.
@@ -138,11 +166,26 @@ fn Scene.wrong_half_in_way(self, label: Label, rect: Rect) -> Obstacle? {
   :stroke(try half.first_where(segment => not segment.keeps_away(rect, distance)), distance)
 }
 
-// All the rules that don't involve another label.
 pub spec fn Scene.allows(self, label: Label, rect: Rect) -> Bool {
-  opaque
-  0 <= label.line < @routes.size
-    and rules.belongs_to_line(rect, label.line, @diagram.lines, @options)
-    and rules.is_in_its_half(rect, label, @diagram.lines[label.line], @options)
-    and every box in @diagram.boxes { rules.are_apart(rect, box, @options.padding) }
+  rules.is_allowed(rect, label, @diagram, @options)
+}
+
+// Whether the rules keep a label out of every place that an obstacle does.
+pub spec fn Scene.upholds(self, label: Label, obstacle: Obstacle) -> Bool {
+  every rect: Rect { not (obstacle.covers(rect) and @allows(label, rect)) }
+}
+
+pub spec fn Obstacle.covers(self, rect: Rect) -> Bool {
+  match self {
+    :area(area, padding) => not rules.are_apart(rect, area, padding)
+    :stroke(segment, distance) => segment.comes_within(rect, distance)
+  }
+}
+
+// An obstacle is convex, so a label can't slide out of one and back into it.
+pub proof fn covers_between(obstacle: Obstacle, a: Rect, rect: Rect, b: Rect) {
+  require rect.is_between(a, b), obstacle.covers(a), obstacle.covers(b)
+  claim obstacle.covers(rect)
+
+  if obstacle is :stroke(segment, distance) { geometry.near_between(segment, a, rect, b, distance) }
 }

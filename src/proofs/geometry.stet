@@ -226,3 +226,148 @@ proof fn half_units_add_less_than_one(
   product_grows(2 * far_b, 2 * far_b, wide_b * scale, wide_b * scale)
   mul_monotonic(wide_a * wide_a + wide_b * wide_b + 1, limit * limit, scale * scale)
 }
+
+// A segment that's near a sliding rectangle at two places is near it all the way between them.
+pub proof fn near_between(segment: Segment, a: Rect, rect: Rect, b: Rect, distance: Int) {
+  require rect.is_between(a, b),
+    segment.comes_within(a, distance),
+    segment.comes_within(b, distance)
+  claim segment.comes_within(rect, distance)
+
+  if rect != a and rect != b {
+    prove every early: Share {
+      every late: Share {
+        if is_near(segment, early, a, distance) and is_near(segment, late, b, distance) {
+          segment.comes_within(rect, distance)
+        }
+      }
+    } by {
+      ahead = max(b.x - rect.x, rect.x - b.x) + max(b.y - rect.y, rect.y - b.y)
+      behind = max(a.x - rect.x, rect.x - a.x) + max(a.y - rect.y, rect.y - a.y)
+      prove (ahead + behind) * rect.x == ahead * a.x + behind * b.x
+      prove (ahead + behind) * rect.y == ahead * a.y + behind * b.y
+      mixed_share_is_near(segment, a, rect, b, distance, early, late, ahead, behind)
+    }
+  }
+}
+
+// The rectangle is a weighted mean of a and b, so take the same mean of the two near points.
+proof fn mixed_share_is_near(
+  segment: Segment,
+  a: Rect,
+  rect: Rect,
+  b: Rect,
+  distance: Int,
+  early: Share,
+  late: Share,
+  of_a: Int,
+  of_b: Int,
+) {
+  require a.shape() == rect.shape(), b.shape() == rect.shape(), of_a > 0, of_b > 0
+  require (of_a + of_b) * rect.x == of_a * a.x + of_b * b.x
+  require (of_a + of_b) * rect.y == of_a * a.y + of_b * b.y
+  require is_near(segment, early, a, distance), is_near(segment, late, b, distance)
+  claim segment.comes_within(rect, distance)
+
+  (from, to) = (segment.from, segment.to)
+  (i, j) = (of_a * late.whole, of_b * early.whole)
+  prove early.whole > 0 and late.whole > 0 and i > 0 and j > 0
+  share = Share { part: i * early.part + j * late.part, whole: i * early.whole + j * late.whole }
+  mul_monotonic(early.part, early.whole, i)
+  mul_monotonic(late.part, late.whole, j)
+  prove 0 <= share.part <= share.whole
+  mean_scales(a.x, rect.x, b.x, of_a, of_b, early.whole, late.whole)
+  mean_scales(a.y, rect.y, b.y, of_a, of_b, early.whole, late.whole)
+  mix_on_axis(from.x, to.x, a.x, rect.x, b.x, rect.width, early, late, share, i, j)
+  mix_on_axis(from.y, to.y, a.y, rect.y, b.y, rect.height, early, late, share, i, j)
+  (a_across, a_down) = (
+    shortfall(from.x, to.x, early, a.x, a.x + a.width),
+    shortfall(from.y, to.y, early, a.y, a.y + a.height),
+  )
+  (b_across, b_down) = (
+    shortfall(from.x, to.x, late, b.x, b.x + b.width),
+    shortfall(from.y, to.y, late, b.y, b.y + b.height),
+  )
+  scaling_keeps_shorter(a_across, a_down, distance * early.whole, i)
+  scaling_keeps_shorter(b_across, b_down, distance * late.whole, j)
+  sum_is_shorter(
+    a_across * i,
+    a_down * i,
+    distance * early.whole * i,
+    b_across * j,
+    b_down * j,
+    distance * late.whole * j,
+  )
+  across = shortfall(from.x, to.x, share, rect.x, rect.x + rect.width)
+  down = shortfall(from.y, to.y, share, rect.y, rect.y + rect.height)
+  product_grows(across, across, a_across * i + b_across * j, a_across * i + b_across * j)
+  product_grows(down, down, a_down * i + b_down * j, a_down * i + b_down * j)
+  prove distance * share.whole == distance * early.whole * i + distance * late.whole * j
+  near_point_is_enough(segment, share, rect, distance)
+}
+
+proof fn mean_scales(a: Int, mean: Int, b: Int, of_a: Int, of_b: Int, u: Int, v: Int) {
+  require (of_a + of_b) * mean == of_a * a + of_b * b
+  claim mean * (of_a * v * u + of_b * u * v) == a * u * (of_a * v) + b * v * (of_b * u)
+}
+
+proof fn mix_on_axis(
+  from: Int,
+  to: Int,
+  a: Int,
+  low: Int,
+  b: Int,
+  size: Int,
+  early: Share,
+  late: Share,
+  share: Share,
+  i: Int,
+  j: Int,
+) {
+  require share
+    == Share { part: i * early.part + j * late.part, whole: i * early.whole + j * late.whole }
+  require low * share.whole == a * early.whole * i + b * late.whole * j, i > 0, j > 0
+  claim shortfall(from, to, share, low, low + size)
+    <= shortfall(from, to, early, a, a + size) * i + shortfall(from, to, late, b, b + size) * j
+
+  shortfall_scales(from, to, early, a, a + size, i)
+  shortfall_scales(from, to, late, b, b + size, j)
+}
+
+proof fn shortfall_scales(from: Int, to: Int, share: Share, low: Int, high: Int, scale: Int) {
+  spec point = from * share.whole + (to - from) * share.part
+  spec scaled = shortfall(from, to, share, low, high) * scale
+
+  require scale >= 0
+
+  claim scaled >= 0
+  claim scaled >= (low * share.whole - point) * scale
+    and scaled >= (point - high * share.whole) * scale
+}
+
+proof fn scaling_keeps_shorter(a: Int, b: Int, limit: Int, scale: Int) {
+  require a * a + b * b < limit * limit, limit > 0, scale > 0
+  claim (a * scale) * (a * scale) + (b * scale) * (b * scale) < (limit * scale) * (limit * scale)
+  claim limit * scale > 0
+
+  mul_monotonic(a * a + b * b + 1, limit * limit, scale * scale)
+}
+
+// The triangle inequality.
+proof fn sum_is_shorter(a: Int, b: Int, first: Int, c: Int, d: Int, second: Int) {
+  require a * a + b * b < first * first, c * c + d * d < second * second, first > 0, second > 0
+  claim (a + c) * (a + c) + (b + d) * (b + d) < (first + second) * (first + second)
+
+  (dot, cross) = (a * c + b * d, a * d - b * c)
+  prove cross * cross >= 0
+  prove dot * dot + cross * cross == (a * a + b * b) * (c * c + d * d)
+  product_grows(a * a + b * b, c * c + d * d, first * first, second * second)
+  prove dot * dot <= (first * second) * (first * second)
+  mul_nonnegative(first, second)
+  if dot > first * second { square_grows(first * second, dot) }
+}
+
+proof fn square_grows(small: Int, large: Int) {
+  require 0 <= small < large
+  claim small * small < large * large
+}

@@ -8,6 +8,28 @@ proof fn length_grows(line: Line, from: Int, to: Int) {
   if from < to { length_grows(line, from, to - 1) }
 }
 
+// A line has only one midpoint, so the rule can be judged by any that's found.
+pub proof fn keeps_from_half(
+  rect: Rect,
+  label: Label,
+  line: Line,
+  options: Options,
+  midpoint: Midpoint,
+) {
+  require is_midpoint(line, midpoint), is_in_its_half(rect, label, line, options)
+  claim every segment in wrong_half(line, midpoint, label.role) {
+    not segment.comes_within(rect, options.gap + 3)
+  }
+
+  prove every other: Midpoint {
+    if is_midpoint(line, other) { other == midpoint }
+  } by {
+    if other.segment < midpoint.segment { length_grows(line, other.segment + 1, midpoint.segment) }
+    if midpoint.segment < other.segment { length_grows(line, midpoint.segment + 1, other.segment) }
+    prove other.segment == midpoint.segment
+  }
+}
+
 proof fn near_point_is_on_its_side(
   rect: Rect,
   label: Label,
