@@ -1,7 +1,10 @@
 // The positions that a label takes as it slides along its line, at the gap from it.
-import ./diagram { Role }
-import ./geometry { Distance, Fraction, Length, Point, Position, Rect, Shape }
+part proofs/course
+
+import ./diagram { Diagram, Label, Line, Options, Role }
+import ./geometry { Distance, Fraction, Length, Point, Position, Rect, Segment, Shape, Share }
 import ./route { Route }
+import ./rules
 import ./scene { Anchor }
 
 // More than floats can be off by beside a slanting segment, at the largest coordinates.
@@ -17,7 +20,7 @@ data Way { x: Sign, y: Sign } where (x == 0) != (y == 0)
 const ways = [Way { x: 0, y: -1 }, Way { x: 1, y: 0 }, Way { x: 0, y: 1 }, Way { x: -1, y: 0 }]
 
 // The label faces a level or upright segment, or a bend, with a side. This needs no rounding.
-data Square { heading: Way, outward: Way }
+data Square { heading: Way, outward: Way } where (heading.x == 0) != (outward.x == 0)
 
 // It faces a slanting segment with a corner.
 data Slant { heading: Vector, outward: Vector, step_size: Vector }
@@ -42,10 +45,15 @@ pub type Course {
 
 // Every course in the label's part of the line.
 pub fn courses_beside(route: Route, role: Role, shape: Shape, gap: Length) -> List<Course> {
+  claim covers_part(result, route, role, shape, gap)
+
   from = if role == :end { route.midpoint.segment } else { 0 }
   to = if role == :start { route.midpoint.segment + 1 } else { route.segments.size }
   var courses = List<Course>()
   for at in from..to {
+    invariant every done in from..at { covers_segment(courses, route, done, shape, gap) }
+    invariant every done in from + 1..at { covers_tip(courses, route, done, shape, gap) }
+
     if at > from and route.is_bend(at) {
       add_tip(edit courses, route, at, shape, gap)
       add_swings(edit courses, route, at, shape, gap)
@@ -58,25 +66,36 @@ pub fn courses_beside(route: Route, role: Role, shape: Shape, gap: Length) -> Li
 }
 
 fn add_sides(edit courses: List<Course>, route: Route, at: Size, shape: Shape, gap: Length) {
+  claim extends(courses, old courses) and covers_segment(courses, route, at, shape, gap)
+
   segment = route.segments[at]
   (across, down) = (segment.to.x - segment.from.x, segment.to.y - segment.from.y)
   if across == 0 and down == 0 { return }
-  for side in [1, -1] {
-    if across != 0 and down != 0 {
-      courses.push(Course.slanting(route, at, F64(side), shape, gap))
-    } else {
-      heading = Way { x: across.sign(), y: down.sign() }
-      square = Square { heading, outward: Way { x: heading.y * side, y: -heading.x * side } }
-      courses.push(Course.square(route, at, across.abs() + down.abs(), square, shape, gap))
-    }
+  if across != 0 and down != 0 {
+    courses.push(Course.slanting(route, at, 1.0, shape, gap))
+    courses.push(Course.slanting(route, at, -1.0, shape, gap))
+    return
   }
+
+  heading = Way { x: across.sign(), y: down.sign() }
+  steps = across.abs() + down.abs()
+  right = heading.turned()
+  courses.push(
+    Course.square(route, at, steps, Square { heading, outward: right.reversed() }, shape, gap)
+  )
+  courses.push(Course.square(route, at, steps, Square { heading, outward: right }, shape, gap))
 }
 
 // A label can lie across the tip of a bend, wherever both of its arms slant away.
 fn add_tip(edit courses: List<Course>, route: Route, at: Size, shape: Shape, gap: Length) {
+  claim extends(courses, old courses) and covers_tip(courses, route, at, shape, gap)
+
   (before, tip, after) =
     (route.segments[at - 1].from, route.segments[at].from, route.segments[at].to)
-  for outward in ways {
+  for turn, outward in ways {
+    invariant extends(courses, old courses)
+    invariant every done in ways[..turn] { covers_tip_from(courses, route, at, done, shape, gap) }
+
     if not falls_away(tip, before, outward) or not falls_away(tip, after, outward) { continue }
     heading = outward.turned()
     forward = if heading.lead(before, after) < 0 { heading.reversed() } else { heading }
@@ -91,10 +110,14 @@ fn falls_away(tip: Point, end: Point, outward: Way) -> Bool {
 
 // The swings join up the other courses. A finely flattened curve has few spots without them.
 fn add_swings(edit courses: List<Course>, route: Route, at: Size, shape: Shape, gap: Length) {
+  claim extends(courses, old courses)
+
   (before, tip, after) =
     (route.segments[at - 1].from, route.segments[at].from, route.segments[at].to)
   steps = 2 * gap
   for way in ways {
+    invariant extends(courses, old courses)
+
     is_forward = way.turned().lead(before, after) >= way.lead(before, after)
     swing = if is_forward {
       Swing { from: way, to: way.turned() }
@@ -183,6 +206,8 @@ fn Course.slanting(route: Route, at: Size, side: F64, shape: Shape, gap: Length)
 }
 
 pub fn Course.rect(self, step: Int) -> Rect {
+  claim if @is_square() { @is_at(step, result) }
+
   match @motion {
     :square(square) => Rect {
       x: exact_edge(@origin.x + square.heading.x * step, square.outward.x, @gap, @shape.width),
@@ -274,3 +299,42 @@ fn Way.reversed(self) -> Way { Way { x: -@x, y: -@y } }
 fn Way.vector(self) -> Vector { Vector { x: F64(@x), y: F64(@y) } }
 
 pub fn whole(x: F64) -> Int { x.to_int() else panic("a line's measurements are finite") }
+
+// Whether some course that needs no rounding has a step at a rectangle.
+pub spec fn reach(courses: [Course], rect: Rect) -> Bool {
+  any course in courses { course.passes(rect) }
+}
+
+pub spec fn Course.passes(self, rect: Rect) -> Bool {
+  @first <= @step_of(rect) <= @last and @is_at(@step_of(rect), rect)
+}
+
+pub spec fn Course.is_square(self) -> Bool { @motion is :square(_) }
+
+pub spec fn Course.is_at(self, step: Int, rect: Rect) -> Bool {
+  @motion is :square(square)
+    and rect.shape() == @shape
+    and step == @step_of(rect)
+    and is_out_from(rect, @origin, square.outward, @gap)
+}
+
+// The step at which a label's middle is level with a rectangle's.
+pub spec fn Course.step_of(self, rect: Rect) -> Int {
+  :square(square) = @motion else return 0
+  (across, down) = (rect.x + rect.width / 2 - @origin.x, rect.y + rect.height / 2 - @origin.y)
+  match (square.heading.x, square.heading.y) {
+    (1, _) => across
+    (-1, _) => -across
+    (_, 1) => down
+    else => -down
+  }
+}
+
+spec fn is_out_from(rect: Rect, point: Point, outward: Way, gap: Int) -> Bool {
+  match (outward.x, outward.y) {
+    (1, _) => rect.x == point.x + gap
+    (-1, _) => rect.x + rect.width == point.x - gap
+    (_, 1) => rect.y == point.y + gap
+    else => rect.y + rect.height == point.y - gap
+  }
+}

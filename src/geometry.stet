@@ -207,7 +207,7 @@ pub spec fn is_near(segment: Segment, share: Share, rect: Rect, distance: Int) -
 }
 
 // On one axis, how far a point of from..to is outside low..high, multiplied by share.whole.
-spec fn shortfall(from: Int, to: Int, share: Share, low: Int, high: Int) -> Int {
+pub spec fn shortfall(from: Int, to: Int, share: Share, low: Int, high: Int) -> Int {
   point = from * share.whole + (to - from) * share.part
   max(0, max(low * share.whole - point, point - high * share.whole))
 }

@@ -142,6 +142,37 @@ pub spec fn segment_of(line: Line, at: Int) -> Segment {
   Segment { from: line.points.get(at) else origin, to: line.points.get(at + 1) else origin }
 }
 
+// Whether a rectangle faces a line with a side, from exactly `gap` away. Either its middle is
+// beside a level or upright segment, or some of it is beside a bend.
+pub spec fn is_side_spot(rect: Rect, line: Line, gap: Int) -> Bool {
+  any at in 0..line.points.size - 1 {
+    lies_along(rect, segment_of(line, at), gap)
+      or (0 < length_to(line, at) < length_of(line) and lies_across(rect, line.points[at], gap))
+  }
+}
+
+pub spec fn lies_along(rect: Rect, segment: Segment, gap: Int) -> Bool {
+  (from, to) = (segment.from, segment.to)
+  if from.y == to.y {
+    from.x != to.x
+      and is_gap_from(from.y, rect.y, rect.height, gap)
+      and min(from.x, to.x) <= rect.x + rect.width / 2 <= max(from.x, to.x)
+  } else {
+    from.x == to.x
+      and is_gap_from(from.x, rect.x, rect.width, gap)
+      and min(from.y, to.y) <= rect.y + rect.height / 2 <= max(from.y, to.y)
+  }
+}
+
+pub spec fn lies_across(rect: Rect, point: Point, gap: Int) -> Bool {
+  (is_gap_from(point.y, rect.y, rect.height, gap) and rect.x <= point.x <= rect.x + rect.width)
+    or (is_gap_from(point.x, rect.x, rect.width, gap) and rect.y <= point.y <= rect.y + rect.height)
+}
+
+spec fn is_gap_from(line: Int, low: Int, size: Int, gap: Int) -> Bool {
+  low == line + gap or low + size == line - gap
+}
+
 // A key is a square, and wider for each digit after the first.
 pub spec fn fits_number(rect: Rect, number: Int, options: Options) -> Bool {
   rect.width == options.key_size + (digit_count(number) - 1) * options.digit_width

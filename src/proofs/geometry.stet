@@ -164,7 +164,7 @@ proof fn near_either_way(segment: Segment, share: Share, rect: Rect, distance: I
   claim is_near(Segment { from: segment.to, to: segment.from }, rest_of(share), rect, distance)
 }
 
-proof fn within_either_way(segment: Segment, rect: Rect, distance: Int) {
+pub proof fn within_either_way(segment: Segment, rect: Rect, distance: Int) {
   require segment.comes_within(rect, distance)
   claim Segment { from: segment.to, to: segment.from }.comes_within(rect, distance)
 

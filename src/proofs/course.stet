@@ -1,0 +1,266 @@
+part of course
+
+// No side spot that the rules allow is left off the courses.
+pub proof fn every_spot_is_reached(
+  courses: [Course],
+  route: Route,
+  rect: Rect,
+  label: Label,
+  diagram: Diagram,
+  options: Options,
+) {
+  require 0 <= label.line < diagram.lines.size, route.follows(diagram.lines[label.line])
+  require covers_part(courses, route, label.role, rect.shape(), options.gap)
+  require rules.is_side_spot(rect, diagram.lines[label.line], options.gap)
+  require rules.is_allowed(rect, label, diagram, options)
+  claim reach(courses, rect)
+
+  (line, gap, cut) = (diagram.lines[label.line], options.gap, route.midpoint.segment)
+  rules.keeps_from_half(rect, label, line, options, route.midpoint)
+  prove every segment in route.segments { not segment.comes_within(rect, gap) }
+  prove every at, segment in route.segments {
+    if not (part_start(route, label.role) <= at < part_end(route, label.role)) {
+      not segment.comes_within(rect, gap + 3)
+    }
+  } by {
+    if label.role == :start {
+      prove rules.second_half(line, route.midpoint)[at - cut] == segment
+    } else {
+      prove rules.first_half(line, route.midpoint)[at] == segment
+    }
+  }
+
+  prove every at, segment in route.segments {
+    if rules.lies_along(rect, segment, gap) { reach(courses, rect) }
+  } by {
+    along_is_near(rect, segment, gap)
+    prove covers_segment(courses, route, at, rect.shape(), gap)
+  }
+
+  prove every at, segment in route.segments {
+    if route.is_bend(at) and rules.lies_across(rect, segment.from, gap) { reach(courses, rect) }
+  } by {
+    prove at > 0 and route.segments[at - 1].to == segment.from
+    across_is_near(rect, segment, gap)
+    across_is_near(rect, route.segments[at - 1], gap)
+    prove part_start(route, label.role) < at < part_end(route, label.role)
+    bend_is_reached(courses, route, at, rect, gap)
+  }
+
+  prove every at in 0..line.points.size - 1 {
+    route.segments[at] == rules.segment_of(line, at)
+      and route.starts[at] == rules.length_to(line, at)
+  }
+}
+
+// A rectangle that's between two steps of a course is between the label's places at them.
+pub proof fn slides_straight(course: Course, a: Rect, rect: Rect, b: Rect) {
+  spec (early, step, late) = (course.step_of(a), course.step_of(rect), course.step_of(b))
+
+  require course.is_at(early, a), course.is_at(step, rect), course.is_at(late, b)
+  require min(early, late) <= step <= max(early, late)
+
+  claim rect.is_between(a, b)
+}
+
+pub spec fn covers_part(
+  courses: [Course],
+  route: Route,
+  role: Role,
+  shape: Shape,
+  gap: Int,
+) -> Bool {
+  (from, to) = (part_start(route, role), part_end(route, role))
+  (every at in from..to { covers_segment(courses, route, at, shape, gap) })
+    and every at in from + 1..to { covers_tip(courses, route, at, shape, gap) }
+}
+
+spec fn part_start(route: Route, role: Role) -> Int {
+  if role == :end { route.midpoint.segment } else { 0 }
+}
+
+spec fn part_end(route: Route, role: Role) -> Int {
+  if role == :start { route.midpoint.segment + 1 } else { route.segments.size }
+}
+
+spec fn extends(courses: [Course], before: [Course]) -> Bool {
+  every rect: Rect {
+    if reach(before, rect) { reach(courses, rect) }
+  }
+}
+
+spec fn covers_segment(courses: [Course], route: Route, at: Int, shape: Shape, gap: Int) -> Bool {
+  every rect: Rect {
+    if rect.shape() == shape and is_by_segment(rect, route, at, gap) { reach(courses, rect) }
+  }
+}
+
+// Beside a level or upright segment, or beside a bend at one of its ends.
+spec fn is_by_segment(rect: Rect, route: Route, at: Int, gap: Int) -> Bool {
+  segment = route.segments.get(at) else return false
+  rules.lies_along(rect, segment, gap) or any outward in ways {
+    segment.from != segment.to
+      and rise(outward, segment.from, segment.to) == 0
+      and ((route.is_bend(at) and faces(rect, segment.from, outward, gap))
+        or (route.is_bend(at + 1) and faces(rect, segment.to, outward, gap)))
+  }
+}
+
+spec fn covers_tip(courses: [Course], route: Route, at: Int, shape: Shape, gap: Int) -> Bool {
+  every outward in ways { covers_tip_from(courses, route, at, outward, shape, gap) }
+}
+
+spec fn covers_tip_from(
+  courses: [Course],
+  route: Route,
+  at: Int,
+  outward: Way,
+  shape: Shape,
+  gap: Int,
+) -> Bool {
+  every rect: Rect {
+    if rect.shape() == shape and is_by_tip(rect, route, at, outward, gap) { reach(courses, rect) }
+  }
+}
+
+spec fn is_by_tip(rect: Rect, route: Route, at: Int, outward: Way, gap: Int) -> Bool {
+  if not (0 < at < route.segments.size) { return false }
+  (before, tip, after) =
+    (route.segments[at - 1].from, route.segments[at].from, route.segments[at].to)
+  route.is_bend(at)
+    and faces(rect, tip, outward, gap)
+    and (before == tip or rise(outward, tip, before) < 0)
+    and (after == tip or rise(outward, tip, after) < 0)
+}
+
+spec fn rise(way: Way, from: Point, to: Point) -> Int {
+  match (way.x, way.y) {
+    (1, _) => to.x - from.x
+    (-1, _) => from.x - to.x
+    (_, 1) => to.y - from.y
+    else => from.y - to.y
+  }
+}
+
+spec fn faces(rect: Rect, point: Point, outward: Way, gap: Int) -> Bool {
+  is_out_from(rect, point, outward, gap)
+    and if outward.x == 0 {
+      rect.x <= point.x <= rect.x + rect.width
+    } else {
+      rect.y <= point.y <= rect.y + rect.height
+    }
+}
+
+proof fn bend_is_reached(courses: [Course], route: Route, at: Size, rect: Rect, gap: Length) {
+  require 0 < at < route.segments.size, route.is_bend(at), gap >= 1
+  require route.segments[at - 1].to == route.segments[at].from
+  require rules.lies_across(rect, route.segments[at].from, gap)
+  require not route.segments[at - 1].comes_within(rect, gap)
+  require not route.segments[at].comes_within(rect, gap)
+  require covers_segment(courses, route, at - 1, rect.shape(), gap)
+  require covers_segment(courses, route, at, rect.shape(), gap)
+  require covers_tip(courses, route, at, rect.shape(), gap)
+  claim reach(courses, rect)
+
+  (arriving, leaving) = (route.segments[at - 1], route.segments[at])
+  tip = leaving.from
+  prove every outward in ways {
+    if faces(rect, tip, outward, gap) { reach(courses, rect) }
+  } by {
+    if rise(outward, tip, leaving.to) > 0 { rising_arm_is_near(rect, leaving, outward, gap) }
+    if rise(outward, tip, arriving.from) > 0 {
+      rising_arm_is_near(rect, Segment { from: tip, to: arriving.from }, outward, gap)
+      geometry.within_either_way(Segment { from: tip, to: arriving.from }, rect, gap)
+    }
+
+    prove is_by_tip(rect, route, at, outward, gap)
+      or is_by_segment(rect, route, at, gap)
+      or is_by_segment(rect, route, at - 1, gap)
+  }
+
+  prove faces(rect, tip, ways[0], gap)
+    or faces(rect, tip, ways[1], gap)
+    or faces(rect, tip, ways[2], gap)
+    or faces(rect, tip, ways[3], gap)
+}
+
+// Just past the tip, an arm has come nearer by more than it has gone aside.
+proof fn rising_arm_is_near(rect: Rect, arm: Segment, outward: Way, gap: Length) {
+  require faces(rect, arm.from, outward, gap), rise(outward, arm.from, arm.to) > 0, gap >= 1
+  claim arm.comes_within(rect, gap)
+
+  (across, down) = (arm.to.x - arm.from.x, arm.to.y - arm.from.y)
+  share = Share { part: 1, whole: across * across + down * down }
+  wide = geometry.shortfall(arm.from.x, arm.to.x, share, rect.x, rect.x + rect.width)
+  high = geometry.shortfall(arm.from.y, arm.to.y, share, rect.y, rect.y + rect.height)
+  prove share.whole >= 1
+  if outward.x == 0 {
+    step_aside(arm.from.x, arm.to.x, share, rect.x, rect.x + rect.width)
+    step_toward(arm.from.y, arm.to.y, share, rect.y, rect.y + rect.height, gap)
+    small_step_is_nearer(max(across, -across), max(down, -down), share.whole, wide, high, gap)
+  } else {
+    step_aside(arm.from.y, arm.to.y, share, rect.y, rect.y + rect.height)
+    step_toward(arm.from.x, arm.to.x, share, rect.x, rect.x + rect.width, gap)
+    small_step_is_nearer(max(down, -down), max(across, -across), share.whole, high, wide, gap)
+  }
+
+  geometry.near_point_is_enough(arm, share, rect, gap)
+}
+
+proof fn step_aside(from: Int, to: Int, share: Share, low: Int, high: Int) {
+  require share.part == 1, share.whole >= 1, low <= from <= high
+  claim geometry.shortfall(from, to, share, low, high) <= max(to - from, from - to)
+
+  mul_monotonic(low, from, share.whole)
+  mul_monotonic(from, high, share.whole)
+}
+
+proof fn step_toward(from: Int, to: Int, share: Share, low: Int, high: Int, gap: Int) {
+  spec length = max(to - from, from - to)
+
+  require share.part == 1, low <= high, gap >= 1, 1 <= length <= share.whole
+  require (to > from and low == from + gap) or (to < from and high == from - gap)
+
+  claim geometry.shortfall(from, to, share, low, high) <= max(0, gap * share.whole - length)
+
+  mul_monotonic(low, high, share.whole)
+  mul_monotonic(1, gap, share.whole)
+}
+
+proof fn small_step_is_nearer(aside: Int, up: Int, whole: Int, a: Int, b: Int, gap: Int) {
+  require whole == aside * aside + up * up, up >= 1, gap >= 1
+  require 0 <= a <= aside, 0 <= b <= max(0, gap * whole - up)
+  claim a * a + b * b < (gap * whole) * (gap * whole) and gap * whole > 0 and whole >= 1
+
+  prove gap * whole >= whole >= up
+
+  product_grows(a, a, aside, aside)
+  product_grows(b, b, gap * whole - up, gap * whole - up)
+  mul_monotonic(1, up, gap * whole)
+}
+
+proof fn along_is_near(rect: Rect, segment: Segment, gap: Length) {
+  require rules.lies_along(rect, segment, gap)
+  claim segment.comes_within(rect, gap + 3)
+
+  (from, to) = (segment.from, segment.to)
+  (part, whole) = if from.y == to.y {
+    (rect.x + rect.width / 2 - from.x, to.x - from.x)
+  } else {
+    (rect.y + rect.height / 2 - from.y, to.y - from.y)
+  }
+
+  share = if whole > 0 { Share { part, whole } } else { Share { part: -part, whole: -whole } }
+  wide = geometry.shortfall(from.x, to.x, share, rect.x, rect.x + rect.width)
+  high = geometry.shortfall(from.y, to.y, share, rect.y, rect.y + rect.height)
+  prove (wide == 0 and high == gap * share.whole) or (high == 0 and wide == gap * share.whole)
+  geometry.near_point_is_enough(segment, share, rect, gap + 3)
+}
+
+proof fn across_is_near(rect: Rect, segment: Segment, gap: Length) {
+  require rules.lies_across(rect, segment.from, gap) or rules.lies_across(rect, segment.to, gap)
+  claim segment.comes_within(rect, gap + 3)
+
+  share = Share { part: Int(rules.lies_across(rect, segment.to, gap)), whole: 1 }
+  geometry.near_point_is_enough(segment, share, rect, gap + 3)
+}
