@@ -117,6 +117,20 @@ pub spec fn Board.permits(self, label: Size, rect: Rect) -> Bool {
     }
 }
 
+// Whether other labels are in the way of every open spot that a label has, at its present size.
+pub spec fn Board.has_no_room(self, label: Size) -> Bool {
+  label < @placements.size and every rect: Rect {
+    if rect.shape() == @shapes[label]
+        and rules.is_open_spot(rect, @scene.diagram.labels[label], @scene.diagram, @scene.options) {
+      any other, placement in @placements {
+        other != label
+          and placement is some(placed)
+          and not rules.are_apart(rect, placed.rect, @scene.options.padding)
+      }
+    }
+  }
+}
+
 // Whether the label is kept out of all that an obstacle covers.
 pub spec fn Board.upholds(self, label: Size, obstacle: Obstacle) -> Bool {
   every rect: Rect { not (obstacle.covers(rect) and @permits(label, rect)) }

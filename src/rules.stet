@@ -142,6 +142,14 @@ pub spec fn segment_of(line: Line, at: Int) -> Segment {
   Segment { from: line.points.get(at) else origin, to: line.points.get(at + 1) else origin }
 }
 
+// A spot that's free unless another label is in the way, and that needs no rounding.
+pub spec fn is_open_spot(rect: Rect, label: Label, diagram: Diagram, options: Options) -> Bool {
+  opaque
+  0 <= label.line < diagram.lines.size
+    and is_side_spot(rect, diagram.lines[label.line], options.gap)
+    and is_allowed(rect, label, diagram, options)
+}
+
 // Whether a rectangle faces a line with a side, from exactly `gap` away. Either its middle is
 // beside a level or upright segment, or some of it is beside a bend.
 pub spec fn is_side_spot(rect: Rect, line: Line, gap: Int) -> Bool {

@@ -1,8 +1,11 @@
 // Finds the free spots for a label, cheapest first.
+part proofs/spots
+
 import ./board { Board, Placement }
-import ./course { Course }
+import ./course { Course, covers_part, every_spot_is_reached, slides_straight }
 import ./geometry { Rect }
-import ./scene { Obstacle }
+import ./rules
+import ./scene { Obstacle, covers_between }
 import ./track { Track, straying_cost, tracks_beside }
 
 pub data Spot { label: Size, placement: Placement }
@@ -11,44 +14,54 @@ pub data Spot { label: Size, placement: Placement }
 data Walk { track: Size, direction: Int, step: Int, cost: Int }
 
 // Returns up to `limit` spots, spaced out along the line. If any step of a track is free, it finds
-// at least one, unless that's beside a slanting segment and only fits by the luck of rounding.
+// at least one, unless that faces the line with a corner and only fits by the luck of rounding.
 pub fn free_spots(board: Board, label: Size, limit: Size) -> List<Spot> {
-  spots_clear_of(board, label, limit, rect => board.obstacle(label, rect))
+  find_spots(board, label, limit, avoids_labels: true)
 }
 
 // The spots that would be free if there were no other labels.
 pub fn possible_spots(board: Board, label: Size, limit: Size) -> List<Spot> {
-  spots_clear_of(board, label, limit, rect => board.scene.obstacle(board.label(label), rect))
+  find_spots(board, label, limit, avoids_labels: false)
 }
 
-fn spots_clear_of(
-  board: Board,
-  label: Size,
-  limit: Size,
-  obstacle_at: pure fn(Rect) -> Obstacle?,
-) -> List<Spot> {
+fn find_spots(board: Board, label: Size, limit: Size, avoids_labels: Bool) -> List<Spot> {
   claim every spot in result { spot.label == label }
+  claim if result.is_empty() and limit > 0 { board.has_no_room(label) }
 
   tracks = tracks_of(board, label)
   var walks = Heap<Walk>(), spots = List<Spot>()
   for at, track in tracks {
+    invariant every done in 0..at { has_walks(walks.items(), board, label, tracks, done) }
+
     step = track.cheapest_step()
-    for direction in [1, -1] {
-      walks.push(Walk { track: at, direction, step, cost: track.cost(step) }, goes_first)
-    }
+    walk = Walk { track: at, direction: 1, step, cost: track.cost(step) }
+    walks.push(walk, goes_first)
+    walks.push(Walk { ..walk, direction: -1 }, goes_first)
   }
 
   while spots.size < limit and walks.pop(goes_first) is some(walk) {
+    invariant every spot in spots { spot.label == label }
+    invariant if spots.is_empty() {
+      every at in 0..tracks.size { has_walks(walks.items(), board, label, tracks, at) }
+    }
+
     track = tracks[walk.track]
     end = if walk.direction == 1 { track.course.last } else { track.course.first }
-    if obstacle_at(track.course.rect(walk.step)) is some(obstacle) {
+    rect = track.course.rect(walk.step)
+    in_way = if avoids_labels {
+      board.obstacle(label, rect)
+    } else {
+      board.scene.obstacle(board.label(label), rect)
+    }
+
+    if in_way is some(obstacle) {
       step = step_past(obstacle, track.course, walk.step, end) else continue
       walks.push(Walk { ..walk, step, cost: track.cost(step) }, goes_first)
       continue
     }
 
     // Both walks start at the cheapest step, and only one should report it.
-    if walk.direction == 1 or walk.step != track.cheapest_step() {
+    if spots.is_empty() or walk.direction == 1 or walk.step != track.cheapest_step() {
       spots.push(spot_at(board, label, track.placement(walk.step)))
     }
 
@@ -58,12 +71,18 @@ fn spots_clear_of(
     }
   }
 
+  proof none_is_left(walks.items(), board, label, tracks)
   spots
 }
 
 fn tracks_of(board: Board, label: Size) -> List<Track> {
+  claim label < board.placements.size and pass_every_spot(result, board, label)
+
   route = board.scene.routes[board.label(label).line]
-  tracks_beside(route, board.label(label).role, board.shapes[label], board.scene.options.gap)
+  tracks =
+    tracks_beside(route, board.label(label).role, board.shapes[label], board.scene.options.gap)
+  proof spots_are_passed(tracks, board, label)
+  tracks
 }
 
 fn goes_first(a: Walk, b: Walk) -> Bool {
@@ -74,17 +93,38 @@ fn goes_first(a: Walk, b: Walk) -> Bool {
 // on a straight run the steps that it blocks are all together, and a search by halves finds where
 // they stop. That makes a long line as quick as a short one.
 fn step_past(obstacle: Obstacle, course: Course, blocked: Int, end: Int) -> Int? {
+  spec is_hidden = hides(obstacle, course, blocked)
+
+  claim if result is some(next) { lies_in(next, blocked, end) }
+  claim every rect: Rect {
+    step = course.step_of(rect)
+    if is_hidden
+        and course.is_at(step, rect)
+        and lies_in(step, blocked, end)
+        and not obstacle.covers(rect) {
+      result is some(next) and lies_in(step, next, end)
+    }
+  }
+
   var inside = blocked, outside = course.straight_until(blocked, end)
   while obstacle.blocks(course.rect(outside)) {
+    invariant lies_in(inside, blocked, end) and lies_in(outside, inside, end)
+    invariant if is_hidden { hides(obstacle, course, inside) }
+
+    proof hides_between(obstacle, course, blocked, outside)
     if outside == end { return none }
     (inside, outside) = (outside, course.straight_until(outside, end))
   }
 
   while (outside - inside).abs() > 1 {
+    invariant lies_in(inside, blocked, end) and lies_in(outside, inside, end)
+    invariant if is_hidden { hides(obstacle, course, inside) }
+
     middle = inside + (outside - inside) / 2
     if obstacle.blocks(course.rect(middle)) { inside = middle } else { outside = middle }
   }
 
+  proof hides_between(obstacle, course, blocked, inside)
   outside
 }
 

@@ -1,6 +1,6 @@
 // What it costs a label to be at each step of a course.
 import ./board { Placement }
-import ./course { Course, courses_beside, whole }
+import ./course { Course, courses_beside, covers_part, whole }
 import ./diagram { Role }
 import ./geometry { Length, Shape, million }
 import ./route { Route }
@@ -20,6 +20,8 @@ pub type Track {
 }
 
 pub fn tracks_beside(route: Route, role: Role, shape: Shape, gap: Length) -> List<Track> {
+  claim covers_part(result.map(track => track.course), route, role, shape, gap)
+
   courses_beside(route, role, shape, gap).map(course => Track.new(route, role, course))
 }
 

@@ -1,0 +1,94 @@
+part of spots
+
+spec fn lies_in(step: Int, from: Int, to: Int) -> Bool { min(from, to) <= step <= max(from, to) }
+
+// Whether an obstacle covers the label at one step of a course that needs no rounding.
+spec fn hides(obstacle: Obstacle, course: Course, step: Int) -> Bool {
+  any rect: Rect { course.is_at(step, rect) and obstacle.covers(rect) }
+}
+
+proof fn hides_between(obstacle: Obstacle, course: Course, from: Int, to: Int) {
+  claim every rect: Rect {
+    step = course.step_of(rect)
+    if hides(obstacle, course, from)
+        and hides(obstacle, course, to)
+        and course.is_at(step, rect)
+        and lies_in(step, from, to) {
+      obstacle.covers(rect)
+    }
+  } by {
+    prove every a: Rect {
+      every b: Rect {
+        if course.is_at(from, a)
+            and course.is_at(to, b)
+            and obstacle.covers(a)
+            and obstacle.covers(b) {
+          obstacle.covers(rect)
+        }
+      }
+    } by {
+      slides_straight(course, a, rect, b)
+      covers_between(obstacle, a, rect, b)
+    }
+  }
+}
+
+// Every free step of a track is still ahead of some walk.
+spec fn has_walks(walks: [Walk], board: Board, label: Size, tracks: [Track], at: Int) -> Bool {
+  track = tracks.get(at) else return true
+  every rect: Rect {
+    if track.course.passes(rect) and board.permits(label, rect) {
+      any walk in walks {
+        walk.track == at and walk.has_ahead(track.course.step_of(rect))
+      }
+    }
+  }
+}
+
+spec fn Walk.has_ahead(self, step: Int) -> Bool {
+  if @direction == 1 { @step <= step } else { step <= @step }
+}
+
+spec fn pass_every_spot(tracks: [Track], board: Board, label: Size) -> Bool {
+  scene = board.scene
+  label < board.placements.size and every rect: Rect {
+    if rect.shape() == board.shapes[label]
+        and rules.is_open_spot(rect, scene.diagram.labels[label], scene.diagram, scene.options) {
+      scene.allows(scene.diagram.labels[label], rect)
+        and any track in tracks { track.course.passes(rect) }
+    }
+  }
+}
+
+proof fn spots_are_passed(tracks: [Track], board: Board, label: Size) {
+  spec (scene, courses) = (board.scene, tracks.map(track => track.course))
+
+  require label < board.placements.size
+  require covers_part(
+    courses,
+    scene.routes[scene.diagram.labels[label].line],
+    scene.diagram.labels[label].role,
+    board.shapes[label],
+    scene.options.gap,
+  )
+
+  claim pass_every_spot(tracks, board, label)
+
+  own = scene.diagram.labels[label]
+  prove every rect: Rect {
+    if rect.shape() == board.shapes[label]
+        and rules.is_open_spot(rect, own, scene.diagram, scene.options) {
+      scene.allows(own, rect) and any track in tracks { track.course.passes(rect) }
+    }
+  } by {
+    every_spot_is_reached(courses, scene.routes[own.line], rect, own, scene.diagram, scene.options)
+  }
+}
+
+proof fn none_is_left(walks: [Walk], board: Board, label: Size, tracks: [Track]) {
+  require pass_every_spot(tracks, board, label)
+  claim if walks.is_empty()
+      and every at in 0..tracks.size { has_walks(walks, board, label, tracks, at) } {
+    board.has_no_room(label)
+  }
+}
