@@ -55,12 +55,25 @@ pub fn place(drawing: Diagram, options: Options = Options {}) -> Layout fails Pr
     }
   }
 
+  claim if succeeds { misses_no_spot(result, drawing, options) }
+  claim if succeeds { misses_no_key_spot(result, drawing, options) }
+
   if drawing.problem() is some(problem) { fail problem }
 
   var board = Board.new(Scene.new(drawing, options))
   arrange.arrange(edit board, board.missing_labels())
+  spec without_keys = board
   legend = keys.add_keys(edit board)
-  layout_of(board, legend)
+  layout = layout_of(board, legend)
+  prove every at, outcome in layout.outcomes {
+    if without_keys.placements[at] is some(placed) {
+      outcome == :placed(placed.rect)
+    } else {
+      outcome is not :placed(_) and without_keys.has_no_room(at)
+    }
+  }
+
+  layout
 }
 
 fn layout_of(board: Board, legend: [Size]) -> Layout {
@@ -98,7 +111,7 @@ spec fn rect_of(outcome: Outcome) -> Rect? {
 spec fn has_its_size(outcome: Outcome, label: Label, options: Options) -> Bool {
   match outcome {
     :placed(rect) => rect.width == label.width and rect.height == label.height
-    :keyed(key) => rules.fits_number(key.rect, key.number, options)
+    :keyed(key) => rules.fits_number(key.rect.width, key.rect.height, key.number, options)
     :unplaced => true
   }
 }
@@ -124,4 +137,52 @@ spec fn nothing_overlaps(layout: Layout, padding: Int) -> Bool {
       }
     }
   }
+}
+
+// A label is keyed or reported only if placed labels are in all of its spots. A key is no excuse.
+spec fn misses_no_spot(layout: Layout, drawing: Diagram, options: Options) -> Bool {
+  every at, label in drawing.labels {
+    layout.outcomes.get(at) is some(:placed(_)) or every rect: Rect {
+      if rect.width == label.width
+          and rect.height == label.height
+          and rules.is_open_spot(rect, label, drawing, options) {
+        any outcome in layout.outcomes {
+          outcome is :placed(other) and not rules.are_apart(rect, other, options.padding)
+        }
+      }
+    }
+  }
+}
+
+// It's reported only if there's no room for the next key, either.
+spec fn misses_no_key_spot(layout: Layout, drawing: Diagram, options: Options) -> Bool {
+  every at, label in drawing.labels {
+    layout.outcomes.get(at) is not some(:unplaced) or every rect: Rect {
+      if rules.fits_number(rect.width, rect.height, layout.legend.size + 1, options)
+          and rules.is_open_spot(rect, label, drawing, options) {
+        any outcome in layout.outcomes {
+          rect_of(outcome) is some(other) and not rules.are_apart(rect, other, options.padding)
+        }
+      }
+    }
+  }
+}
+
+// So `place` can't meet its claims by reporting everything: a label that has a level line to itself
+// is always placed, whatever its size and the options.
+pub proof fn a_lone_label_is_placed(drawing: Diagram, options: Options, from: Point, to: Point) {
+  require drawing.boxes.is_empty(), drawing.lines.size == 1, drawing.lines[0].points == [from, to]
+  require from.y == to.y, from.x != to.x
+  require drawing.labels.size == 1, drawing.labels[0].line == 0, drawing.labels[0].role == :middle
+  claim if place(drawing, options) returns layout { layout.outcomes[0] is :placed(_) }
+
+  label = drawing.labels[0]
+  rect = Rect {
+    x: from.x - label.width / 2,
+    y: from.y + options.gap,
+    width: label.width,
+    height: label.height,
+  }
+
+  rules.lone_line_has_spot(rect, drawing, options, from, to)
 }

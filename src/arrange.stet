@@ -11,6 +11,7 @@ const first_limit = 8
 // Puts as many of the labels on the board as it can. The others don't move.
 pub fn arrange(edit board: Board, labels: [Size]) {
   claim board.only_moved(labels, old board)
+  claim board.is_full_for(labels)
 
   _ = fill(edit board, labels)
 
@@ -32,6 +33,9 @@ pub fn arrange(edit board: Board, labels: [Size]) {
 // apart, so this also closes the gaps that it leaves. The cheapest go first, to clear the way.
 fn settle(edit board: Board, labels: [Size]) {
   claim board.only_moved(labels, old board)
+  claim every label, was in old board.placements {
+    if was is none { board.placements[label] is none }
+  }
 
   var placed = labels.filter(label => board.placements[label] is not none)
   placed.sort_by_int(label => board.placement(label).cost)
@@ -112,21 +116,47 @@ spec fn can_be_undone(
 // those that lose a round try again among the winners, and ask for more.
 fn fill(edit board: Board, labels: [Size]) -> Size {
   claim board.only_moved(labels, old board)
+  claim if result == 0 { board.is_full_for(labels) }
 
   var waiting = labels.filter(label => board.placements[label] is none)
   var limit = first_limit, added = 0
   while not waiting.is_empty() {
     invariant board.only_moved(labels, old board) and every label in waiting { labels.has(label) }
+    invariant limit > 0 and added >= 0
+    invariant if added == 0 {
+      board.placements == old board.placements
+        and (every label in waiting {
+          label < board.placements.size and board.placements[label] is none
+        })
+        and every label in labels { waiting.has(label) or (old board).is_done_with(label) }
+    }
 
     spots = waiting.map(label => free_spots(board, label, limit))
+    prove if added == 0 {
+      every at, label in waiting {
+        if spots[at].is_empty() { (old board).has_no_room(label) }
+      }
+    }
+
     winners = match_spots(spots, board.scene.options.padding)
     prove every spot in winners { labels.has(spot.label) }
-    for spot in winners { board.put(spot.label, spot.placement) }
+    for at, spot in winners {
+      invariant board.only_moved(labels, old board)
+      invariant if added + at == 0 { board.placements == old board.placements }
+
+      board.put(spot.label, spot.placement)
+    }
+
     added += winners.size
     settle(edit board, waiting)
 
     var losers = List<Size>()
     for at, label in waiting {
+      invariant every loser in losers { waiting.has(loser) }
+      invariant if added == 0 {
+        every done in 0..at { spots[done].is_empty() or losers.has(waiting[done]) }
+      }
+
       if board.placements[label] is none and not spots[at].is_empty() { losers.push(label) }
     }
 

@@ -40,6 +40,9 @@ pub fn Board.new(take scene: Scene) -> Board {
 
 // Puts a label, or its key, in a place that a search has found to be free. It may be a move.
 pub fn Board.put(edit self, label: Size, placement: Placement) {
+  claim identical(@scene, old @scene) and @shapes == old @shapes
+  claim label < @placements.size and @placements == (old @placements).with_item_at(label, placement)
+
   is_beside_line = @scene.is_beside_line(@label(label), placement.rect, placement.anchor)
   has_its_size = placement.rect.shape() == @shapes[label]
   if not is_beside_line or not has_its_size or @obstacle(label, placement.rect) is not none {
@@ -115,6 +118,14 @@ pub spec fn Board.permits(self, label: Size, rect: Rect) -> Bool {
         rules.are_apart(rect, placed.rect, @scene.options.padding)
       }
     }
+}
+
+pub spec fn Board.is_full_for(self, labels: [Size]) -> Bool {
+  every label in labels { @is_done_with(label) }
+}
+
+pub spec fn Board.is_done_with(self, label: Size) -> Bool {
+  label >= @placements.size or @placements[label] is not none or @has_no_room(label)
 }
 
 // Whether other labels are in the way of every open spot that a label has, at its present size.

@@ -10,6 +10,17 @@ import ./rules
 // are placed first, then the wider 10 to 99, and so on.
 pub fn add_keys(edit board: Board) -> List<Size> {
   claim has_keys(board, result, old board, [])
+  claim every label, placement in board.placements {
+    if placement is none {
+      board.has_no_room(label)
+        and rules.fits_number(
+          board.shapes[label].width,
+          board.shapes[label].height,
+          result.size + 1,
+          board.scene.options,
+        )
+    }
+  }
 
   var legend = List<Size>(), waiting = board.missing_labels()
   for extra_digits in 0..18 {
@@ -33,11 +44,13 @@ pub fn add_keys(edit board: Board) -> List<Size> {
 
     arrange.arrange(edit board, waiting)
 
+    spec arranged = board
     highest_number = 10.pow(extra_digits + 1) - 1
     for at, label in waiting {
       invariant 10.power(extra_digits) - 1 <= legend.size <= highest_number
       invariant every other in waiting { board.shapes[other] == shape }
       invariant has_keys(board, legend, old board, waiting[at..])
+      invariant legend.size == highest_number or identical(board, arranged)
 
       if board.placements[label] is none { continue }
       prove waiting.count_of(label)
@@ -46,6 +59,7 @@ pub fn add_keys(edit board: Board) -> List<Size> {
       if legend.size < highest_number { legend.push(label) } else { board.remove(label) }
     }
 
+    proof digits_between(legend.size + 1, extra_digits)
     if legend.size < highest_number { break }
     waiting = board.missing_labels()
   }
@@ -69,7 +83,7 @@ pub spec fn has_keys(board: Board, legend: [Size], before: Board, undecided: [Si
         and before.placements[label] is none
         and not undecided.has(label)
         and board.placements[label] is some(key)
-        and rules.fits_number(key.rect, at + 1, board.scene.options)
+        and rules.fits_number(key.rect.width, key.rect.height, at + 1, board.scene.options)
     }
 }
 

@@ -182,9 +182,9 @@ spec fn is_gap_from(line: Int, low: Int, size: Int, gap: Int) -> Bool {
 }
 
 // A key is a square, and wider for each digit after the first.
-pub spec fn fits_number(rect: Rect, number: Int, options: Options) -> Bool {
-  rect.width == options.key_size + (digit_count(number) - 1) * options.digit_width
-    and rect.height == options.key_size
+pub spec fn fits_number(width: Int, height: Int, number: Int, options: Options) -> Bool {
+  width == options.key_size + (digit_count(number) - 1) * options.digit_width
+    and height == options.key_size
 }
 
 pub spec fn digit_count(number: Int) -> Int {

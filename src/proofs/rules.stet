@@ -92,3 +92,32 @@ proof fn near_point_is_on_its_side(
     }
   }
 }
+
+pub proof fn lone_line_has_spot(
+  rect: Rect,
+  drawing: Diagram,
+  options: Options,
+  from: Point,
+  to: Point,
+) {
+  require drawing.boxes.is_empty(), drawing.lines.size == 1, drawing.lines[0].points == [from, to]
+  require from.y == to.y, from.x != to.x
+  require drawing.labels.size == 1, drawing.labels[0].line == 0, drawing.labels[0].role == :middle
+  require rect.x == from.x - rect.width / 2, rect.y == from.y + options.gap
+  claim is_open_spot(rect, drawing.labels[0], drawing, options)
+
+  (line, segment) = (drawing.lines[0], Segment { from, to })
+  prove segment_of(line, 0) == segment and length_of(line) == segment.true_length()
+  geometry.near_point_is_enough(segment, Share { part: 0, whole: 1 }, rect, options.gap + 2)
+  prove every share: Share { not is_near(segment, share, rect, options.gap) } by {
+    prove geometry.shortfall(from.y, to.y, share, rect.y, rect.y + rect.height)
+      >= options.gap * share.whole
+  }
+
+  midpoint = Midpoint {
+    segment: 0,
+    point: Point { x: (from.x + to.x + 1).floor_div(2), y: from.y },
+  }
+
+  prove is_midpoint(line, midpoint)
+}
