@@ -116,6 +116,19 @@ test "a label can face the outside of a bend with a corner" {
   expect fits_walled_in(line([(0, 0), (100, 0), (100, 50)]), rect(103, -13, 40, 10))
 }
 
+test "a spot is found halfway around a bend, when another line blocks both sides of it" {
+  layout = place(
+    Diagram {
+      boxes: [rect(-500, 0, 490, 500)],
+      lines: [line([(-10, 0), (0, 0), (0, 200)]), line([(-514, -500), (486, 500)])],
+      labels: [label(0, :middle, 4, 4)],
+    },
+    Options { gap: 100, clearance: 0 },
+  )
+
+  expect layout.outcomes[0] is :placed(found) and found.x > 0 and found.bottom() < 0
+}
+
 test "a curve that's been flattened into single steps has room for a label at its middle" {
   stairs = line(List.filled_by(401, at => ((at + 1) / 2, at / 2)))
   [outcome] =

@@ -34,6 +34,16 @@ test "a label can slide past a bend and swing around it, but not slide off the e
     == [(0, 120), (0, 120), (1, 5), (-5, 50), (-5, 50)]
 }
 
+test "a slight bend has a short swing, and a point in a straight run has none" {
+  (end, expected) =
+    each<((Coordinate, Coordinate), List<(Int, Int)>)>(((200, 50), [(1, 1)]), ((200, 0), []))
+
+  // The first two tracks and the last two are the sides of the segments.
+  tracks = tracks_of([(0, 0), (100, 0), end], :middle)
+  expect tracks[2..tracks.size - 2].map(track => (track.course.first, track.course.last))
+    == expected
+}
+
 test "there are no tracks in the wrong half, or beside a repeated point" {
   expect tracks_of([(0, 0), (0, 0), (100, 0), (100, 50)], :start).map(track => track.course.segment)
     == [1, 1]
