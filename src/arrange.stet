@@ -56,8 +56,6 @@ fn push_in(edit board: Board, spot: Spot, movable: Set<Size>) -> Bool {
 
   var displaced = List<(Size, Placement)>()
   while board.label_in_way(spot.label, spot.placement.rect) is some(other) {
-    invariant can_be_undone(board, old board, displaced, none)
-    invariant board.placements[spot.label] is none
     invariant every (label, _) in displaced { board.placements[label] is none }
 
     displaced.push((other, board.placement(other)))
@@ -78,11 +76,7 @@ fn push_in(edit board: Board, spot: Spot, movable: Set<Size>) -> Bool {
 
   if moved == displaced.size { return true }
   board.remove(spot.label)
-  for (label, _) in displaced {
-    invariant can_be_undone(board, old board, displaced, none)
-
-    board.remove(label)
-  }
+  for (label, _) in displaced { board.remove(label) }
 
   for at, (label, was) in displaced {
     invariant can_be_undone(board, old board, displaced[at..], none)
@@ -191,8 +185,6 @@ fn match_spots(spots: [List<Spot>], padding: Length) -> List<Spot> {
 
   var chosen = List<Spot>()
   for row, choice in cheapest_matching(offers, ranked.size) {
-    invariant every spot in chosen { spots.any(choices => choices.has(spot)) }
-
     if choice is some(at) { chosen.push(offered[row][at]) }
   }
 

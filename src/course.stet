@@ -51,9 +51,6 @@ pub fn courses_beside(route: Route, role: Role, shape: Shape, gap: Length) -> Li
   to = if role == :start { route.midpoint.segment + 1 } else { route.segments.size }
   var courses = List<Course>()
   for at in from..to {
-    invariant every done in from..at { covers_segment(courses, route, done, shape, gap) }
-    invariant every done in from + 1..at { covers_tip(courses, route, done, shape, gap) }
-
     if at > from and route.is_bend(at) {
       add_tip(edit courses, route, at, shape, gap)
       add_swings(edit courses, route, at, shape, gap)
@@ -92,10 +89,7 @@ fn add_tip(edit courses: List<Course>, route: Route, at: Size, shape: Shape, gap
 
   (before, tip, after) =
     (route.segments[at - 1].from, route.segments[at].from, route.segments[at].to)
-  for turn, outward in ways {
-    invariant extends(courses, old courses)
-    invariant every done in ways[..turn] { covers_tip_from(courses, route, at, done, shape, gap) }
-
+  for outward in ways {
     if not falls_away(tip, before, outward) or not falls_away(tip, after, outward) { continue }
     heading = outward.turned()
     forward = if heading.lead(before, after) < 0 { heading.reversed() } else { heading }
@@ -116,8 +110,6 @@ fn add_swings(edit courses: List<Course>, route: Route, at: Size, shape: Shape, 
     (route.segments[at - 1].from, route.segments[at].from, route.segments[at].to)
   steps = 2 * gap
   for way in ways {
-    invariant extends(courses, old courses)
-
     is_forward = way.turned().lead(before, after) >= way.lead(before, after)
     swing = if is_forward {
       Swing { from: way, to: way.turned() }

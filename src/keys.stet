@@ -25,7 +25,6 @@ pub fn add_keys(edit board: Board) -> List<Size> {
   var legend = List<Size>(), waiting = board.missing_labels()
   for extra_digits in 0..18 {
     invariant has_keys(board, legend, old board, []) and legend.size == 10.power(extra_digits) - 1
-    invariant every label in waiting { label < board.placements.size }
     invariant every label, placement in board.placements {
       waiting.count_of(label) == Int(placement is none)
     }

@@ -109,7 +109,6 @@ fn step_past(obstacle: Obstacle, course: Course, blocked: Int, end: Int) -> Int?
   var inside = blocked, outside = course.straight_until(blocked, end)
   while obstacle.blocks(course.rect(outside)) {
     invariant lies_in(inside, blocked, end) and lies_in(outside, inside, end)
-    invariant if is_hidden { hides(obstacle, course, inside) }
 
     proof hides_between(obstacle, course, blocked, outside)
     if outside == end { return none }

@@ -41,15 +41,8 @@ pub proof fn every_spot_is_reached(
     if route.is_bend(at) and rules.lies_across(rect, segment.from, gap) { reach(courses, rect) }
   } by {
     prove at > 0 and route.segments[at - 1].to == segment.from
-    across_is_near(rect, segment, gap)
     across_is_near(rect, route.segments[at - 1], gap)
-    prove part_start(route, label.role) < at < part_end(route, label.role)
     bend_is_reached(courses, route, at, rect, gap)
-  }
-
-  prove every at in 0..line.points.size - 1 {
-    route.segments[at] == rules.segment_of(line, at)
-      and route.starts[at] == rules.length_to(line, at)
   }
 }
 
@@ -167,21 +160,18 @@ proof fn bend_is_reached(courses: [Course], route: Route, at: Size, rect: Rect, 
   prove every outward in ways {
     if faces(rect, tip, outward, gap) { reach(courses, rect) }
   } by {
+    // An arm that rises toward the label would be too near it.
     if rise(outward, tip, leaving.to) > 0 { rising_arm_is_near(rect, leaving, outward, gap) }
     if rise(outward, tip, arriving.from) > 0 {
       rising_arm_is_near(rect, Segment { from: tip, to: arriving.from }, outward, gap)
       geometry.within_either_way(Segment { from: tip, to: arriving.from }, rect, gap)
     }
 
+    // So both arms fall away, or else one of them runs along the label's side.
     prove is_by_tip(rect, route, at, outward, gap)
       or is_by_segment(rect, route, at, gap)
       or is_by_segment(rect, route, at - 1, gap)
   }
-
-  prove faces(rect, tip, ways[0], gap)
-    or faces(rect, tip, ways[1], gap)
-    or faces(rect, tip, ways[2], gap)
-    or faces(rect, tip, ways[3], gap)
 }
 
 // Just past the tip, an arm has come nearer by more than it has gone aside.
@@ -195,24 +185,12 @@ proof fn rising_arm_is_near(rect: Rect, arm: Segment, outward: Way, gap: Length)
   high = geometry.shortfall(arm.from.y, arm.to.y, share, rect.y, rect.y + rect.height)
   prove share.whole >= 1
   if outward.x == 0 {
-    step_aside(arm.from.x, arm.to.x, share, rect.x, rect.x + rect.width)
     step_toward(arm.from.y, arm.to.y, share, rect.y, rect.y + rect.height, gap)
     small_step_is_nearer(max(across, -across), max(down, -down), share.whole, wide, high, gap)
   } else {
-    step_aside(arm.from.y, arm.to.y, share, rect.y, rect.y + rect.height)
     step_toward(arm.from.x, arm.to.x, share, rect.x, rect.x + rect.width, gap)
     small_step_is_nearer(max(down, -down), max(across, -across), share.whole, high, wide, gap)
   }
-
-  geometry.near_point_is_enough(arm, share, rect, gap)
-}
-
-proof fn step_aside(from: Int, to: Int, share: Share, low: Int, high: Int) {
-  require share.part == 1, share.whole >= 1, low <= from <= high
-  claim geometry.shortfall(from, to, share, low, high) <= max(to - from, from - to)
-
-  mul_monotonic(low, from, share.whole)
-  mul_monotonic(from, high, share.whole)
 }
 
 proof fn step_toward(from: Int, to: Int, share: Share, low: Int, high: Int, gap: Int) {
@@ -222,9 +200,6 @@ proof fn step_toward(from: Int, to: Int, share: Share, low: Int, high: Int, gap:
   require (to > from and low == from + gap) or (to < from and high == from - gap)
 
   claim geometry.shortfall(from, to, share, low, high) <= max(0, gap * share.whole - length)
-
-  mul_monotonic(low, high, share.whole)
-  mul_monotonic(1, gap, share.whole)
 }
 
 proof fn small_step_is_nearer(aside: Int, up: Int, whole: Int, a: Int, b: Int, gap: Int) {
@@ -232,11 +207,7 @@ proof fn small_step_is_nearer(aside: Int, up: Int, whole: Int, a: Int, b: Int, g
   require 0 <= a <= aside, 0 <= b <= max(0, gap * whole - up)
   claim a * a + b * b < (gap * whole) * (gap * whole) and gap * whole > 0 and whole >= 1
 
-  prove gap * whole >= whole >= up
-
-  product_grows(a, a, aside, aside)
   product_grows(b, b, gap * whole - up, gap * whole - up)
-  mul_monotonic(1, up, gap * whole)
 }
 
 proof fn along_is_near(rect: Rect, segment: Segment, gap: Length) {
@@ -254,7 +225,6 @@ proof fn along_is_near(rect: Rect, segment: Segment, gap: Length) {
   wide = geometry.shortfall(from.x, to.x, share, rect.x, rect.x + rect.width)
   high = geometry.shortfall(from.y, to.y, share, rect.y, rect.y + rect.height)
   prove (wide == 0 and high == gap * share.whole) or (high == 0 and wide == gap * share.whole)
-  geometry.near_point_is_enough(segment, share, rect, gap + 3)
 }
 
 proof fn across_is_near(rect: Rect, segment: Segment, gap: Length) {

@@ -22,11 +22,6 @@ proof fn sides_are_shorter(a: Int, b: Int, limit: Int) {
   claim a < limit and b < limit
 }
 
-proof fn mix_is_at_least(from: Int, to: Int, share: Share, least: Int) {
-  require 0 <= share.part <= share.whole, least <= from, least <= to
-  claim from * share.whole + (to - from) * share.part >= least * share.whole
-}
-
 // If both ends of a segment are far enough past a rectangle's foremost corner in the direction
 // (x, y), then no point between them is near the rectangle.
 proof fn gap_keeps_away(
@@ -55,9 +50,6 @@ proof fn gap_keeps_away(
     } by {
       across = shortfall(segment.from.x, segment.to.x, share, rect.x, rect.x + rect.width)
       down = shortfall(segment.from.y, segment.to.y, share, rect.y, rect.y + rect.height)
-      start = x * (segment.from.x - corner_x) + y * (segment.from.y - corner_y)
-      end = x * (segment.to.x - corner_x) + y * (segment.to.y - corner_y)
-      mix_is_at_least(start, end, share, gap)
 
       // On each axis, the point leads the corner by no more than it's outside the rectangle.
       lead_on_axis(segment.from.x, segment.to.x, share, rect.x, rect.x + rect.width, x, corner_x)
@@ -135,7 +127,6 @@ pub proof fn cut_start_is_near(
     share.whole,
     cut.part,
   )
-  near_point_is_enough(Segment { ..segment, to: point }, moved, rect, distance + 1)
 }
 
 // The same goes for what comes after it.
@@ -154,7 +145,6 @@ pub proof fn cut_rest_is_near(
   backward = Segment { from: segment.to, to: segment.from }
   near_either_way(segment, share, rect, distance)
   cut_start_is_near(backward, point, rest_of(cut), rest_of(share), rect, distance)
-  within_either_way(Segment { ..backward, to: point }, rect, distance + 1)
 }
 
 spec fn rest_of(share: Share) -> Share { Share { ..share, part: share.whole - share.part } }
@@ -173,7 +163,6 @@ pub proof fn within_either_way(segment: Segment, rect: Rect, distance: Int) {
     if is_near(segment, share, rect, distance) { backward.comes_within(rect, distance) }
   } by {
     near_either_way(segment, share, rect, distance)
-    near_point_is_enough(backward, rest_of(share), rect, distance)
   }
 }
 
@@ -195,12 +184,6 @@ proof fn cut_on_axis(
 
   error = 2 * ((point - from) * cut.whole - (to - from) * cut.part)
   mul_monotonic(error, cut.whole, share.part)
-  mul_monotonic(-cut.whole, error, share.part)
-  exact = from * share.whole + (to - from) * share.part
-  outside = shortfall(from, to, share, low, high)
-  mul_nonnegative(outside, cut.part)
-  mul_monotonic(low * share.whole - exact, outside, cut.part)
-  mul_monotonic(exact - high * share.whole, outside, cut.part)
 }
 
 proof fn half_units_add_less_than_one(
@@ -220,11 +203,8 @@ proof fn half_units_add_less_than_one(
 
   sides_are_shorter(a, b, distance * unit)
   (wide_a, wide_b, limit) = (2 * a + unit, 2 * b + unit, 2 * (distance + 1) * unit)
-  mul_monotonic(a + b, 2 * distance * unit, unit)
-  prove wide_a * wide_a + wide_b * wide_b < limit * limit
   product_grows(2 * far_a, 2 * far_a, wide_a * scale, wide_a * scale)
   product_grows(2 * far_b, 2 * far_b, wide_b * scale, wide_b * scale)
-  mul_monotonic(wide_a * wide_a + wide_b * wide_b + 1, limit * limit, scale * scale)
 }
 
 // A segment that's near a sliding rectangle at two places is near it all the way between them.
@@ -244,8 +224,6 @@ pub proof fn near_between(segment: Segment, a: Rect, rect: Rect, b: Rect, distan
     } by {
       ahead = max(b.x - rect.x, rect.x - b.x) + max(b.y - rect.y, rect.y - b.y)
       behind = max(a.x - rect.x, rect.x - a.x) + max(a.y - rect.y, rect.y - a.y)
-      prove (ahead + behind) * rect.x == ahead * a.x + behind * b.x
-      prove (ahead + behind) * rect.y == ahead * a.y + behind * b.y
       mixed_share_is_near(segment, a, rect, b, distance, early, late, ahead, behind)
     }
   }
@@ -271,13 +249,8 @@ proof fn mixed_share_is_near(
 
   (from, to) = (segment.from, segment.to)
   (i, j) = (of_a * late.whole, of_b * early.whole)
-  prove early.whole > 0 and late.whole > 0 and i > 0 and j > 0
   share = Share { part: i * early.part + j * late.part, whole: i * early.whole + j * late.whole }
-  mul_monotonic(early.part, early.whole, i)
-  mul_monotonic(late.part, late.whole, j)
   prove 0 <= share.part <= share.whole
-  mean_scales(a.x, rect.x, b.x, of_a, of_b, early.whole, late.whole)
-  mean_scales(a.y, rect.y, b.y, of_a, of_b, early.whole, late.whole)
   mix_on_axis(from.x, to.x, a.x, rect.x, b.x, rect.width, early, late, share, i, j)
   mix_on_axis(from.y, to.y, a.y, rect.y, b.y, rect.height, early, late, share, i, j)
   (a_across, a_down) = (
@@ -302,13 +275,7 @@ proof fn mixed_share_is_near(
   down = shortfall(from.y, to.y, share, rect.y, rect.y + rect.height)
   product_grows(across, across, a_across * i + b_across * j, a_across * i + b_across * j)
   product_grows(down, down, a_down * i + b_down * j, a_down * i + b_down * j)
-  prove distance * share.whole == distance * early.whole * i + distance * late.whole * j
   near_point_is_enough(segment, share, rect, distance)
-}
-
-proof fn mean_scales(a: Int, mean: Int, b: Int, of_a: Int, of_b: Int, u: Int, v: Int) {
-  require (of_a + of_b) * mean == of_a * a + of_b * b
-  claim mean * (of_a * v * u + of_b * u * v) == a * u * (of_a * v) + b * v * (of_b * u)
 }
 
 proof fn mix_on_axis(
@@ -329,28 +296,12 @@ proof fn mix_on_axis(
   require low * share.whole == a * early.whole * i + b * late.whole * j, i > 0, j > 0
   claim shortfall(from, to, share, low, low + size)
     <= shortfall(from, to, early, a, a + size) * i + shortfall(from, to, late, b, b + size) * j
-
-  shortfall_scales(from, to, early, a, a + size, i)
-  shortfall_scales(from, to, late, b, b + size, j)
-}
-
-proof fn shortfall_scales(from: Int, to: Int, share: Share, low: Int, high: Int, scale: Int) {
-  spec point = from * share.whole + (to - from) * share.part
-  spec scaled = shortfall(from, to, share, low, high) * scale
-
-  require scale >= 0
-
-  claim scaled >= 0
-  claim scaled >= (low * share.whole - point) * scale
-    and scaled >= (point - high * share.whole) * scale
 }
 
 proof fn scaling_keeps_shorter(a: Int, b: Int, limit: Int, scale: Int) {
   require a * a + b * b < limit * limit, limit > 0, scale > 0
   claim (a * scale) * (a * scale) + (b * scale) * (b * scale) < (limit * scale) * (limit * scale)
   claim limit * scale > 0
-
-  mul_monotonic(a * a + b * b + 1, limit * limit, scale * scale)
 }
 
 // The triangle inequality.
@@ -360,10 +311,8 @@ proof fn sum_is_shorter(a: Int, b: Int, first: Int, c: Int, d: Int, second: Int)
 
   (dot, cross) = (a * c + b * d, a * d - b * c)
   prove cross * cross >= 0
-  prove dot * dot + cross * cross == (a * a + b * b) * (c * c + d * d)
+  prove dot * dot + cross * cross == (a * a + b * b) * (c * c + d * d)  // Lagrange's identity.
   product_grows(a * a + b * b, c * c + d * d, first * first, second * second)
-  prove dot * dot <= (first * second) * (first * second)
-  mul_nonnegative(first, second)
   if dot > first * second { square_grows(first * second, dot) }
 }
 

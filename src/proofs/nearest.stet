@@ -31,7 +31,6 @@ proof fn four_directions_are_enough(segment: Segment, rect: Rect, distance: Dist
       nearest_share_is_near(x, y, distance)
       axis_keeps_shortfall(segment.from.x, segment.to.x, rect.x, rect.x + rect.width, share)
       axis_keeps_shortfall(segment.from.y, segment.to.y, rect.y, rect.y + rect.height, share)
-      near_point_is_enough(segment, share, rect, distance)
     }
   }
 }
@@ -132,22 +131,14 @@ proof fn corner_is_near(x: Axis, y: Axis, distance: Int) {
   (share, wide) = (past_corner(x, y), miss(x, y))
   prove share.part >= 0
   prove share.part <= share.whole
-  prove share.whole > 0
   prove x.step * share.part - x.high * share.whole == y.step * wide
   prove y.low * share.whole - y.step * share.part == x.step * wide
-  mul_monotonic(x.low, x.high, share.whole)
-  mul_monotonic(y.low, y.high, share.whole)
-  prove x.outside(share) == y.step * wide and y.outside(share) == x.step * wide
   mul_monotonic(wide * wide + 1, distance * distance * share.whole, share.whole)
 }
 
 proof fn entry_is_near(x: Axis, y: Axis, distance: Int) {
   require turns_between_ends(x, y), distance > 0, miss(x, y) <= 0, miss(y, x) <= 0, enters_by(x, y)
   claim is_near_on(x, y, Share { part: x.low, whole: x.step }, distance)
-
-  share = Share { part: x.low, whole: x.step }
-  prove 0 <= x.low <= x.step
-  prove x.outside(share) == 0 and y.outside(share) == 0
 }
 
 proof fn axis_keeps_shortfall(from: Int, to: Int, low: Int, high: Int, share: Share) {
@@ -161,8 +152,6 @@ proof fn axis_keeps_slope(from: Int, to: Int, low: Int, high: Int, end: Int, at:
   require (end == from and at == 0) or (end == to and at == axis.step)
 
   claim way * (to - from) == axis.offset(at) * axis.step
-
-  if from <= to { prove way == axis.offset(at) } else { prove way == -axis.offset(at) }
 }
 
 // If the segment leads away from the rectangle at one end, that end is its nearest point.
@@ -180,11 +169,8 @@ proof fn end_is_beyond(segment: Segment, rect: Rect, distance: Distance, end: Po
   share = Share { part: Int(end != segment.from), whole: 1 }
   across = shortfall(segment.from.x, segment.to.x, share, rect.x, rect.x + rect.width)
   down = shortfall(segment.from.y, segment.to.y, share, rect.y, rect.y + rect.height)
-  near_point_is_enough(segment, share, rect, distance)
   prove across == way.x or across == -way.x
   prove down == way.y or down == -way.y
-  prove across * across == way.x * way.x and down * down == way.y * way.y
-  prove squared >= distance * distance
   prove lead(rect, way, end) == squared
   prove lead(rect, way, other) == squared + way.x * (other.x - end.x) + way.y * (other.y - end.y)
   mul_monotonic(distance * distance, squared, squared)
@@ -202,7 +188,6 @@ proof fn side_is_beyond(segment: Segment, rect: Rect, distance: Distance, x: Axi
   }
 
   (one, other) = (lead(rect, across, segment.from), lead(rect, back, segment.from))
-  prove one == lead(rect, across, segment.to) and other == lead(rect, back, segment.to)
   prove x.step * x.step + y.step * y.step == across.x * across.x + across.y * across.y
   if (segment.from.x <= segment.to.x) == (segment.from.y <= segment.to.y) {
     prove one == miss(x, y) and other == miss(y, x)

@@ -24,6 +24,7 @@ pub proof fn keeps_from_half(
   prove every other: Midpoint {
     if is_midpoint(line, other) { other == midpoint }
   } by {
+    // A later segment would start past halfway.
     if other.segment < midpoint.segment { length_grows(line, other.segment + 1, midpoint.segment) }
     if midpoint.segment < other.segment { length_grows(line, midpoint.segment + 1, other.segment) }
     prove other.segment == midpoint.segment

@@ -27,7 +27,7 @@ proof fn hides_between(obstacle: Obstacle, course: Course, from: Int, to: Int) {
         }
       }
     } by {
-      slides_straight(course, a, rect, b)
+      slides_straight(course, a, rect, b)  // The course is straight, and the obstacle is convex.
       covers_between(obstacle, a, rect, b)
     }
   }
