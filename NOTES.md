@@ -9,6 +9,8 @@
   line. Two of those units allow for rounding the label's position, and one for rounding the
   midpoint. A level line could do with less, and would then place a few labels that are now keyed,
   such as one that's 3 from its line and 5.8 from the other half. The safer limit was kept.
+- **When has a label "found no room"?** When nothing is free at exactly `gap` from its line. It's
+  never moved farther out, or off an end of the line, to make it fit.
 - **Is a middle label confined too?** No. It goes as near to the midpoint as it can, but anywhere
   along its line is better than a key.
 - **What's the difference between "keyed" and "reported"?** A label with no room gets a key, and is
@@ -36,8 +38,9 @@
   the tip, or face the outside with a corner.
 - A label isn't off the end of its line while some of it is beside a bend, or its middle is beside a
   level or upright segment, or the corner that faces a slanting segment is beside that.
-- With a `gap` in the thousands, a spot around the outside of a bend may need a further 8,000th of
-  the gap to spare.
+- A spot around the outside of a bend may need a further 8,000th of the gap to spare.
+- A label is reported if there's no room for a key with the next number, even if a narrower one
+  would fit.
 - Labels come before keys. No label moves or loses its place to make room for a key.
 - Keys are numbered from 1 with no gaps. Those with the same number of digits follow the labels' order.
 - A line whose points are all the same has no sides, so its labels are reported. It still keeps other

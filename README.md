@@ -60,7 +60,7 @@ Pass `Options { … }` as a second argument to change these:
 
 | Option | Default | Meaning |
 |-|-|-|
-| `gap` | 3 | The space between a label and its own line, at least 1. Rounding adds less than 2 beside a slanting line. |
+| `gap` | 3 | The space between a label and its own line, at least 1. Rounding adds less than 2 beside a slanting line or around a bend. |
 | `clearance` | 4 | Every other line is at least `gap + 2 + clearance` away. |
 | `padding` | 2 | The space between a label and a box or another label. |
 | `key_size` | 12 | The height of a key, and its width with one digit. |
@@ -71,10 +71,11 @@ line, with the default gap, it stops 6 short of the midpoint.
 
 ## How it works
 
-Each label slides along both sides of its line, and skips the spots that are blocked or ambiguous.
-Spots that conflict are grouped, and a matching gives groups to as many labels as it can, at the
-least cost. Labels that lose try again among the winners, and may push others aside. Keys are then
-placed in the same way. It's a heuristic, so a cleverer layout might sometimes fit more labels.
+Each label slides along both sides of its line and around its bends, and skips the spots that are
+blocked or ambiguous. Spots that conflict are grouped, and a matching gives groups to as many labels
+as it can, at the least cost. Labels that lose try again among the winners, and may push others
+aside. Keys are then placed in the same way. It's a heuristic, so a cleverer layout might sometimes
+fit more labels.
 
 A grid of 10,000 boxes, 40,000 links and 120,000 labels takes about 7 seconds (test/large.stet).
 The time grows with the square of the number of labels that want the same stretch of one line, and
@@ -87,19 +88,26 @@ It's proved that in every layout that `place` returns:
 - Each label and key is nearer to its own line than to any other, by more than the clearance, and no
   line touches it. That's measured from its rectangle to every point of the lines.
 - It's at least the padding away from every box, and from every other label and key.
-- One for a start or an end is nearer to its line than to the wrong half of it, by more than a unit.
-  The halves meet at the whole point that's nearest to halfway, with each segment's length measured
-  to a millionth of a unit. Without that rounding of the midpoint, it's still nearer to its own half.
+- One for a start or an end is at least `gap + 3` from the wrong half of its line, which is over a
+  unit farther than its own. The halves meet at the whole point that's nearest to halfway, with each
+  segment measured to a millionth of a unit. It's nearer to its own half without that rounding too.
 - A placed rectangle has its label's size, and a key has the size for its number.
-- Every label is placed, keyed or reported, exactly once, and keys and the legend lead to each other.
 
-These rules are checked on every call, as each label is put down, and the proof is that the checks
-let nothing through. A search that broke one would panic, and it's only tested that none does. It's
-also proved that `place` fails exactly for the two problems above.
+Those four are checked on every call, as each label is put down, and the proof is that the checks
+let nothing through. A search that broke one would panic, and it's only tested that none does.
+
+These are proved of the search itself:
+
+- Every label is placed, keyed or reported, exactly once, and keys and the legend lead to each other.
+- A label isn't keyed or reported while it has a free spot where it would face its line with a side,
+  from exactly `gap` away. That's along a level or upright segment, past a bend or across its tip.
+  Keys don't count as being in its way. It isn't reported while the next key has such a spot.
+- `place` fails exactly for the two problems above.
 
 These are only tested, mostly on random diagrams against a plain model:
 
-- A label is keyed or reported only if no spot is free. The model tries every position around the
-  line, including slanting segments, bends and flattened curves.
+- A label isn't keyed or reported while it has a free spot where it would face its line with a
+  corner, with a unit to spare for rounding. That's beside a slanting segment or around the outside
+  of a bend, and so along most of a flattened curve.
 - The matching is the cheapest, and labels land near the places that they're meant for.
 - `place` finishes, without a panic.
