@@ -28,7 +28,17 @@ pub proof fn keeps_from_half(
     if other.segment < midpoint.segment { length_grows(line, other.segment + 1, midpoint.segment) }
     if midpoint.segment < other.segment { length_grows(line, midpoint.segment + 1, other.segment) }
     prove other.segment == midpoint.segment
+
+    // These steps keep the proof quick.
+    length = segment_of(line, midpoint.segment).true_length()
+    from = segment_of(line, midpoint.segment).from
+    rounds_one_way(other.point.x - from.x, midpoint.point.x - from.x, length)
+    rounds_one_way(other.point.y - from.y, midpoint.point.y - from.y, length)
   }
+}
+
+proof fn rounds_one_way(a: Int, b: Int, length: Int) {
+  claim if -2 * length < 2 * length * a - 2 * length * b < 2 * length { a == b }
 }
 
 proof fn near_point_is_on_its_side(
