@@ -71,6 +71,32 @@ test "a start or end label is placed exactly when it can be `gap + 3` from the o
   }
 }
 
+test "a start label doesn't reach past the midpoint of a slanting or stepped line" {
+  path = each(
+    line([(0, 0), (200, 40)]),
+    line([(0, 0), (100, 0), (100, 40), (200, 40)]),
+    line(List.filled_by(81, at => ((at + 1) / 2 * 5, at / 2))),
+  )
+
+  // The box leaves only 20 units of the start half, so just a key fits there.
+  layout = place(Diagram {
+    boxes: [rect(-80, -60, 160, 160)],
+    lines: [path],
+    labels: [label(0, :start, 80, 13)],
+  })
+
+  expect layout.outcomes[0] is :keyed(key) and key.rect.right() <= 100
+}
+
+test "the wide start and end labels of a slanting line don't change places" {
+  layout = place(Diagram {
+    lines: [line([(0, 0), (100, 20)])],
+    labels: [label(0, :start, 120, 13), label(0, :end, 120, 13)],
+  })
+
+  expect layout.outcomes is [:placed(start), :placed(end)] and start.right() <= end.x
+}
+
 test "a label is placed exactly when it can be `gap + 2 + clearance` from another line" {
   apart = each(21, 22)
   layout = place(Diagram {
