@@ -49,13 +49,83 @@ pub proof fn no_line_is_mistaken(rect: Rect, own: Size, lines: [Line], options: 
 }
 
 // A start or end label is at least `gap + 3` from the other half, which is a unit farther than its
-// own line can be.
+// own line can be. None of it reaches past the midpoint, either.
 pub spec fn is_in_its_half(rect: Rect, label: Label, line: Line, options: Options) -> Bool {
   any midpoint: Midpoint {
-    is_midpoint(line, midpoint) and every segment in wrong_half(line, midpoint, label.role) {
-      not segment.comes_within(rect, options.gap + 3)
+    is_midpoint(line, midpoint)
+      and not reaches_past(rect, label.role, line, midpoint)
+      and every segment in wrong_half(line, midpoint, label.role) {
+        not segment.comes_within(rect, options.gap + 3)
+      }
+  }
+}
+
+// Whether a label goes farther toward the other end than the midpoint does. That doesn't count if
+// its own half does so too, and then doubles back, since the label has to be able to follow it.
+pub spec fn reaches_past(rect: Rect, role: Role, line: Line, midpoint: Midpoint) -> Bool {
+  stops_at(midpoint, role, line) and any x in [rect.x, rect.x + rect.width] {
+    any y in [rect.y, rect.y + rect.height] { is_past(x, y, role, line, midpoint) }
+  }
+}
+
+// Whether a label's own half has no point that's past the midpoint.
+pub spec fn stops_at(midpoint: Midpoint, role: Role, line: Line) -> Bool {
+  every at, point in line.points {
+    if (at <= midpoint.segment) == (role == :start) {
+      not is_past(point.x, point.y, role, line, midpoint)
     }
   }
+}
+
+pub spec fn is_past(x: Int, y: Int, role: Role, line: Line, midpoint: Midpoint) -> Bool {
+  match role {
+    :start => progress(line, x, y) > progress(line, midpoint.point.x, midpoint.point.y)
+    :middle => false
+    :end => progress(line, x, y) < progress(line, midpoint.point.x, midpoint.point.y)
+  }
+}
+
+// This grows in the direction that leads straight from a line's start to its end.
+pub spec fn progress(line: Line, x: Int, y: Int) -> Int {
+  (start, end) = (segment_of(line, 0).from, segment_of(line, line.points.size - 2).to)
+  (end.x - start.x) * x + (end.y - start.y) * y
+}
+
+// On a straight line at any slope, every point of a start label comes before every point of an end
+// label, so a reader can't get them the wrong way around.
+pub proof fn ends_are_never_swapped(
+  start: Rect,
+  end: Rect,
+  label: Label,
+  line: Line,
+  options: Options,
+) {
+  require line.points.size == 2
+  require is_in_its_half(start, Label { ..label, role: :start }, line, options)
+  require is_in_its_half(end, Label { ..label, role: :end }, line, options)
+
+  claim every early: (Int, Int) {
+    every late: (Int, Int) {
+      if holds(start, early.0, early.1) and holds(end, late.0, late.1) {
+        progress(line, early.0, early.1) <= progress(line, late.0, late.1)
+      }
+    }
+  }
+
+  prove every midpoint: Midpoint {
+    if is_midpoint(line, midpoint) {
+      is_before(start, :start, line, midpoint) and is_before(end, :end, line, midpoint)
+    }
+  } by {
+    keeps_from_half(start, Label { ..label, role: :start }, line, options, midpoint)
+    keeps_from_half(end, Label { ..label, role: :end }, line, options, midpoint)
+    straight_half_stops(start, :start, line, midpoint)
+    straight_half_stops(end, :end, line, midpoint)
+  }
+}
+
+spec fn holds(rect: Rect, x: Int, y: Int) -> Bool {
+  rect.x <= x <= rect.x + rect.width and rect.y <= y <= rect.y + rect.height
 }
 
 // However the midpoint was rounded, a reader can't take a label for the other end's. Its line comes

@@ -138,6 +138,14 @@ fn place_fault(diagram: Diagram, options: Options, layout: Layout, at: Size, rec
     return "is in the wrong half"
   }
 
+  // Rounding moves the midpoint by up to 0.71.
+  if label.role != :middle and path is [start, end] {
+    (own_end, other_end) = if label.role == :start { (start, end) } else { (end, start) }
+    if area_of(rect).corners().any(dot => apart(dot, own_end) > apart(dot, other_end) + 1.42) {
+      return "is partly nearer to the other end"
+    }
+  }
+
   none
 }
 
@@ -158,8 +166,28 @@ fn obstruction(diagram: Diagram, options: Options, layout: Layout, at: Size, are
 
   if label.role == :middle { return none }
   (first, second) = rounded_halves(diagram.lines[label.line])
-  wrong_half = if label.role == :start { second } else { first }
-  if is_within(area, wrong_half, options.gap + 3) { "is in the wrong half" } else { none }
+  (own, wrong) = if label.role == :start {
+    (first, second)
+  } else {
+    (second.reversed(), first.reversed())
+  }
+
+  if is_within(area, wrong, options.gap + 3) { return "is in the wrong half" }
+  if reaches_past(area, own, wrong[wrong.size - 1]) { "reaches past the midpoint" } else { none }
+}
+
+// Whether an area goes farther toward the other end than a half does, if that's farthest at its
+// midpoint. The half is given from its own end, and is compared in whole numbers, to settle ties.
+fn reaches_past(area: Area, half: [Dot], other_end: Dot) -> Bool {
+  midpoint = half[half.size - 1]
+  (across, down) = (other_end.x - half[0].x, other_end.y - half[0].y)
+  doubles_back = half.any(dot => {
+    whole(dot.x - midpoint.x) * whole(across) + whole(dot.y - midpoint.y) * whole(down) > 0
+  })
+
+  not doubles_back and area.corners().any(dot => {
+    (dot.x - midpoint.x) * across + (dot.y - midpoint.y) * down > tolerance * across.hypot(down)
+  })
 }
 
 fn is_within(area: Area, path: [Dot], limit: Int) -> Bool {

@@ -63,6 +63,10 @@ pub fn Area.facing_side(self, outward: Dot) -> Area {
   }
 }
 
+pub fn Area.corners(self) -> List<Dot> {
+  [@left, @right].flat_map(x => [Dot { x, y: @top }, Dot { x, y: @bottom }])
+}
+
 pub fn Area.nearest_to(self, dot: Dot) -> Dot {
   Dot { x: dot.x.clamp(@left, @right), y: dot.y.clamp(@top, @bottom) }
 }

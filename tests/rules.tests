@@ -1,5 +1,5 @@
 // Holds the package to the model, as a user sees it.
-import link_labels { Diagram, Label, Layout, Line, Options, Point, Rect, Role, place }
+import link_labels { Diagram, Label, Layout, Line, Options, Outcome, Point, Rect, Role, place }
 import random { Rng }
 import ./model
 import ./plane { Area, Dot, area_of, dots, mix, whole }
@@ -186,6 +186,17 @@ test "the model notices each kind of fault" {
   layout.outcomes[0] = :placed(Rect { x, y, width: 20, height: 20 })
   layout.outcomes[1] = :placed(Rect { x: 0, y: -23, width: 20, height: 20 })
   expect model.fault(diagram, Options {}, layout) == "label 0 {expected}"
+}
+
+test "the model notices a label that's clear of the other half, but reaches past the midpoint" {
+  (width, expected) = each<(Int, Text?)>((100, none), (101, "label 0 reaches past the midpoint"))
+  diagram = Diagram {
+    lines: [Line { points: [Point { x: 0, y: 0 }, Point { x: 200, y: 40 }] }],
+    labels: [Label { line: 0, role: :start, width, height: 13 }],
+  }
+
+  outcomes: List<Outcome> = [:placed(Rect { x: 4, y: -16, width, height: 13 })]
+  expect model.fault(diagram, Options {}, Layout { outcomes, legend: [], unplaced: [] }) == expected
 }
 
 test "the model finds a missed spot of each kind, and none off the end of a line" {

@@ -21,6 +21,8 @@ pub proof fn keeps_from_half(
     not segment.comes_within(rect, options.gap + 3)
   }
 
+  claim not reaches_past(rect, label.role, line, midpoint)
+
   prove every other: Midpoint {
     if is_midpoint(line, other) { other == midpoint }
   } by {
@@ -39,6 +41,46 @@ pub proof fn keeps_from_half(
 
 proof fn rounds_one_way(a: Int, b: Int, length: Int) {
   claim if -2 * length < 2 * length * a - 2 * length * b < 2 * length { a == b }
+}
+
+spec fn is_before(rect: Rect, role: Role, line: Line, midpoint: Midpoint) -> Bool {
+  every point: (Int, Int) {
+    if holds(rect, point.0, point.1) { not is_past(point.0, point.1, role, line, midpoint) }
+  }
+}
+
+// A straight line never doubles back, and a rectangle goes no farther than its corners.
+proof fn straight_half_stops(rect: Rect, role: Role, line: Line, midpoint: Midpoint) {
+  require line.points.size == 2, is_midpoint(line, midpoint)
+  require not reaches_past(rect, role, line, midpoint)
+  claim is_before(rect, role, line, midpoint)
+
+  (from, to, length) = (line.points[0], line.points[1], length_of(line))
+  prove length == segment_of(line, 0).true_length()
+  if length > 0 {
+    half_is_between(midpoint.point.x - from.x, to.x - from.x, length)
+    half_is_between(midpoint.point.y - from.y, to.y - from.y, length)
+  }
+
+  prove stops_at(midpoint, role, line)
+  prove every point: (Int, Int) {
+    if holds(rect, point.0, point.1) { not is_past(point.0, point.1, role, line, midpoint) }
+  } by {
+    multiple_is_between(to.x - from.x, rect.x, point.0, rect.x + rect.width)
+    multiple_is_between(to.y - from.y, rect.y, point.1, rect.y + rect.height)
+  }
+}
+
+proof fn half_is_between(half: Int, whole: Int, length: Int) {
+  require -length < 2 * length * half - length * whole <= length
+  claim 0 <= whole * half <= whole * whole
+
+  prove -1 < 2 * half - whole <= 1
+}
+
+proof fn multiple_is_between(factor: Int, low: Int, x: Int, high: Int) {
+  require low <= x <= high
+  claim min(factor * low, factor * high) <= factor * x <= max(factor * low, factor * high)
 }
 
 proof fn near_point_is_on_its_side(
