@@ -3,8 +3,12 @@
 ## Open questions about the spec
 - **From where is "nearer" measured?** From the nearest point of the label's rectangle, and not from
   its center, since a reader sees the white space between a label and a line.
-- **When is a label "in the proper half"?** The line is halved by its length. The whole label has to
-  be nearer to its own half than to the other, so one that reaches past the midpoint is refused.
+- **When is a label "in the proper half"?** The line is halved by its length. The label has to be
+  nearer to its own half than to the other, and none of it may reach past the midpoint, going straight
+  from the start to the end. So a wide label on a short slanting line is keyed, even if its corner
+  could sit right at the start. Judging by its center would place more, and less clearly. Where a
+  half itself goes past the midpoint and doubles back, or the line ends where it starts, only the
+  nearness counts.
 - **How much nearer is near enough?** The other half has to be at least `gap + 3` away, on every
   line. Two of those units allow for rounding the label's position, and one for rounding the
   midpoint. A level line could do with less, and would then place a few labels that are now keyed,
@@ -21,8 +25,9 @@
    at least `gap + 2 + clearance` from the rest.
 2. My label covers no box and no other label, and no line runs through it.
 3. A label for the start or the end of my line is in that half of it, and at least `gap + 3` from
-   the other half. The halves meet at the whole point nearest to halfway, and a tie rounds up.
-   Each segment is measured to a millionth of a unit.
+   the other half. None of it reaches past the midpoint, unless its half does. The halves meet at
+   the whole point nearest to halfway, and a tie rounds up. Each segment is measured to a millionth
+   of a unit.
 4. Every label of mine is placed, keyed or reported, exactly once.
 5. A key follows the same rules as a label, and its number leads to that label alone.
 6. A label isn't keyed or reported while there's a free spot for it beside its line. A spot is

@@ -67,7 +67,8 @@ Pass `Options { … }` as a second argument to change these:
 | `digit_width` | 6 | What each further digit adds to a key's width. |
 
 A start or end label also stays at least `gap + 3` from the other half of its line. So beside a level
-line, with the default gap, it stops 6 short of the midpoint.
+line, with the default gap, it stops 6 short of the midpoint. Where the line slants or bends, no part
+of the label reaches past the midpoint, in the direction that leads straight from the start to the end.
 
 ## How it works
 
@@ -91,9 +92,11 @@ It's proved that in every layout that `place` returns:
 - One for a start or an end is at least `gap + 3` from the wrong half of its line, which is over a
   unit farther than its own. The halves meet at the whole point that's nearest to halfway, with each
   segment measured to a millionth of a unit. It's nearer to its own half without that rounding too.
+- No part of it reaches past that point either, unless its half does so and doubles back. So on a
+  straight line, at any slope, a start label and an end label never change places.
 - A placed rectangle has its label's size, and a key has the size for its number.
 
-Those four are checked on every call, as each label is put down, and the proof is that the checks
+Those five are checked on every call, as each label is put down, and the proof is that the checks
 let nothing through. A search that broke one would panic, and it's only tested that none does.
 
 These are proved of the search itself:

@@ -97,6 +97,28 @@ test "the wide start and end labels of a slanting line don't change places" {
   expect layout.outcomes is [:placed(start), :placed(end)] and start.right() <= end.x
 }
 
+test "a start or end label may reach exactly as far as the midpoint" {
+  // With a width of 108, the label's corner is at right angles to the line from (100, 20).
+  (role, width) = (each(Role.start, Role.end), each(108, 109))
+  corners: List<(Coordinate, Coordinate)> = [(0, 0), (100, 0), (100, 40), (200, 40)]
+  layout = place(
+    Diagram {
+      boxes: [rect(-500, -3, 1000, 500), rect(-500, -500, 495, 1000)],
+      lines: [line(if role == :start { corners } else { corners.reversed() })],
+      labels: [label(0, role, width, 13)],
+    },
+    Options { gap: 5 },
+  )
+
+  expect (layout.outcomes[0] is :placed(_)) == (width == 108)
+}
+
+test "a label can follow a half that goes past the midpoint and doubles back" {
+  hook = line([(0, 0), (0, -400), (100, -400), (100, 100)])
+  expect place(Diagram { lines: [hook], labels: [label(0, :start)] }).outcomes
+    == [:placed(rect(3, -10, 40, 10))]
+}
+
 test "a label is placed exactly when it can be `gap + 2 + clearance` from another line" {
   apart = each(21, 22)
   layout = place(Diagram {

@@ -30,7 +30,10 @@ pub data Fraction { part: Distance, whole: Distance } where part <= whole, whole
 pub data Bounds { left: Int, top: Int, right: Int, bottom: Int }
 
 type Component = Int where -1_000_000_000 <= it <= 1_000_000_000
-data Direction { x: Component, y: Component }
+pub data Direction { x: Component, y: Component }
+
+// An endless straight line through a point, at right angles to the direction that leads past it.
+pub data Divider { point: Point, ahead: Direction }
 
 pub fn Rect.right(self) -> Int { @x + @width }
 pub fn Rect.bottom(self) -> Int { @y + @height }
@@ -162,6 +165,13 @@ fn is_beyond(segment: Segment, rect: Rect, distance: Distance, direction: Direct
   proof gap_keeps_away(segment, rect, distance, direction.x, direction.y, corner_x, corner_y, gap)
   squared_length = direction.x * direction.x + direction.y * direction.y
   gap > 0 and i128(gap) * gap >= i128(distance * distance) * squared_length
+}
+
+// Whether some of an area is past the divider. Touching it doesn't count.
+pub fn Divider.is_passed_by(self, area: Bounds) -> Bool {
+  x = if @ahead.x > 0 { area.right } else { area.left }
+  y = if @ahead.y > 0 { area.bottom } else { area.top }
+  @ahead.x * (x - @point.x) + @ahead.y * (y - @point.y) > 0
 }
 
 // Whether a rectangle passes through this one as it slides across, or down, from one place to

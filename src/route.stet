@@ -1,6 +1,8 @@
 // A line that has been measured and halved.
+part proofs/route
+
 import ./diagram { Line, Role }
-import ./geometry { Coordinate, Point, Segment }
+import ./geometry { Coordinate, Direction, Divider, Point, Rect, Segment }
 import ./rules { Midpoint }
 
 // `starts` says how far along the line each segment begins, and like `length` it's in millionths of
@@ -64,6 +66,34 @@ pub fn Route.wrong_half(self, role: Role) -> [Segment] {
     :middle => []
     :end => @first_half
   }
+}
+
+// A label can be far from the wrong half and still lie alongside it, so it also has to stay behind
+// a divider through the midpoint. There's none for a half that crosses it and doubles back.
+pub fn Route.divider(self, role: Role) -> Divider? {
+  claim every line: Line {
+    every rect: Rect {
+      if @follows(line) {
+        rules.reaches_past(rect, role, line, @midpoint)
+          == (result is some(found) and found.is_passed_by(rect.bounds()))
+      }
+    }
+  }
+
+  if role == :middle { return none }
+  other_role = if role == :start { Role.end } else { Role.start }
+  (from, to) = (@home(role), @home(other_role))
+  divider = Divider {
+    point: @midpoint.point,
+    ahead: Direction { x: to.x - from.x, y: to.y - from.y },
+  }
+
+  doubles_back = @wrong_half(other_role).any(segment => {
+    divider.is_passed_by(segment.from.bounds()) or divider.is_passed_by(segment.to.bounds())
+  })
+
+  proof divider_follows_rule(self, role, divider, doubles_back)
+  if doubles_back { none } else { divider }
 }
 
 pub spec fn Route.follows(self, line: Line) -> Bool {

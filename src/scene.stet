@@ -1,6 +1,6 @@
 // The boxes and lines of a diagram, which never move, and the rules that they set for a label.
 import ./diagram { Diagram, Label, Options }
-import ./geometry { Distance, Fraction, Length, Rect, Segment, near_segment_meets_bounds }
+import ./geometry { Distance, Divider, Fraction, Length, Rect, Segment, near_segment_meets_bounds }
 import ./index { Index }
 import ./route { Route }
 import ./rules
@@ -9,7 +9,7 @@ import ./rules
 pub data Anchor { segment: Size, at: Fraction }
 
 // Something that a label has to stay away from.
-pub type Obstacle = area(Rect, Length) | stroke(Segment, Distance)
+pub type Obstacle = area(Rect, Length) | stroke(Segment, Distance) | beyond(Divider)
 
 data Stroke { line: Size, segment: Segment }
 
@@ -40,6 +40,7 @@ pub fn Obstacle.blocks(self, rect: Rect) -> Bool {
   match self {
     :area(area, padding) => area.crowds(rect, padding)
     :stroke(segment, distance) => not segment.keeps_away(rect, distance)
+    :beyond(divider) => divider.is_passed_by(rect.bounds())
   }
 }
 
@@ -153,17 +154,22 @@ fn Scene.wrong_half_in_way(self, label: Label, rect: Rect) -> Obstacle? {
   spec midpoint = @routes[label.line].midpoint
   prove every other: Rect {
     if @allows(label, other) {
-      every segment in rules.wrong_half(@diagram.lines[label.line], midpoint, label.role) {
-        not segment.comes_within(other, @options.gap + 3)
-      }
+      not rules.reaches_past(other, label.role, @diagram.lines[label.line], midpoint)
+        and every segment in rules.wrong_half(@diagram.lines[label.line], midpoint, label.role) {
+          not segment.comes_within(other, @options.gap + 3)
+        }
     }
   } by {
     rules.keeps_from_half(other, label, @diagram.lines[label.line], @options, midpoint)
   }
 
   distance = @options.reach() + 1  // The extra unit allows for the rounded midpoint.
-  half = @routes[label.line].wrong_half(label.role)
-  :stroke(try half.first_where(segment => not segment.keeps_away(rect, distance)), distance)
+  route = @routes[label.line]
+  near = route.wrong_half(label.role).first_where(segment => not segment.keeps_away(rect, distance))
+  if near is some(segment) { return :stroke(segment, distance) }
+
+  divider = try route.divider(label.role)
+  if divider.is_passed_by(rect.bounds()) { :beyond(divider) } else { none }
 }
 
 pub spec fn Scene.allows(self, label: Label, rect: Rect) -> Bool {
@@ -179,6 +185,7 @@ pub spec fn Obstacle.covers(self, rect: Rect) -> Bool {
   match self {
     :area(area, padding) => not rules.are_apart(rect, area, padding)
     :stroke(segment, distance) => segment.comes_within(rect, distance)
+    :beyond(divider) => divider.is_passed_by(rect.bounds())
   }
 }
 
