@@ -42,6 +42,12 @@ fn tangle(count: Size, edit rng: Rng) -> Diagram {
   Diagram { lines, labels: three_labels_each(lines, edit rng) }
 }
 
+// Two columns of nodes, with a link from each on the left to each on the right. Almost nothing fits.
+fn layers(count: Size, edit rng: Rng) -> Diagram {
+  lines = List.filled_by(count * count, at => line([(0, at / count * 60), (1500, at % count * 60)]))
+  Diagram { lines, labels: three_labels_each(lines, edit rng) }
+}
+
 // Labels that all want the same place, on a line of some length.
 fn pile(count: Size, length: Int) -> Diagram {
   Diagram {
@@ -82,4 +88,5 @@ fn main() {
   run("pile", pile(500, 50_000), 100)
   run("overfull pile", pile(500, 5000), 40)
   run("waves", waves(20, 5000, edit rng), 100)
+  run("layers", layers(50, edit rng), 0)
 }
