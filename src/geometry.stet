@@ -62,13 +62,21 @@ internal fn Rect.bounds(self, margin: Distance = 0) -> Bounds {
   }
 }
 
-pub fn Segment.bounds(self) -> Bounds {
-  Bounds {
-    left: min(@from.x, @to.x),
-    top: min(@from.y, @to.y),
-    right: max(@from.x, @to.x),
-    bottom: max(@from.y, @to.y),
-  }
+// Covers one of `count` equal pieces of the segment. Together these fit a slanting segment much
+// more closely than one area could.
+pub fn Segment.piece_bounds(self, piece: Distance, count: Distance) -> Bounds {
+  require piece < count
+
+  (left, right) = piece_span(@from.x, @to.x, piece, count)
+  (top, bottom) = piece_span(@from.y, @to.y, piece, count)
+  Bounds { left, top, right, bottom }
+}
+
+fn piece_span(from: Coordinate, to: Coordinate, piece: Distance, count: Distance) -> (Int, Int) {
+  require piece < count
+
+  (first, last) = ((to - from) * piece, (to - from) * (piece + 1))
+  (from + min(first, last).floor_div(count), from + max(first, last).ceil_div(count))
 }
 
 pub fn Bounds.meets(self, other: Bounds) -> Bool {

@@ -1,6 +1,8 @@
 // The boxes and lines of a diagram, which never move, and the rules that they set for a label.
 import ./diagram { Diagram, Label, Options }
-import ./geometry { Distance, Divider, Fraction, Length, Rect, Segment, near_segment_meets_bounds }
+import ./geometry {
+  Bounds, Distance, Divider, Fraction, Length, Rect, Segment, near_segment_meets_piece,
+}
 import ./index { Index }
 import ./route { Route }
 import ./rules
@@ -11,7 +13,11 @@ pub data Anchor { segment: Size, at: Fraction }
 // Something that a label has to stay away from.
 pub type Obstacle = area(Rect, Length) | stroke(Segment, Distance) | beyond(Divider)
 
-data Stroke { line: Size, segment: Segment }
+// One piece of a line's segment. It's indexed by the piece, and then measured by the whole segment.
+data Stroke { line: Size, segment: Segment, piece: Distance, count: Distance } where piece < count
+
+// More pieces than this cost more to search than they save.
+const most_pieces = 16
 
 pub type Scene {
   pub readonly diagram: Diagram,
@@ -25,14 +31,16 @@ pub type Scene {
   claim every at, route in @routes { route.follows(@diagram.lines[at]) }
   claim every label in @diagram.labels { 0 <= label.line < @routes.size }
   claim every line, route in @routes {
-    every segment in route.segments { @strokes.has(Stroke { line, segment }) }
+    every segment in route.segments {
+      has_pieces(@strokes, line, segment, piece_count(segment, @options))
+    }
   }
   claim every stroke in @strokes {
     stroke.line < @routes.size and @routes[stroke.line].segments.has(stroke.segment)
   }
   claim @box_index.count() == @diagram.boxes.size and @stroke_index.count() == @strokes.size
   claim every at, box in @diagram.boxes { @box_index.area_of(at) == box.bounds() }
-  claim every at, stroke in @strokes { @stroke_index.area_of(at) == stroke.segment.bounds() }
+  claim every at, stroke in @strokes { @stroke_index.area_of(at) == stroke.bounds() }
 
 pub fn Obstacle.blocks(self, rect: Rect) -> Bool {
   claim result == @covers(rect)
@@ -52,7 +60,13 @@ pub fn Scene.new(diagram: Diagram, options: Options) -> Scene {
   routes = diagram.lines.map(Route.of)
   var strokes = List<Stroke>()
   for line, route in routes {
-    strokes.append(route.segments.map(segment => Stroke { line, segment }))
+    invariant every done in 0..line {
+      every segment in routes[done].segments {
+        has_pieces(strokes, done, segment, piece_count(segment, options))
+      }
+    }
+
+    strokes.append(strokes_of(line, route.segments, options))
   }
 
   Scene {
@@ -61,9 +75,41 @@ pub fn Scene.new(diagram: Diagram, options: Options) -> Scene {
     routes,
     strokes,
     box_index: Index.of(diagram.boxes.map(box => box.bounds())),
-    stroke_index: Index.of(strokes.map(stroke => stroke.segment.bounds())),
+    stroke_index: Index.of(strokes.map(stroke => stroke.bounds())),
   }
 }
+
+fn strokes_of(line: Size, segments: [Segment], options: Options) -> List<Stroke> {
+  claim every stroke in result { stroke.line == line and segments.has(stroke.segment) }
+  claim every segment in segments {
+    has_pieces(result, line, segment, piece_count(segment, options))
+  }
+
+  var strokes = List<Stroke>()
+  for at, segment in segments {
+    invariant every stroke in strokes { stroke.line == line and segments.has(stroke.segment) }
+    invariant every done in segments[..at] {
+      has_pieces(strokes, line, done, piece_count(done, options))
+    }
+
+    count = piece_count(segment, options)
+    pieces = List.filled_by(count, piece => Stroke { line, segment, piece, count })
+    prove every piece in 0..count { pieces[piece] == Stroke { line, segment, piece, count } }
+    prove has_pieces(pieces, line, segment, count)
+    strokes.append(pieces)
+  }
+
+  strokes
+}
+
+// The bounds of a long slanting segment are mostly empty, and would meet searches from far away. So
+// it's cut into pieces, which are kept much larger than the distance that a label has to keep.
+fn piece_count(segment: Segment, options: Options) -> Distance {
+  thickness = min((segment.to.x - segment.from.x).abs(), (segment.to.y - segment.from.y).abs())
+  (thickness / (16 * (options.reach() + options.clearance))).clamp(1, most_pieces)
+}
+
+fn Stroke.bounds(self) -> Bounds { @segment.piece_bounds(@piece, @count) }
 
 // Returns something that keeps a label out of a rectangle, if anything does.
 pub fn Scene.obstacle(self, label: Label, rect: Rect) -> Obstacle? {
@@ -75,6 +121,19 @@ pub fn Scene.obstacle(self, label: Label, rect: Rect) -> Obstacle? {
   }
 
   claim if result is some(found) { found.covers(rect) and @upholds(label, found) }
+
+  // Each segment of each line has a stroke.
+  prove every line, path in @diagram.lines {
+    every at in 0..path.points.size - 1 {
+      any stroke in @strokes {
+        stroke.line == line and stroke.segment == rules.segment_of(path, at)
+      }
+    }
+  } by {
+    prove @routes[line].follows(path)
+    segment = @routes[line].segments[at]
+    prove has_pieces(@strokes, line, segment, piece_count(segment, @options))
+  }
 
   @box_in_way(rect) else @line_in_way(label, rect) else @wrong_half_in_way(label, rect)
 }
@@ -124,10 +183,16 @@ fn Scene.line_in_way(self, label: Label, rect: Rect) -> Obstacle? {
 
   prove every stroke in @strokes {
     if stroke.segment.comes_within(rect, @distance_to_keep(label, stroke)) {
-      stroke.segment.bounds().meets(rect.bounds(@distance_to_keep(label, stroke)))
+      any other in @strokes {
+        other.line == stroke.line
+          and other.segment == stroke.segment
+          and other.bounds().meets(rect.bounds(@distance_to_keep(label, stroke)))
+      }
     }
   } by {
-    near_segment_meets_bounds(stroke.segment, rect, @distance_to_keep(label, stroke))
+    count = piece_count(stroke.segment, @options)
+    prove has_pieces(@strokes, stroke.line, stroke.segment, count)
+    near_segment_meets_piece(stroke.segment, count, rect, @distance_to_keep(label, stroke))
   }
 
   area = rect.bounds(@options.reach() + @options.clearance)
@@ -170,6 +235,12 @@ fn Scene.wrong_half_in_way(self, label: Label, rect: Rect) -> Obstacle? {
 
   divider = try route.divider(label.role)
   if divider.is_passed_by(rect.bounds()) { :beyond(divider) } else { none }
+}
+
+spec fn has_pieces(strokes: [Stroke], line: Size, segment: Segment, count: Distance) -> Bool {
+  count > 0
+    and strokes.has(Stroke { line, segment, piece: 0, count })
+    and every piece in 0..count { strokes.has(Stroke { line, segment, piece, count }) }
 }
 
 pub spec fn Scene.allows(self, label: Label, rect: Rect) -> Bool {

@@ -42,7 +42,8 @@ fn tangle(count: Size, edit rng: Rng) -> Diagram {
   Diagram { lines, labels: three_labels_each(lines, edit rng) }
 }
 
-// Two columns of nodes, with a link from each on the left to each on the right. Almost nothing fits.
+// Two columns of nodes, with a link from each on the left to each on the right. Almost nothing
+// fits.
 fn layers(count: Size, edit rng: Rng) -> Diagram {
   lines = List.filled_by(count * count, at => line([(0, at / count * 60), (1500, at % count * 60)]))
   Diagram { lines, labels: three_labels_each(lines, edit rng) }

@@ -4,17 +4,106 @@ pub proof fn near_point_is_enough(segment: Segment, share: Share, rect: Rect, di
   claim if is_near(segment, share, rect, distance) { segment.comes_within(rect, distance) }
 }
 
-// A segment that comes near a rectangle is found by a search around it.
-pub proof fn near_segment_meets_bounds(segment: Segment, rect: Rect, distance: Distance) {
-  claim if segment.comes_within(rect, distance) { segment.bounds().meets(rect.bounds(distance)) }
+// A segment that comes near a rectangle has a piece that's found by a search around it.
+pub proof fn near_segment_meets_piece(
+  segment: Segment,
+  count: Distance,
+  rect: Rect,
+  distance: Distance,
+) {
+  require count > 0, segment.comes_within(rect, distance)
+  claim any piece in 0..count {
+    segment.piece_bounds(piece, count).meets(rect.bounds(distance))
+  }
 
   prove every share: Share {
-    if is_near(segment, share, rect, distance) { segment.bounds().meets(rect.bounds(distance)) }
+    if is_near(segment, share, rect, distance) {
+      any piece in 0..count {
+        segment.piece_bounds(piece, count).meets(rect.bounds(distance))
+      }
+    }
   } by {
     across = shortfall(segment.from.x, segment.to.x, share, rect.x, rect.x + rect.width)
     down = shortfall(segment.from.y, segment.to.y, share, rect.y, rect.y + rect.height)
     sides_are_shorter(across, down, distance * share.whole)
+    piece = piece_of(share, count)
+    span_is_near(
+      segment.from.x,
+      segment.to.x,
+      share,
+      piece,
+      count,
+      rect.x,
+      rect.x + rect.width,
+      distance,
+    )
+    span_is_near(
+      segment.from.y,
+      segment.to.y,
+      share,
+      piece,
+      count,
+      rect.y,
+      rect.y + rect.height,
+      distance,
+    )
+    prove segment.piece_bounds(piece, count).meets(rect.bounds(distance))
   }
+}
+
+spec fn piece_of(share: Share, count: Int) -> Int {
+  claim if 0 <= share.part <= share.whole and share.whole > 0 and count > 0 {
+    0 <= result < count and result * share.whole <= share.part * count <= (result + 1) * share.whole
+  }
+
+  if share.part >= share.whole or share.whole <= 0 {
+    count - 1
+  } else {
+    share.part * count / share.whole
+  }
+}
+
+proof fn span_is_near(
+  from: Coordinate,
+  to: Coordinate,
+  share: Share,
+  piece: Distance,
+  count: Distance,
+  low: Int,
+  high: Int,
+  distance: Int,
+) {
+  require piece < count, share.whole > 0
+  require piece * share.whole <= share.part * count <= (piece + 1) * share.whole
+  require shortfall(from, to, share, low, high) < distance * share.whole
+  claim piece_span(from, to, piece, count).0 <= high + distance
+  claim piece_span(from, to, piece, count).1 >= low - distance
+
+  (least, most) = piece_span(from, to, piece, count)
+  (first, last) = ((to - from) * piece, (to - from) * (piece + 1))
+  prove (least - from) * count <= min(first, last) and max(first, last) <= (most - from) * count
+  point_is_in_span(to - from, share, piece, count, least - from, most - from)
+}
+
+proof fn point_is_in_span(
+  length: Int,
+  share: Share,
+  piece: Int,
+  count: Int,
+  least: Int,
+  most: Int,
+) {
+  require count > 0, share.whole > 0
+  require piece * share.whole <= share.part * count <= (piece + 1) * share.whole
+  require least * count <= min(length * piece, length * (piece + 1))
+  require max(length * piece, length * (piece + 1)) <= most * count
+  claim least * share.whole <= length * share.part <= most * share.whole
+
+  mul_monotonic(least * count, min(length * piece, length * (piece + 1)), share.whole)
+  mul_monotonic(max(length * piece, length * (piece + 1)), most * count, share.whole)
+  mul_monotonic(piece * share.whole, share.part * count, max(length, -length))
+  mul_monotonic(share.part * count, (piece + 1) * share.whole, max(length, -length))
+  prove least * share.whole * count <= length * share.part * count <= most * share.whole * count
 }
 
 proof fn sides_are_shorter(a: Int, b: Int, limit: Int) {
