@@ -112,6 +112,7 @@ pub proof fn ends_are_never_swapped(
     }
   }
 
+  // The midpoint is between them.
   prove every midpoint: Midpoint {
     if is_midpoint(line, midpoint) {
       is_before(start, :start, line, midpoint) and is_before(end, :end, line, midpoint)

@@ -87,14 +87,12 @@ fn strokes_of(line: Size, segments: [Segment], options: Options) -> List<Stroke>
 
   var strokes = List<Stroke>()
   for at, segment in segments {
-    invariant every stroke in strokes { stroke.line == line and segments.has(stroke.segment) }
     invariant every done in segments[..at] {
       has_pieces(strokes, line, done, piece_count(done, options))
     }
 
     count = piece_count(segment, options)
     pieces = List.filled_by(count, piece => Stroke { line, segment, piece, count })
-    prove every piece in 0..count { pieces[piece] == Stroke { line, segment, piece, count } }
     prove has_pieces(pieces, line, segment, count)
     strokes.append(pieces)
   }
@@ -131,8 +129,6 @@ pub fn Scene.obstacle(self, label: Label, rect: Rect) -> Obstacle? {
     }
   } by {
     prove @routes[line].follows(path)
-    segment = @routes[line].segments[at]
-    prove has_pieces(@strokes, line, segment, piece_count(segment, @options))
   }
 
   @box_in_way(rect) else @line_in_way(label, rect) else @wrong_half_in_way(label, rect)

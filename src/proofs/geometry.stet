@@ -47,7 +47,6 @@ pub proof fn near_segment_meets_piece(
       rect.y + rect.height,
       distance,
     )
-    prove segment.piece_bounds(piece, count).meets(rect.bounds(distance))
   }
 }
 
@@ -80,8 +79,6 @@ proof fn span_is_near(
   claim piece_span(from, to, piece, count).1 >= low - distance
 
   (least, most) = piece_span(from, to, piece, count)
-  (first, last) = ((to - from) * piece, (to - from) * (piece + 1))
-  prove (least - from) * count <= min(first, last) and max(first, last) <= (most - from) * count
   point_is_in_span(to - from, share, piece, count, least - from, most - from)
 }
 
@@ -98,12 +95,6 @@ proof fn point_is_in_span(
   require least * count <= min(length * piece, length * (piece + 1))
   require max(length * piece, length * (piece + 1)) <= most * count
   claim least * share.whole <= length * share.part <= most * share.whole
-
-  mul_monotonic(least * count, min(length * piece, length * (piece + 1)), share.whole)
-  mul_monotonic(max(length * piece, length * (piece + 1)), most * count, share.whole)
-  mul_monotonic(piece * share.whole, share.part * count, max(length, -length))
-  mul_monotonic(share.part * count, (piece + 1) * share.whole, max(length, -length))
-  prove least * share.whole * count <= length * share.part * count <= most * share.whole * count
 }
 
 proof fn sides_are_shorter(a: Int, b: Int, limit: Int) {

@@ -24,14 +24,13 @@ proof fn divider_follows_rule(route: Route, role: Role, divider: Divider, double
       divider.is_passed_by(point.bounds()) == rules.is_past(point.x, point.y, role, line, midpoint)
     }
 
+    // The half's segments and the line's points are two ways to list the same corners.
     prove every at, point in line.points {
       if (at <= midpoint.segment) == (role == :start) and not doubles_back {
         not divider.is_passed_by(point.bounds())
       }
     } by {
-      if role == :start {
-        prove route.first_half[at].from == point
-      } else {
+      if role == :end {
         prove route.second_half[at - midpoint.segment - 1].to == point
       }
     }
@@ -53,7 +52,6 @@ proof fn divider_follows_rule(route: Route, role: Role, divider: Divider, double
         }
     }
 
-    prove rules.stops_at(midpoint, role, line) == not doubles_back
     foremost_corner_is_enough(divider, role, line, midpoint, rect)
   }
 }
@@ -77,14 +75,5 @@ proof fn foremost_corner_is_enough(
   require divides(divider, role, line, midpoint)
   claim divider.is_passed_by(rect.bounds()) == any x in [rect.x, rect.x + rect.width] {
     any y in [rect.y, rect.y + rect.height] { rules.is_past(x, y, role, line, midpoint) }
-  }
-
-  (right, bottom) = (rect.x + rect.width, rect.y + rect.height)
-  prove divider.is_passed_by(rect.bounds())
-      == (rules.is_past(rect.x, rect.y, role, line, midpoint)
-        or rules.is_past(right, rect.y, role, line, midpoint)
-        or rules.is_past(rect.x, bottom, role, line, midpoint)
-        or rules.is_past(right, bottom, role, line, midpoint)) by {
-    cases role
   }
 }

@@ -74,8 +74,6 @@ proof fn straight_half_stops(rect: Rect, role: Role, line: Line, midpoint: Midpo
 proof fn half_is_between(half: Int, whole: Int, length: Int) {
   require -length < 2 * length * half - length * whole <= length
   claim 0 <= whole * half <= whole * whole
-
-  prove -1 < 2 * half - whole <= 1
 }
 
 proof fn multiple_is_between(factor: Int, low: Int, x: Int, high: Int) {
