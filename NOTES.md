@@ -2,7 +2,9 @@
 
 ## Open questions about the spec
 - **From where is "nearer" measured?** From the nearest point of the label's rectangle, and not from
-  its center, since a reader sees the white space between a label and a line.
+  its center, since a reader sees the white space between a label and a line. So with nowhere better,
+  a wide label may be 3 from an upright line of its own, and run along another line that's 9 away.
+  Measuring from the center too would key it.
 - **When is a label "in the proper half"?** The line is halved by its length. The label has to be
   nearer to its own half than to the other, and none of it may reach past the midpoint, going straight
   from the start to the end. So a wide label on a short slanting line is keyed, even if its corner
@@ -16,9 +18,13 @@
 - **When has a label "found no room"?** When nothing is free at exactly `gap` from its line. It's
   never moved farther out, or off an end of the line, to make it fit.
 - **Is a middle label confined too?** No. It goes as near to the midpoint as it can, but anywhere
-  along its line is better than a key.
+  along its line is better than a key. So it can land at the very end, and look like an end label.
 - **What's the difference between "keyed" and "reported"?** A label with no room gets a key, and is
   listed under its number. If even the key has no room, the label is reported as unplaced.
+- **Who gets the narrow keys?** The first nine labels that have room for one. A later label is
+  reported if only a narrow key fits, even though swapping numbers would give every label a key.
+- **How large can a diagram be?** The spec gives no size. README.md has the times, and the slow cases
+  are slow because every spot is tried before a label is keyed. Giving up sooner would break rule 6.
 
 ## Rules that must always hold
 1. My label is nearer to its own line than to any other. It's less than `gap + 2` from its own, and
@@ -36,16 +42,15 @@
    it with a corner has to be rounded, and may be missed if it can't move by a unit across and down.
 
 ## Other rules that a user would notice
-- A label prefers the place that it's meant for, then not to stick out past a bend, and it strays by
-  up to twice its thickness to get well away from another line. In a tie it goes above a line, or to
-  the right of an upright one.
+- A label prefers the place that it's meant for, and then not to stick out past a bend. In a tie it
+  goes above a line, or to the right of an upright one.
+- A label's spots are about half its length apart. It takes one that strays by up to twice its
+  thickness to get well away from another line, but isn't nudged between spots to do so.
 - Labels are never rotated, and one faces a slanting line with a corner. At a bend it may lie across
   the tip, or face the outside with a corner.
 - A label isn't off the end of its line while some of it is beside a bend, or its middle is beside a
   level or upright segment, or the corner that faces a slanting segment is beside that.
 - A spot around the outside of a bend may need a further 8,000th of the gap to spare.
-- A label is reported if there's no room for a key with the next number, even if a narrower one
-  would fit.
 - Labels come before keys. No label moves or loses its place to make room for a key.
 - Keys are numbered from 1 with no gaps. Those with the same number of digits follow the labels' order.
 - A line whose points are all the same has no sides, so its labels are reported. It still keeps other

@@ -56,7 +56,8 @@ demo/main.stet draws a class diagram with a legend. Build it with
   number, starting with key 1, and `layout.unplaced` lists those that have no room at all.
 - `place` fails with a `Problem` if a line has fewer than two points, or a label names no line.
 
-Pass `Options { … }` as a second argument to change these:
+Pass `Options { … }` as a second argument to change these. One that's out of range panics. The first
+three are each a `Length`, and the last two a `KeyLength`, which is at most 1,000,000.
 
 | Option | Default | Meaning |
 |-|-|-|
@@ -68,7 +69,7 @@ Pass `Options { … }` as a second argument to change these:
 
 A start or end label also stays at least `gap + 3` from the other half of its line. So beside a level
 line, with the default gap, it stops 6 short of the midpoint. Where the line slants or bends, no part
-of the label reaches past the midpoint, in the direction that leads straight from the start to the end.
+of the label reaches past the midpoint, going straight from the start to the end.
 
 ## How it works
 
@@ -76,11 +77,16 @@ Each label slides along both sides of its line and around its bends, and skips t
 blocked or ambiguous. Spots that conflict are grouped, and a matching gives groups to as many labels
 as it can, at the least cost. Labels that lose try again among the winners, and may push others
 aside. Keys are then placed in the same way. It's a heuristic, so a cleverer layout might sometimes
-fit more labels.
+fit more labels. A line with exactly enough room for 8 may get 6.
 
 A grid of 10,000 boxes, 40,000 links and 120,000 labels takes about 7 seconds (test/large.stet).
-The time grows with the square of the number of labels that want the same stretch of one line, and
-500 of those take about a second.
+Crowding costs much more than size does:
+
+| Crowding | Time |
+|-|-|
+| Labels that want the same stretch of one line | Half a second for 500, and 3 seconds for 1,000 |
+| Long links that nearly all cross, with three labels each | 2 seconds for 2,000, and a minute for 4,000 |
+| Links that share one trunk, with three labels each | 3 seconds for 1,000, and a minute for 4,000 |
 
 ## What's proved, and what's only tested
 
@@ -92,8 +98,9 @@ It's proved that in every layout that `place` returns:
 - One for a start or an end is at least `gap + 3` from the wrong half of its line, which is over a
   unit farther than its own. The halves meet at the whole point that's nearest to halfway, with each
   segment measured to a millionth of a unit. It's nearer to its own half without that rounding too.
-- No part of it reaches past that point either, unless its half does so and doubles back. So on a
-  straight line, at any slope, a start label and an end label never change places.
+- No part of it reaches past that point, going straight from the start to the end, unless its half
+  does so and doubles back. On a line of one segment, at any slope, all of a start label comes before
+  all of an end label.
 - A placed rectangle has its label's size, and a key has the size for its number.
 
 Those five are checked on every call, as each label is put down, and the proof is that the checks
