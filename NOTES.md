@@ -1,47 +1,49 @@
 # Notes
 
 ## Open questions about the spec
-- **From where is "nearer" measured?** From the nearest point of the label's rectangle, and not from
-  its center, since a reader sees the white space between a label and a line. So with nowhere better,
-  a wide label may be 3 from an upright line of its own, and run along another line that's 9 away.
-  Measuring from the center too would key it.
-- **When is a label "in the proper half"?** The line is halved by its length. The label has to be
-  nearer to its own half than to the other, and none of it may reach past the midpoint, going straight
-  from the start to the end. So a wide label on a short slanting line is keyed, even if its corner
-  could sit right at the start. Judging by its center would place more, and less clearly. Where a
-  half itself goes past the midpoint and doubles back, or the line ends where it starts, only the
-  nearness counts.
-- **How much nearer is near enough?** The other half has to be at least `gap + 3` away, on every
-  line. Two of those units allow for rounding the label's position, and one for rounding the
-  midpoint. A level line could do with less, and would then place a few labels that are now keyed,
-  such as one that's 3 from its line and 5.8 from the other half. The safer limit was kept.
-- **When has a label "found no room"?** When nothing is free at exactly `gap` from its line. It's
-  never moved farther out, or off an end of the line, to make it fit.
-- **Is a middle label confined too?** No. It goes as near to the midpoint as it can, but anywhere
-  along its line is better than a key. So it can land at the very end, and look like an end label.
-- **What's the difference between "keyed" and "reported"?** A label with no room gets a key, and is
-  listed under its number. If even the key has no room, the label is reported as unplaced.
-- **Who gets the narrow keys?** The first nine labels that have room for one. A later label is
-  reported if only a narrow key fits, even though swapping numbers would give every label a key.
-- **How large can a diagram be?** The spec gives no size. README.md has the times, and the slow cases
-  are slow because every spot is tried before a label is keyed. Giving up sooner would break rule 6.
+- **Which labels on one line are "several such labels"?** Those with the same role, mark, width and
+  height. The later ones are ordinary labels. One with another mark or size can be in a set of its
+  own, so a trunk can carry both a name and a multiplicity.
+- **Does a line that ends with the trunk have a branch?** No, since nothing is left of it. So where
+  all of a set's lines are the same, only their other half keeps the label from their far end.
+- **Does a set outrank a single label?** No, it "competes for room as one label". So it can lose its
+  only spot to a label that has no other, however many twins are then keyed or reported.
 
 ## Rules that must always hold
 1. My label is nearer to its own line than to any other. It's less than `gap + 2` from its own, and
-   at least `gap + 2 + clearance` from the rest.
+   at least `gap + 2 + clearance` from the rest. On a trunk, the trunk is its own line, and the
+   rest are the branches and every line outside the set.
 2. My label covers no box and no other label, and no line runs through it.
 3. A label for the start or the end of my line is in that half of it, and at least `gap + 3` from
    the other half. None of it reaches past the midpoint, unless its half does. The halves meet at
    the whole point nearest to halfway, and a tie rounds up. Each segment is measured to a millionth
-   of a unit.
-4. Every label of mine is placed, keyed or reported, exactly once.
-5. A key follows the same rules as a label, and its number leads to that label alone.
+   of a unit. On a trunk this holds for each of the set's lines, and the trunk itself isn't halved.
+4. Every label of mine is placed, keyed, shared or reported, exactly once. A shared label leads to
+   an earlier twin that's drawn on their trunk.
+5. A key follows the same rules as a label, and its number leads to one label alone. Any others that
+   it stands for are shared with that one.
 6. A label isn't keyed or reported while there's a free spot for it beside its line. A spot is
    anywhere that's `gap` from the line, other than off an end of it. It's free if it meets rules 1
    to 3 and the padding. One that faces the line with a side needs nothing to spare. One that faces
    it with a corner has to be rounded, and may be missed if it can't move by a unit across and down.
+   A twin's spots are those on its trunk and those that it has alone. No label is reported while the
+   next key has a free spot.
+7. Whatever is drawn beside a trunk is true of every line that runs there, since each has a twin in
+   that set.
 
 ## Other rules that a user would notice
+- "Nearer" is measured from the nearest point of a label, and not from its center. So a wide label
+  may be 3 from an upright line of its own, and run along another line that's 9 away.
+- A wide label on a short slanting line is keyed if it would reach past the midpoint, going straight
+  from the start to the end. Where a half doubles back past the midpoint, or the line ends where it
+  starts, only the distance from the other half counts.
+- That distance is `gap + 3` on every line, even a level one, which needs no rounding.
+- A label is never moved farther out than `gap`, or off an end of its line, to make it fit.
+- A middle label goes as near to the midpoint as it can, but may land at the very end of its line.
+- A label with no room gets a key, and is reported only if the key has no room either.
+- The narrow keys go to the first nine labels that have room for one. A later label is reported if
+  only a narrow key fits, even if swapping numbers would key them all.
+- A diagram may be any size. Every spot is tried before a label is keyed, however long that takes.
 - A label prefers the place that it's meant for, and then not to stick out past a bend. In a tie it
   goes above a line, or to the right of an upright one.
 - A label's spots are about half its length apart. It takes one that strays by up to twice its
@@ -53,7 +55,12 @@
 - A spot around the outside of a bend may need a further 8,000th of the gap to spare.
 - Labels come before keys. No label moves or loses its place to make room for a key.
 - Keys are numbered from 1 with no gaps. Those with the same number of digits follow the labels' order.
+  A key on a trunk takes its turn as the first twin that it stands for.
 - A line whose points are all the same has no sides, so its labels are reported. It still keeps other
   lines' labels away.
-- Where two lines run together, neither gets a label or a key along that stretch.
+- Where two lines run together, neither gets a label or a key along that stretch, unless it's
+  the trunk of a set that has them both. Some of a set's lines may run on together past the fork,
+  and nothing is drawn there.
+- A trunk's fork is an end of it, and not a bend. Nor is a point where it goes straight on.
+- Twins that are tried alone may push other labels aside. If that frees their trunk, they go there.
 - A label or a box may have no width or height.
