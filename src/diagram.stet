@@ -7,8 +7,9 @@ pub data Line { points: List<Point> }
 // The part of its line that a label is meant for.
 pub type Role = start | middle | end
 
-// `line` is an index into the diagram's lines.
-pub data Label { line: Int, role: Role = :middle, width: Length, height: Length }
+// `line` is an index into the diagram's lines. Give the same `mark` to labels that read the same,
+// and they're drawn once where their lines share a trunk.
+pub data Label { line: Int, role: Role = :middle, width: Length, height: Length, mark: Int? = none }
 
 pub data Diagram { boxes: List<Rect> = [], lines: List<Line>, labels: List<Label> }
 

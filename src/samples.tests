@@ -13,3 +13,7 @@ pub fn rect(x: Position, y: Position, width: Length, height: Length) -> Rect {
 pub fn label(line: Int, role: Role = :middle, width: Length = 40, height: Length = 10) -> Label {
   Label { line, role, width, height }
 }
+
+pub fn twin(line: Int, role: Role = :start, width: Length = 28, mark: Int = 1) -> Label {
+  Label { line, role, width, height: 13, mark }
+}
