@@ -81,7 +81,7 @@ fn layout_of(board: Board, legend: [Size]) -> Layout {
   claim every at, placement in board.placements { rect_of(result.outcomes[at]) == placement?.rect }
   claim result.legend == legend
 
-  var outcomes = board.placements.map(placement => {
+  var outcomes = board.placements[..board.roster.given_count()].map(placement => {
     if placement is some(found) { Outcome.placed(found.rect) } else { Outcome.unplaced }
   })
 

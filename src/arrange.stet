@@ -94,7 +94,7 @@ spec fn can_be_undone(
   displaced: [(Size, Placement)],
   newcomer: Size?,
 ) -> Bool {
-  identical(board.scene, before.scene)
+  identical(board.roster, before.roster)
     and board.shapes == before.shapes
     and (every (label, was) in displaced {
       label < before.placements.size and before.placements[label] == was
@@ -132,7 +132,7 @@ fn fill(edit board: Board, labels: [Size]) -> Size {
       }
     }
 
-    winners = match_spots(spots, board.scene.options.padding)
+    winners = match_spots(spots, board.options().padding)
     prove every spot in winners { labels.has(spot.label) }
     for at, spot in winners {
       invariant board.only_moved(labels, old board)

@@ -1,8 +1,9 @@
 // A scene and the labels that have been put on it so far. Every placement goes through `put`, so no
 // search can get past the rules.
-import ./diagram { Label }
+import ./diagram { Options }
 import ./geometry { Rect, Shape }
 import ./index { Index }
+import ./roster { Roster }
 import ./rules
 import ./scene { Anchor, Obstacle, Scene }
 
@@ -10,16 +11,16 @@ pub data Placement { rect: Rect, anchor: Anchor, cost: Int = 0 }
 
 // `shapes` has the size that each label is to be put down at, which is its own or its key's.
 pub type Board {
-  pub readonly scene: Scene,
+  pub readonly roster: Roster,
   pub readonly shapes: List<Shape>,
   pub readonly placements: List<Placement?>,
   index: Index,
 }
-  claim @placements.size == @scene.diagram.labels.size and @index.count() == @placements.size
+  claim @placements.size == @roster.count() and @index.count() == @placements.size
   claim @shapes.size == @placements.size
   claim every at, placement in @placements {
     if placement is some(placed) {
-      @scene.allows(@scene.diagram.labels[at], placed.rect)
+      @roster.allows(at, placed.rect)
         and placed.rect.shape() == @shapes[at]
         and @index.area_of(at) == placed.rect.bounds()
     }
@@ -27,23 +28,25 @@ pub type Board {
   claim every i, first in @placements {
     every j, second in @placements {
       if i != j and first is some(a) and second is some(b) {
-        rules.are_apart(a.rect, b.rect, @scene.options.padding)
+        rules.are_apart(a.rect, b.rect, @options().padding)
       }
     }
   }
 
 pub fn Board.new(take scene: Scene) -> Board {
-  homes = scene.diagram.labels.map(label => scene.routes[label.line].home(label.role).bounds())
-  shapes = scene.diagram.labels.map(label => Shape { width: label.width, height: label.height })
-  Board { scene, shapes, placements: List.filled(homes.size, none), index: Index.expecting(homes) }
+  roster = Roster.new(scene)
+  homes =
+    List.filled_by(roster.count(), at => roster.route(at).home(roster.label(at).role).bounds())
+  shapes = List.filled_by(roster.count(), at => roster.label(at).shape())
+  Board { roster, shapes, placements: List.filled(homes.size, none), index: Index.expecting(homes) }
 }
 
 // Puts a label, or its key, in a place that a search has found to be free. It may be a move.
 pub fn Board.put(edit self, label: Size, placement: Placement) {
-  claim identical(@scene, old @scene) and @shapes == old @shapes
+  claim identical(@roster, old @roster) and @shapes == old @shapes
   claim label < @placements.size and @placements == (old @placements).with_item_at(label, placement)
 
-  is_beside_line = @scene.is_beside_line(@label(label), placement.rect, placement.anchor)
+  is_beside_line = @roster.is_beside_line(label, placement.rect, placement.anchor)
   has_its_size = placement.rect.shape() == @shapes[label]
   if not is_beside_line or not has_its_size or @obstacle(label, placement.rect) is not none {
     panic("a search chose a place that breaks the rules")
@@ -62,35 +65,46 @@ pub fn Board.resize(edit self, label: Size, shape: Shape) {
   @shapes[label] = shape
 }
 
-pub fn Board.label(self, label: Size) -> Label { @scene.diagram.labels[label] }
+pub fn Board.options(self) -> Options { @roster.scene.options }
 
 // Where a label that's on the board is.
 pub fn Board.placement(self, label: Size) -> Placement {
   @placements[label] else panic("the label is on the board")
 }
 
-// The labels that aren't on the board, in order.
+// The diagram's labels that have nothing on the board, in order.
 pub fn Board.missing_labels(self) -> List<Size> {
-  claim every label in result { label < @placements.size }
-  claim every label, placement in @placements { result.count_of(label) == Int(placement is none) }
+  claim every label in result { label < @roster.given_count() }
+  claim every label in 0..@roster.given_count() {
+    result.count_of(label) == Int(@is_missing(label))
+  }
 
   var missing = List<Size>()
-  for label, placement in @placements {
+  for label in 0..@roster.given_count() {
     invariant every done in missing { done < label }
-    invariant every done in 0..label { missing.count_of(done) == Int(@placements[done] is none) }
+    invariant every done in 0..label { missing.count_of(done) == Int(@is_missing(done)) }
 
-    if placement is none { missing.push(label) }
+    if @is_missing(label) { missing.push(label) }
   }
 
   missing
+}
+
+pub fn Board.is_missing(self, label: Size) -> Bool {
+  @placements[label] is none and not @is_spoken_for(label)
+}
+
+// Whether a label is a twin whose stand-in is on the board.
+pub fn Board.is_spoken_for(self, label: Size) -> Bool {
+  @roster.stand_in(label) is some(stand_in) and @placements[stand_in] is not none
 }
 
 // Returns something that keeps a label out of a rectangle, if anything does.
 pub fn Board.obstacle(self, label: Size, rect: Rect) -> Obstacle? {
   claim if result is some(found) { found.covers(rect) and @upholds(label, found) }
 
-  other = @label_in_way(label, rect) else return @scene.obstacle(@label(label), rect)
-  :area(@placement(other).rect, @scene.options.padding)
+  other = @label_in_way(label, rect) else return @roster.obstacle(label, rect)
+  :area(@placement(other).rect, @options().padding)
 }
 
 // Returns another label that's too near a rectangle, if there is one.
@@ -98,12 +112,12 @@ pub fn Board.label_in_way(self, label: Size, rect: Rect) -> Size? {
   claim if result is none {
     every other, placement in @placements {
       if other != label and placement is some(placed) {
-        rules.are_apart(rect, placed.rect, @scene.options.padding)
+        rules.are_apart(rect, placed.rect, @options().padding)
       }
     }
   }
 
-  padding = @scene.options.padding
+  padding = @options().padding
   @index.find(rect.bounds(padding), found => {
     found != label and @placements[found] is some(placed) and placed.rect.crowds(rect, padding)
   })
@@ -112,10 +126,10 @@ pub fn Board.label_in_way(self, label: Size, rect: Rect) -> Size? {
 // Whether the rules let a label go in a rectangle, with the others where they are.
 pub spec fn Board.permits(self, label: Size, rect: Rect) -> Bool {
   label < @placements.size
-    and @scene.allows(@scene.diagram.labels[label], rect)
+    and @roster.allows(label, rect)
     and every other, placement in @placements {
       if other != label and placement is some(placed) {
-        rules.are_apart(rect, placed.rect, @scene.options.padding)
+        rules.are_apart(rect, placed.rect, @options().padding)
       }
     }
 }
@@ -131,12 +145,11 @@ pub spec fn Board.is_done_with(self, label: Size) -> Bool {
 // Whether other labels are in the way of every open spot that a label has, at its present size.
 pub spec fn Board.has_no_room(self, label: Size) -> Bool {
   label < @placements.size and every rect: Rect {
-    if rect.shape() == @shapes[label]
-        and rules.is_open_spot(rect, @scene.diagram.labels[label], @scene.diagram, @scene.options) {
+    if rect.shape() == @shapes[label] and @roster.is_open_spot(label, rect) {
       any other, placement in @placements {
         other != label
           and placement is some(placed)
-          and not rules.are_apart(rect, placed.rect, @scene.options.padding)
+          and not rules.are_apart(rect, placed.rect, @options().padding)
       }
     }
   }
@@ -149,7 +162,7 @@ pub spec fn Board.upholds(self, label: Size, obstacle: Obstacle) -> Bool {
 
 // Whether all that differs from an earlier board is where some labels are.
 pub spec fn Board.only_moved(self, labels: [Size], before: Board) -> Bool {
-  identical(@scene, before.scene)
+  identical(@roster, before.roster)
     and @shapes == before.shapes
     and every label, placement in @placements {
       labels.has(label) or placement == before.placements[label]

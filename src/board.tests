@@ -49,6 +49,6 @@ test "a label is in the way of others, but not of itself, until it moves" {
 }
 
 test "a label that has drifted from its line isn't beside it" {
-  expect two_lines().scene.is_beside_line(label(0), rect(80, -14, 40, 10), above(80).anchor)
-  expect not two_lines().scene.is_beside_line(label(0), rect(80, -15, 40, 10), above(80).anchor)
+  expect two_lines().roster.is_beside_line(1, rect(80, -14, 40, 10), above(80).anchor)
+  expect not two_lines().roster.is_beside_line(1, rect(80, -15, 40, 10), above(80).anchor)
 }

@@ -1,5 +1,5 @@
 // What the user provides.
-import ./geometry { Distance, Length, Point, Rect }
+import ./geometry { Distance, Length, Point, Rect, Shape }
 
 // A line's start is its first point.
 pub data Line { points: List<Point> }
@@ -10,6 +10,8 @@ pub type Role = start | middle | end
 // `line` is an index into the diagram's lines. Give the same `mark` to labels that read the same,
 // and they're drawn once where their lines share a trunk.
 pub data Label { line: Int, role: Role = :middle, width: Length, height: Length, mark: Int? = none }
+
+internal fn Label.shape(self) -> Shape { Shape { width: @width, height: @height } }
 
 pub data Diagram { boxes: List<Rect> = [], lines: List<Line>, labels: List<Label> }
 
@@ -28,6 +30,9 @@ pub data Options {
 // A label is less than this far from its own line. Beside a slanting line, rounding its position to
 // whole units can add up to 1.42 to the gap.
 internal fn Options.reach(self) -> Distance { @gap + 2 }
+
+// A label prefers to be this far from other lines, which is twice what it has to be.
+internal fn Options.wide_berth(self) -> Distance { 2 * (@reach() + @clearance) }
 
 pub type Problem = too_few_points(Int) | no_such_line(Int)
 

@@ -17,7 +17,7 @@ pub fn add_keys(edit board: Board) -> List<Size> {
           board.shapes[label].width,
           board.shapes[label].height,
           result.size + 1,
-          board.scene.options,
+          board.options(),
         )
     }
   }
@@ -29,7 +29,7 @@ pub fn add_keys(edit board: Board) -> List<Size> {
       waiting.count_of(label) == Int(placement is none)
     }
 
-    options = board.scene.options
+    options = board.options()
     shape = Shape {
       width: options.key_size + extra_digits * options.digit_width,
       height: options.key_size,
@@ -69,7 +69,7 @@ pub fn add_keys(edit board: Board) -> List<Size> {
 // The labels that were on the board are as they were, and all that's new is the legend's keys and
 // some that may yet be taken off.
 pub spec fn has_keys(board: Board, legend: [Size], before: Board, undecided: [Size]) -> Bool {
-  identical(board.scene, before.scene)
+  identical(board.roster, before.roster)
     and (every label, placement in before.placements {
       if placement is not none {
         board.placements[label] == placement and not undecided.has(label)
@@ -82,7 +82,7 @@ pub spec fn has_keys(board: Board, legend: [Size], before: Board, undecided: [Si
         and before.placements[label] is none
         and not undecided.has(label)
         and board.placements[label] is some(key)
-        and rules.fits_number(key.rect.width, key.rect.height, at + 1, board.scene.options)
+        and rules.fits_number(key.rect.width, key.rect.height, at + 1, board.options())
     }
 }
 

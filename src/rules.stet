@@ -4,6 +4,7 @@ part proofs/rules
 
 import ./diagram { Diagram, Label, Line, Options, Role }
 import ./geometry { Point, Rect, Segment, Share, is_near }
+import ./twins { TwinSet }
 
 // All the rules that don't involve another label.
 pub spec fn is_allowed(rect: Rect, label: Label, diagram: Diagram, options: Options) -> Bool {
@@ -12,6 +13,42 @@ pub spec fn is_allowed(rect: Rect, label: Label, diagram: Diagram, options: Opti
     and belongs_to_line(rect, label.line, diagram.lines, options)
     and is_in_its_half(rect, label, diagram.lines[label.line], options)
     and every box in diagram.boxes { are_apart(rect, box, options.padding) }
+}
+
+// The same for a label that stands for a set of twins. The trunk is its own line, and the others
+// are the branches and the lines outside the set.
+pub spec fn is_allowed_on_trunk(
+  rect: Rect,
+  set: TwinSet,
+  diagram: Diagram,
+  options: Options,
+) -> Bool {
+  opaque
+  belongs_to_line(rect, 0, [set.fork.trunk] + set.fork.branches, options)
+    and avoids_outsiders(rect, set, diagram, options)
+    and is_in_every_half(rect, set, diagram, options)
+    and every box in diagram.boxes { are_apart(rect, box, options.padding) }
+}
+
+pub spec fn avoids_outsiders(rect: Rect, set: TwinSet, diagram: Diagram, options: Options) -> Bool {
+  every at, line in diagram.lines {
+    has_twin_on(at, set, diagram)
+      or not comes_within(line, rect, options.gap + 2 + options.clearance)
+  }
+}
+
+pub spec fn has_twin_on(line: Int, set: TwinSet, diagram: Diagram) -> Bool {
+  any twin in set.labels {
+    twin < diagram.labels.size and diagram.labels[twin].line == line
+  }
+}
+
+pub spec fn is_in_every_half(rect: Rect, set: TwinSet, diagram: Diagram, options: Options) -> Bool {
+  every twin in set.labels {
+    diagram.labels.get(twin) is some(label)
+      and diagram.lines.get(label.line) is some(line)
+      and is_in_its_half(rect, label, line, options)
+  }
 }
 
 // A label is from `gap` to `gap + 2` away from its own line, and every other line is farther off
@@ -219,6 +256,12 @@ pub spec fn is_open_spot(rect: Rect, label: Label, diagram: Diagram, options: Op
   0 <= label.line < diagram.lines.size
     and is_side_spot(rect, diagram.lines[label.line], options.gap)
     and is_allowed(rect, label, diagram, options)
+}
+
+pub spec fn is_open_on_trunk(rect: Rect, set: TwinSet, diagram: Diagram, options: Options) -> Bool {
+  opaque
+  is_side_spot(rect, set.fork.trunk, options.gap)
+    and is_allowed_on_trunk(rect, set, diagram, options)
 }
 
 // Whether a rectangle faces a line with a side, from exactly `gap` away. Either its middle is

@@ -146,15 +146,24 @@ pub fn Scene.is_beside_line(self, label: Label, rect: Rect, anchor: Anchor) -> B
 
 // Whether a line that isn't the label's own is within twice the distance that it has to keep.
 pub fn Scene.has_other_line_near(self, label: Label, rect: Rect) -> Bool {
-  distance = 2 * (@options.reach() + @options.clearance)
-  other = @stroke_index.find(rect.bounds(distance), found => {
-    @strokes[found].line != label.line and not @strokes[found].segment.keeps_away(rect, distance)
-  })
-
-  other is not none
+  @segment_near(rect, @options.wide_berth(), line => line != label.line) is not none
 }
 
-fn Scene.box_in_way(self, rect: Rect) -> Obstacle? {
+// Returns a segment that's within some distance of a rectangle, from any of the lines that count.
+pub fn Scene.segment_near(
+  self,
+  rect: Rect,
+  distance: Distance,
+  counts: pure fn(Size) -> Bool,
+) -> Segment? {
+  at = try @stroke_index.find(rect.bounds(distance), found => {
+    counts(@strokes[found].line) and not @strokes[found].segment.keeps_away(rect, distance)
+  })
+
+  @strokes[at].segment
+}
+
+pub fn Scene.box_in_way(self, rect: Rect) -> Obstacle? {
   claim if result is none {
     every box in @diagram.boxes { rules.are_apart(rect, box, @options.padding) }
   }
@@ -203,7 +212,7 @@ fn Scene.distance_to_keep(self, label: Label, stroke: Stroke) -> Distance {
   if stroke.line == label.line { @options.gap } else { @options.reach() + @options.clearance }
 }
 
-fn Scene.wrong_half_in_way(self, label: Label, rect: Rect) -> Obstacle? {
+pub fn Scene.wrong_half_in_way(self, label: Label, rect: Rect) -> Obstacle? {
   require 0 <= label.line < @routes.size
 
   claim if result is none {

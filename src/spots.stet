@@ -4,9 +4,9 @@ part proofs/spots
 import ./board { Board, Placement }
 import ./course { Course, covers_part, every_spot_is_reached, slides_straight }
 import ./geometry { Rect }
-import ./rules
 import ./scene { Obstacle, covers_between }
 import ./track { Track, straying_cost, tracks_beside }
+import ./trunk { on_trunk }
 
 pub data Spot { label: Size, placement: Placement }
 
@@ -51,7 +51,7 @@ fn find_spots(board: Board, label: Size, limit: Size, avoids_labels: Bool) -> Li
     in_way = if avoids_labels {
       board.obstacle(label, rect)
     } else {
-      board.scene.obstacle(board.label(label), rect)
+      board.roster.obstacle(label, rect)
     }
 
     if in_way is some(obstacle) {
@@ -78,9 +78,10 @@ fn find_spots(board: Board, label: Size, limit: Size, avoids_labels: Bool) -> Li
 fn tracks_of(board: Board, label: Size) -> List<Track> {
   claim label < board.placements.size and pass_every_spot(result, board, label)
 
-  route = board.scene.routes[board.label(label).line]
-  tracks =
-    tracks_beside(route, board.label(label).role, board.shapes[label], board.scene.options.gap)
+  route = board.roster.route(label)
+  role = board.roster.label(label).role
+  is_trunk = board.roster.trunk(label) is not none
+  tracks = tracks_beside(route, role, board.shapes[label], board.options().gap, is_trunk)
   proof spots_are_passed(tracks, board, label)
   tracks
 }
@@ -131,11 +132,7 @@ fn step_past(obstacle: Obstacle, course: Course, blocked: Int, end: Int) -> Int?
 // twice the label's thickness to avoid one.
 fn spot_at(board: Board, label: Size, placement: Placement) -> Spot {
   thickness = min(placement.rect.width, placement.rect.height)
-  penalty = if board.scene.has_other_line_near(board.label(label), placement.rect) {
-    2 * thickness
-  } else {
-    0
-  }
+  penalty = if board.roster.has_other_line_near(label, placement.rect) { 2 * thickness } else { 0 }
 
   cost = placement.cost + penalty * straying_cost
   Spot { label, placement: Placement { ..placement, cost } }

@@ -1,6 +1,6 @@
 import ./diagram { Diagram, Line, Options }
-import ./geometry { Rect }
-import ./samples { label, line, rect }
+import ./geometry { Length, Rect }
+import ./samples { label, line, rect, twin }
 import ./scene { Scene }
 
 // The spots for a middle label of the first line.
@@ -43,4 +43,42 @@ test "the one exact fit is found on a very long line" {
 test "a line that's drawn over another has no spots" {
   long = line([(-100_000_000, -99_999_999), (100_000_000, 33_333_333)])
   expect spots_among([], [long, long], 100).is_empty()
+}
+
+// The spots for the stand-in of two start labels, which are on the first two lines.
+fn trunk_spots(lines: [Line]) -> List<Spot> {
+  scene = Scene.new(Diagram { lines, labels: [twin(0), twin(1)] }, Options {})
+  free_spots(Board.new(scene), 2, 100)
+}
+
+// Two lines that fork at (100, 0), and go up and down.
+fn tee(up: Length, down: Length) -> List<Line> {
+  [line([(0, 0), (100, 0), (100, -up)]), line([(0, 0), (100, 0), (100, down)])]
+}
+
+fn lefts_above(spots: [Spot]) -> List<Int> {
+  corners(spots).filter(corner => corner.1 == -16).map(corner => corner.0).sorted()
+}
+
+test "a trunk has spots past its own midpoint, until the branches are too near" {
+  expect lefts_above(trunk_spots(tee(500, 500))) == [-14, 0, 15, 30, 45, 60]
+}
+
+test "a trunk only has spots in the proper half of its shortest line" {
+  expect lefts_above(trunk_spots(each(tee(10, 500), tee(500, 10)))) == [-14, 0, 15]
+}
+
+test "a trunk has no spots where a line outside the set runs along it" {
+  expect lefts_above(trunk_spots(tee(500, 500) + [line([(0, 0), (40, 0)])])) == [49]
+}
+
+test "a spot on a trunk costs more if it's only just clear of a branch or another line" {
+  lines = each<List<Line>>(tee(500, 500) + [line([(0, -28), (50, -28)])], [
+    line([(0, 0), (100, 0), (100, -28), (-500, -28)]),
+    line([(0, 0), (500, 0)]),
+  ])
+
+  spots = trunk_spots(lines)
+  expect corners(spots[..2]) == [(0, -16), (0, 3)]
+    and spots[0].placement.cost > spots[1].placement.cost
 }

@@ -19,10 +19,24 @@ pub type Track {
   ideal: Int,  // The step at which the label would be where it's meant for. It may be out of range.
 }
 
-pub fn tracks_beside(route: Route, role: Role, shape: Shape, gap: Length) -> List<Track> {
-  claim covers_part(result.map(track => track.course), route, role, shape, gap)
+// A trunk isn't halved, so all of it has tracks, as a line does for a middle label.
+pub fn tracks_beside(
+  route: Route,
+  role: Role,
+  shape: Shape,
+  gap: Length,
+  is_trunk: Bool = false,
+) -> List<Track> {
+  claim covers_part(
+    result.map(track => track.course),
+    route,
+    if is_trunk { :middle } else { role },
+    shape,
+    gap,
+  )
 
-  courses_beside(route, role, shape, gap).map(course => Track.new(route, role, course))
+  courses = courses_beside(route, if is_trunk { :middle } else { role }, shape, gap)
+  courses.map(course => Track.new(route, role, course))
 }
 
 fn Track.new(route: Route, role: Role, course: Course) -> Track {

@@ -34,8 +34,13 @@ fn likeness_of(label: Label, line: Line) -> Likeness? {
   next = try points.first_where(point => point != root)
   (across, down) = (next.x - root.x, next.y - root.y)
   steps = across.gcd(down)
-  shape = Shape { width: label.width, height: label.height }
-  Likeness { role: label.role, mark, shape, root, heading: (across / steps, down / steps) }
+  Likeness {
+    role: label.role,
+    mark,
+    shape: label.shape(),
+    root,
+    heading: (across / steps, down / steps),
+  }
 }
 
 fn fork_of(twins: [Label], lines: [Line]) -> Fork {

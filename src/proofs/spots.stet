@@ -50,38 +50,45 @@ spec fn Walk.has_ahead(self, step: Int) -> Bool {
 }
 
 spec fn pass_every_spot(tracks: [Track], board: Board, label: Size) -> Bool {
-  scene = board.scene
   label < board.placements.size and every rect: Rect {
-    if rect.shape() == board.shapes[label]
-        and rules.is_open_spot(rect, scene.diagram.labels[label], scene.diagram, scene.options) {
-      scene.allows(scene.diagram.labels[label], rect)
-        and any track in tracks { track.course.passes(rect) }
+    if rect.shape() == board.shapes[label] and board.roster.is_open_spot(label, rect) {
+      board.roster.allows(label, rect) and any track in tracks { track.course.passes(rect) }
     }
   }
 }
 
 proof fn spots_are_passed(tracks: [Track], board: Board, label: Size) {
-  spec (scene, courses) = (board.scene, tracks.map(track => track.course))
+  spec (roster, courses) = (board.roster, tracks.map(track => track.course))
 
   require label < board.placements.size
   require covers_part(
     courses,
-    scene.routes[scene.diagram.labels[label].line],
-    scene.diagram.labels[label].role,
+    roster.route(label),
+    if roster.trunk(label) is none { roster.label(label).role } else { :middle },
     board.shapes[label],
-    scene.options.gap,
+    board.options().gap,
   )
 
   claim pass_every_spot(tracks, board, label)
 
-  own = scene.diagram.labels[label]
   prove every rect: Rect {
-    if rect.shape() == board.shapes[label]
-        and rules.is_open_spot(rect, own, scene.diagram, scene.options) {
-      scene.allows(own, rect) and any track in tracks { track.course.passes(rect) }
+    if rect.shape() == board.shapes[label] and roster.is_open_spot(label, rect) {
+      roster.allows(label, rect) and any track in tracks { track.course.passes(rect) }
     }
   } by {
-    every_spot_is_reached(courses, scene.routes[own.line], rect, own, scene.diagram, scene.options)
+    (route, options) = (roster.route(label), board.options())
+    if roster.trunk(label) is some(trunk) {
+      every_spot_is_reached(courses, route, rect, on_trunk, trunk.fork.diagram, options)
+    } else {
+      every_spot_is_reached(
+        courses,
+        route,
+        rect,
+        roster.label(label),
+        roster.scene.diagram,
+        options,
+      )
+    }
   }
 }
 

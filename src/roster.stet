@@ -1,0 +1,78 @@
+// All the labels that can be put on a board, and the rules for each. The diagram's labels come
+// first. After them each set of twins has one more, which stands for it on its trunk.
+import ./diagram { Label }
+import ./geometry { Rect }
+import ./route { Route }
+import ./rules
+import ./scene { Anchor, Obstacle, Scene }
+import ./trunk { Trunk }
+import ./twins
+
+// For each twin, `stand_ins` has the label that stands for its set.
+pub type Roster {
+  pub readonly scene: Scene,
+  pub readonly trunks: List<Trunk>,
+  stand_ins: List<Size?>,
+}
+
+pub fn Roster.new(take scene: Scene) -> Roster {
+  trunks = twins.sets_of(scene.diagram).map(set => Trunk.new(set, scene))
+  count = scene.diagram.labels.size
+  var stand_ins = List<Size?>.filled(count + trunks.size, none)
+  for at, trunk in trunks {
+    for twin in trunk.set.labels { stand_ins[twin] = count + at }
+  }
+
+  Roster { scene, trunks, stand_ins }
+}
+
+pub fn Roster.count(self) -> Size { @stand_ins.size }
+
+// How many of the labels are the diagram's.
+pub fn Roster.given_count(self) -> Size { @scene.diagram.labels.size }
+
+pub fn Roster.stand_in(self, twin: Size) -> Size? { try @stand_ins.get(twin) }
+
+// The trunk that a label goes on, if it's a stand-in.
+pub fn Roster.trunk(self, label: Size) -> read Trunk? { @trunks.get(label - @given_count()) }
+
+// A stand-in has the size and the role of its twins.
+pub fn Roster.label(self, label: Size) -> Label {
+  @scene.diagram.labels[if @trunk(label) is some(trunk) { trunk.set.labels[0] } else { label }]
+}
+
+pub fn Roster.route(self, label: Size) -> read Route {
+  if @trunk(label) is some(trunk) { return trunk.fork.routes[0] }
+  @scene.routes[@scene.diagram.labels[label].line]
+}
+
+// Returns something in the scene that keeps a label out of a rectangle, if anything does.
+pub fn Roster.obstacle(self, label: Size, rect: Rect) -> Obstacle? {
+  if @trunk(label) is some(trunk) { return trunk.obstacle(@scene, rect) }
+  @scene.obstacle(@scene.diagram.labels[label], rect)
+}
+
+pub fn Roster.is_beside_line(self, label: Size, rect: Rect, anchor: Anchor) -> Bool {
+  if @trunk(label) is some(trunk) { return trunk.is_beside_line(rect, anchor) }
+  @scene.is_beside_line(@scene.diagram.labels[label], rect, anchor)
+}
+
+pub fn Roster.has_other_line_near(self, label: Size, rect: Rect) -> Bool {
+  if @trunk(label) is some(trunk) { return trunk.has_other_line_near(@scene, rect) }
+  @scene.has_other_line_near(@scene.diagram.labels[label], rect)
+}
+
+pub spec fn Roster.allows(self, label: Size, rect: Rect) -> Bool {
+  if @scene.diagram.labels.get(label) is some(own) { return @scene.allows(own, rect) }
+  @trunk(label) is some(trunk)
+    and rules.is_allowed_on_trunk(rect, trunk.set, @scene.diagram, @scene.options)
+}
+
+pub spec fn Roster.is_open_spot(self, label: Size, rect: Rect) -> Bool {
+  if @scene.diagram.labels.get(label) is some(own) {
+    return rules.is_open_spot(rect, own, @scene.diagram, @scene.options)
+  }
+
+  @trunk(label) is some(trunk)
+    and rules.is_open_on_trunk(rect, trunk.set, @scene.diagram, @scene.options)
+}

@@ -1,0 +1,49 @@
+// The rules for a label that stands for a set of twins, on their trunk.
+import ./diagram { Diagram, Label }
+import ./geometry { Rect }
+import ./scene { Anchor, Obstacle, Scene }
+import ./twins { TwinSet }
+
+// A trunk isn't halved, so within the fork its label has a middle label's rules.
+pub const on_trunk = Label { line: 0, role: :middle, width: 0, height: 0 }
+
+// `fork` is a scene of its own, whose line 0 is the trunk and whose other lines are the branches.
+// They take the place of `lines` in the whole scene, which the methods are given.
+pub type Trunk { pub readonly set: TwinSet, pub readonly fork: Scene, lines: Set<Int> }
+
+pub fn Trunk.new(set: TwinSet, scene: Scene) -> Trunk {
+  parts = Diagram { lines: [set.fork.trunk] + set.fork.branches, labels: [] }
+  lines = Set.of(set.labels.map(twin => scene.diagram.labels[twin].line))
+  Trunk { set, fork: Scene.new(parts, scene.options), lines }
+}
+
+// Returns something that keeps the label out of a rectangle, if anything does.
+pub fn Trunk.obstacle(self, scene: Scene, rect: Rect) -> Obstacle? {
+  scene.box_in_way(rect)
+    else @fork.obstacle(on_trunk, rect)
+    else @outsider_in_way(scene, rect)
+    else @wrong_half_in_way(scene, rect)
+}
+
+pub fn Trunk.is_beside_line(self, rect: Rect, anchor: Anchor) -> Bool {
+  @fork.is_beside_line(on_trunk, rect, anchor)
+}
+
+pub fn Trunk.has_other_line_near(self, scene: Scene, rect: Rect) -> Bool {
+  @fork.has_other_line_near(on_trunk, rect)
+    or scene.segment_near(rect, scene.options.wide_berth(), line => not @lines.has(line))
+      is not none
+}
+
+fn Trunk.outsider_in_way(self, scene: Scene, rect: Rect) -> Obstacle? {
+  distance = scene.options.reach() + scene.options.clearance
+  :stroke(try scene.segment_near(rect, distance, line => not @lines.has(line)), distance)
+}
+
+fn Trunk.wrong_half_in_way(self, scene: Scene, rect: Rect) -> Obstacle? {
+  for twin in @set.labels {
+    if scene.wrong_half_in_way(scene.diagram.labels[twin], rect) is some(found) { return found }
+  }
+
+  none
+}
