@@ -28,6 +28,7 @@ fn main() {
     match outcome {
       :placed(rect) => Console.print("{names[at]} at {rect.x}, {rect.y}")
       :keyed(key) => Console.print("key {key.number} at {key.rect.x}, {key.rect.y} is {names[at]}")
+      :shared(first) => Console.print("{names[at]} is drawn once, as label {first}")
       :unplaced => Console.print("no room for {names[at]}")
     }
   }

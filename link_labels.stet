@@ -3,13 +3,14 @@
 
 pub module
 
-import ./src/arrange
 import ./src/board { Board }
 import ./src/diagram
 import ./src/geometry
 import ./src/keys
 import ./src/rules
 import ./src/scene { Scene }
+import ./src/sharing
+import ./src/twins { TwinSet }
 
 pub type Coordinate = geometry.Coordinate
 pub type Position = geometry.Position
@@ -27,8 +28,9 @@ pub type Problem = diagram.Problem
 // A small marker that stands in for a label. Its number leads the reader to the legend.
 pub data Key { number: Int, rect: Rect }
 
-// A label is unplaced if there's no room even for its key.
-pub type Outcome = placed(Rect) | keyed(Key) | unplaced
+// A label is unplaced if there's no room even for its key. A shared one has nothing to draw, and
+// gives the index of an earlier twin whose label or key stands for it too.
+pub type Outcome = placed(Rect) | keyed(Key) | shared(Size) | unplaced
 
 // There's one outcome for each of the diagram's labels, in the same order. The two lists hold
 // indexes of labels. Key 1 stands for `legend[0]`, key 2 for `legend[1]` and so on.
@@ -36,6 +38,8 @@ pub data Layout { outcomes: List<Outcome>, legend: List<Size>, unplaced: List<Si
 
 // Finds a place for each label. The same input always gives the same layout.
 pub fn place(drawing: Diagram, options: Options = Options {}) -> Layout fails Problem {
+  spec sets = twins.sets_of(drawing)
+
   claim fails
     == (drawing.lines.any(line => line.points.size < 2)
       or drawing.labels.any(label => label.line < 0 or label.line >= drawing.lines.size))
@@ -48,20 +52,22 @@ pub fn place(drawing: Diagram, options: Options = Options {}) -> Layout fails Pr
   claim if succeeds {
     every at, label in drawing.labels {
       if rect_of(result.outcomes[at]) is some(rect) {
-        rules.belongs_to_line(rect, label.line, drawing.lines, options)
+        (rules.belongs_to_line(rect, label.line, drawing.lines, options)
+            or is_on_trunk_of(rect, at, at, sets, drawing, options))
           and rules.is_in_its_half(rect, label, drawing.lines[label.line], options)
           and every box in drawing.boxes { rules.are_apart(rect, box, options.padding) }
       }
     }
   }
 
-  claim if succeeds { misses_no_spot(result, drawing, options) }
+  claim if succeeds { shares_with_twins(result, sets, drawing, options) }
+  claim if succeeds { misses_no_spot(result, sets, drawing, options) }
   claim if succeeds { misses_no_key_spot(result, drawing, options) }
 
   if drawing.problem() is some(problem) { fail problem }
 
   var board = Board.new(Scene.new(drawing, options))
-  arrange.arrange(edit board, board.missing_labels())
+  sharing.share_out(edit board, sharing.waiting_labels(board))
   spec without_keys = board
   legend = keys.add_keys(edit board)
   layout = layout_of(board, legend)
@@ -77,11 +83,26 @@ pub fn place(drawing: Diagram, options: Options = Options {}) -> Layout fails Pr
 }
 
 fn layout_of(board: Board, legend: [Size]) -> Layout {
-  claim accounts_for_each_label(result, board.placements.size)
-  claim every at, placement in board.placements { rect_of(result.outcomes[at]) == placement?.rect }
-  claim result.legend == legend
+  claim accounts_for_each_label(result, board.roster.given_count())
 
-  var outcomes = board.placements[..board.roster.given_count()].map(placement => {
+  drawn = outcomes_on(board, legend)
+  firsts = first_users(board)
+  outcomes = List.filled_by(board.roster.given_count(), label => {
+    source = board.drawn_as(label)
+    first = firsts[source] else panic("this label is one of its users")
+    if first == label or drawn[source] is :unplaced { drawn[source] } else { Outcome.shared(first) }
+  })
+
+  Layout {
+    outcomes,
+    legend: legend.map(source => firsts[source] else panic("each key stands for some label")),
+    unplaced: board.missing_labels(),
+  }
+}
+
+// What became of each of the board's labels, including the stand-ins.
+fn outcomes_on(board: Board, legend: [Size]) -> List<Outcome> {
+  var outcomes = board.placements.map(placement => {
     if placement is some(found) { Outcome.placed(found.rect) } else { Outcome.unplaced }
   })
 
@@ -95,7 +116,18 @@ fn layout_of(board: Board, legend: [Size]) -> Layout {
     outcomes[label] = :keyed(Key { number: at + 1, rect })
   }
 
-  Layout { outcomes, legend, unplaced: board.missing_labels() }
+  outcomes
+}
+
+// For each of the board's labels, the first of the diagram's that's drawn as it.
+fn first_users(board: Board) -> List<Size?> {
+  var firsts = List<Size?>.filled(board.placements.size, none)
+  for label in 0..board.roster.given_count() {
+    source = board.drawn_as(label)
+    if firsts[source] is none { firsts[source] = label }
+  }
+
+  firsts
 }
 
 // The claims above are written in terms of these definitions and src/rules.stet.
@@ -104,7 +136,7 @@ spec fn rect_of(outcome: Outcome) -> Rect? {
   match outcome {
     :placed(rect) => rect
     :keyed(key) => key.rect
-    :unplaced => none
+    :shared(_) | :unplaced => none
   }
 }
 
@@ -112,7 +144,7 @@ spec fn has_its_size(outcome: Outcome, label: Label, options: Options) -> Bool {
   match outcome {
     :placed(rect) => rect.width == label.width and rect.height == label.height
     :keyed(key) => rules.fits_number(key.rect.width, key.rect.height, key.number, options)
-    :unplaced => true
+    :shared(_) | :unplaced => true
   }
 }
 
@@ -139,13 +171,70 @@ spec fn nothing_overlaps(layout: Layout, padding: Int) -> Bool {
   }
 }
 
-// A label is keyed or reported only if placed labels are in all of its spots. A key is no excuse.
-spec fn misses_no_spot(layout: Layout, drawing: Diagram, options: Options) -> Bool {
+// Whether two labels are in one set, and a rectangle follows the rules for its trunk.
+spec fn is_on_trunk_of(
+  rect: Rect,
+  a: Int,
+  b: Int,
+  sets: [TwinSet],
+  drawing: Diagram,
+  options: Options,
+) -> Bool {
+  any set in sets {
+    set.has(a) and set.has(b) and rules.is_allowed_on_trunk(rect, set, drawing, options)
+  }
+}
+
+// A shared label leads to an earlier twin that's drawn on their trunk.
+spec fn shares_with_twins(
+  layout: Layout,
+  sets: [TwinSet],
+  drawing: Diagram,
+  options: Options,
+) -> Bool {
+  every at, outcome in layout.outcomes {
+    if outcome is :shared(first) {
+      first < at
+        and rect_of(layout.outcomes[first]) is some(rect)
+        and is_on_trunk_of(rect, first, at, sets, drawing, options)
+    }
+  }
+}
+
+// Whether a label's text is in the diagram, by itself or by a twin.
+spec fn is_spelled_out(layout: Layout, at: Int) -> Bool {
+  layout.outcomes.get(at) is some(:placed(_))
+    or (layout.outcomes.get(at) is some(:shared(first))
+      and layout.outcomes.get(first) is some(:placed(_)))
+}
+
+// A twin has the spots on its trunk as well as its own.
+spec fn is_spot_for(
+  rect: Rect,
+  at: Int,
+  sets: [TwinSet],
+  drawing: Diagram,
+  options: Options,
+) -> Bool {
+  (drawing.labels.get(at) is some(label) and rules.is_open_spot(rect, label, drawing, options))
+    or any set in sets {
+      set.has(at) and rules.is_open_on_trunk(rect, set, drawing, options)
+    }
+}
+
+// A label is keyed or reported, or shares a key, only if placed labels are in all of its spots. A
+// key is no excuse.
+spec fn misses_no_spot(
+  layout: Layout,
+  sets: [TwinSet],
+  drawing: Diagram,
+  options: Options,
+) -> Bool {
   every at, label in drawing.labels {
-    layout.outcomes.get(at) is some(:placed(_)) or every rect: Rect {
+    is_spelled_out(layout, at) or every rect: Rect {
       if rect.width == label.width
           and rect.height == label.height
-          and rules.is_open_spot(rect, label, drawing, options) {
+          and is_spot_for(rect, at, sets, drawing, options) {
         any outcome in layout.outcomes {
           outcome is :placed(other) and not rules.are_apart(rect, other, options.padding)
         }

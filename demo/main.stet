@@ -92,7 +92,8 @@ fn draw(layout: Layout) -> Html {
     match outcome {
       :placed(rect) => shapes.push(draw_box(captions[at].text, rect, "#f1f1ea"))
       :keyed(key) => shapes.push(draw_box("{key.number}", key.rect, "#ffd479"))
-      :unplaced => {}  // It's listed under the picture.
+      :shared(_) => {}  // A twin's label or key stands for it.
+      :unplaced => {}   // It's listed under the picture.
     }
   }
 

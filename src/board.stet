@@ -99,6 +99,11 @@ pub fn Board.is_spoken_for(self, label: Size) -> Bool {
   @roster.stand_in(label) is some(stand_in) and @placements[stand_in] is not none
 }
 
+// The label whose place counts for a label. For a twin with none of its own, that's its stand-in.
+pub fn Board.drawn_as(self, label: Size) -> Size {
+  if @placements[label] is none { @roster.stand_in(label) else label } else { label }
+}
+
 // Returns something that keeps a label out of a rectangle, if anything does.
 pub fn Board.obstacle(self, label: Size, rect: Rect) -> Obstacle? {
   claim if result is some(found) { found.covers(rect) and @upholds(label, found) }

@@ -53,3 +53,7 @@ fn fork_of(twins: [Label], lines: [Line]) -> Fork {
 fn seen_from(role: Role, line: Line) -> Line {
   if role == :end { Line { points: line.points.reversed() } } else { line }
 }
+
+pub spec fn TwinSet.has(self, label: Int) -> Bool {
+  any twin in @labels { twin == label }
+}

@@ -1,5 +1,6 @@
 // The rules, written from the spec as plainly as can be. It calls none of the package's code.
 import link_labels { Diagram, Label, Layout, Line, Options, Outcome, Point, Rect, Role }
+import ./kin { Setting }
 import ./plane { Area, Dot, apart, area_of, distance, dots, hull_of, mix, nearest_dots, whole }
 
 // `room` is what has to be free for a spot to count. It's larger if the spot has to be rounded.
@@ -11,7 +12,7 @@ pub fn rect_of(outcome: Outcome) -> Rect? {
   match outcome {
     :placed(rect) => rect
     :keyed(key) => key.rect
-    :unplaced => none
+    :shared(_) | :unplaced => none
   }
 }
 
@@ -34,19 +35,47 @@ pub fn fault(diagram: Diagram, options: Options, layout: Layout) -> Text? {
       :keyed(key) => listed == (1, 0)
         and layout.legend.get(key.number - 1) == at
         and (key.rect.width, key.rect.height) == (key_width(key.number, options), options.key_size)
+      :shared(first) => listed == (0, 0)
+        and first < at
+        and kin.set_of(diagram, at).has(first)
+        and rect_of(layout.outcomes[first]) is not none
       :unplaced => listed == (0, 1)
     }
 
     if not is_accounted_for { return "label {at} isn't accounted for exactly once" }
     rect = rect_of(layout.outcomes[at]) else continue
-    if place_fault(diagram, options, layout, at, rect) is some(text) { return "label {at} {text}" }
+    if drawing_fault(diagram, options, layout, at, rect) is some(text) {
+      return "label {at} {text}"
+    }
   }
 
   none
 }
 
-// A spot of some size that a label could still take. It starts from every whole position that's
-// less than a unit farther from the line than the gap.
+// A label or a key is either alone, or on a trunk for all the twins that have no place of their
+// own.
+fn drawing_fault(
+  diagram: Diagram,
+  options: Options,
+  layout: Layout,
+  at: Size,
+  rect: Rect,
+) -> Text? {
+  fault_alone = place_fault(diagram, options, layout, at, kin.alone(diagram, at), rect)
+  if fault_alone is none and not layout.outcomes.has(:shared(at)) { return none }
+
+  trunk = kin.on_trunk(diagram, at) else return fault_alone
+  for twin in kin.set_of(diagram, at) {
+    needs_no_key = layout.outcomes[at] is :keyed(_) and layout.outcomes[twin] is :placed(_)
+    if twin != at and layout.outcomes[twin] != :shared(at) and not needs_no_key {
+      return "leaves out a twin"
+    }
+  }
+
+  place_fault(diagram, options, layout, at, trunk, rect)
+}
+
+// A spot of some size that a label could still take, alone or on its trunk.
 pub fn missed_spot(
   diagram: Diagram,
   options: Options,
@@ -55,7 +84,21 @@ pub fn missed_spot(
   width: Int,
   height: Int,
 ) -> Spot? {
-  path = dots(diagram.lines[diagram.labels[at].line])
+  free_spot(diagram, options, layout, at, kin.alone(diagram, at), width, height)
+    else free_spot(diagram, options, layout, at, try kin.on_trunk(diagram, at), width, height)
+}
+
+// This starts from every whole position that's less than a unit farther from the line than the gap.
+pub fn free_spot(
+  diagram: Diagram,
+  options: Options,
+  layout: Layout,
+  at: Size,
+  setting: Setting,
+  width: Int,
+  height: Int,
+) -> Spot? {
+  path = setting.own
   hull = hull_of(path).grown(F64(options.gap + 1))
   for y in whole(hull.top) - height..=whole(hull.bottom) {
     var x = whole(hull.left) - width
@@ -64,7 +107,7 @@ pub fn missed_spot(
       excess = distance(area, path) - F64(options.gap)
       if excess < 1.0
           and spot_toward(path, area, options.gap) is some(spot)
-          and obstruction(diagram, options, layout, at, spot.room) is none {
+          and obstruction(diagram, options, layout, at, setting, spot.room) is none {
         return spot
       }
 
@@ -122,11 +165,25 @@ fn bends(path: [Dot]) -> List<Dot> {
   path[first..max(first, last + 1)]
 }
 
-fn place_fault(diagram: Diagram, options: Options, layout: Layout, at: Size, rect: Rect) -> Str? {
-  if obstruction(diagram, options, layout, at, area_of(rect)) is some(text) { return text }
+fn place_fault(
+  diagram: Diagram,
+  options: Options,
+  layout: Layout,
+  at: Size,
+  setting: Setting,
+  rect: Rect,
+) -> Text? {
+  if obstruction(diagram, options, layout, at, setting, area_of(rect)) is some(text) { return text }
 
-  label = diagram.labels[at]
-  path = dots(diagram.lines[label.line])
+  for label in setting.labels {
+    path = dots(diagram.lines[label.line])
+    if fault_on_line(label, path, options, rect) is some(text) { return text }
+  }
+
+  none
+}
+
+fn fault_on_line(label: Label, path: [Dot], options: Options, rect: Rect) -> Text? {
   own = distance(area_of(rect), path)
   if not (F64(options.gap) - tolerance <= own < F64(options.gap + 2)) {
     return "isn't beside its line"
@@ -149,7 +206,14 @@ fn place_fault(diagram: Diagram, options: Options, layout: Layout, at: Size, rec
   none
 }
 
-fn obstruction(diagram: Diagram, options: Options, layout: Layout, at: Size, area: Area) -> Str? {
+fn obstruction(
+  diagram: Diagram,
+  options: Options,
+  layout: Layout,
+  at: Size,
+  setting: Setting,
+  area: Area,
+) -> Text? {
   if diagram.boxes.any(box => are_close(area, box, options.padding)) { return "covers a box" }
   for other, outcome in layout.outcomes {
     if other != at and rect_of(outcome) is some(taken) and are_close(area, taken, options.padding) {
@@ -157,15 +221,20 @@ fn obstruction(diagram: Diagram, options: Options, layout: Layout, at: Size, are
     }
   }
 
-  label = diagram.labels[at]
-  for other, line in diagram.lines {
-    if other != label.line and is_within(area, dots(line), options.gap + 2 + options.clearance) {
-      return "is too near another line"
-    }
+  if setting.others.any(path => is_within(area, path, options.gap + 2 + options.clearance)) {
+    return "is too near another line"
   }
 
+  for label in setting.labels {
+    if half_fault(label, diagram.lines[label.line], options, area) is some(text) { return text }
+  }
+
+  none
+}
+
+fn half_fault(label: Label, line: Line, options: Options, area: Area) -> Text? {
   if label.role == :middle { return none }
-  (first, second) = rounded_halves(diagram.lines[label.line])
+  (first, second) = rounded_halves(line)
   (own, wrong) = if label.role == :start {
     (first, second)
   } else {

@@ -1,0 +1,115 @@
+// Labels that are drawn once, on the trunk that their lines share.
+import link_labels { Diagram, Label, Layout, Line, Outcome, Rect, Role, place }
+import /src/samples { label, line, rect, twin }
+
+// Three links leave a box along one trunk, and fork at y = 100.
+fn trident(labels: [Label], boxes: [Rect] = []) -> Diagram {
+  Diagram {
+    boxes: [rect(0, 0, 100, 40)] + boxes,
+    lines: [
+      line([(50, 40), (50, 100), (-50, 100), (-50, 160)]),
+      line([(50, 40), (50, 100), (150, 100), (150, 160)]),
+      line([(50, 40), (50, 160)]),
+    ],
+    labels,
+  }
+}
+
+fn without_marks(diagram: Diagram) -> Diagram {
+  Diagram { ..diagram, labels: diagram.labels.map(each => Label { ..each, mark: none }) }
+}
+
+const on_trunk = Outcome.placed(rect(53, 42, 28, 13))
+const on_left = Outcome.placed(rect(13, 84, 28, 13))
+const on_right = Outcome.placed(rect(59, 84, 28, 13))
+
+test "twins are drawn once, on their trunk" {
+  role = each(Role.start, Role.end)
+  var diagram = trident([0, 1, 2].map(at => twin(at, role)))
+  if role == :end {
+    for edit path in diagram.lines { path.points.reverse() }
+  }
+
+  expect place(diagram)
+    == Layout { outcomes: [on_trunk, :shared(0), :shared(0)], legend: [], unplaced: [] }
+}
+
+test "labels with no mark share nothing" {
+  diagram = without_marks(trident([twin(0), twin(1), twin(2)]))
+  expect place(diagram).outcomes == [on_left, on_right, :unplaced]
+}
+
+test "nothing goes on a trunk that has a line with no twin" {
+  odd = each(twin(2, mark: 2), Label { ..twin(2), mark: none }, twin(2, width: 29))
+  expect place(trident([twin(0), twin(1), odd])).outcomes == [on_left, on_right, :unplaced]
+}
+
+test "marks make no difference to middle labels" {
+  diagram = trident([0, 1, 2].map(at => twin(at, :middle)))
+  expect place(diagram) == place(without_marks(diagram))
+}
+
+test "a label goes on a trunk exactly when it can be `gap + 2 + clearance` from the branches" {
+  y = each(63, 64)
+  lines = [-50, 150].map(x => line([(50, 40), (50, y), (x, y), (x, 160)]))
+  diagram = Diagram { ..trident([twin(0), twin(1)]), lines }
+  layout = place(diagram)
+  if y == 64 {
+    expect layout.outcomes == [on_trunk, :shared(0)]
+  } else {
+    expect layout.outcomes is [:placed(_), :placed(_)] and layout == place(without_marks(diagram))
+  }
+}
+
+test "nothing goes on a trunk in the wrong half of one of its lines" {
+  walled = trident([twin(0), twin(1)], [rect(0, 40, 48, 60), rect(52, 40, 48, 60)])
+  lines = [30, 450].map(x => line([(50, 40), (50, 140), (x, 140)]))
+  diagram = Diagram { ..walled, lines }
+  expect place(diagram).outcomes == [:unplaced, :placed(rect(74, 124, 28, 13))]
+  expect place(diagram) == place(without_marks(diagram))
+}
+
+test "a trunk may slant, however its lines are cut" {
+  layout = place(Diagram {
+    lines: [
+      line([(0, 0), (60, 60), (200, 60)]),
+      line([(0, 0), (30, 30), (30, 30), (90, 90), (90, 200)]),
+    ],
+    labels: [twin(0, width: 9), twin(1, width: 9)],
+  })
+
+  expect layout.outcomes is [:placed(found), :shared(0)] and found.x.abs() + found.y.abs() <= 20
+}
+
+test "a set lands where a single label would, at either end of a line that runs any way" {
+  role = each(Role.start, Role.end)
+  path = line([(0, 0), (each(-200, 0, 70), each(-90, 0, 300)), (500, 500)])
+  alone = place(Diagram { lines: [path], labels: [twin(0, role)] })
+  together = place(Diagram { lines: [path, path], labels: [twin(0, role), twin(1, role)] })
+  expect together.outcomes == [alone.outcomes[0], :shared(0)]
+}
+
+test "two sets can share one trunk, and a repeated label isn't in either" {
+  names = [2, 1, 0].map(at => twin(at, mark: 2))
+  layout = place(trident([twin(0), twin(1), twin(2)] + names + [twin(0)]))
+  expect layout.outcomes[..6]
+    is [:placed(_), :shared(0), :shared(0), :placed(_), :shared(3), :shared(3)]
+  expect layout.outcomes[6] == on_left
+}
+
+test "a set that loses its only spot to another label is tried alone" {
+  // The short line's label has to go on its left, and there's room for just one there.
+  walls = [rect(0, 40, 48, 40), rect(52, 58, 100, 22), rect(94, 40, 50, 20)]
+  var diagram = trident([label(3, width: 20, height: 13), twin(0), twin(1), twin(2)], walls)
+  diagram.lines.push(line([(92, 48), (92, 50)]))
+  expect place(diagram).outcomes[..3] == [:placed(rect(69, 43, 20, 13)), on_left, on_right]
+}
+
+test "a thousand twins share one label" {
+  lines = List.filled_by(1000, k => {
+    line([(50, 40), (50, 100), (100 + 60 * k, 100), (100 + 60 * k, 160)])
+  })
+
+  layout = place(Diagram { ..trident(List.filled_by(1000, k => twin(k))), lines })
+  expect layout.outcomes == [on_trunk] + List.filled(999, Outcome.shared(0))
+}
