@@ -62,7 +62,7 @@ pub fn place(drawing: Diagram, options: Options = Options {}) -> Layout fails Pr
 
   claim if succeeds { shares_with_twins(result, sets, drawing, options) }
   claim if succeeds { misses_no_spot(result, sets, drawing, options) }
-  claim if succeeds { misses_no_key_spot(result, drawing, options) }
+  claim if succeeds { misses_no_key_spot(result, sets, drawing, options) }
 
   if drawing.problem() is some(problem) { fail problem }
 
@@ -244,11 +244,16 @@ spec fn misses_no_spot(
 }
 
 // It's reported only if there's no room for the next key, either.
-spec fn misses_no_key_spot(layout: Layout, drawing: Diagram, options: Options) -> Bool {
+spec fn misses_no_key_spot(
+  layout: Layout,
+  sets: [TwinSet],
+  drawing: Diagram,
+  options: Options,
+) -> Bool {
   every at, label in drawing.labels {
     layout.outcomes.get(at) is not some(:unplaced) or every rect: Rect {
       if rules.fits_number(rect.width, rect.height, layout.legend.size + 1, options)
-          and rules.is_open_spot(rect, label, drawing, options) {
+          and is_spot_for(rect, at, sets, drawing, options) {
         any outcome in layout.outcomes {
           rect_of(outcome) is some(other) and not rules.are_apart(rect, other, options.padding)
         }

@@ -108,7 +108,7 @@ spec fn can_be_undone(
 
 // Puts labels on the board in rounds, and returns how many. Grouping leaves some spots out, so
 // those that lose a round try again among the winners, and ask for more.
-fn fill(edit board: Board, labels: [Size]) -> Size {
+pub fn fill(edit board: Board, labels: [Size]) -> Size {
   claim board.only_moved(labels, old board)
   claim if result == 0 { board.is_full_for(labels) }
 

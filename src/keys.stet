@@ -3,31 +3,27 @@ import ./arrange
 import ./board { Board }
 import ./geometry { Shape }
 import ./rules
+import ./sharing
 
-// Puts keys on the board, and returns the labels that they stand for, in order of their numbers.
+// Puts keys on the board, and returns the labels that they stand for, in order of their numbers. A
+// key on a trunk is its stand-in's.
 //
 // A key's width depends on its number, which depends on how many others find room. So keys 1 to 9
 // are placed first, then the wider 10 to 99, and so on.
 pub fn add_keys(edit board: Board) -> List<Size> {
-  claim has_keys(board, result, old board, [])
-  claim every label, placement in board.placements {
-    if placement is none {
-      board.has_no_room(label)
-        and rules.fits_number(
-          board.shapes[label].width,
-          board.shapes[label].height,
-          result.size + 1,
-          board.options(),
-        )
+  claim has_keys(board, result, old board)
+  claim every label in 0..board.roster.given_count() {
+    if board.is_missing(label) {
+      has_no_room_for_key(board, label, result.size + 1)
+        and if board.roster.stand_in(label) is some(stand_in) {
+          has_no_room_for_key(board, stand_in, result.size + 1)
+        }
     }
   }
 
-  var legend = List<Size>(), waiting = board.missing_labels()
+  var legend = List<Size>()
   for extra_digits in 0..18 {
-    invariant has_keys(board, legend, old board, []) and legend.size == 10.power(extra_digits) - 1
-    invariant every label, placement in board.placements {
-      waiting.count_of(label) == Int(placement is none)
-    }
+    invariant has_keys(board, legend, old board) and legend.size == 10.power(extra_digits) - 1
 
     options = board.options()
     shape = Shape {
@@ -35,55 +31,63 @@ pub fn add_keys(edit board: Board) -> List<Size> {
       height: options.key_size,
     }
 
+    waiting = sharing.waiting_labels(board)
     for at, label in waiting {
       invariant every done in waiting[..at] { board.shapes[done] == shape }
 
       board.resize(label, shape)
     }
 
-    arrange.arrange(edit board, waiting)
-
-    spec arranged = board
     highest_number = 10.pow(extra_digits + 1) - 1
-    for at, label in waiting {
-      invariant 10.power(extra_digits) - 1 <= legend.size <= highest_number
-      invariant every other in waiting { board.shapes[other] == shape }
-      invariant has_keys(board, legend, old board, waiting[at..])
-      invariant legend.size == highest_number or identical(board, arranged)
-
-      if board.placements[label] is none { continue }
-      prove waiting.count_of(label)
-        == waiting[..at].count_of(label) + 1 + waiting[at + 1..].count_of(label)
-      proof digits_between(legend.size + 1, extra_digits)
-      if legend.size < highest_number { legend.push(label) } else { board.remove(label) }
-    }
-
-    proof digits_between(legend.size + 1, extra_digits)
+    legend.append(place_keys(edit board, waiting, highest_number - legend.size))
     if legend.size < highest_number { break }
-    waiting = board.missing_labels()
   }
 
   legend
 }
 
-// The labels that were on the board are as they were, and all that's new is the legend's keys and
-// some that may yet be taken off.
-pub spec fn has_keys(board: Board, legend: [Size], before: Board, undecided: [Size]) -> Bool {
+// Gives keys to the first of the labels that have room, up to a limit, and returns those in order.
+fn place_keys(edit board: Board, labels: [Size], limit: Size) -> List<Size> {
+  loop {
+    sharing.share_out(edit board, labels)
+    var keyed = labels.filter(label => board.placements[label] is not none)
+    if keyed.size <= limit { return keyed }
+
+    for label in keyed.split_off(limit) { board.remove(label) }
+
+    // A key that came off may have been all that kept some twins from their trunk. Then they give
+    // up their keys for one that's earlier in the order, so this ends.
+    stand_ins = Set.of(keyed.filter_map(label => board.roster.stand_in(label)))
+    if arrange.fill(edit board, labels.filter(label => stand_ins.has(label))) == 0 { return keyed }
+  }
+}
+
+// The labels that were on the board are as they were, and all that's new is the legend's keys.
+pub spec fn has_keys(board: Board, legend: [Size], before: Board) -> Bool {
   identical(board.roster, before.roster)
     and (every label, placement in before.placements {
       if placement is not none {
-        board.placements[label] == placement and not undecided.has(label)
+        board.placements[label] == placement
       } else if board.placements[label] is not none {
-        legend.has(label) or undecided.has(label)
+        legend.has(label)
       }
     })
     and every at, label in legend {
       label < before.placements.size
-        and before.placements[label] is none
-        and not undecided.has(label)
+        and before.is_missing(label)
         and board.placements[label] is some(key)
         and rules.fits_number(key.rect.width, key.rect.height, at + 1, board.options())
     }
+}
+
+pub spec fn has_no_room_for_key(board: Board, label: Size, number: Int) -> Bool {
+  board.has_no_room(label)
+    and rules.fits_number(
+      board.shapes[label].width,
+      board.shapes[label].height,
+      number,
+      board.options(),
+    )
 }
 
 proof fn digits_between(number: Int, extra_digits: Int) {

@@ -23,18 +23,19 @@ pub fn share_out(edit board: Board, labels: [Size]) {
   }))
 
   var contenders = labels.filter(label => {
-    must_wait = board.roster.stand_in(label) is some(stand_in) and hopeful.has(stand_in)
-    not must_wait
+    must_wait = board.placements[label] is none
+      and board.roster.stand_in(label) is some(stand_in)
+      and hopeful.has(stand_in)
+    not must_wait and not board.is_spoken_for(label)
   })
 
   // A stand-in that lost stays in, since twins that push labels aside may free a trunk. One that's
   // on the board never comes off, so this ends.
   loop {
+    withdraw_twins(edit board, labels)
     arrange.arrange(edit board, contenders)
     next = labels.filter(label => not board.is_spoken_for(label))
     if next == contenders { return }
-
-    withdraw_twins(edit board, labels)
     contenders = next
   }
 }

@@ -1,5 +1,5 @@
 // Labels that are drawn once, on the trunk that their lines share.
-import link_labels { Diagram, Label, Layout, Line, Outcome, Rect, Role, place }
+import link_labels { Diagram, Key, Label, Layout, Line, Outcome, Rect, Role, place }
 import /src/samples { label, line, rect, twin }
 
 // Three links leave a box along one trunk, and fork at y = 100.
@@ -103,6 +103,66 @@ test "a set that loses its only spot to another label is tried alone" {
   var diagram = trident([label(3, width: 20, height: 13), twin(0), twin(1), twin(2)], walls)
   diagram.lines.push(line([(92, 48), (92, 50)]))
   expect place(diagram).outcomes[..3] == [:placed(rect(69, 43, 20, 13)), on_left, on_right]
+}
+
+// These leave the trunk room for a key, and no more.
+const narrows: List<Rect> = [rect(0, 40, 30, 40), rect(70, 40, 30, 40)]
+const trunk_key = Outcome.keyed(Key { number: 1, rect: rect(53, 42, 12, 12) })
+
+test "even one twin that has no place gets a key on the trunk" {
+  expect place(trident([twin(0), twin(1), twin(2)], narrows))
+    == Layout { outcomes: [on_left, on_right, trunk_key], legend: [2], unplaced: [] }
+}
+
+test "twins that have no place share one key" {
+  expect place(trident([0, 1, 2].map(at => twin(at, width: 120)), narrows))
+    == Layout { outcomes: [trunk_key, :shared(0), :shared(0)], legend: [0], unplaced: [] }
+}
+
+// Adds a label far from the trident, on a line that only has room for its key.
+fn add_keyed_label(edit diagram: Diagram) {
+  y = 1000 * diagram.lines.size
+  diagram.labels.push(label(diagram.lines.size, height: 30))
+  diagram.lines.push(line([(0, y), (100, y)]))
+  diagram.boxes.extend([rect(-99, y - 27, 300, 10), rect(-99, y + 17, 300, 10)])
+}
+
+test "a key on a trunk is numbered as the first twin that it stands for" {
+  var diagram = trident([twin(0), twin(1)], narrows)
+  add_keyed_label(edit diagram)
+  diagram.labels.push(twin(2))
+  add_keyed_label(edit diagram)
+  expect place(diagram).legend == [2, 3, 4]
+}
+
+test "shared labels take no key numbers" {
+  var diagram = trident([0, 1, 2].map(at => twin(at, width: 120)), narrows)
+  for _ in 0..9 { add_keyed_label(edit diagram) }
+  layout = place(diagram)
+  expect layout.legend == [0, 3, 4, 5, 6, 7, 8, 9, 10, 11]
+  expect layout.outcomes[10] is :keyed(key) and key.number == 9 and key.rect.width == 12
+}
+
+test "twins are keyed or reported alone if their key is too wide for the trunk" {
+  var diagram = trident([], narrows)
+  for _ in 0..9 { add_keyed_label(edit diagram) }
+  diagram.labels.extend([0, 1, 2].map(at => twin(at, width: 120)))
+  layout = place(diagram)
+  expect layout.legend[9..] == [9, 10] and layout.unplaced == [11]
+}
+
+test "twins get their trunk back from a key that's too late for a narrow number" {
+  // The last label's narrow key takes the trunk's only spot, and its wide one doesn't fit.
+  walls = [rect(0, 40, 51, 40), rect(51, 56, 100, 24), rect(76, 40, 50, 20)]
+  var diagram = trident([0, 1, 2].map(at => twin(at, width: 1000)), walls)
+  diagram.boxes.extend([rect(-300, 0, 9, 200), rect(300, 0, 9, 200)])
+  for _ in 0..8 { add_keyed_label(edit diagram) }
+  diagram.labels.push(label(diagram.lines.size))
+  diagram.lines.push(line([(74, 42), (74, 54)]))
+
+  layout = place(diagram)
+  expect layout.outcomes[..3] == [trunk_key, :shared(0), :shared(0)]
+  expect layout.legend == [0, 3, 4, 5, 6, 7, 8, 9, 10] and layout.unplaced == [11]
 }
 
 test "a thousand twins share one label" {
