@@ -1,8 +1,9 @@
 // Holds the package to the model, as a user sees it.
 import link_labels { Diagram, Label, Layout, Line, Options, Outcome, Point, Rect, Role, place }
 import random { Rng }
+import ./kin
 import ./model
-import ./plane { Area, Dot, area_of, dots, mix, whole }
+import ./plane { Area, Dot, area_of, distance, dots, mix, whole }
 
 // A small, crowded diagram. Its lines bend, slant, curve, cross, double back and repeat points.
 fn crowded_diagram(edit rng: Rng) -> Diagram {
@@ -24,6 +25,70 @@ fn crowded_diagram(edit rng: Rng) -> Diagram {
   })
 
   Diagram { boxes, lines, labels }
+}
+
+// Links that leave a few roots along trunks. They're cut differently, and may part, end or double
+// back anywhere. Most have a twin, and some have a label that's nearly one.
+fn forking_diagram(edit rng: Rng) -> Diagram {
+  var diagram = crowded_diagram(edit rng)
+  diagram.lines.truncate(2)
+  diagram.labels.retain(label => label.line < 2)
+  for _ in 0..=rng.below(3) {
+    root = Point { x: 10 * rng.below(20), y: 10 * rng.below(20) }
+    trunk = stroll([root], edit rng)
+    role = [Role.start, Role.end][rng.below(2)]
+    texts = List.filled_by(1 + rng.below(5), _ => {
+      Label { line: 0, role, width: rng.below(70), height: rng.below(40), mark: rng.below(2) }
+    })
+
+    for _ in 0..2 + rng.below(3) {
+      var points = copy trunk[..max(2, trunk.size - rng.below(3))]
+      if rng.below(6) > 0 { points = stroll(points, edit rng) }
+      points = recut(points, edit rng)
+      if role == :end { points.reverse() }
+      for text in texts {
+        label = Label { ..text, line: diagram.lines.size }
+        match rng.below(20) {
+          0 => diagram.labels.push(Label { ..label, mark: 2 })
+          1 => diagram.labels.extend([label, label])
+          else => diagram.labels.push(label)
+        }
+      }
+
+      diagram.lines.push(Line { points })
+    }
+  }
+
+  rng.shuffle(edit diagram.labels)
+  diagram
+}
+
+// Carries a path on for a straight run or two, in small steps.
+fn stroll(take points: List<Point>, edit rng: Rng) -> List<Point> {
+  for _ in 0..=rng.below(2) {
+    (across, down) = [(10, 0), (0, 10), (10, 0), (0, 10), (7, 7), (9, -4)][rng.below(6)]
+    sign = 2 * rng.below(2) - 1
+    for _ in 0..=rng.below(10) {
+      last = points[points.size - 1]
+      points.push(Point { x: last.x + sign * across, y: last.y + sign * down })
+    }
+  }
+
+  points
+}
+
+// Drops most of the points where a path goes straight on, and repeats a few.
+fn recut(points: [Point], edit rng: Rng) -> List<Point> {
+  var kept = List<Point>()
+  for at, point in points {
+    is_straight = points.get(at - 1) is some(a)
+      and points.get(at + 1) is some(b)
+      and (a.x + b.x, a.y + b.y) == (2 * point.x, 2 * point.y)
+    if not is_straight or rng.below(5) == 0 { kept.push(point) }
+    if rng.below(10) == 0 { kept.push(point) }
+  }
+
+  kept
 }
 
 fn wandering_line(edit rng: Rng, size: Size) -> Line {
@@ -81,17 +146,43 @@ test "a crowded diagram follows every rule" (seed: u32) {
   expect model.fault(diagram, options, place(diagram, options)) is none
 }
 
+test "a diagram with trunks follows every rule" (seed: u32) {
+  var rng = random.new(seed)
+  diagram = forking_diagram(edit rng)
+  options = any_options(edit rng)
+  expect model.fault(diagram, options, place(diagram, options)) is none
+}
+
+test "a twin is only placed or keyed alone when its trunk has no free spot" (seed: u32) {
+  var rng = random.new(seed)
+  diagram = forking_diagram(edit rng)
+  options = any_options(edit rng)
+  layout = place(diagram, options)
+
+  var without_keys = copy layout
+  for at in layout.legend { without_keys.outcomes[at] = :unplaced }
+  for at, outcome in layout.outcomes {
+    rect = model.rect_of(outcome) else continue
+    trunk = kin.on_trunk(diagram, at) else continue
+    if distance(area_of(rect), trunk.own) < F64(options.gap + 2) - 1e-6 { continue }
+
+    others = if outcome is :placed(_) { without_keys } else { layout }
+    expect model.free_spot(diagram, options, others, at, trunk, rect.width, rect.height) is none
+  }
+}
+
 test "a label is only keyed or reported when it has no free spot" (seed: u32) {
   var rng = random.new(seed)
-  diagram = crowded_diagram(edit rng)
+  diagram = if each(false, true) { forking_diagram(edit rng) } else { crowded_diagram(edit rng) }
   options = any_options(edit rng)
   layout = place(diagram, options)
 
   // Keys are no excuse for a label, since they're placed last.
   var without_keys = copy layout
   for at in layout.legend { without_keys.outcomes[at] = :unplaced }
-  for at in layout.legend + layout.unplaced {
-    label = diagram.labels[at]
+  for at, label in diagram.labels {
+    drawn = if layout.outcomes[at] is :shared(first) { first } else { at }
+    if layout.outcomes[drawn] is :placed(_) { continue }
     expect model.missed_spot(diagram, options, without_keys, at, label.width, label.height) is none
   }
 
@@ -132,7 +223,7 @@ test "a label finds the one spot that's left for it" (seed: u32, drawing: Drawin
 
 test "no label moves or loses its place for a key" (seed: u32) {
   var rng = random.new(seed)
-  diagram = crowded_diagram(edit rng)
+  diagram = if each(false, true) { forking_diagram(edit rng) } else { crowded_diagram(edit rng) }
   with_keys = place(diagram, Options { key_size: 4 })
   for at, outcome in place(diagram, Options { key_size: 1_000_000 }).outcomes {
     if outcome is :placed(_) or with_keys.outcomes[at] is :placed(_) {
@@ -186,6 +277,23 @@ test "the model notices each kind of fault" {
   layout.outcomes[0] = :placed(Rect { x, y, width: 20, height: 20 })
   layout.outcomes[1] = :placed(Rect { x: 0, y: -23, width: 20, height: 20 })
   expect model.fault(diagram, Options {}, layout) == "label 0 {expected}"
+}
+
+test "the model notices each kind of fault on a trunk" {
+  paths = [[(0, 0), (100, 0), (100, -20)], [(0, 0), (100, 0), (100, 900)], [(0, 0), (9, 0), (9, 0)]]
+  lines = paths.map(path => Line { points: path.map(((x, y)) => Point { x, y }) })
+  labels = [0, 1].map(line => Label { line, role: :start, width: 10, height: 10, mark: 1 })
+  (x, second, expected) = each<(Int, Outcome, Text?)>(
+    (30, :shared(0), none),
+    (30, :shared(1), "label 0 leaves out a twin"),
+    (10, :shared(0), "label 0 is too near another line"),
+    (85, :shared(0), "label 0 is too near another line"),
+    (60, :shared(0), "label 0 is in the wrong half"),
+  )
+
+  outcomes: List<Outcome> = [:placed(Rect { x, y: 3, width: 10, height: 10 }), second]
+  layout = Layout { outcomes, legend: [], unplaced: [] }
+  expect model.fault(Diagram { lines, labels }, Options {}, layout) == expected
 }
 
 test "the model notices a label that's clear of the other half, but reaches past the midpoint" {
