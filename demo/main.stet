@@ -6,7 +6,7 @@ data Class { name: Text, rect: Rect }
 data Caption { link: Int, role: Role, text: Text }
 
 const width = 720
-const height = 430
+const height = 640
 const row_height = 16
 
 const classes: List<Class> = [
@@ -16,6 +16,9 @@ const classes: List<Class> = [
   class("Address", 30, 250),
   class("Item", 310, 250),
   class("Courier", 590, 350),
+  class("Van", 310, 540),
+  class("Bike", 450, 540),
+  class("Drone", 590, 540),
 ]
 
 const links: List<Line> = [
@@ -30,6 +33,10 @@ const links: List<Line> = [
   link([(660, 100), (660, 350)]),
   link([(590, 380), (80, 380), (80, 310)]),
   link([(310, 265), (260, 265), (260, 295), (310, 295)]),
+  // These three share a trunk, which gets one label for them all.
+  link([(640, 410), (640, 470), (360, 470), (360, 540)]),
+  link([(640, 410), (640, 470), (500, 470), (500, 540)]),
+  link([(640, 410), (640, 540)]),
 ]
 
 const captions: List<Caption> = [
@@ -51,6 +58,12 @@ const captions: List<Caption> = [
   Caption { link: 9, role: :middle, text: "delivers to" },
   Caption { link: 9, role: :end, text: "destination" },
   Caption { link: 10, role: :middle, text: "replaces" },
+  Caption { link: 11, role: :start, text: "operator" },
+  Caption { link: 11, role: :end, text: "0..1" },
+  Caption { link: 12, role: :start, text: "operator" },
+  Caption { link: 12, role: :end, text: "0..1" },
+  Caption { link: 13, role: :start, text: "operator" },
+  Caption { link: 13, role: :end, text: "*" },
 ]
 
 fn class(name: Str, x: Int, y: Int) -> Class {
@@ -63,7 +76,16 @@ fn link(points: [(Int, Int)]) -> Line { Line { points: points.map(((x, y)) => Po
 fn measure(caption: Caption) -> Label {
   rows = caption.text.lines()
   longest = rows.map(row => row.char_count()).max() else 0
-  Label { line: caption.link, role: caption.role, width: 7 * longest + 4, height: 13 * rows.size }
+
+  // Captions that read the same get the same mark.
+  mark = captions.find_where(other => other.text == caption.text)
+  Label {
+    line: caption.link,
+    role: caption.role,
+    width: 7 * longest + 4,
+    height: 13 * rows.size,
+    mark,
+  }
 }
 
 fn draw_text(text: Str, rect: Rect) -> List<Html> {
