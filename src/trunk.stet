@@ -9,12 +9,21 @@ pub const on_trunk = Label { line: 0, role: :middle, width: 0, height: 0 }
 
 // `fork` is a scene of its own, whose line 0 is the trunk and whose other lines are the branches.
 // They take the place of `lines` in the whole scene, which the methods are given.
-pub type Trunk { pub readonly set: TwinSet, pub readonly fork: Scene, lines: Set<Int> }
+pub type Trunk {
+  pub readonly set: TwinSet,
+  pub readonly fork: Scene,
+  lines: Set<Int>,
+  twins: List<Label>,
+}
 
 pub fn Trunk.new(set: TwinSet, scene: Scene) -> Trunk {
   parts = Diagram { lines: [set.fork.trunk] + set.fork.branches, labels: [] }
-  lines = Set.of(set.labels.map(twin => scene.diagram.labels[twin].line))
-  Trunk { set, fork: Scene.new(parts, scene.options), lines }
+  var twins = set.labels.map(twin => scene.diagram.labels[twin])
+  lines = Set.of(twins.map(twin => twin.line))
+
+  // The shortest line's wrong half is the likeliest to be in the way, so it's tested first.
+  twins.sort_by(twin => scene.routes[twin.line].length)
+  Trunk { set, fork: Scene.new(parts, scene.options), lines, twins }
 }
 
 // Returns something that keeps the label out of a rectangle, if anything does.
@@ -41,8 +50,8 @@ fn Trunk.outsider_in_way(self, scene: Scene, rect: Rect) -> Obstacle? {
 }
 
 fn Trunk.wrong_half_in_way(self, scene: Scene, rect: Rect) -> Obstacle? {
-  for twin in @set.labels {
-    if scene.wrong_half_in_way(scene.diagram.labels[twin], rect) is some(found) { return found }
+  for twin in @twins {
+    if scene.wrong_half_in_way(twin, rect) is some(found) { return found }
   }
 
   none

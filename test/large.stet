@@ -3,6 +3,7 @@ import link_labels { Diagram, Label, Line, Point, Rect, Role, place }
 import random { Rng }
 
 data TooFewPlaced { name: Text }
+data SharingIsSlower {}
 
 fn line(points: [(Int, Int)]) -> Line { Line { points: points.map(((x, y)) => Point { x, y }) } }
 
@@ -71,15 +72,46 @@ fn waves(count: Size, points: Size, edit rng: Rng) -> Diagram {
   Diagram { lines, labels: three_labels_each(lines, edit rng) }
 }
 
-fn run(name: Str, diagram: Diagram, least_percent_placed: Int) {
+// Rows of boxes, each with some links that leave it along one trunk and then fork.
+fn combs(count: Size, links: Size, mark: Int?) -> Diagram {
+  var boxes = List<Rect>(), lines = List<Line>()
+  for at in 0..count {
+    (x, y) = (at % 100 * (60 * links + 100), at / 100 * 200)
+    boxes.push(Rect { x, y, width: 100, height: 40 })
+    for link in 0..links {
+      end = x + 100 + 60 * link
+      lines.push(line([(x + 50, y + 40), (x + 50, y + 100), (end, y + 100), (end, y + 160)]))
+    }
+  }
+
+  Diagram { boxes, lines, labels: start_labels(lines, mark) }
+}
+
+// Links that run together along a curve. The last is half as long as the rest, and a box covers its
+// first half, so nothing fits on the trunk.
+fn buried_trunk(count: Size, points: Size, edit rng: Rng) -> Diagram {
+  lines = List.filled(count - 1, waves(1, 2 * points, edit rng).lines[0])
+    + waves(1, points, edit rng).lines
+  boxes: List<Rect> = [Rect { x: -99, y: -99, width: 5 * points / 2 + 99, height: 200 }]
+  Diagram { boxes, lines, labels: start_labels(lines, 1) }
+}
+
+fn start_labels(lines: [Line], mark: Int?) -> List<Label> {
+  List.filled_by(lines.size, at => Label { line: at, role: :start, width: 28, height: 13, mark })
+}
+
+fn run(name: Str, diagram: Diagram, least_percent_placed: Int) -> ignorable Duration {
   started = Clock.monotonic()
   layout = place(diagram)
   took = Clock.monotonic() - started
   placed = layout.outcomes.count(outcome => outcome is :placed(_))
+  shared = layout.outcomes.count(outcome => outcome is :shared(_))
+  (keyed, unplaced) = (layout.legend.size, layout.unplaced.size)
   Console.print(
-    "{name}: {placed} placed, {layout.legend.size} keyed and {layout.unplaced.size} unplaced in {took}"
+    "{name}: {placed} placed, {keyed} keyed, {shared} shared and {unplaced} unplaced in {took}"
   )
   if 100 * placed < least_percent_placed * diagram.labels.size { fail TooFewPlaced { name } }
+  took
 }
 
 fn main() {
@@ -90,4 +122,11 @@ fn main() {
   run("overfull pile", pile(500, 5000), 40)
   run("waves", waves(20, 5000, edit rng), 100)
   run("layers", layers(50, edit rng), 0)
+  run("many trunks", combs(30_000, 4, 1), 25)
+  run("one wide trunk", combs(1, 100_000, 1), 0)
+  run("buried trunk", buried_trunk(20, 5000, edit rng), 0)
+
+  marked = run("one trunk", combs(1, 1000, 1), 0)
+  unmarked = run("one trunk without marks", combs(1, 1000, none), 0)
+  if marked > unmarked { fail SharingIsSlower {} }
 }
