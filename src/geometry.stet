@@ -1,6 +1,6 @@
 // Points, rectangles and segments, in whole units, with y growing downward. Every test here is
 // exact, and the ranges are there so that its products fit in 128 bits.
-part proofs/geometry, proofs/nearest
+part proofs/geometry, proofs/nearest, proofs/cuts
 
 pub type Coordinate = Int where -100_000_000 <= it <= 100_000_000
 pub type Length = Int where 0 <= it <= 100_000_000

@@ -172,3 +172,20 @@ pub proof fn lone_line_has_spot(
 
   prove is_midpoint(line, midpoint)
 }
+
+pub proof fn near_in_reverse(line: Line, back: Line, rect: Rect, distance: Int) {
+  spec size = line.points.size
+
+  require back.points.size == size,
+    every at, point in line.points { back.points[size - 1 - at] == point }
+
+  claim if comes_within(line, rect, distance) { comes_within(back, rect, distance) }
+
+  prove every at in 0..size - 1 {
+    if segment_of(line, at).comes_within(rect, distance) {
+      segment_of(back, size - 2 - at).comes_within(rect, distance)
+    }
+  } by {
+    geometry.within_either_way(segment_of(line, at), rect, distance)
+  }
+}
