@@ -3,6 +3,8 @@
 
 pub module
 
+part src/proofs/layout
+
 import ./src/board { Board }
 import ./src/diagram
 import ./src/geometry
@@ -49,17 +51,7 @@ pub fn place(drawing: Diagram, options: Options = Options {}) -> Layout fails Pr
   }
 
   claim if succeeds { nothing_overlaps(result, options.padding) }
-  claim if succeeds {
-    every at, label in drawing.labels {
-      if rect_of(result.outcomes[at]) is some(rect) {
-        (rules.belongs_to_line(rect, label.line, drawing.lines, options)
-            or is_on_trunk_of(rect, at, at, sets, drawing, options))
-          and rules.is_in_its_half(rect, label, drawing.lines[label.line], options)
-          and every box in drawing.boxes { rules.are_apart(rect, box, options.padding) }
-      }
-    }
-  }
-
+  claim if succeeds { follows_rules(result, sets, drawing, options) }
   claim if succeeds { shares_with_twins(result, sets, drawing, options) }
   claim if succeeds { misses_no_spot(result, sets, drawing, options) }
   claim if succeeds { misses_no_key_spot(result, sets, drawing, options) }
@@ -71,12 +63,11 @@ pub fn place(drawing: Diagram, options: Options = Options {}) -> Layout fails Pr
   spec without_keys = board
   legend = keys.add_keys(edit board)
   layout = layout_of(board, legend)
-  prove every at, outcome in layout.outcomes {
-    if without_keys.placements[at] is some(placed) {
-      outcome == :placed(placed.rect)
-    } else {
-      outcome is not :placed(_) and without_keys.has_no_room(at)
-    }
+  proof {
+    rules_carry_over(layout, board, legend, sets)
+    stand_ins_are_used(board, legend, without_keys)
+    labels_carry_over(layout, board, legend, without_keys, sets)
+    keys_carry_over(layout, board, legend, sets)
   }
 
   layout
@@ -84,6 +75,8 @@ pub fn place(drawing: Diagram, options: Options = Options {}) -> Layout fails Pr
 
 fn layout_of(board: Board, legend: [Size]) -> Layout {
   claim accounts_for_each_label(result, board.roster.given_count())
+  claim are_read_from(result.outcomes, board, legend) and result.legend.size == legend.size
+  claim every at, source in legend { board.drawn_as(result.legend[at]) == source }
 
   drawn = outcomes_on(board, legend)
   firsts = first_users(board)
@@ -102,15 +95,18 @@ fn layout_of(board: Board, legend: [Size]) -> Layout {
 
 // What became of each of the board's labels, including the stand-ins.
 fn outcomes_on(board: Board, legend: [Size]) -> List<Outcome> {
+  claim result.size == board.placements.size
+  claim every label, outcome in result { shows(outcome, label, board, legend) }
+  claim every at, label in legend {
+    result.get(label) is some(:keyed(key)) and key.number == at + 1
+  }
+
   var outcomes = board.placements.map(placement => {
     if placement is some(found) { Outcome.placed(found.rect) } else { Outcome.unplaced }
   })
 
   for at, label in legend {
-    invariant every i, outcome in outcomes { rect_of(outcome) == board.placements[i]?.rect }
-    invariant every i, outcome in outcomes {
-      if outcome is :keyed(key) { 1 <= key.number <= at and legend[key.number - 1] == i }
-    }
+    invariant every i, outcome in outcomes { shows(outcome, i, board, legend[..at]) }
 
     :placed(rect) = outcomes[label] else panic("each label in the legend has one key on the board")
     outcomes[label] = :keyed(Key { number: at + 1, rect })
@@ -121,8 +117,12 @@ fn outcomes_on(board: Board, legend: [Size]) -> List<Outcome> {
 
 // For each of the board's labels, the first of the diagram's that's drawn as it.
 fn first_users(board: Board) -> List<Size?> {
+  claim are_first_users(result, board, board.roster.given_count())
+
   var firsts = List<Size?>.filled(board.placements.size, none)
   for label in 0..board.roster.given_count() {
+    invariant are_first_users(firsts, board, label)
+
     source = board.drawn_as(label)
     if firsts[source] is none { firsts[source] = label }
   }
@@ -167,6 +167,19 @@ spec fn nothing_overlaps(layout: Layout, padding: Int) -> Bool {
       if i != j and rect_of(first) is some(a) and rect_of(second) is some(b) {
         rules.are_apart(a, b, padding)
       }
+    }
+  }
+}
+
+// What's drawn belongs to its line, or to its trunk. It's in its half, and covers no box.
+spec fn follows_rules(layout: Layout, sets: [TwinSet], drawing: Diagram, options: Options) -> Bool {
+  every at, label in drawing.labels {
+    if layout.outcomes.get(at) is some(outcome) and rect_of(outcome) is some(rect) {
+      (rules.belongs_to_line(rect, label.line, drawing.lines, options)
+          or is_on_trunk_of(rect, at, at, sets, drawing, options))
+        and drawing.lines.get(label.line) is some(line)
+        and rules.is_in_its_half(rect, label, line, options)
+        and every box in drawing.boxes { rules.are_apart(rect, box, options.padding) }
     }
   }
 }
@@ -250,7 +263,7 @@ spec fn misses_no_key_spot(
   drawing: Diagram,
   options: Options,
 ) -> Bool {
-  every at, label in drawing.labels {
+  every at in 0..drawing.labels.size {
     layout.outcomes.get(at) is not some(:unplaced) or every rect: Rect {
       if rules.fits_number(rect.width, rect.height, layout.legend.size + 1, options)
           and is_spot_for(rect, at, sets, drawing, options) {
@@ -259,6 +272,27 @@ spec fn misses_no_key_spot(
         }
       }
     }
+  }
+}
+
+// A reader can't be misled, however the twins and trunks were found. Any line that's near something
+// drawn has it right beside it, and in the proper half for a label of its own that reads the same.
+pub proof fn what_is_drawn_is_true(drawing: Diagram, options: Options, at: Size, line: Size) {
+  require at < drawing.labels.size, line < drawing.lines.size
+  claim if place(drawing, options) returns layout and rect_of(layout.outcomes[at]) is some(rect) {
+    rules.is_true_of(line, rect, drawing.labels[at], drawing, options)
+  }
+
+  prove every set: TwinSet {
+    every rect: Rect {
+      if set.is_sound(drawing)
+          and set.has(at)
+          and rules.is_allowed_on_trunk(rect, set, drawing, options) {
+        rules.is_true_of(line, rect, drawing.labels[at], drawing, options)
+      }
+    }
+  } by {
+    rules.trunk_is_true_of(line, rect, at, set, drawing, options)
   }
 }
 

@@ -110,7 +110,9 @@ spec fn can_be_undone(
 // those that lose a round try again among the winners, and ask for more.
 pub fn fill(edit board: Board, labels: [Size]) -> Size {
   claim board.only_moved(labels, old board)
-  claim if result == 0 { board.is_full_for(labels) }
+  claim if result == 0 {
+    board.is_full_for(labels) and board.placements == old board.placements
+  }
 
   var waiting = labels.filter(label => board.placements[label] is none)
   var limit = first_limit, added = 0

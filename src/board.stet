@@ -34,6 +34,11 @@ pub type Board {
   }
 
 pub fn Board.new(take scene: Scene) -> Board {
+  claim identical(result.roster, Roster.new(scene))
+  claim every label, shape in result.shapes {
+    shape == result.roster.label(label).shape() and result.placements[label] is none
+  }
+
   roster = Roster.new(scene)
   homes =
     List.filled_by(roster.count(), at => roster.route(at).home(roster.label(at).role).bounds())

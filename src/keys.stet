@@ -12,14 +12,7 @@ import ./sharing
 // are placed first, then the wider 10 to 99, and so on.
 pub fn add_keys(edit board: Board) -> List<Size> {
   claim has_keys(board, result, old board)
-  claim every label in 0..board.roster.given_count() {
-    if board.is_missing(label) {
-      has_no_room_for_key(board, label, result.size + 1)
-        and if board.roster.stand_in(label) is some(stand_in) {
-          has_no_room_for_key(board, stand_in, result.size + 1)
-        }
-    }
-  }
+  claim leaves_no_room(board, result.size + 1)
 
   var legend = List<Size>()
   for extra_digits in 0..18 {
@@ -40,6 +33,12 @@ pub fn add_keys(edit board: Board) -> List<Size> {
 
     highest_number = 10.pow(extra_digits + 1) - 1
     legend.append(place_keys(edit board, waiting, highest_number - legend.size))
+    prove every number in 10.power(extra_digits)..=highest_number {
+      rules.digit_count(number) == extra_digits + 1
+    } by {
+      digits_between(number, extra_digits)
+    }
+
     if legend.size < highest_number { break }
   }
 
@@ -48,12 +47,39 @@ pub fn add_keys(edit board: Board) -> List<Size> {
 
 // Gives keys to the first of the labels that have room, up to a limit, and returns those in order.
 fn place_keys(edit board: Board, labels: [Size], limit: Size) -> List<Size> {
+  proved require every label in labels { labels.count_of(label) == 1 }
+
+  claim board.only_moved(labels, old board) and result.size <= limit
+  claim every label in result { labels.has(label) }
+  claim every label in labels {
+    label < board.placements.size and result.has(label) == (board.placements[label] is not none)
+  }
+
+  claim result.size == limit
+    or every label in labels { board.is_done_with(label) or board.is_spoken_for(label) }
+
   loop {
+    invariant board.only_moved(labels, old board)
+
     sharing.share_out(edit board, labels)
     var keyed = labels.filter(label => board.placements[label] is not none)
     if keyed.size <= limit { return keyed }
 
-    for label in keyed.split_off(limit) { board.remove(label) }
+    spec arranged = board
+    spec all = keyed
+    surplus = keyed.split_off(limit)
+    prove every label in keyed { not surplus.has(label) } by {
+      prove all == keyed + surplus
+      prove all.count_of(label) <= 1
+      prove all.count_of(label) == keyed.count_of(label) + surplus.count_of(label)
+    }
+
+    for at, label in surplus {
+      invariant board.only_moved(surplus, arranged)
+      invariant every done in surplus[..at] { board.placements[done] is none }
+
+      board.remove(label)
+    }
 
     // A key that came off may have been all that kept some twins from their trunk. Then they give
     // up their keys for one that's earlier in the order, so this ends.
@@ -80,7 +106,19 @@ pub spec fn has_keys(board: Board, legend: [Size], before: Board) -> Bool {
     }
 }
 
-pub spec fn has_no_room_for_key(board: Board, label: Size, number: Int) -> Bool {
+// Whether no missing label has room for a key with some number, alone or on its trunk.
+pub spec fn leaves_no_room(board: Board, number: Int) -> Bool {
+  every label in 0..board.roster.given_count() {
+    if board.is_missing(label) {
+      has_no_room_for_key(board, label, number)
+        and if board.roster.stand_in(label) is some(stand_in) {
+          has_no_room_for_key(board, stand_in, number)
+        }
+    }
+  }
+}
+
+spec fn has_no_room_for_key(board: Board, label: Size, number: Int) -> Bool {
   board.has_no_room(label)
     and rules.fits_number(
       board.shapes[label].width,

@@ -14,13 +14,34 @@ pub type Roster {
   pub readonly trunks: List<Trunk>,
   stand_ins: List<Size?>,
 }
+  claim @stand_ins.size == @scene.diagram.labels.size + @trunks.size
+  claim every trunk in @trunks {
+    trunk.is_part_of(@scene) and trunk.set.is_sound(@scene.diagram)
+  }
+  claim lead_to(@stand_ins, @trunks, @scene.diagram.labels.size)
 
 pub fn Roster.new(take scene: Scene) -> Roster {
+  claim identical(result.scene, scene)
+  claim result.trunks.map(trunk => trunk.set) == twins.sets_of(scene.diagram)
+
   trunks = twins.sets_of(scene.diagram).map(set => Trunk.new(set, scene))
   count = scene.diagram.labels.size
   var stand_ins = List<Size?>.filled(count + trunks.size, none)
   for at, trunk in trunks {
-    for twin in trunk.set.labels { stand_ins[twin] = count + at }
+    invariant lead_to(stand_ins, trunks[..at], count)
+
+    spec before = stand_ins
+    for done, twin in trunk.set.labels {
+      invariant every label, stand_in in stand_ins {
+        if trunk.set.labels[..done].has(label) {
+          stand_in == count + at
+        } else {
+          stand_in == before[label]
+        }
+      }
+
+      stand_ins[twin] = count + at
+    }
   }
 
   Roster { scene, trunks, stand_ins }
@@ -48,11 +69,18 @@ pub fn Roster.route(self, label: Size) -> read Route {
 
 // Returns something in the scene that keeps a label out of a rectangle, if anything does.
 pub fn Roster.obstacle(self, label: Size, rect: Rect) -> Obstacle? {
+  claim if result is none and @is_near_line(label, rect) { @allows(label, rect) }
+  claim if result is some(found) {
+    found.covers(rect) and every other: Rect { not (found.covers(other) and @allows(label, other)) }
+  }
+
   if @trunk(label) is some(trunk) { return trunk.obstacle(@scene, rect) }
   @scene.obstacle(@scene.diagram.labels[label], rect)
 }
 
 pub fn Roster.is_beside_line(self, label: Size, rect: Rect, anchor: Anchor) -> Bool {
+  claim if result { @is_near_line(label, rect) }
+
   if @trunk(label) is some(trunk) { return trunk.is_beside_line(rect, anchor) }
   @scene.is_beside_line(@scene.diagram.labels[label], rect, anchor)
 }
@@ -75,4 +103,28 @@ pub spec fn Roster.is_open_spot(self, label: Size, rect: Rect) -> Bool {
 
   @trunk(label) is some(trunk)
     and rules.is_open_on_trunk(rect, trunk.set, @scene.diagram, @scene.options)
+}
+
+pub spec fn Roster.is_near_line(self, label: Size, rect: Rect) -> Bool {
+  reach = @scene.options.gap + 2
+  if @scene.diagram.labels.get(label) is some(own) {
+    return rules.comes_within(@scene.diagram.lines[own.line], rect, reach)
+  }
+
+  @trunk(label) is some(trunk) and rules.comes_within(trunk.set.fork.trunk, rect, reach)
+}
+
+// Whether just the twins have a stand-in, and it's their own set's. Those are numbered from
+// `first`.
+spec fn lead_to(stand_ins: [Size?], trunks: [Trunk], first: Int) -> Bool {
+  (every at, trunk in trunks {
+    every twin in trunk.set.labels {
+      twin < stand_ins.size and stand_ins[twin] is some(found) and found == first + at
+    }
+  })
+    and every label, stand_in in stand_ins {
+      if stand_in is some(found) {
+        first <= found < first + trunks.size and trunks[found - first].set.has(label)
+      }
+    }
 }

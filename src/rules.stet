@@ -4,7 +4,7 @@ part proofs/rules
 
 import ./diagram { Diagram, Label, Line, Options, Role }
 import ./geometry { Point, Rect, Segment, Share, is_near }
-import ./twins { TwinSet }
+import ./twins { TwinSet, read_the_same }
 
 // All the rules that don't involve another label.
 pub spec fn is_allowed(rect: Rect, label: Label, diagram: Diagram, options: Options) -> Bool {
@@ -83,6 +83,29 @@ pub proof fn no_line_is_mistaken(rect: Rect, own: Size, lines: [Line], options: 
         segment.comes_within(rect, options.gap + 2 + options.clearance)
       }
   }
+}
+
+// Either a line is well away from a label that isn't its own, or it has a label that says the same
+// and could be right there.
+pub spec fn is_true_of(
+  at: Int,
+  rect: Rect,
+  label: Label,
+  diagram: Diagram,
+  options: Options,
+) -> Bool {
+  line = diagram.lines.get(at) else return false
+  if at != label.line and not comes_within(line, rect, options.gap + 2 + options.clearance) {
+    return true
+  }
+
+  comes_within(line, rect, options.gap + 2)
+    and not comes_within(line, rect, options.gap)
+    and any own in diagram.labels {
+      own.line == at
+        and (own == label or read_the_same(own, label, diagram.lines))
+        and is_in_its_half(rect, own, line, options)
+    }
 }
 
 // A start or end label is at least `gap + 3` from the other half, which is a unit farther than its

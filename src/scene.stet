@@ -156,6 +156,34 @@ pub fn Scene.segment_near(
   distance: Distance,
   counts: pure fn(Size) -> Bool,
 ) -> Segment? {
+  claim if result is none {
+    every at, line in @diagram.lines {
+      not (counts(at) and rules.comes_within(line, rect, distance))
+    }
+  }
+
+  claim if result is some(segment) {
+    segment.comes_within(rect, distance)
+      and any at, route in @routes { counts(at) and route.segments.has(segment) }
+  }
+
+  prove every line, path in @diagram.lines {
+    every at in 0..path.points.size - 1 {
+      if rules.segment_of(path, at).comes_within(rect, distance) {
+        any stroke in @strokes {
+          stroke.line == line
+            and stroke.segment == rules.segment_of(path, at)
+            and stroke.bounds().meets(rect.bounds(distance))
+        }
+      }
+    }
+  } by {
+    prove @routes[line].follows(path)
+    segment = @routes[line].segments[at]
+    prove has_pieces(@strokes, line, segment, piece_count(segment, @options))
+    near_segment_meets_piece(segment, piece_count(segment, @options), rect, distance)
+  }
+
   at = try @stroke_index.find(rect.bounds(distance), found => {
     counts(@strokes[found].line) and not @strokes[found].segment.keeps_away(rect, distance)
   })
@@ -219,11 +247,16 @@ pub fn Scene.wrong_half_in_way(self, label: Label, rect: Rect) -> Obstacle? {
     rules.is_in_its_half(rect, label, @diagram.lines[label.line], @options)
   }
 
-  claim if result is some(found) { found.covers(rect) and @upholds(label, found) }
+  claim if result is some(found) {
+    found.covers(rect) and every other: Rect {
+      not (found.covers(other)
+        and rules.is_in_its_half(other, label, @diagram.lines[label.line], @options))
+    }
+  }
 
   spec midpoint = @routes[label.line].midpoint
   prove every other: Rect {
-    if @allows(label, other) {
+    if rules.is_in_its_half(other, label, @diagram.lines[label.line], @options) {
       not rules.reaches_past(other, label.role, @diagram.lines[label.line], midpoint)
         and every segment in rules.wrong_half(@diagram.lines[label.line], midpoint, label.role) {
           not segment.comes_within(other, @options.gap + 3)

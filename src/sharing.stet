@@ -5,8 +5,21 @@ import ./spots { possible_spots }
 
 // The missing labels in order, with each stand-in just before the first of its twins.
 pub fn waiting_labels(board: Board) -> List<Size> {
+  claim every label in result { label < board.placements.size and board.is_missing(label) }
+  claim every label in result { result.count_of(label) == 1 }
+  claim every label in 0..board.roster.given_count() {
+    if board.is_missing(label) { has_with_stand_in(result, label, board) }
+  }
+
+  missing = board.missing_labels()
   var waiting = Set<Size>()
-  for label in board.missing_labels() {
+  for at, label in missing {
+    invariant every other in waiting.keys() {
+      other < board.placements.size and board.is_missing(other)
+    }
+
+    invariant every done in missing[..at] { has_with_stand_in(waiting.keys(), done, board) }
+
     if board.roster.stand_in(label) is some(stand_in) { waiting.add(stand_in) }
     waiting.add(label)
   }
@@ -17,6 +30,16 @@ pub fn waiting_labels(board: Board) -> List<Size> {
 // Puts as many of the labels on the board as it can, but no twin as well as its stand-in. The
 // others don't move.
 pub fn share_out(edit board: Board, labels: [Size]) {
+  claim board.only_moved(labels, old board)
+  claim every label in labels {
+    label < board.placements.size
+      and if board.is_spoken_for(label) {
+        board.placements[label] is none
+      } else {
+        board.is_done_with(label)
+      }
+  }
+
   // A twin waits to see how its stand-in does, unless the trunk has no spot to compete for.
   hopeful = Set.of(labels.filter(label => {
     board.roster.trunk(label) is not none and not possible_spots(board, label, 1).is_empty()
@@ -32,6 +55,14 @@ pub fn share_out(edit board: Board, labels: [Size]) {
   // A stand-in that lost stays in, since twins that push labels aside may free a trunk. One that's
   // on the board never comes off, so this ends.
   loop {
+    invariant board.only_moved(labels, old board)
+      and every label in contenders { labels.has(label) }
+
+    invariant every label in labels {
+      label < board.placements.size
+        and (contenders.has(label) or board.placements[label] is none or board.is_spoken_for(label))
+    }
+
     withdraw_twins(edit board, labels)
     arrange.arrange(edit board, contenders)
     next = labels.filter(label => not board.is_spoken_for(label))
@@ -41,7 +72,26 @@ pub fn share_out(edit board: Board, labels: [Size]) {
 }
 
 fn withdraw_twins(edit board: Board, labels: [Size]) {
-  for label in labels {
+  claim board.only_moved(labels, old board)
+  claim are_withdrawn(labels, board, old board)
+
+  for at, label in labels {
+    invariant board.only_moved(labels, old board) and are_withdrawn(labels[..at], board, old board)
+
     if board.is_spoken_for(label) { board.remove(label) }
+  }
+}
+
+pub spec fn has_with_stand_in(labels: [Size], label: Size, board: Board) -> Bool {
+  labels.has(label) and if board.roster.stand_in(label) is some(stand_in) { labels.has(stand_in) }
+}
+
+spec fn are_withdrawn(labels: [Size], board: Board, before: Board) -> Bool {
+  board.placements.size == before.placements.size and every label, placement in board.placements {
+    if labels.has(label) and before.is_spoken_for(label) {
+      placement is none
+    } else {
+      placement == before.placements[label]
+    }
   }
 }

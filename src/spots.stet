@@ -6,7 +6,7 @@ import ./course { Course, covers_part, every_spot_is_reached, slides_straight }
 import ./geometry { Rect }
 import ./scene { Obstacle, covers_between }
 import ./track { Track, straying_cost, tracks_beside }
-import ./trunk { on_trunk }
+import ./trunk { fork_allows_as_much, on_trunk }
 
 pub data Spot { label: Size, placement: Placement }
 

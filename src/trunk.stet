@@ -1,6 +1,7 @@
 // The rules for a label that stands for a set of twins, on their trunk.
 import ./diagram { Diagram, Label }
 import ./geometry { Rect }
+import ./rules
 import ./scene { Anchor, Obstacle, Scene }
 import ./twins { TwinSet }
 
@@ -15,8 +16,12 @@ pub type Trunk {
   lines: Set<Int>,
   twins: List<Label>,
 }
+  claim @fork.diagram.lines == [@set.fork.trunk] + @set.fork.branches
+    and @fork.diagram.boxes.is_empty()
 
 pub fn Trunk.new(set: TwinSet, scene: Scene) -> Trunk {
+  claim result.set == set and result.is_part_of(scene)
+
   parts = Diagram { lines: [set.fork.trunk] + set.fork.branches, labels: [] }
   var twins = set.labels.map(twin => scene.diagram.labels[twin])
   lines = Set.of(twins.map(twin => twin.line))
@@ -28,6 +33,15 @@ pub fn Trunk.new(set: TwinSet, scene: Scene) -> Trunk {
 
 // Returns something that keeps the label out of a rectangle, if anything does.
 pub fn Trunk.obstacle(self, scene: Scene, rect: Rect) -> Obstacle? {
+  proved require @is_part_of(scene)
+
+  claim if result is none and rules.comes_within(@set.fork.trunk, rect, scene.options.gap + 2) {
+    @allows(scene, rect)
+  }
+
+  claim if result is some(found) { found.covers(rect) and @upholds(scene, found) }
+
+  proof fork_allows_as_much(self, scene)
   scene.box_in_way(rect)
     else @fork.obstacle(on_trunk, rect)
     else @outsider_in_way(scene, rect)
@@ -45,14 +59,65 @@ pub fn Trunk.has_other_line_near(self, scene: Scene, rect: Rect) -> Bool {
 }
 
 fn Trunk.outsider_in_way(self, scene: Scene, rect: Rect) -> Obstacle? {
+  proved require @is_part_of(scene)
+
+  claim if result is none {
+    rules.avoids_outsiders(rect, @set, scene.diagram, scene.options)
+  }
+
+  claim if result is some(found) { found.covers(rect) and @upholds(scene, found) }
+
   distance = scene.options.reach() + scene.options.clearance
   :stroke(try scene.segment_near(rect, distance, line => not @lines.has(line)), distance)
 }
 
 fn Trunk.wrong_half_in_way(self, scene: Scene, rect: Rect) -> Obstacle? {
-  for twin in @twins {
+  proved require @is_part_of(scene)
+
+  claim if result is none {
+    rules.is_in_every_half(rect, @set, scene.diagram, scene.options)
+  }
+
+  claim if result is some(found) { found.covers(rect) and @upholds(scene, found) }
+
+  for at, twin in @twins {
+    invariant every done in @twins[..at] {
+      rules.is_in_its_half(rect, done, scene.diagram.lines[done.line], scene.options)
+    }
+
     if scene.wrong_half_in_way(twin, rect) is some(found) { return found }
   }
 
   none
+}
+
+// Whether this is the scene that the trunk was made for.
+pub spec fn Trunk.is_part_of(self, scene: Scene) -> Bool {
+  labels = scene.diagram.labels
+  @fork.options == scene.options
+    and (every twin in @set.labels { twin < labels.size and @twins.has(labels[twin]) })
+    and (every label in @twins {
+      any twin in @set.labels { labels[twin] == label }
+    })
+    and every line in 0..scene.diagram.lines.size {
+      @lines.has(line) == rules.has_twin_on(line, @set, scene.diagram)
+    }
+}
+
+spec fn Trunk.allows(self, scene: Scene, rect: Rect) -> Bool {
+  rules.is_allowed_on_trunk(rect, @set, scene.diagram, scene.options)
+}
+
+// Whether the rules keep the label out of every place that an obstacle does.
+spec fn Trunk.upholds(self, scene: Scene, obstacle: Obstacle) -> Bool {
+  every rect: Rect { not (obstacle.covers(rect) and @allows(scene, rect)) }
+}
+
+pub proof fn fork_allows_as_much(trunk: Trunk, scene: Scene) {
+  require trunk.is_part_of(scene)
+  claim every rect: Rect {
+    if trunk.allows(scene, rect) { trunk.fork.allows(on_trunk, rect) }
+  }
+
+  prove trunk.fork.routes[0].follows(trunk.set.fork.trunk)
 }

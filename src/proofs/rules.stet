@@ -189,3 +189,31 @@ pub proof fn near_in_reverse(line: Line, back: Line, rect: Rect, distance: Int) 
     geometry.within_either_way(segment_of(line, at), rect, distance)
   }
 }
+
+pub proof fn trunk_is_true_of(
+  at: Size,
+  rect: Rect,
+  twin: Size,
+  set: TwinSet,
+  diagram: Diagram,
+  options: Options,
+) {
+  require at < diagram.lines.size, twin < diagram.labels.size, set.is_sound(diagram), set.has(twin)
+  require is_allowed_on_trunk(rect, set, diagram, options)
+  claim is_true_of(at, rect, diagram.labels[twin], diagram, options)
+
+  if has_twin_on(at, set, diagram) {
+    (line, far, parts) =
+      (diagram.lines[at], options.gap + 2 + options.clearance, [set.fork.trunk] + set.fork.branches)
+    prove set.fork.carries_by(line, rect, options.gap)
+      and set.fork.carries_by(line, rect, options.gap + 2)
+    prove parts[0] == set.fork.trunk
+    prove every i, branch in set.fork.branches {
+      parts[i + 1] == branch and not comes_within(branch, rect, far)
+    }
+
+    prove every segment: Segment {
+      if segment.comes_within(rect, options.gap) { segment.comes_within(rect, far) }
+    }
+  }
+}

@@ -1,0 +1,171 @@
+// Carries what's proved of a board over to the layout that's read from it.
+part of link_labels
+
+// Whether an outcome is what became of one of the board's labels.
+spec fn shows(outcome: Outcome, label: Size, board: Board, legend: [Size]) -> Bool {
+  label < board.placements.size
+    and rect_of(outcome) == board.placements[label]?.rect
+    and match outcome {
+      :placed(_) | :unplaced => not legend.has(label)
+      :keyed(key) => legend.get(key.number - 1) == label
+      :shared(_) => false
+    }
+}
+
+// Each of the board's labels is shown once, by the first label that's drawn as it.
+spec fn are_read_from(outcomes: [Outcome], board: Board, legend: [Size]) -> Bool {
+  outcomes.size == board.roster.given_count() and every at, outcome in outcomes {
+    source = board.drawn_as(at)
+    if outcome is :shared(first) {
+      first < at
+        and board.drawn_as(first) == source
+        and board.placements[source] is not none
+        and shows(outcomes[first], source, board, legend)
+    } else {
+      shows(outcome, source, board, legend)
+        and (outcome is :unplaced or every earlier in 0..at { board.drawn_as(earlier) != source })
+    }
+  }
+}
+
+spec fn are_first_users(firsts: [Size?], board: Board, count: Size) -> Bool {
+  count <= board.roster.given_count()
+    and firsts.size == board.placements.size
+    and (every at in 0..count { firsts[board.drawn_as(at)] is some(first) and first <= at })
+    and every source, user in firsts {
+      if user is some(first) { first < count and board.drawn_as(first) == source }
+    }
+}
+
+// Whether each stand-in that's on the board has a twin that isn't.
+spec fn has_no_idle_stand_in(board: Board) -> Bool {
+  every source, placement in board.placements {
+    placement is none or any at in 0..board.roster.given_count() { board.drawn_as(at) == source }
+  }
+}
+
+spec fn are_sets_of(sets: [TwinSet], board: Board) -> Bool {
+  sets.size == board.roster.trunks.size
+    and every at, set in sets { board.roster.trunks[at].set == set }
+}
+
+spec fn is_size_of(shape: geometry.Shape, label: Label) -> Bool {
+  shape.width == label.width and shape.height == label.height
+}
+
+// What's known of the board once the labels have been placed.
+spec fn is_ready_for_keys(board: Board) -> Bool {
+  (every label, shape in board.shapes { is_size_of(shape, board.roster.label(label)) })
+    and every at in 0..board.roster.given_count() {
+      if board.is_spoken_for(at) {
+        board.placements[at] is none
+      } else {
+        board.is_done_with(at)
+          and if board.roster.stand_in(at) is some(stand_in) { board.has_no_room(stand_in) }
+      }
+    }
+}
+
+proof fn rules_carry_over(layout: Layout, board: Board, legend: [Size], sets: [TwinSet]) {
+  spec (drawing, options) = (board.roster.scene.diagram, board.options())
+
+  require are_read_from(layout.outcomes, board, legend), are_sets_of(sets, board)
+
+  claim nothing_overlaps(layout, options.padding)
+  claim follows_rules(layout, sets, drawing, options)
+  claim shares_with_twins(layout, sets, drawing, options)
+
+  prove every at in 0..drawing.labels.size {
+    source = board.drawn_as(at)
+    if source != at and board.placements[source] is some(placed) {
+      sets.get(source - drawing.labels.size) is some(set)
+        and set.has(at)
+        and rules.is_allowed_on_trunk(placed.rect, set, drawing, options)
+    }
+  }
+}
+
+proof fn all_is_shown(layout: Layout, board: Board, legend: [Size]) {
+  require are_read_from(layout.outcomes, board, legend), has_no_idle_stand_in(board)
+  claim every source, placement in board.placements {
+    placement is none or any outcome in layout.outcomes { shows(outcome, source, board, legend) }
+  }
+}
+
+proof fn spots_carry_over(board: Board, sets: [TwinSet]) {
+  spec roster = board.roster
+
+  require are_sets_of(sets, board)
+
+  claim every at in 0..roster.given_count() {
+    every rect: Rect {
+      if is_spot_for(rect, at, sets, roster.scene.diagram, board.options()) {
+        roster.is_open_spot(at, rect)
+          or (roster.stand_in(at) is some(stand_in) and roster.is_open_spot(stand_in, rect))
+      }
+    }
+  }
+}
+
+proof fn stand_ins_are_used(board: Board, legend: [Size], without_keys: Board) {
+  require is_ready_for_keys(without_keys), keys.has_keys(board, legend, without_keys)
+  require every source in legend {
+    any at in 0..board.roster.given_count() { board.drawn_as(at) == source }
+  }
+
+  claim has_no_idle_stand_in(board)
+
+  prove every source, placement in without_keys.placements {
+    first = if board.roster.trunk(source) is some(trunk) { trunk.set.labels[0] } else { source }
+    placement is none or (first < board.roster.given_count() and board.drawn_as(first) == source)
+  }
+}
+
+proof fn labels_carry_over(
+  layout: Layout,
+  board: Board,
+  legend: [Size],
+  without_keys: Board,
+  sets: [TwinSet],
+) {
+  spec (drawing, options) = (board.roster.scene.diagram, board.options())
+
+  require are_read_from(layout.outcomes, board, legend),
+    are_sets_of(sets, board),
+    has_no_idle_stand_in(board)
+  require is_ready_for_keys(without_keys), keys.has_keys(board, legend, without_keys)
+
+  claim every at, label in drawing.labels { has_its_size(layout.outcomes[at], label, options) }
+  claim misses_no_spot(layout, sets, drawing, options)
+
+  all_is_shown(layout, board, legend)
+  spots_carry_over(board, sets)
+  prove every at, label in drawing.labels {
+    is_size_of(without_keys.shapes[at], label)
+      and if board.roster.stand_in(at) is some(stand_in) {
+        is_size_of(without_keys.shapes[stand_in], label)
+      }
+  }
+
+  prove every placement in without_keys.placements {
+    if placement is some(placed) { layout.outcomes.has(:placed(placed.rect)) }
+  }
+
+  prove every at in 0..drawing.labels.size {
+    is_spelled_out(layout, at) or without_keys.is_missing(at)
+  }
+}
+
+proof fn keys_carry_over(layout: Layout, board: Board, legend: [Size], sets: [TwinSet]) {
+  require are_read_from(layout.outcomes, board, legend),
+    are_sets_of(sets, board),
+    has_no_idle_stand_in(board)
+  require keys.leaves_no_room(board, layout.legend.size + 1)
+  claim misses_no_key_spot(layout, sets, board.roster.scene.diagram, board.options())
+
+  all_is_shown(layout, board, legend)
+  spots_carry_over(board, sets)
+  prove every at, outcome in layout.outcomes {
+    if outcome is :unplaced { board.is_missing(at) }
+  }
+}
