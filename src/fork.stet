@@ -38,8 +38,7 @@ fn corners(points: [Point]) -> List<Point> {
 
   var kept = List<Point>()
   for at, point in points {
-    invariant look_alike(kept, points[..at]) and kept.size <= at
-    invariant kept.first() == points[..at].first() and kept.last() == points[..at].last()
+    invariant look_alike(kept, points[..at])  // What's been dropped made no difference.
 
     spec before = kept
     if kept.size >= 2 and is_on_the_way(kept[kept.size - 2], kept[kept.size - 1], point) {
@@ -48,7 +47,6 @@ fn corners(points: [Point]) -> List<Point> {
       kept.push(point)
     }
 
-    prove points[..at + 1][..at] == points[..at]
     proof next_point_is_followed(before, kept, points[..at + 1])
   }
 
@@ -59,9 +57,7 @@ fn trunk_of(paths: [List<Point>]) -> List<Point> {
   claim result.size >= 2 and every path in paths { is_start_of(result, path) }
 
   var trunk = paths[0]
-  for at, path in paths {
-    invariant every done in paths[..at] { is_start_of(trunk, done) }
-
+  for path in paths {
     shorter = common_start(trunk, path)
     proof starts_all(shorter, trunk, paths)
     trunk = shorter
@@ -76,11 +72,7 @@ fn common_start(a: [Point], b: [Point]) -> List<Point> {
   claim is_start_of(result, a) and is_start_of(result, b)
 
   var same = 0
-  while same < a.size and same < b.size and a[same] == b[same] {
-    invariant every at in 0..same { a[at] == b[at] }
-
-    same += 1
-  }
+  while same < a.size and same < b.size and a[same] == b[same] { same += 1 }
 
   prove every from: Point {
     every to: Point { lies_on(to, from, to) }

@@ -59,8 +59,6 @@ fn place_keys(edit board: Board, labels: [Size], limit: Size) -> List<Size> {
     or every label in labels { board.is_done_with(label) or board.is_spoken_for(label) }
 
   loop {
-    invariant board.only_moved(labels, old board)
-
     sharing.share_out(edit board, labels)
     var keyed = labels.filter(label => board.placements[label] is not none)
     if keyed.size <= limit { return keyed }
@@ -69,7 +67,6 @@ fn place_keys(edit board: Board, labels: [Size], limit: Size) -> List<Size> {
     spec all = keyed
     surplus = keyed.split_off(limit)
     prove every label in keyed { not surplus.has(label) } by {
-      prove all == keyed + surplus
       prove all.count_of(label) <= 1
       prove all.count_of(label) == keyed.count_of(label) + surplus.count_of(label)
     }

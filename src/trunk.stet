@@ -80,11 +80,7 @@ fn Trunk.wrong_half_in_way(self, scene: Scene, rect: Rect) -> Obstacle? {
 
   claim if result is some(found) { found.covers(rect) and @upholds(scene, found) }
 
-  for at, twin in @twins {
-    invariant every done in @twins[..at] {
-      rules.is_in_its_half(rect, done, scene.diagram.lines[done.line], scene.options)
-    }
-
+  for twin in @twins {
     if scene.wrong_half_in_way(twin, rect) is some(found) { return found }
   }
 
@@ -118,6 +114,4 @@ pub proof fn fork_allows_as_much(trunk: Trunk, scene: Scene) {
   claim every rect: Rect {
     if trunk.allows(scene, rect) { trunk.fork.allows(on_trunk, rect) }
   }
-
-  prove trunk.fork.routes[0].follows(trunk.set.fork.trunk)
 }

@@ -23,11 +23,6 @@ pub fn sets_of(diagram: Diagram) -> List<TwinSet> {
   groups = like_labels(diagram)
   for at, labels in groups {
     invariant every set in sets { set.is_sound(diagram) and groups[..at].has(set.labels) }
-    invariant every i, one in sets {
-      every j, other in sets {
-        i == j or every twin in one.labels { not other.labels.has(twin) }
-      }
-    }
 
     if labels.size >= 2 { sets.push(TwinSet.of(labels, diagram)) }
   }
@@ -105,6 +100,7 @@ fn seen_from(role: Role, line: Line) -> Line {
       rules.comes_within(result, rect, distance) == rules.comes_within(line, rect, distance)
     }
   } by {
+    // Each is the reverse of the other.
     if role == :end {
       rules.near_in_reverse(line, result, rect, distance)
       rules.near_in_reverse(result, line, rect, distance)

@@ -126,7 +126,6 @@ proof fn same_point_is_near(
   wide = shortfall(b.from.x, b.to.x, other, rect.x, right)
   high = shortfall(b.from.y, b.to.y, other, rect.y, bottom)
   shrinking_keeps_shorter(wide, high, distance * other.whole, share.whole)
-  near_point_is_enough(b, other, rect, distance)
 }
 
 proof fn shortfalls_agree(

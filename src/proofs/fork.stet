@@ -32,15 +32,6 @@ proof fn line_is_its_path(line: Line, rect: Rect, distance: Int) {
 
   ends_lie_on(line.points[0], line.points[1])
   cut_changes_nothing(line.points[0], line.points[0], line.points[1], rect, distance)
-  prove every at in 0..line.points.size - 1 {
-    rules.segment_of(line, at) == leg_to(line.points, at + 1)
-  }
-
-  prove every at in 0..line.points.size {
-    if leg_to(line.points, at).comes_within(rect, distance) {
-      rules.segment_of(line, max(at - 1, 0)).comes_within(rect, distance)
-    }
-  }
 }
 
 proof fn last_leg_is_added(path: [Point], rect: Rect, distance: Int) {
@@ -50,8 +41,6 @@ proof fn last_leg_is_added(path: [Point], rect: Rect, distance: Int) {
 
   claim passes(path, rect, distance)
     == (passes(path[..last], rect, distance) or leg_to(path, last).comes_within(rect, distance))
-
-  prove every at in 0..last { leg_to(path[..last], at) == leg_to(path, at) }
 }
 
 // The path's last point is skipped as a repeat, or is kept, or replaces one that's on the way to
@@ -73,13 +62,8 @@ proof fn next_point_is_followed(before: [Point], after: [Point], path: [Point]) 
       passes(after, rect, distance) == passes(path, rect, distance)
     }
   } by {
-    last_leg_is_added(path, rect, distance)
     last_leg_is_added(after, rect, distance)
-    if after.size > size {
-      prove after[..size] == before
-    } else {
-      last_leg_is_added(before, rect, distance)
-      prove after[..size - 1] == before[..size - 1]
+    if after.size == size {
       leg = leg_to(before, size - 1)
       ends_lie_on(leg.from, leg.to)
       cut_changes_nothing(leg.from, leg.to, path[last], rect, distance)
@@ -117,15 +101,9 @@ proof fn parts_make_up(trunk: [Point], rest: [Point], path: [Point]) {
 
   claim make_up(trunk, rest, path)
 
-  // The legs before and after the fork's are the same.
+  // The legs after the fork's are the same.
   shift = path.size - rest.size
-  prove every at in 0..last { leg_to(trunk, at) == leg_to(path, at) }
   prove every at in last + 1..path.size { leg_to(path, at) == leg_to(rest, at - shift) }
-  prove every at in last + 1 - shift..rest.size { leg_to(rest, at) == leg_to(path, at + shift) }
-  prove leg_to(rest, 0) == Segment { from: trunk[last], to: trunk[last] }
-  prove leg_to(rest, last - shift) == Segment { from: trunk[last], to: path[last] }
-  prove leg_to(trunk, last) == Segment { from: path[last - 1], to: trunk[last] }
-  prove leg_to(path, last) == Segment { from: path[last - 1], to: path[last] }
   ends_lie_on(path[last - 1], trunk[last])
   prove every rect: Rect {
     every distance: Int {
@@ -134,7 +112,6 @@ proof fn parts_make_up(trunk: [Point], rest: [Point], path: [Point]) {
     }
   } by {
     cut_changes_nothing(path[last - 1], trunk[last], path[last], rect, distance)
-    cut_changes_nothing(path[last - 1], trunk[last], trunk[last], rect, distance)
   }
 }
 
@@ -165,7 +142,5 @@ proof fn line_is_carried(fork: Fork, line: Line, path: [Point], rest: Line) {
     every distance: Int { fork.carries_by(line, rect, distance) }
   } by {
     line_is_its_path(line, rect, distance)
-    line_is_its_path(fork.trunk, rect, distance)
-    if rest.points.size >= 2 { line_is_its_path(rest, rect, distance) }
   }
 }

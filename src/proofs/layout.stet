@@ -114,11 +114,6 @@ proof fn stand_ins_are_used(board: Board, legend: [Size], without_keys: Board) {
   }
 
   claim has_no_idle_stand_in(board)
-
-  prove every source, placement in without_keys.placements {
-    first = if board.roster.trunk(source) is some(trunk) { trunk.set.labels[0] } else { source }
-    placement is none or (first < board.roster.given_count() and board.drawn_as(first) == source)
-  }
 }
 
 proof fn labels_carry_over(
@@ -163,9 +158,7 @@ proof fn keys_carry_over(layout: Layout, board: Board, legend: [Size], sets: [Tw
   require keys.leaves_no_room(board, layout.legend.size + 1)
   claim misses_no_key_spot(layout, sets, board.roster.scene.diagram, board.options())
 
+  // Whatever is in the way on the board is in the layout, and the spots are the same in both.
   all_is_shown(layout, board, legend)
   spots_carry_over(board, sets)
-  prove every at, outcome in layout.outcomes {
-    if outcome is :unplaced { board.is_missing(at) }
-  }
 }

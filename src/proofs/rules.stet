@@ -207,6 +207,8 @@ pub proof fn trunk_is_true_of(
       (diagram.lines[at], options.gap + 2 + options.clearance, [set.fork.trunk] + set.fork.branches)
     prove set.fork.carries_by(line, rect, options.gap)
       and set.fork.carries_by(line, rect, options.gap + 2)
+
+    // The branches are far off, so the line is as near as the trunk is.
     prove parts[0] == set.fork.trunk
     prove every i, branch in set.fork.branches {
       parts[i + 1] == branch and not comes_within(branch, rect, far)
