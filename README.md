@@ -2,7 +2,7 @@
 
 Places the start, middle and end labels of links that have already been routed, so that each clearly
 belongs to its own line. A label with no room gets a small numbered key and an entry in a legend. If
-even the key has no room, the label is reported.
+even the key has no room, the label is reported. Links that share a trunk can share one label on it.
 
 Add the package with `stet add PATH/TO/link_labels local/link_labels`, and then:
 
@@ -41,7 +41,7 @@ acknowledges at 135, 41
 0..* at 250, 6
 ```
 
-demo/main.stet draws a class diagram with a legend. Build it with
+demo/main.stet draws a class diagram with a legend and a shared trunk. Build it with
 `stet build demo/main.stet -o tmp/demo`, and run `tmp/demo > tmp/demo.svg`.
 
 ## What you give and get
@@ -72,6 +72,27 @@ A start or end label also stays at least `gap + 3` from the other half of its li
 line, with the default gap, it stops 6 short of the midpoint. Where the line slants or bends, no part
 of the label reaches past the midpoint, going straight from the start to the end.
 
+## One label for links that share a trunk
+
+Give labels that read the same the same `mark`, which is any Int, as in
+`Label { line: 0, role: :start, width: 28, height: 13, mark: 1 }`. By default a label has none.
+
+Start labels are *twins* if they have the same mark, width and height, and their lines leave the same
+point in exactly the same direction. So are end labels, looking back from the last point. Middle
+labels have no twins, and of several like labels on one line only the first counts.
+
+A set of twins has one *trunk*, which lasts until any of its lines parts from the rest or ends. A
+label there keeps away from the branches that follow, as it does from every line outside the set. So
+a link with no twin blocks the stretch of trunk that it runs along. These are tried in order:
+
+1. The set is drawn once on its trunk, in the proper half of each of its lines.
+2. Each twin is placed alone.
+3. The twins that still have no place get one key on the trunk.
+4. Each is keyed or reported alone.
+
+Where one label or key stands for several twins, the first is `:placed` or `:keyed`. The others are
+`:shared(first)`, which gives its index. They have nothing to draw, and are in neither list.
+
 ## How it works
 
 Each label slides along both sides of its line and around its bends, and skips the spots that are
@@ -87,14 +108,19 @@ Crowding costs much more than size does:
 |-|-|
 | Labels that want the same stretch of one line | Half a second for 500, and 3 seconds for 1,000 |
 | Long links that nearly all cross, with three labels each | 2 seconds for 2,000, and a minute for 4,000 |
-| Links that share one trunk, with three labels each | 3 seconds for 1,000, and a minute for 4,000 |
+| Links that share one trunk, with three unmarked labels each | 3 seconds for 1,000, and a minute for 4,000 |
+
+Twins that fit on their trunk are quick, and 100,000 on one trunk take half a second. Those that lose
+their trunk to other labels need a second round, so marks can make a very crowded diagram slower. One
+with 94,000 labels went from 16 seconds to 25.
 
 ## What's proved, and what's only tested
 
 It's proved that in every layout that `place` returns:
 
 - Each label and key is nearer to its own line than to any other, by more than the clearance, and no
-  line touches it. That's measured from its rectangle to every point of the lines.
+  line touches it. That's measured from its rectangle to every point of the lines. On a trunk, its
+  own line is the trunk, and the others are the branches and the lines outside its set.
 - It's at least the padding away from every box, and from every other label and key.
 - One for a start or an end is at least `gap + 3` from the wrong half of its line, which is over a
   unit farther than its own. The halves meet at the whole point that's nearest to halfway, with each
@@ -103,16 +129,24 @@ It's proved that in every layout that `place` returns:
   does so and doubles back. On a line of one segment, at any slope, all of a start label comes before
   all of an end label.
 - A placed rectangle has its label's size, and a key has the size for its number.
+- It's true of every line that comes within `gap + 2 + clearance` of it. That's its own line, or one
+  with a label of the same mark, size and role whose end is at the same point. It's less than
+  `gap + 2` from each of those lines, and in the proper half of each.
 
-Those five are checked on every call, as each label is put down, and the proof is that the checks
+Those six are checked on every call, as each label is put down, and the proof is that the checks
 let nothing through. A search that broke one would panic, and it's only tested that none does.
 
 These are proved of the search itself:
 
-- Every label is placed, keyed or reported, exactly once, and keys and the legend lead to each other.
+- Every label is placed, keyed, shared or reported, exactly once, and keys and the legend lead to
+  each other.
+- A shared label leads to an earlier one in its set, which is drawn on their trunk. A set's labels
+  have the same mark, size and role, and its trunk is part of each of their lines.
 - A label isn't keyed or reported while it has a free spot where it would face its line with a side,
   from exactly `gap` away. That's along a level or upright segment, past a bend or across its tip.
-  Keys don't count as being in its way. It isn't reported while the next key has such a spot.
+  Keys don't count as being in its way. It isn't reported while the next key has such a spot. For a
+  twin, that covers the spots on the trunk that was found as well as its own, and sharing a key
+  counts as being keyed.
 - `place` fails exactly for the two problems above.
 
 These are only tested, mostly on random diagrams against a plain model:
@@ -120,5 +154,8 @@ These are only tested, mostly on random diagrams against a plain model:
 - A label isn't keyed or reported while it has a free spot where it would face its line with a
   corner, with a unit to spare for rounding. That's beside a slanting segment or around the outside
   of a bend, and so along most of a flattened curve.
+- Every twin is found, and a trunk ends and its branches begin exactly where they should.
+- A twin is only placed or keyed alone if its trunk has no room, and what's on a trunk leaves out no
+  twin that needs it.
 - The matching is the cheapest, and labels land near the places that they're meant for.
 - `place` finishes, without a panic.
