@@ -130,7 +130,7 @@ It's proved that in every layout that `place` returns:
   all of an end label.
 - A placed rectangle has its label's size, and a key has the size for its number.
 - It's true of every line that comes within `gap + 2 + clearance` of it. That's its own line, or one
-  with a label of the same mark, size and role whose end is at the same point. It's less than
+  that shares that end and has a label of the same mark, size and role there. It's less than
   `gap + 2` from each of those lines, and in the proper half of each.
 
 Those six are checked on every call, as each label is put down, and the proof is that the checks
