@@ -247,6 +247,23 @@ test "sizes and coordinates from the whole range follow every rule" (
   expect model.fault(diagram, options, place(diagram, options)) is none
 }
 
+test "trunks from the whole range follow every rule" (
+  root: Point,
+  fork: Point,
+  tips: [Point; 3],
+  texts: List<Label>,
+  options: Options,
+) {
+  role = each(Role.start, Role.end)
+  lines = tips.map(tip => {
+    Line { points: if role == :start { [root, fork, tip] } else { [tip, fork, root] } }
+  })
+
+  labels = texts.flat_map(text => List.filled_by(3, line => Label { ..text, line, role, mark: 1 }))
+  diagram = Diagram { lines, labels }
+  expect model.fault(diagram, options, place(diagram, options)) is none
+}
+
 test "a midpoint within a millionth of a tie follows every rule" {
   points = [Point { x: 0, y: 0 }, Point { x: -1, y: 0 }, Point { x: 0, y: -393_214 }]
   label = Label { line: 0, role: :start, width: 0, height: 196_605 }
