@@ -1,13 +1,14 @@
 # Notes
 
 ## Open questions about the spec
-- **Which labels on one line are "several such labels"?** Those with the same role, mark, width and
-  height. The later ones are ordinary labels. One with another mark or size can be in a set of its
-  own, so a trunk can carry both a name and a multiplicity.
-- **Does a line that ends with the trunk have a branch?** No, since nothing is left of it. So where
-  all of a set's lines are the same, only their other half keeps the label from their far end.
-- **Does a set outrank a single label?** No, it "competes for room as one label". So it can lose its
-  only spot to a label that has no other, however many twins are then keyed or reported.
+- **Does a label stay in a former place that now breaks a rule?** No. The ticket says that it "stays
+  there", but rules 1 to 3 and the padding come first. It's then laid out as if it had no former
+  place, and isn't drawn toward it.
+- **Does it stay where no search would put it?** Yes, if it meets those rules. So it may be anywhere
+  from `gap` to just under `gap + 2` away, even off the end of a line that has been shortened.
+- **What if twins have different former places on one trunk?** The first that can stay does, and the
+  others are shared. It takes its turn as the twin whose former place it is, even if an earlier twin
+  is then the one that's placed.
 
 ## Rules that must always hold
 1. My label is nearer to its own line than to any other. It's less than `gap + 2` from its own, and
@@ -30,6 +31,12 @@
    next key has a free spot.
 7. Whatever is drawn beside a trunk is true of every line that runs there, since each has a twin in
    that set.
+8. My label stays in its former place, at its present size, if that meets rules 1 to 3 and the
+   padding among the labels that stayed before it. They stay first, in the diagram's order. A twin
+   may stay beside its own branch, or on its trunk if nothing of its set has stayed there yet.
+9. A label that stays is never moved or keyed to make room for another.
+10. If I lay out an unchanged diagram again, giving each placed label its former place, none of them
+    moves.
 
 ## Other rules that a user would notice
 - "Nearer" is measured from the nearest point of a label, and not from its center. So a wide label
@@ -38,7 +45,8 @@
   from the start to the end. Where a half doubles back past the midpoint, or the line ends where it
   starts, only the distance from the other half counts.
 - That distance is `gap + 3` on every line, even a level one, which needs no rounding.
-- A label is never moved farther out than `gap`, or off an end of its line, to make it fit.
+- A label is never moved farther out than `gap`, or off an end of its line, to make it fit, though
+  it may stay there.
 - A middle label goes as near to the midpoint as it can, but may land at the very end of its line.
 - A label with no room gets a key, and is reported only if the key has no room either.
 - The narrow keys go to the first nine labels that have room for one. A later label is reported if
@@ -56,11 +64,20 @@
 - Labels come before keys. No label moves or loses its place to make room for a key.
 - Keys are numbered from 1 with no gaps. Those with the same number of digits follow the labels' order.
   A key on a trunk takes its turn as the first twin that it stands for.
-- A line whose points are all the same has no sides, so its labels are reported. It still keeps other
-  lines' labels away.
+- A line whose points are all the same has no sides, so its labels are reported unless they stay.
+  It still keeps other lines' labels away.
 - Where two lines run together, neither gets a label or a key along that stretch, unless it's
   the trunk of a set that has them both. Some of a set's lines may run on together past the fork,
   and nothing is drawn there.
+- Labels on one line are "like" if they have the same role, mark, width and height. The later ones
+  are ordinary labels. One with another mark or size can be in a set of its own, so a trunk can carry
+  both a name and a multiplicity.
+- A line that ends with the trunk has no branch. So where all of a set's lines are the same, only
+  their other half keeps the label from their far end.
+- A set competes for room as one label. So it can lose its only spot to a label that has no other,
+  however many twins are then keyed or reported.
 - A trunk's fork is an end of it, and not a bend. Nor is a point where it goes straight on.
 - Twins that are tried alone may push other labels aside. If that frees their trunk, they go there.
+- A twin that stays beside its branch is still in its set. What's on the trunk has to be in the
+  proper half of its line too.
 - A label or a box may have no width or height.
