@@ -12,12 +12,14 @@ import ./src/keys
 import ./src/rules
 import ./src/scene { Scene }
 import ./src/sharing
+import ./src/staying
 import ./src/twins { TwinSet }
 
 pub type Coordinate = geometry.Coordinate
 pub type Position = geometry.Position
 pub type Length = geometry.Length
 pub type Point = geometry.Point
+pub type Corner = geometry.Corner
 pub type Rect = geometry.Rect
 pub type Line = diagram.Line
 pub type Role = diagram.Role
@@ -59,6 +61,7 @@ pub fn place(drawing: Diagram, options: Options = Options {}) -> Layout fails Pr
   if drawing.problem() is some(problem) { fail problem }
 
   var board = Board.new(Scene.new(drawing, options))
+  staying.keep_places(edit board)
   sharing.share_out(edit board, sharing.waiting_labels(board))
   spec without_keys = board
   legend = keys.add_keys(edit board)

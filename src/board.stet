@@ -7,7 +7,8 @@ import ./roster { Roster }
 import ./rules
 import ./scene { Anchor, Obstacle, Scene }
 
-pub data Placement { rect: Rect, anchor: Anchor, cost: Int = 0 }
+// A former place wasn't found by following the line, so it has no anchor.
+pub data Placement { rect: Rect, anchor: Anchor? = none, cost: Int = 0 }
 
 // `shapes` has the size that each label is to be put down at, which is its own or its key's.
 pub type Board {

@@ -1,5 +1,5 @@
 // What the user provides.
-import ./geometry { Distance, Length, Point, Rect, Shape }
+import ./geometry { Corner, Distance, Length, Point, Rect, Shape }
 
 // A line's start is its first point.
 pub data Line { points: List<Point> }
@@ -8,8 +8,16 @@ pub data Line { points: List<Point> }
 pub type Role = start | middle | end
 
 // `line` is an index into the diagram's lines. Give the same `mark` to labels that read the same,
-// and they're drawn once where their lines share a trunk.
-pub data Label { line: Int, role: Role = :middle, width: Length, height: Length, mark: Int? = none }
+// and they're drawn once where their lines share a trunk. `former_place` is where the label was in
+// the last layout, and it stays there if the rules still allow that.
+pub data Label {
+  line: Int,
+  role: Role = :middle,
+  width: Length,
+  height: Length,
+  mark: Int? = none,
+  former_place: Corner? = none,
+}
 
 internal fn Label.shape(self) -> Shape { Shape { width: @width, height: @height } }
 

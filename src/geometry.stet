@@ -18,6 +18,9 @@ pub data Point { x: Coordinate, y: Coordinate }
 // x and y are the top left corner.
 pub data Rect { x: Position, y: Position, width: Length, height: Length }
 
+// The top left corner of a Rect, which may be out of a Point's range.
+pub data Corner { x: Position, y: Position }
+
 // The size of a label or a key.
 pub data Shape { width: Length, height: Length }
 

@@ -78,7 +78,7 @@ pub fn Roster.obstacle(self, label: Size, rect: Rect) -> Obstacle? {
   @scene.obstacle(@scene.diagram.labels[label], rect)
 }
 
-pub fn Roster.is_beside_line(self, label: Size, rect: Rect, anchor: Anchor) -> Bool {
+pub fn Roster.is_beside_line(self, label: Size, rect: Rect, anchor: Anchor?) -> Bool {
   claim if result { @is_near_line(label, rect) }
 
   if @trunk(label) is some(trunk) { return trunk.is_beside_line(rect, anchor) }

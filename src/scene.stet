@@ -134,14 +134,20 @@ pub fn Scene.obstacle(self, label: Label, rect: Rect) -> Obstacle? {
   @box_in_way(rect) else @line_in_way(label, rect) else @wrong_half_in_way(label, rect)
 }
 
-pub fn Scene.is_beside_line(self, label: Label, rect: Rect, anchor: Anchor) -> Bool {
+// Whether a label is within reach of its anchor, or of any point of its line if it has none.
+pub fn Scene.is_beside_line(self, label: Label, rect: Rect, anchor: Anchor?) -> Bool {
   require 0 <= label.line < @routes.size
 
   claim if result {
     rules.comes_within(@diagram.lines[label.line], rect, @options.gap + 2)
   }
 
-  @routes[label.line].segments[anchor.segment].is_near_at(anchor.at, rect, @options.reach())
+  (segments, reach) = (@routes[label.line].segments[..], @options.reach())
+  if anchor is some(point) {
+    return segments[point.segment].is_near_at(point.at, rect, reach)
+  }
+
+  segments.any(segment => not segment.keeps_away(rect, reach))
 }
 
 // Whether a line that isn't the label's own is within twice the distance that it has to keep.

@@ -67,7 +67,8 @@ test "every step is the gap away from its segment, and none is cheaper than the 
   for track in tracks_beside(route, role, shape, gap) {
     step = track.course.first + Int(pick) % (track.course.last - track.course.first + 1)
     placement = track.placement(step)
-    expect segment.is_near_at(placement.anchor.at, placement.rect, gap + 2)
+    expect placement.anchor is some(anchor)
+      and segment.is_near_at(anchor.at, placement.rect, gap + 2)
     expect segment.keeps_away(placement.rect, gap)
     expect track.cost(track.cheapest_step()) <= track.cost(step)
   }
@@ -85,7 +86,8 @@ test "every step of a swing is the gap away from both arms" (
     if track.course.is_slanting() or heading.x == 0.0 or heading.y == 0.0 { continue }
     step = track.course.first + Int(pick) % (track.course.last - track.course.first + 1)
     placement = track.placement(step)
-    expect route.segments[1].is_near_at(placement.anchor.at, placement.rect, gap + 2)
+    expect placement.anchor is some(anchor)
+      and route.segments[1].is_near_at(anchor.at, placement.rect, gap + 2)
     expect route.segments.all(segment => segment.keeps_away(placement.rect, gap))
     expect track.cost(track.cheapest_step()) <= track.cost(step)
   }

@@ -48,7 +48,7 @@ pub fn Trunk.obstacle(self, scene: Scene, rect: Rect) -> Obstacle? {
     else @wrong_half_in_way(scene, rect)
 }
 
-pub fn Trunk.is_beside_line(self, rect: Rect, anchor: Anchor) -> Bool {
+pub fn Trunk.is_beside_line(self, rect: Rect, anchor: Anchor?) -> Bool {
   @fork.is_beside_line(on_trunk, rect, anchor)
 }
 

@@ -52,7 +52,8 @@ pub fn on_trunk(diagram: Diagram, at: Size) -> Setting? {
 }
 
 fn are_alike(diagram: Diagram, a: Label, b: Label) -> Bool {
-  if a.mark is none or a.role == :middle or (Label { ..a, line: b.line }) != b { return false }
+  if a.mark is none or a.role == :middle { return false }
+  if (a.mark, a.role, a.width, a.height) != (b.mark, b.role, b.width, b.height) { return false }
   (one, other) = (points_from_end(diagram, a), points_from_end(diagram, b))
   one[0] == other[0] and head_alike(one, other)
 }
