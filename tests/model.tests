@@ -20,6 +20,11 @@ pub fn key_width(number: Int, options: Options) -> Int {
   options.key_size + ("{number}".size - 1) * options.digit_width
 }
 
+fn former_rect(label: Label) -> Rect? {
+  corner = try label.former_place
+  Rect { x: corner.x, y: corner.y, width: label.width, height: label.height }
+}
+
 // Says what's wrong with a layout, if anything is.
 pub fn fault(diagram: Diagram, options: Options, layout: Layout) -> Text? {
   if layout.outcomes.size != diagram.labels.size { return "a label has no outcome" }
@@ -67,7 +72,10 @@ fn drawing_fault(
   trunk = kin.on_trunk(diagram, at) else return fault_alone
   for twin in kin.set_of(diagram, at) {
     needs_no_key = layout.outcomes[at] is :keyed(_) and layout.outcomes[twin] is :placed(_)
-    if twin != at and layout.outcomes[twin] != :shared(at) and not needs_no_key {
+    stays_alone = former_rect(diagram.labels[twin]) is some(former)
+      and layout.outcomes[twin] == :placed(former)
+      and place_fault(diagram, options, layout, twin, kin.alone(diagram, twin), former) is none
+    if twin != at and layout.outcomes[twin] != :shared(at) and not (needs_no_key or stays_alone) {
       return "leaves out a twin"
     }
   }

@@ -1,6 +1,6 @@
 // Labels that are drawn once, on the trunk that their lines share.
 import link_labels { Diagram, Key, Label, Layout, Line, Outcome, Rect, Role, place }
-import /src/samples { label, line, rect, twin }
+import /src/samples { label, line, rect, twin, was_at }
 
 // Three links leave a box along one trunk, and fork at y = 100.
 fn trident(labels: [Label], boxes: [Rect] = []) -> Diagram {
@@ -103,6 +103,50 @@ test "a set that loses its only spot to another label is tried alone" {
   var diagram = trident([label(3, width: 20, height: 13), twin(0), twin(1), twin(2)], walls)
   diagram.lines.push(line([(92, 48), (92, 50)]))
   expect place(diagram).outcomes[..3] == [:placed(rect(69, 43, 20, 13)), on_left, on_right]
+}
+
+test "what stays on a trunk stands for the set, whichever twins had that place" {
+  had = each<List<Int>>([0], [1], [2], [0, 1, 2])
+  labels = [0, 1, 2].map(at => if had.has(at) { was_at(19, 60, twin(at)) } else { twin(at) })
+  expect place(trident(labels)).outcomes == [:placed(rect(19, 60, 28, 13)), :shared(0), :shared(0)]
+}
+
+test "twins that don't stay beside their branches go on the trunk, even if there's only one" {
+  left = was_at(13, 84, twin(0))
+  expect place(trident([left, twin(1), twin(2)])).outcomes == [on_left, on_trunk, :shared(1)]
+  expect place(trident([left, was_at(59, 84, twin(1)), twin(2)])).outcomes
+    == [on_left, on_right, on_trunk]
+}
+
+test "a twin stays beside its branch, whether its set stays on the trunk before or after it" {
+  (right, kept) = (was_at(59, 84, twin(1)), Outcome.placed(rect(19, 60, 28, 13)))
+  labels =
+    each([was_at(19, 60, twin(0)), right, twin(2)], [twin(0), right, was_at(19, 60, twin(2))])
+  expect place(trident(labels)).outcomes == [kept, on_right, :shared(0)]
+}
+
+test "only the first former place that's free on a trunk is kept" {
+  labels = [was_at(19, 80, twin(0)), was_at(19, 60, twin(1)), was_at(53, 50, twin(2))]
+  expect place(trident(labels)).outcomes == [:placed(rect(19, 60, 28, 13)), :shared(0), :shared(0)]
+}
+
+test "a twin can't stay beside another's branch, or on a trunk that has a line with no twin" {
+  expect place(trident([twin(0), was_at(13, 84, twin(1)), twin(2)])).outcomes
+    == [on_trunk, :shared(0), :shared(0)]
+  expect place(trident([was_at(19, 60, twin(0)), twin(1)])).outcomes == [on_left, on_right]
+}
+
+test "a trunk is left bare when all of its twins stay elsewhere, and isn't kept from others" {
+  labels = [was_at(13, 84, twin(0)), was_at(59, 84, twin(1)), twin(0, mark: 2), twin(1, mark: 2)]
+  var diagram = trident(labels)
+  diagram.lines.truncate(2)
+  expect place(diagram).outcomes == [on_left, on_right, on_trunk, :shared(2)]
+}
+
+test "a place on a trunk takes its turn as the twin that had it" {
+  names = [was_at(19, 55, twin(0, mark: 2)), twin(1, mark: 2), twin(2, mark: 2)]
+  layout = place(trident([twin(0), twin(1)] + names + [was_at(19, 60, twin(2))]))
+  expect layout.outcomes[..3] == [on_trunk, :shared(0), :placed(rect(19, 55, 28, 13))]
 }
 
 // These leave the trunk room for a key, and no more.
