@@ -83,6 +83,46 @@ fn drawing_fault(
   place_fault(diagram, options, layout, at, trunk, rect)
 }
 
+// The outcome of each label that has to stay, or that's shared with one that does. The others have
+// :unplaced.
+pub fn staying_outcomes(diagram: Diagram, options: Options) -> List<Outcome> {
+  outcomes = List.filled(diagram.labels.size, Outcome.unplaced)
+  var kept = Layout { outcomes, legend: [], unplaced: [] }, on_trunks = List<Size>()
+  for at, label in diagram.labels {
+    rect = former_rect(label) else continue
+    if can_stay(diagram, options, kept, at, kin.alone(diagram, at), rect) {
+      kept.outcomes[at] = :placed(rect)
+    } else if kin.on_trunk(diagram, at) is some(trunk)
+        and not kin.set_of(diagram, at).any(twin => on_trunks.has(twin))
+        and can_stay(diagram, options, kept, at, trunk, rect) {
+      kept.outcomes[at] = :placed(rect)
+      on_trunks.push(at)
+    }
+  }
+
+  for at in on_trunks {
+    drawn = kept.outcomes[at]
+    twins = kin.set_of(diagram, at).filter(twin => twin == at or kept.outcomes[twin] is :unplaced)
+    for twin in twins {
+      kept.outcomes[twin] = if twin == twins[0] { drawn } else { :shared(twins[0]) }
+    }
+  }
+
+  kept.outcomes
+}
+
+fn can_stay(
+  diagram: Diagram,
+  options: Options,
+  kept: Layout,
+  at: Size,
+  setting: Setting,
+  rect: Rect,
+) -> Bool {
+  is_within(area_of(rect), setting.own, options.gap + 2)
+    and place_fault(diagram, options, kept, at, setting, rect) is none
+}
+
 // A spot of some size that a label could still take, alone or on its trunk.
 pub fn missed_spot(
   diagram: Diagram,

@@ -1,5 +1,7 @@
 // Holds the package to the model, as a user sees it.
-import link_labels { Diagram, Label, Layout, Line, Options, Outcome, Point, Rect, Role, place }
+import link_labels {
+  Corner, Diagram, Label, Layout, Line, Options, Outcome, Point, Rect, Role, place,
+}
 import random { Rng }
 import ./kin
 import ./model
@@ -61,6 +63,47 @@ fn forking_diagram(edit rng: Rng) -> Diagram {
 
   rng.shuffle(edit diagram.labels)
   diagram
+}
+
+// A diagram that was laid out and then edited. Most labels have a former place, which may have been
+// nudged or come from another label, so that many are only just free or only just blocked.
+fn edited_diagram(edit rng: Rng, options: Options) -> Diagram {
+  var diagram = if rng.below(3) > 0 { forking_diagram(edit rng) } else { crowded_diagram(edit rng) }
+
+  // Without their marks, twins are placed beside their branches.
+  unmarked = Diagram {
+    ..diagram,
+    labels: diagram.labels.map(label => Label { ..label, mark: none }),
+  }
+
+  layouts = [place(diagram, options), place(unmarked, options)]
+  count = diagram.labels.size
+  for at, edit label in diagram.labels {
+    layout = layouts[rng.below(2)]
+    var corner =
+      corner_of(layout, if rng.below(8) == 0 { rng.below(count) } else { at }) else continue
+    match rng.below(10) {
+      0 => continue
+      1 | 2 => corner.x += rng.below(7) - 3
+      3 | 4 => corner.y += rng.below(7) - 3
+      5 => if label.mark is none { label.width = rng.below(70) }
+      else => {}
+    }
+
+    label.former_place = corner
+  }
+
+  if rng.below(3) == 0 { diagram.lines.push(wandering_line(edit rng, 200)) }
+  if rng.below(3) == 0 { diagram.lines[0] = wandering_line(edit rng, 200) }
+  rng.shuffle(edit diagram.labels)
+  diagram
+}
+
+// Where a label's text is drawn, by itself or by a twin.
+fn corner_of(layout: Layout, at: Size) -> Corner? {
+  drawn = if layout.outcomes[at] is :shared(first) { first } else { at }
+  :placed(rect) = layout.outcomes[drawn] else return none
+  Corner { x: rect.x, y: rect.y }
 }
 
 // Carries a path on for a straight run or two, in small steps.
@@ -153,15 +196,76 @@ test "a diagram with trunks follows every rule" (seed: u32) {
   expect model.fault(diagram, options, place(diagram, options)) is none
 }
 
+test "an edited diagram follows every rule, and each label that can stay does" (seed: u32) {
+  var rng = random.new(seed)
+  options = any_options(edit rng)
+  diagram = edited_diagram(edit rng, options)
+  layout = place(diagram, options)
+  expect model.fault(diagram, options, layout) is none
+  for at, outcome in model.staying_outcomes(diagram, options) {
+    expect outcome is :unplaced or layout.outcomes[at] == outcome
+  }
+}
+
+test "former places that can't be kept make no difference" (seed: u32) {
+  var rng = random.new(seed)
+  options = any_options(edit rng)
+  var diagram = edited_diagram(edit rng, options)
+  layout = place(diagram, options)
+  for at, outcome in model.staying_outcomes(diagram, options) {
+    if outcome is :unplaced { diagram.labels[at].former_place = none }
+  }
+
+  expect place(diagram, options) == layout
+}
+
+// Which labels are given a former place besides those that were placed.
+type Others = have_none | keep_old_ones | follow_their_twins
+
+test "no label moves when an unchanged diagram is laid out again" (seed: u32, others: Others) {
+  var rng = random.new(seed)
+  options = any_options(edit rng)
+  var diagram = match rng.below(3) {
+    0 => crowded_diagram(edit rng)
+    1 => forking_diagram(edit rng)
+    else => edited_diagram(edit rng, options)
+  }
+
+  before = place(diagram, options)
+  for at, edit label in diagram.labels {
+    if before.outcomes[at] is :placed(_) or others == :follow_their_twins {
+      label.former_place = corner_of(before, at)
+    } else if others == :have_none {
+      label.former_place = none
+    }
+  }
+
+  after = place(diagram, options)
+  for at, outcome in before.outcomes {
+    expect corner_of(before, at) is none or after.outcomes[at] == outcome
+  }
+}
+
 test "a twin is only placed or keyed alone when its trunk has no free spot" (seed: u32) {
   var rng = random.new(seed)
   diagram = forking_diagram(edit rng)
+  expect_trunks_first(diagram, any_options(edit rng))
+}
+
+test "a twin that doesn't stay still tries its trunk first" (seed: u32) {
+  var rng = random.new(seed)
   options = any_options(edit rng)
+  expect_trunks_first(edited_diagram(edit rng, options), options)
+}
+
+fn expect_trunks_first(diagram: Diagram, options: Options) {
   layout = place(diagram, options)
+  staying = model.staying_outcomes(diagram, options)
 
   var without_keys = copy layout
   for at in layout.legend { without_keys.outcomes[at] = :unplaced }
   for at, outcome in layout.outcomes {
+    if staying[at] is not :unplaced { continue }
     rect = model.rect_of(outcome) else continue
     trunk = kin.on_trunk(diagram, at) else continue
     if distance(area_of(rect), trunk.own) < F64(options.gap + 2) - 1e-6 { continue }
@@ -174,7 +278,16 @@ test "a twin is only placed or keyed alone when its trunk has no free spot" (see
 test "a label is only keyed or reported when it has no free spot" (seed: u32) {
   var rng = random.new(seed)
   diagram = if each(false, true) { forking_diagram(edit rng) } else { crowded_diagram(edit rng) }
+  expect_no_missed_spot(diagram, any_options(edit rng))
+}
+
+test "no free spot is missed among labels that stay" (seed: u32) {
+  var rng = random.new(seed)
   options = any_options(edit rng)
+  expect_no_missed_spot(edited_diagram(edit rng, options), options)
+}
+
+fn expect_no_missed_spot(diagram: Diagram, options: Options) {
   layout = place(diagram, options)
 
   // Keys are no excuse for a label, since they're placed last.
