@@ -1,9 +1,11 @@
-// Places the labels of some large and awkward diagrams, and prints how long each took.
-import link_labels { Diagram, Label, Line, Point, Rect, Role, place }
+// Places the labels of some large and awkward diagrams, and prints how long each took. Each is
+// then laid out again from its former places.
+import link_labels { Corner, Diagram, Label, Layout, Line, Point, Rect, Role, place }
 import random { Rng }
 
 data TooFewPlaced { name: Text }
 data SharingIsSlower {}
+data LabelMoved { name: Text, label: Size }
 
 fn line(points: [(Int, Int)]) -> Line { Line { points: points.map(((x, y)) => Point { x, y }) } }
 
@@ -111,7 +113,35 @@ fn run(name: Str, diagram: Diagram, least_percent_placed: Int) -> ignorable Dura
     "{name}: {placed} placed, {keyed} keyed, {shared} shared and {unplaced} unplaced in {took}"
   )
   if 100 * placed < least_percent_placed * diagram.labels.size { fail TooFewPlaced { name } }
+  run_again(name, diagram, layout)
   took
+}
+
+// Gives each label that was drawn, by itself or by a twin, that place as its former place.
+fn run_again(name: Str, take diagram: Diagram, before: Layout) {
+  for at, edit label in diagram.labels {
+    drawn = if before.outcomes[at] is :shared(first) { first } else { at }
+    if before.outcomes[drawn] is :placed(rect) {
+      label.former_place = Corner { x: rect.x, y: rect.y }
+    }
+  }
+
+  started = Clock.monotonic()
+  after = place(diagram)
+  Console.print("  and again in {Clock.monotonic() - started}")
+  for at, label in diagram.labels {
+    if label.former_place is not none and after.outcomes[at] != before.outcomes[at] {
+      fail LabelMoved { name, label: at }
+    }
+  }
+}
+
+// The twins all had one place on their trunk, where a line with no twin now ends.
+fn lost_trunk(links: Size) -> Diagram {
+  var diagram = combs(1, links, 1)
+  for edit label in diagram.labels { label.former_place = Corner { x: 53, y: 42 } }
+  diagram.lines.push(line([(120, 48), (85, 48)]))
+  diagram
 }
 
 fn main() {
@@ -124,6 +154,7 @@ fn main() {
   run("layers", layers(50, edit rng), 0)
   run("many trunks", combs(30_000, 4, 1), 25)
   run("one wide trunk", combs(1, 100_000, 1), 0)
+  run("lost place on a wide trunk", lost_trunk(100_000), 0)
   run("buried trunk", buried_trunk(20, 5000, edit rng), 0)
 
   marked = run("one trunk", combs(1, 1000, 1), 0)
