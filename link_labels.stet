@@ -57,13 +57,17 @@ pub fn place(drawing: Diagram, options: Options = Options {}) -> Layout fails Pr
   claim if succeeds { shares_with_twins(result, sets, drawing, options) }
   claim if succeeds { misses_no_spot(result, sets, drawing, options) }
   claim if succeeds { misses_no_key_spot(result, sets, drawing, options) }
+  claim if succeeds { keeps_former_places(result, sets, drawing, options) }
 
   if drawing.problem() is some(problem) { fail problem }
 
   var board = Board.new(Scene.new(drawing, options))
   staying.keep_places(edit board)
-  sharing.share_out(edit board, sharing.waiting_labels(board))
+  spec stayers = board
+  waiting = sharing.waiting_labels(board)
+  sharing.share_out(edit board, waiting)
   spec without_keys = board
+  proof others_go_around(without_keys, stayers, waiting)
   legend = keys.add_keys(edit board)
   layout = layout_of(board, legend)
   proof {
@@ -71,6 +75,8 @@ pub fn place(drawing: Diagram, options: Options = Options {}) -> Layout fails Pr
     stand_ins_are_used(board, legend, without_keys)
     labels_carry_over(layout, board, legend, without_keys, sets)
     keys_carry_over(layout, board, legend, sets)
+    stayers_are_shown(layout, board, legend, without_keys, stayers)
+    places_carry_over(layout, stayers, sets)
   }
 
   layout
@@ -274,6 +280,98 @@ spec fn misses_no_key_spot(
           rect_of(outcome) is some(other) and not rules.are_apart(rect, other, options.padding)
         }
       }
+    }
+  }
+}
+
+// Where a label's text is, by itself or by a twin.
+spec fn text_rect(layout: Layout, at: Int) -> Rect? {
+  drawn = if layout.outcomes.get(at) is some(:shared(first)) { Int(first) } else { at }
+  if layout.outcomes.get(drawn) is some(:placed(rect)) { rect } else { none }
+}
+
+// A label's former place, if its text is still there.
+spec fn kept_rect(layout: Layout, at: Int, drawing: Diagram) -> Rect? {
+  label = drawing.labels.get(at) else return none
+  if text_rect(layout, at) == rules.former_rect(label) { text_rect(layout, at) } else { none }
+}
+
+spec fn is_taken_before(
+  layout: Layout,
+  at: Int,
+  rect: Rect,
+  drawing: Diagram,
+  padding: Int,
+) -> Bool {
+  any earlier in 0..at {
+    kept_rect(layout, earlier, drawing) is some(other) and not rules.are_apart(rect, other, padding)
+  }
+}
+
+// A label stays in a former place that the rules allow, unless an earlier label stays in its way,
+// or an earlier twin stays on the same trunk.
+spec fn keeps_former_places(
+  layout: Layout,
+  sets: [TwinSet],
+  drawing: Diagram,
+  options: Options,
+) -> Bool {
+  every at, label in drawing.labels {
+    if rules.former_rect(label) is some(rect)
+        and not is_taken_before(layout, at, rect, drawing, options.padding) {
+      (if rules.is_allowed(rect, label, drawing, options) {
+        layout.outcomes.get(at) is some(:placed(found)) and found == rect
+      })
+        and if is_on_trunk_of(rect, at, at, sets, drawing, options) {
+          text_rect(layout, at) == rect or any earlier in 0..at {
+            kept_rect(layout, earlier, drawing) is some(other)
+              and is_on_trunk_of(other, earlier, at, sets, drawing, options)
+          }
+        }
+    }
+  }
+}
+
+// Whether a diagram is another one over again, with a layout's places as its former places. A
+// shared label may have its twin's.
+spec fn carries_on(again: Diagram, drawing: Diagram, layout: Layout) -> Bool {
+  again.boxes == drawing.boxes
+    and again.lines == drawing.lines
+    and again.labels.size == drawing.labels.size
+    and every at, label in again.labels {
+      label == Label { ..drawing.labels[at], former_place: label.former_place }
+        and (rules.former_rect(label) == text_rect(layout, at)
+          or (label.former_place is none and layout.outcomes.get(at) is not some(:placed(_))))
+    }
+}
+
+// When an unchanged diagram is laid out again, no label that was beside its own line moves. That's
+// all of them but those on trunks.
+pub proof fn no_label_jumps(drawing: Diagram, again: Diagram, options: Options, at: Size) {
+  require at < drawing.labels.size
+  claim if place(drawing, options) returns before
+      and carries_on(again, drawing, before)
+      and place(again, options) returns after
+      and before.outcomes[at] is :placed(rect)
+      and rules.belongs_to_line(rect, drawing.labels[at].line, drawing.lines, options) {
+    after.outcomes[at] == :placed(rect)
+  }
+
+  prove every before: Layout {
+    if before.outcomes.get(at) is some(:placed(rect))
+        and carries_on(again, drawing, before)
+        and has_its_size(before.outcomes[at], drawing.labels[at], options)
+        and nothing_overlaps(before, options.padding)
+        and follows_rules(before, twins.sets_of(drawing), drawing, options)
+        and shares_with_twins(before, twins.sets_of(drawing), drawing, options)
+        and rules.belongs_to_line(rect, drawing.labels[at].line, drawing.lines, options) {
+      rules.former_rect(again.labels[at]) == rect
+        and rules.is_allowed(rect, again.labels[at], again, options)
+        and every earlier in 0..at {
+          if rules.former_rect(again.labels[earlier]) is some(other) {
+            rules.are_apart(rect, other, options.padding)
+          }
+        }
     }
   }
 }

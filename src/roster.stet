@@ -80,6 +80,7 @@ pub fn Roster.obstacle(self, label: Size, rect: Rect) -> Obstacle? {
 
 pub fn Roster.is_beside_line(self, label: Size, rect: Rect, anchor: Anchor?) -> Bool {
   claim if result { @is_near_line(label, rect) }
+  claim if anchor is none and @allows(label, rect) { result }
 
   if @trunk(label) is some(trunk) { return trunk.is_beside_line(rect, anchor) }
   @scene.is_beside_line(@scene.diagram.labels[label], rect, anchor)

@@ -318,6 +318,12 @@ spec fn is_gap_from(line: Int, low: Int, size: Int, gap: Int) -> Bool {
   low == line + gap or low + size == line - gap
 }
 
+// A label keeps its top left corner, whatever size it was before.
+pub spec fn former_rect(label: Label) -> Rect? {
+  corner = label.former_place else return none
+  Rect { x: corner.x, y: corner.y, width: label.width, height: label.height }
+}
+
 // A key is a square, and wider for each digit after the first.
 pub spec fn fits_number(width: Int, height: Int, number: Int, options: Options) -> Bool {
   width == options.key_size + (digit_count(number) - 1) * options.digit_width

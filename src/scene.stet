@@ -142,6 +142,8 @@ pub fn Scene.is_beside_line(self, label: Label, rect: Rect, anchor: Anchor?) -> 
     rules.comes_within(@diagram.lines[label.line], rect, @options.gap + 2)
   }
 
+  claim if anchor is none and @allows(label, rect) { result }
+
   (segments, reach) = (@routes[label.line].segments[..], @options.reach())
   if anchor is some(point) {
     return segments[point.segment].is_near_at(point.at, rect, reach)

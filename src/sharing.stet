@@ -11,6 +11,8 @@ pub fn waiting_labels(board: Board) -> List<Size> {
     if board.is_missing(label) { has_with_stand_in(result, label, board) }
   }
 
+  claim has_no_lone_stand_in(result, board)
+
   missing = board.missing_labels()
   var waiting = Set<Size>()
   for at, label in missing {
@@ -19,6 +21,7 @@ pub fn waiting_labels(board: Board) -> List<Size> {
     }
 
     invariant every done in missing[..at] { has_with_stand_in(waiting.keys(), done, board) }
+    invariant has_no_lone_stand_in(waiting.keys(), board)
 
     if board.roster.stand_in(label) is some(stand_in) { waiting.add(stand_in) }
     waiting.add(label)
@@ -84,6 +87,14 @@ fn withdraw_twins(edit board: Board, labels: [Size]) {
 
 pub spec fn has_with_stand_in(labels: [Size], label: Size, board: Board) -> Bool {
   labels.has(label) and if board.roster.stand_in(label) is some(stand_in) { labels.has(stand_in) }
+}
+
+pub spec fn has_no_lone_stand_in(labels: [Size], board: Board) -> Bool {
+  every label in labels {
+    label < board.roster.given_count() or any twin in labels {
+      twin < board.roster.given_count() and board.roster.stand_in(twin) == label
+    }
+  }
 }
 
 spec fn are_withdrawn(labels: [Size], board: Board, before: Board) -> Bool {

@@ -56,14 +56,43 @@ spec fn is_size_of(shape: geometry.Shape, label: Label) -> Bool {
 // What's known of the board once the labels have been placed.
 spec fn is_ready_for_keys(board: Board) -> Bool {
   (every label, shape in board.shapes { is_size_of(shape, board.roster.label(label)) })
+    and has_no_idle_stand_in(board)
     and every at in 0..board.roster.given_count() {
-      if board.is_spoken_for(at) {
-        board.placements[at] is none
-      } else {
-        board.is_done_with(at)
+      if board.is_missing(at) {
+        board.has_no_room(at)
           and if board.roster.stand_in(at) is some(stand_in) { board.has_no_room(stand_in) }
       }
     }
+}
+
+// Whether the labels that weren't missing from an earlier board are drawn just as they were.
+spec fn builds_on(board: Board, before: Board) -> Bool {
+  identical(board.roster, before.roster) and every label, placement in before.placements {
+    before.is_missing(label) or board.placements[label] == placement
+  }
+}
+
+proof fn others_go_around(board: Board, stayers: Board, waiting: [Size]) {
+  require every label, shape in stayers.shapes { is_size_of(shape, stayers.roster.label(label)) }
+  require staying.holds_only_stayers(stayers, stayers.roster.given_count())
+  require every label in waiting {
+    label < stayers.placements.size and stayers.is_missing(label)
+  }
+
+  require every label in 0..stayers.roster.given_count() {
+    if stayers.is_missing(label) { sharing.has_with_stand_in(waiting, label, stayers) }
+  }
+
+  require sharing.has_no_lone_stand_in(waiting, stayers), board.only_moved(waiting, stayers)
+  require every label in waiting {
+    if board.is_spoken_for(label) {
+      board.placements[label] is none
+    } else {
+      board.is_done_with(label)
+    }
+  }
+
+  claim builds_on(board, stayers) and is_ready_for_keys(board)
 }
 
 proof fn rules_carry_over(layout: Layout, board: Board, legend: [Size], sets: [TwinSet]) {
@@ -161,4 +190,40 @@ proof fn keys_carry_over(layout: Layout, board: Board, legend: [Size], sets: [Tw
   // Whatever is in the way on the board is in the layout, and the spots are the same in both.
   all_is_shown(layout, board, legend)
   spots_carry_over(board, sets)
+}
+
+// Whether the layout has the text of each label that's on a board just where the board has it.
+spec fn shows_all_of(layout: Layout, board: Board) -> Bool {
+  every at in 0..board.roster.given_count() {
+    (if board.placements[board.drawn_as(at)] is some(placed) {
+      text_rect(layout, at) == placed.rect
+    }) and if board.placements[at] is not none { layout.outcomes.get(at) is some(:placed(_)) }
+  }
+}
+
+proof fn stayers_are_shown(
+  layout: Layout,
+  board: Board,
+  legend: [Size],
+  without_keys: Board,
+  stayers: Board,
+) {
+  require are_read_from(layout.outcomes, board, legend)
+  require builds_on(without_keys, stayers), keys.has_keys(board, legend, without_keys)
+  claim shows_all_of(layout, stayers)
+
+  prove builds_on(board, stayers)
+}
+
+proof fn places_carry_over(layout: Layout, stayers: Board, sets: [TwinSet]) {
+  spec (drawing, options) = (stayers.roster.scene.diagram, stayers.options())
+
+  require shows_all_of(layout, stayers), are_sets_of(sets, stayers)
+  require every at in 0..drawing.labels.size { staying.stays_if_it_can(stayers, at) }
+
+  claim keeps_former_places(layout, sets, drawing, options)
+
+  prove every at in 0..drawing.labels.size {
+    if staying.kept_rect(stayers, at) is some(rect) { kept_rect(layout, at, drawing) == rect }
+  }
 }
