@@ -75,7 +75,6 @@ pub fn place(drawing: Diagram, options: Options = Options {}) -> Layout fails Pr
     stand_ins_are_used(board, legend, without_keys)
     labels_carry_over(layout, board, legend, without_keys, sets)
     keys_carry_over(layout, board, legend, sets)
-    stayers_are_shown(layout, board, legend, without_keys, stayers)
     places_carry_over(layout, stayers, sets)
   }
 
@@ -357,6 +356,7 @@ pub proof fn no_label_jumps(drawing: Diagram, again: Diagram, options: Options, 
     after.outcomes[at] == :placed(rect)
   }
 
+  // Its place is still allowed, and the other former places were apart from it in the first layout.
   prove every before: Layout {
     if before.outcomes.get(at) is some(:placed(rect))
         and carries_on(again, drawing, before)

@@ -201,20 +201,6 @@ spec fn shows_all_of(layout: Layout, board: Board) -> Bool {
   }
 }
 
-proof fn stayers_are_shown(
-  layout: Layout,
-  board: Board,
-  legend: [Size],
-  without_keys: Board,
-  stayers: Board,
-) {
-  require are_read_from(layout.outcomes, board, legend)
-  require builds_on(without_keys, stayers), keys.has_keys(board, legend, without_keys)
-  claim shows_all_of(layout, stayers)
-
-  prove builds_on(board, stayers)
-}
-
 proof fn places_carry_over(layout: Layout, stayers: Board, sets: [TwinSet]) {
   spec (drawing, options) = (stayers.roster.scene.diagram, stayers.options())
 
