@@ -2,7 +2,8 @@
 
 Places the start, middle and end labels of links that have already been routed, so that each clearly
 belongs to its own line. A label with no room gets a small numbered key and an entry in a legend. If
-even the key has no room, the label is reported. Links that share a trunk can share one label on it.
+even the key has no room, the label is reported. Links that share a trunk can share one label on it,
+and labels can stay where they were when a diagram is edited.
 
 Add the package with `stet add PATH/TO/link_labels local/link_labels`, and then:
 
@@ -93,6 +94,54 @@ a link with no twin blocks the stretch of trunk that it runs along. These are tr
 Where one label or key stands for several twins, the first is `:placed` or `:keyed`. The others are
 `:shared(first)`, which gives its index. They have nothing to draw, and are in neither list.
 
+## Keeping labels still while a diagram is edited
+
+Give a label a `former_place`, which is the top left `Corner` that it had in the last layout, and it
+stays there at its present size, even if it would prefer another spot. By default it has none. Save
+the places in the labels after each layout, before an edit can change their indexes:
+
+```stet
+import local/link_labels { Corner, Diagram, Label, Layout, Line, Point, place }
+
+// A shared label gets its twin's place, so that the text stays even if that twin is deleted.
+fn remember(edit diagram: Diagram, layout: Layout) {
+  for at, edit label in diagram.labels {
+    drawn = if layout.outcomes[at] is :shared(first) { first } else { at }
+    label.former_place = match layout.outcomes[drawn] {
+      :placed(rect) => Corner { x: rect.x, y: rect.y }
+      else => none
+    }
+  }
+}
+
+fn main() {
+  var diagram = Diagram {
+    lines: [0, -18].map(y => Line { points: [Point { x: 0, y }, Point { x: 200, y }] }),
+    labels: [Label { line: 0, width: 40, height: 10 }],
+  }
+
+  layout = place(diagram)  // The second line keeps the label below the first, at 80, 3.
+  remember(edit diagram, layout)
+
+  diagram.lines.truncate(1)
+  if place(diagram).outcomes[0] is :placed(rect) { Console.print("still at {rect.x}, {rect.y}") }
+}
+```
+
+```text
+still at 80, 3
+```
+
+- Labels stay first, in the diagram's order, and are `:placed` as usual. The rest are then placed
+  around them, keyed or reported. One that stays never makes room for another, so a fresh layout may
+  fit more. Clear the former places to get one.
+- A former place is ignored if the label would now break a rule there: if it's no longer beside its
+  line or in its half, or is too near another line, a box or an earlier label that stays.
+- A twin may stay beside its own branch, or on its trunk. What stays on the trunk stands for all of
+  the set that don't stay elsewhere, and the first of those is `:placed`. If nothing stays there,
+  those twins are tried in the order above, even if there's only one.
+- Keys have no former places, and are placed and numbered afresh.
+
 ## How it works
 
 Each label slides along both sides of its line and around its bends, and skips the spots that are
@@ -101,8 +150,8 @@ as it can, at the least cost. Labels that lose try again among the winners, and 
 aside. Keys are then placed in the same way. It's a heuristic, so a cleverer layout might sometimes
 fit more labels. A line with exactly enough room for 8 may get 6.
 
-A grid of 10,000 boxes, 40,000 links and 120,000 labels takes about 7 seconds (test/large.stet).
-Crowding costs much more than size does:
+A grid of 10,000 boxes, 40,000 links and 120,000 labels takes about 7 seconds (test/large.stet),
+and about 1 second to lay out again from its former places. Crowding costs much more than size does:
 
 | Crowding | Time |
 |-|-|
@@ -147,6 +196,10 @@ These are proved of the search itself:
   Keys don't count as being in its way. It isn't reported while the next key has such a spot. For a
   twin, that covers the spots on the trunk that was found as well as its own, and sharing a key
   counts as being keyed.
+- A label stays in a former place that the rules allow, unless an earlier label stays in its way.
+  That covers a place on the trunk that was found too, unless an earlier twin stays on that trunk.
+- When an unchanged diagram is laid out again, with each placed label's place as its former place,
+  no label that was placed beside its own line moves. That leaves out those on trunks.
 - `place` fails exactly for the two problems above.
 
 These are only tested, mostly on random diagrams against a plain model:
@@ -155,7 +208,9 @@ These are only tested, mostly on random diagrams against a plain model:
   corner, with a unit to spare for rounding. That's beside a slanting segment or around the outside
   of a bend, and so along most of a flattened curve.
 - Every twin is found, and a trunk ends and its branches begin exactly where they should.
-- A twin is only placed or keyed alone if its trunk has no room, and what's on a trunk leaves out no
-  twin that needs it.
+- A twin is only placed or keyed alone if it stays or its trunk has no room, and what's on a trunk
+  leaves out no twin that needs it.
+- No label on a trunk moves when an unchanged diagram is laid out again.
+- A former place that can't be kept makes no difference to the layout.
 - The matching is the cheapest, and labels land near the places that they're meant for.
 - `place` finishes, without a panic.
