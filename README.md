@@ -71,7 +71,8 @@ three are each a `Length`, and the last two a `KeyLength`, which is at most 1,00
 
 A start or end label also stays at least `gap + 3` from the other half of its line. So beside a level
 line, with the default gap, it stops 6 short of the midpoint. Where the line slants or bends, no part
-of the label reaches past the midpoint, going straight from the start to the end.
+of the label reaches past the midpoint, going straight from the start to the end. That last rule is
+waived if the label's half reaches past the midpoint itself, or the line ends where it starts.
 
 ## One label for links that share a trunk
 
@@ -165,22 +166,19 @@ with 94,000 labels went from 16 seconds to 25.
 
 ## What's proved, and what's only tested
 
-It's proved that in every layout that `place` returns:
+It's proved that every label and key that `place` draws follows these rules:
 
-- Each label and key is nearer to its own line than to any other, by more than the clearance, and no
-  line touches it. That's measured from its rectangle to every point of the lines. On a trunk, its
-  own line is the trunk, and the others are the branches and the lines outside its set.
+- It's nearer to its own line than to any other, by more than the clearance, and no line touches it.
+  On a trunk, its own line is the trunk, and the others are the branches and the lines outside its set.
 - It's at least the padding away from every box, and from every other label and key.
-- One for a start or an end is at least `gap + 3` from the wrong half of its line, which is over a
-  unit farther than its own. The halves meet at the whole point that's nearest to halfway, with each
-  segment measured to a millionth of a unit. It's nearer to its own half without that rounding too.
-- No part of it reaches past that point, going straight from the start to the end, unless its half
-  does so and doubles back. On a line of one segment, at any slope, all of a start label comes before
-  all of an end label.
-- A placed rectangle has its label's size, and a key has the size for its number.
-- It's true of every line that comes within `gap + 2 + clearance` of it. That's its own line, or one
-  that shares that end and has a label of the same mark, size and role there. It's less than
-  `gap + 2` from each of those lines, and in the proper half of each.
+- One for a start or an end is nearer to its own half of the line than to the other half, and at
+  least `gap + 3` from that. The halves meet at the whole point nearest to halfway along the line.
+- One for a start or an end doesn't reach past the midpoint, unless that rule is waived as above. So
+  on a line of one segment, all of a start label comes before all of an end label.
+- A label has the size that you gave it, and a key has the size for its number.
+- A shared label can't mislead. If another line comes within `gap + 2 + clearance` of what's drawn,
+  that line has a label of the same mark, size and role at the same end point. What's drawn is then
+  less than `gap + 2` from that line too, and in its proper half.
 
 Those six are checked on every call, as each label is put down, and the proof is that the checks
 let nothing through. A search that broke one would panic, and it's only tested that none does.
@@ -191,26 +189,31 @@ These are proved of the search itself:
   each other.
 - A shared label leads to an earlier one in its set, which is drawn on their trunk. A set's labels
   have the same mark, size and role, and its trunk is part of each of their lines.
-- A label isn't keyed or reported while it has a free spot where it would face its line with a side,
-  from exactly `gap` away. That's along a level or upright segment, past a bend or across its tip.
-  Keys don't count as being in its way. It isn't reported while the next key has such a spot. For a
-  twin, that covers the spots on the trunk that was found as well as its own, and sharing a key
-  counts as being keyed.
-- A label stays in a former place that the rules allow, unless an earlier label stays in its way.
-  That covers a place on the trunk that was found too, unless an earlier twin stays on that trunk.
-- When an unchanged diagram is laid out again, with each placed label's place as its former place,
-  no label that was placed beside its own line moves. That leaves out those on trunks.
-- `place` fails exactly for the two problems above.
+- A label isn't keyed or reported while it has a free *side spot*. That's a place where one of its
+  sides is exactly `gap` from its line or trunk, with its middle beside a level or upright segment or
+  some of it beside a bend. Keys don't count as being in its way, and sharing a key counts as keyed.
+- A label isn't reported while the next unused key has a free side spot. Here other keys do count.
+  The next key may be wider than the earlier ones, so a narrow key might still have fitted.
+- A label stays in a former place that the rules allow, unless an earlier label stays in its way. On
+  a trunk, the text stays there for the set, unless an earlier twin stays on that trunk.
+- Lay out an unchanged diagram again, passing its places on as `remember` does above, and no label
+  moves that was placed beside its own line rather than on a trunk.
+- `place` fails with a `Problem` exactly when a line has fewer than two points or a label names no line.
 
-These are only tested, mostly on random diagrams against a plain model:
+Those take the sets of twins and their trunks as `place` finds them. That it finds every twin, and
+ends each trunk exactly at its fork, is only tested. So are these, mostly on random diagrams against
+a plain model:
 
 - A label isn't keyed or reported while it has a free spot where it would face its line with a
   corner, with a unit to spare for rounding. That's beside a slanting segment or around the outside
   of a bend, and so along most of a flattened curve.
-- Every twin is found, and a trunk ends and its branches begin exactly where they should.
 - A twin is only placed or keyed alone if it stays or its trunk has no room, and what's on a trunk
   leaves out no twin that needs it.
 - No label on a trunk moves when an unchanged diagram is laid out again.
 - A former place that can't be kept makes no difference to the layout.
-- The matching is the cheapest, and labels land near the places that they're meant for.
+- The matching is the cheapest.
 - `place` finishes, without a panic.
+
+Two more rules are only tested, and REVIEWS.md has a case that breaks each: that the narrow keys go
+to the first nine labels with room for one, and that a label lands as near as it can to the place
+that it's meant for.
