@@ -55,4 +55,5 @@ These follow the documents, but could hurt a user.
   marks. 1,000 take under a second, and I stopped 20,000 after two minutes.
 
 I also tried wide start labels on 40,000 short lines with two bends, since the rule about reaching
-past the midpoint is waived for a half that doubles back. None came nearer to the end than the start.
+past the midpoint is waived for a half that doubles back. Wherever the end was clear of the start's
+box, the label came nearer to the start than to the end.
