@@ -57,3 +57,65 @@ These follow the documents, but could hurt a user.
 I also tried wide start labels on 40,000 short lines with two bends, since the rule about reaching
 past the midpoint is waived for a half that doubles back. Wherever the end was clear of the start's
 box, the label came nearer to the start than to the end.
+
+## 2027-01-09, at 407f135
+
+A second review of the same code, so the bugs above are still open. I called `place` from another
+package, and looked where the first review didn't.
+
+- 40,500 labels alone on a line, on slants, bends and curves cut into 8 to 200 segments, and 51,000
+  more on links between two boxes. I measured each against the place that it's meant for.
+- 20,000 class diagrams, changed in ways that shouldn't matter. The order of the boxes or the lines
+  made no difference. Repeating points, reversing the lines or moving the diagram far off changed
+  what was keyed or reported in about 1% or fewer, for better and for worse.
+- 4,000 sessions of 12 edits, with places passed on as `remember` does. Of 251,000 former places,
+  none was lost when a link was deleted or the labels were reordered.
+- 5,000 diagrams side by side, with 1,537 keys. The numbers were in order and had no gaps, and no
+  label or key moved when it was laid out again.
+- Times for columns of parallel links, sequence diagrams, nested links, long diagonals, bundles of
+  curves and many labels on one winding line. Both `Problem`s print properly from another package.
+
+### Bugs
+Both use the default options. A box is given as x, y, width and height.
+
+**1. A wide end label goes to a bend far from its end, though nothing is in its way.**
+- Input: the only line is (0,0), (290,95), (290,190), and there are no boxes. The only label is its
+  end label, 100 by 13.
+- Right answer: about (293,177), beside the end. NOTES.md says "A label prefers the place that it's
+  meant for". `place` puts it at (293,178) if it's 90 wide, or if the first point is (0,95). It puts
+  it at (293,177) if the line is reversed and it's a start label.
+- What it did: it's at (291,79), above the bend and 98 from the end, where it can be read as a middle
+  label. With a box at (240,190,100,60), the start label of the reversed line goes there too.
+- It's common, and unlike the first review's second bug it needs no other label or line. I tried
+  end labels alone on links between two boxes, where the spot at the end was free. This many landed
+  over 30 from the end:
+
+  | Link | 28 wide | 60 wide | 100 wide |
+  |-|-|-|-|
+  | Slanting, and then upright | 0 of 2,000 | 421 of 1,983 | 817 of 1,852 |
+  | Two right angles, rounded with a radius of 8 | 0 of 2,000 | 205 of 2,000 | 260 of 1,892 |
+  | The same, with sharp corners | 0 of 2,000 | 0 of 2,000 | 0 of 1,904 |
+
+  Start labels do it on finely flattened curves. One of 80 by 13 was 58 along a nearly upright one.
+
+**2. A long column of parallel links takes minutes if its labels are listed from the top down.**
+- Input: line k is (0,28k), (200,28k), for k from 0 to 39,999, as in the sequence diagram of a long
+  trace. Label k is its middle label, 120 by 13. There's one box, (0,-62,200,60), like a heading
+  just above the first line. So each label goes below its line, and all are placed.
+- Right answer: about a second. It takes 0.7 s with the labels listed from the bottom up, which gives
+  the same places, and 0.6 s without the box. README.md gives 7 s for 40,000 links with three times
+  as many labels, and this is none of the kinds of crowding that it lists.
+- What it did: it took 148 s. 5,000 links take 2 s, 10,000 take 10 s and 20,000 take 36 s, so a
+  diagram of an everyday size isn't affected.
+
+### For the owner to decide
+- **A point where a line goes straight on lets a label slide off the line's end.** There's a box at
+  (10,-50,200,100), and a start label of 40 by 10. On (0,0), (200,0) it's keyed. On (0,0), (5,0),
+  (200,0), which looks the same, it's placed at (-32,-13), with 32 of its 40 off the end. NOTES.md
+  says that a label is never moved off an end, and that such a point isn't a bend on a trunk. It
+  doesn't say whether it's one on other lines, and the tests' model takes it as one. Should it be?
+- **One twin that forks early loses the labels of the rest.** There's a box at (0,0,100,40). Lines
+  (50,40), (50,140), (0,140), (0,160) and (50,40), (50,140), (100,140), (100,160) share a start label
+  of 28 by 13 at (53,42). Add the line (50,40), (50,48), (200,48) with a third twin, and the first two
+  are reported, without even a key, though they still run on together for 92 with nothing beside
+  them. NOTES.md says that nothing is drawn past the fork. Should they share a label there?
