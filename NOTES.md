@@ -1,14 +1,7 @@
 # Notes
 
 ## Open questions about the spec
-- **Does a label stay in a former place that now breaks a rule?** No. The ticket says that it "stays
-  there", but rules 1 to 3 and the padding come first. It's then laid out as if it had no former
-  place, and isn't drawn toward it.
-- **Does it stay where no search would put it?** Yes, if it meets those rules. So it may be anywhere
-  from `gap` to just under `gap + 2` away, even off the end of a line that has been shortened.
-- **What if twins have different former places on one trunk?** The first that can stay does, and the
-  others are shared. It takes its turn as the twin whose former place it is, even if an earlier twin
-  is then the one that's placed.
+None.
 
 ## Rules that must always hold
 1. My label is nearer to its own line than to any other. It's less than `gap + 2` from its own, and
@@ -39,6 +32,13 @@
     moves.
 
 ## Other rules that a user would notice
+- A label whose former place now breaks a rule is laid out as if it had none, and isn't drawn toward
+  it.
+- A label may stay where no search would put it. That's anywhere from `gap` to just under `gap + 2`
+  away, even off the end of a line that has been shortened.
+- If twins have different former places on one trunk, the first that can stay does, and the others
+  are shared. It takes its turn as the twin whose former place it is, even if an earlier twin is then
+  the one that's placed.
 - "Nearer" is measured from the nearest point of a label, and not from its center. So a wide label
   may be 3 from an upright line of its own, and run along another line that's 9 away.
 - A wide label on a short slanting line is keyed if it would reach past the midpoint, going straight
@@ -67,8 +67,7 @@
 - A line whose points are all the same has no sides, so its labels are reported unless they stay.
   It still keeps other lines' labels away.
 - Where two lines run together, neither gets a label or a key along that stretch, unless it's
-  the trunk of a set that has them both. Some of a set's lines may run on together past the fork,
-  and nothing is drawn there.
+  the trunk of a set that has them both.
 - Labels on one line are "like" if they have the same role, mark, width and height. The later ones
   are ordinary labels. One with another mark or size can be in a set of its own, so a trunk can carry
   both a name and a multiplicity.

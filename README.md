@@ -85,7 +85,8 @@ labels have no twins, and of several like labels on one line only the first coun
 
 A set of twins has one *trunk*, which lasts until any of its lines parts from the rest or ends. A
 label there keeps away from the branches that follow, as it does from every line outside the set. So
-a link with no twin blocks the stretch of trunk that it runs along. These are tried in order:
+one link with no twin blocks the stretch of trunk that it runs along, which is then as slow as with
+no marks. Nothing is drawn past the fork where some twins run on together. These are tried in order:
 
 1. The set is drawn once on its trunk, in the proper half of each of its lines.
 2. Each twin is placed alone.
@@ -137,7 +138,10 @@ still at 80, 3
   around them, keyed or reported. One that stays never makes room for another, so a fresh layout may
   fit more. Clear the former places to get one.
 - A former place is ignored if the label would now break a rule there: if it's no longer beside its
-  line or in its half, or is too near another line, a box or an earlier label that stays.
+  line or in its half, or is too near another line, a box or an earlier label that stays. That's
+  so even if it's only a unit off.
+- A label that stays may end up far from the place that it's meant for, so clear the former places
+  of a line that has changed much.
 - A twin may stay beside its own branch, or on its trunk. What stays on the trunk stands for all of
   the set that don't stay elsewhere, and the first of those is `:placed`. If nothing stays there,
   those twins are tried in the order above, even if there's only one.
