@@ -1,4 +1,4 @@
-import ./src/samples { label, line, rect }
+import ./src/samples { label, line, rect, was_at }
 
 test "start, middle and end labels line up along a link between two boxes" {
   link = Diagram {
@@ -191,6 +191,28 @@ test "a label can be anywhere beside a bend that's near the end of its line" {
 test "a label of odd width slides past a bend until just its corner is beside the line" {
   expect fits_walled_in(line([(0, 50), (0, 0), (100, 0)]), rect(-41, -13, 41, 10))
   expect fits_walled_in(line([(100, 0), (0, 0), (0, 50)]), rect(-41, -13, 41, 10))
+}
+
+test "a point where a line goes straight on doesn't let a label slide off its end" {
+  (role, box, x, key) = each<(Role, Int, Int, Int)>((:start, 10, 5, -4), (:end, -10, 195, 192))
+  points = each<List<(Coordinate, Coordinate)>>([], [(x, 0)], [(x, 0), (x, 0), (x, 0)])
+  layout = place(Diagram {
+    boxes: [rect(box, -50, 200, 100)],
+    lines: [line([(0, 0)] + points + [(200, 0)])],
+    labels: [label(0, role)],
+  })
+
+  expect layout.outcomes == [:keyed(Key { number: 1, rect: rect(key, -15, 12, 12) })]
+}
+
+test "a label may still stay off an end, in its former place" {
+  layout = place(Diagram {
+    boxes: [rect(10, -50, 200, 100)],
+    lines: [line([(0, 0), (5, 0), (200, 0)])],
+    labels: [was_at(-32, -13, label(0, :start))],
+  })
+
+  expect layout.outcomes == [:placed(rect(-32, -13, 40, 10))]
 }
 
 test "a label slides over to make room for another" {
