@@ -206,11 +206,31 @@ fn lies_beside(side: Area, outward: Dot, path: [Dot]) -> Bool {
   false
 }
 
-// Every point with some of the line before it and some after.
-fn bends(path: [Dot]) -> List<Dot> {
-  first = path.find_where(dot => dot != path[0]) else return []
-  last = path.find_last_where(dot => dot != path[path.size - 1]) else return []
-  path[first..max(first, last + 1)]
+// The points where a path turns or doubles back.
+pub fn bends(path: [Dot]) -> List<Dot> {
+  var stops = copy path, found = List<Dot>()
+  stops.dedup()
+  for i in 2..stops.size {
+    (a, b, c) = (stops[i - 2], stops[i - 1], stops[i])
+    (x, y, next_x, next_y) = (b.x - a.x, b.y - a.y, c.x - b.x, c.y - b.y)
+    if x * next_y != y * next_x or x * next_x + y * next_y < 0.0 { found.push(b) }
+  }
+
+  found
+}
+
+// Whether a label hangs off an end of a straight line. Its middle has to be beside a level or
+// upright one, and its nearest corner beside a slanting one, apart from rounding.
+pub fn is_off_end(rect: Rect, start: Dot, end: Dot) -> Bool {
+  middle = Dot { x: F64(rect.x + rect.width / 2), y: F64(rect.y + rect.height / 2) }
+  (across, down, length) = (end.x - start.x, end.y - start.y, apart(start, end))
+  corner = area_of(rect).corners()
+    .min_by(dot => ((dot.x - start.x) * down - (dot.y - start.y) * across).abs())
+    else panic("it has four")
+
+  (facing, spare) = if across == 0.0 or down == 0.0 { (middle, 0.0) } else { (corner, 1.0) }
+  along = ((facing.x - start.x) * across + (facing.y - start.y) * down) / length
+  not (-spare <= along <= length + spare)
 }
 
 fn place_fault(

@@ -334,6 +334,51 @@ test "a label finds the one spot that's left for it" (seed: u32, drawing: Drawin
   }
 }
 
+test "no label or key is moved off an end of a straight line, however it's cut" (seed: u32) {
+  var rng = random.new(seed)
+  (across, down) = [(3, 0), (-3, 0), (0, 3), (0, -3), (2, 2), (-3, 1), (1, -3)][rng.below(7)]
+  steps = List.filled_by(2 + rng.below(40), at => Point { x: at * across, y: at * down })
+  line = Line { points: recut(steps, edit rng) }
+  path = dots(line)
+
+  // The box covers most of the line, so there's far more room off its ends than beside it.
+  inner = plane.hull_of(path).grown(-F64(rng.below(20)))
+  box = Rect {
+    x: whole(inner.left) - if across == 0 { 100 } else { 0 },
+    y: whole(inner.top) - if down == 0 { 100 } else { 0 },
+    width: if across == 0 { 200 } else { max(0, whole(inner.right - inner.left)) },
+    height: if down == 0 { 200 } else { max(0, whole(inner.bottom - inner.top)) },
+  }
+
+  labels = crowded_diagram(edit rng).labels.map(label => Label { ..label, line: 0 })
+  for outcome in place(
+    Diagram { boxes: [box], lines: [line], labels },
+    any_options(edit rng),
+  ).outcomes {
+    rect = model.rect_of(outcome) else continue
+    expect not model.is_off_end(rect, path[0], path[path.size - 1])
+  }
+}
+
+// Cutting a slanting line can change how its halves are rounded, so there only middle labels count.
+test "lines that look the same get the same layout" (seed: u32) {
+  var rng = random.new(seed)
+  var diagram = crowded_diagram(edit rng)
+  for edit line in diagram.lines { line.points = stroll([line.points[0]], edit rng) }
+  for edit label in diagram.labels {
+    points = diagram.lines[label.line].points[..]
+    is_square = every i in 1..points.size {
+      points[i].x == points[i - 1].x or points[i].y == points[i - 1].y
+    }
+
+    if not is_square { label.role = :middle }
+  }
+
+  options = any_options(edit rng)
+  lines = diagram.lines.map(line => Line { points: recut(line.points, edit rng) })
+  expect place(Diagram { ..diagram, lines }, options) == place(diagram, options)
+}
+
 test "no label moves or loses its place for a key" (seed: u32) {
   var rng = random.new(seed)
   diagram = if each(false, true) { forking_diagram(edit rng) } else { crowded_diagram(edit rng) }
@@ -447,6 +492,8 @@ test "the model finds a missed spot of each kind, and none off the end of a line
     ([(0, 0), (100, 0)], (80, -13, 0), true),              // Half of it is past the end.
     ([(0, 0), (100, 0)], (81, -13, 0), false),
     ([(0, 0), (100, 0)], (103, -5, 2), false),
+    ([(0, 0), (95, 0), (100, 0)], (81, -13, 0), false),  // Going straight on isn't a bend.
+    ([(0, 0), (100, 0), (95, 0)], (81, -13, 0), true),   // Doubling back is.
   )
 
   (x, y, spare) = room
