@@ -30,6 +30,8 @@ None.
 9. A label that stays is never moved or keyed to make room for another.
 10. If I lay out an unchanged diagram again, giving each placed label its former place, none of them
     moves.
+11. No label is moved off an end of its line to make it fit, however many points lie along a straight
+    stretch. A point where a line goes exactly straight on isn't a bend.
 
 ## Other rules that a user would notice
 - A label whose former place now breaks a rule is laid out as if it had none, and isn't drawn toward
@@ -60,6 +62,9 @@ None.
   the tip, or face the outside with a corner.
 - A label isn't off the end of its line while some of it is beside a bend, or its middle is beside a
   level or upright segment, or the corner that faces a slanting segment is beside that.
+- A point where a line doubles back along itself is a bend.
+- Cutting a straight stretch into segments changes nothing, except that the halves of a slanting line
+  may be rounded differently.
 - A spot around the outside of a bend may need a further 8,000th of the gap to spare.
 - Labels come before keys. No label moves or loses its place to make room for a key.
 - Keys are numbered from 1 with no gaps. Those with the same number of digits follow the labels' order.
@@ -75,7 +80,7 @@ None.
   their other half keeps the label from their far end.
 - A set competes for room as one label. So it can lose its only spot to a label that has no other,
   however many twins are then keyed or reported.
-- A trunk's fork is an end of it, and not a bend. Nor is a point where it goes straight on.
+- A trunk's fork is an end of it, and not a bend.
 - Twins that are tried alone may push other labels aside. If that frees their trunk, they go there.
 - A twin that stays beside its branch is still in its set. What's on the trunk has to be in the
   proper half of its line too.

@@ -51,7 +51,8 @@ demo/main.stet draws a class diagram with a legend and a shared trunk. Build it 
   Round your measurements up. For finer placement, scale everything, including the options.
 - A point's `Coordinate` is within ±100,000,000, and a `Length` is at most that, which keeps the
   geometry exact. Check numbers from outside with `Coordinate.of`, `Position.of` and `Length.of`.
-- A line is two or more points, from its start to its end. Flatten a curve into short segments.
+- A line is two or more points, from its start to its end. Flatten a curve into short segments. A
+  point where it goes exactly straight on isn't a bend.
 - A box is anything that labels must stay off, such as a node, a large arrowhead or the margin of a
   page. For a container that has links inside it, pass its four borders as thin boxes.
 - `layout.outcomes` has an entry for each label, in order. `layout.legend` lists the keyed labels by

@@ -20,7 +20,7 @@ fn Board.is_free(self, at: Size, x: Int, y: Int) -> Bool {
 fn above(x: Distance) -> Placement {
   Placement {
     rect: rect(x, -13, 40, 10),
-    anchor: Anchor { segment: 0, at: Fraction { part: x, whole: 200 } },
+    anchor: Anchor { leg: 0, at: Fraction { part: x, whole: 200 } },
   }
 }
 

@@ -3,11 +3,12 @@ part proofs/course
 
 import ./diagram { Diagram, Label, Line, Options, Role }
 import ./geometry { Distance, Fraction, Length, Point, Position, Rect, Segment, Shape, Share }
+import ./outline { Outline, has_bend, has_segment, leg_is_on_line }
 import ./route { Route }
 import ./rules
 import ./scene { Anchor }
 
-// More than floats can be off by beside a slanting segment, at the largest coordinates.
+// More than floats can be off by beside a slanting leg, at the largest coordinates.
 const float_error = 1e-6
 
 pub data Vector { x: F64, y: F64 }
@@ -19,10 +20,10 @@ data Way { x: Sign, y: Sign } where (x == 0) != (y == 0)
 
 const ways = [Way { x: 0, y: -1 }, Way { x: 1, y: 0 }, Way { x: 0, y: 1 }, Way { x: -1, y: 0 }]
 
-// The label faces a level or upright segment, or a bend, with a side. This needs no rounding.
+// The label faces a level or upright leg, or a bend, with a side. This needs no rounding.
 data Square { heading: Way, outward: Way } where (heading.x == 0) != (outward.x == 0)
 
-// It faces a slanting segment with a corner.
+// It faces a slanting leg with a corner.
 data Slant { heading: Vector, outward: Vector, step_size: Vector }
 
 // It swings around the outside of a bend with a corner, through a quarter of a circle.
@@ -30,13 +31,13 @@ data Swing { from: Way, to: Way }
 
 type Motion = square(Square) | slant(Slant) | swing(Swing)
 
-// One side of a segment, or of the bend at its start, which is `origin`. Beside a segment, step 0
+// One side of a leg, or of the bend at its start, which is `origin`. Beside a leg, step 0
 // is at its first point and step `steps` at its last. Each step is at most a unit long.
 pub type Course {
   pub readonly first: Int,
   pub readonly last: Int,
   pub readonly steps: Distance,
-  pub readonly segment: Size,
+  pub readonly leg: Size,
   pub readonly shape: Shape,
   origin: Point,
   gap: Length,
@@ -47,30 +48,28 @@ pub type Course {
 pub fn courses_beside(route: Route, role: Role, shape: Shape, gap: Length) -> List<Course> {
   claim covers_part(result, route, role, shape, gap)
 
-  from = if role == :end { route.midpoint.segment } else { 0 }
-  to = if role == :start { route.midpoint.segment + 1 } else { route.segments.size }
+  (from, to) = route.legs_for(role)
   var courses = List<Course>()
   for at in from..to {
-    if at > from and route.is_bend(at) {
-      add_tip(edit courses, route, at, shape, gap)
-      add_swings(edit courses, route, at, shape, gap)
+    if at > from {
+      add_tip(edit courses, route.outline, at, shape, gap)
+      add_swings(edit courses, route.outline, at, shape, gap)
     }
 
-    add_sides(edit courses, route, at, shape, gap)
+    add_sides(edit courses, route.outline, at, shape, gap)
   }
 
   courses
 }
 
-fn add_sides(edit courses: List<Course>, route: Route, at: Size, shape: Shape, gap: Length) {
-  claim extends(courses, old courses) and covers_segment(courses, route, at, shape, gap)
+fn add_sides(edit courses: List<Course>, outline: Outline, at: Size, shape: Shape, gap: Length) {
+  claim extends(courses, old courses) and covers_leg(courses, outline, at, shape, gap)
 
-  segment = route.segments[at]
-  (across, down) = (segment.to.x - segment.from.x, segment.to.y - segment.from.y)
-  if across == 0 and down == 0 { return }
+  leg = outline.leg(at)
+  (across, down) = (leg.to.x - leg.from.x, leg.to.y - leg.from.y)
   if across != 0 and down != 0 {
-    courses.push(Course.slanting(route, at, 1.0, shape, gap))
-    courses.push(Course.slanting(route, at, -1.0, shape, gap))
+    courses.push(Course.slanting(outline, at, 1.0, shape, gap))
+    courses.push(Course.slanting(outline, at, -1.0, shape, gap))
     return
   }
 
@@ -78,36 +77,30 @@ fn add_sides(edit courses: List<Course>, route: Route, at: Size, shape: Shape, g
   steps = across.abs() + down.abs()
   right = heading.turned()
   courses.push(
-    Course.square(route, at, steps, Square { heading, outward: right.reversed() }, shape, gap)
+    Course.square(outline, at, steps, Square { heading, outward: right.reversed() }, shape, gap)
   )
-  courses.push(Course.square(route, at, steps, Square { heading, outward: right }, shape, gap))
+  courses.push(Course.square(outline, at, steps, Square { heading, outward: right }, shape, gap))
 }
 
 // A label can lie across the tip of a bend, wherever both of its arms slant away.
-fn add_tip(edit courses: List<Course>, route: Route, at: Size, shape: Shape, gap: Length) {
-  claim extends(courses, old courses) and covers_tip(courses, route, at, shape, gap)
+fn add_tip(edit courses: List<Course>, outline: Outline, at: Size, shape: Shape, gap: Length) {
+  claim extends(courses, old courses) and covers_tip(courses, outline, at, shape, gap)
 
-  (before, tip, after) =
-    (route.segments[at - 1].from, route.segments[at].from, route.segments[at].to)
+  (before, tip, after) = (outline.corners[at - 1], outline.corners[at], outline.corners[at + 1])
   for outward in ways {
-    if not falls_away(tip, before, outward) or not falls_away(tip, after, outward) { continue }
+    // An arm that doesn't is in the label's way, or has a course of its own past the tip.
+    if outward.lead(tip, before) >= 0 or outward.lead(tip, after) >= 0 { continue }
     heading = outward.turned()
     forward = if heading.lead(before, after) < 0 { heading.reversed() } else { heading }
-    courses.push(Course.square(route, at, 0, Square { heading: forward, outward }, shape, gap))
+    courses.push(Course.square(outline, at, 0, Square { heading: forward, outward }, shape, gap))
   }
 }
 
-// An arm that doesn't either is in the label's way, or has a course of its own past the tip.
-fn falls_away(tip: Point, end: Point, outward: Way) -> Bool {
-  outward.lead(tip, end) < 0 or end == tip
-}
-
 // The swings join up the other courses. A finely flattened curve has few spots without them.
-fn add_swings(edit courses: List<Course>, route: Route, at: Size, shape: Shape, gap: Length) {
+fn add_swings(edit courses: List<Course>, outline: Outline, at: Size, shape: Shape, gap: Length) {
   claim extends(courses, old courses)
 
-  (before, tip, after) =
-    (route.segments[at - 1].from, route.segments[at].from, route.segments[at].to)
+  (before, tip, after) = (outline.corners[at - 1], outline.corners[at], outline.corners[at + 1])
   steps = 2 * gap
   for way in ways {
     is_forward = way.turned().lead(before, after) >= way.lead(before, after)
@@ -135,7 +128,7 @@ fn add_swings(edit courses: List<Course>, route: Route, at: Size, shape: Shape, 
       first,
       last,
       steps,
-      segment: at,
+      leg: at,
       shape,
       origin: tip,
       gap,
@@ -145,19 +138,19 @@ fn add_swings(edit courses: List<Course>, route: Route, at: Size, shape: Shape, 
 }
 
 fn Course.square(
-  route: Route,
+  outline: Outline,
   at: Size,
   steps: Distance,
   square: Square,
   shape: Shape,
   gap: Length,
 ) -> Course {
-  // The label's middle is beside the segment, or else some of it is beside a bend at either end.
+  // The label's middle is beside the leg, or else some of it is beside a bend at either end.
   size = if square.heading.x == 0 { shape.height } else { shape.width }
   behind = if square.heading.x + square.heading.y > 0 { size / 2 } else { size - size / 2 }
   var first = 0, last: Int = steps
-  if route.is_bend(at) { (first, last) = (behind - size, max(last, behind)) }
-  if route.is_bend(at + 1) {
+  if outline.is_bend(at) { (first, last) = (behind - size, max(last, behind)) }
+  if outline.is_bend(at + 1) {
     (first, last) = (min(first, steps + behind - size), steps + behind)
   }
 
@@ -165,18 +158,18 @@ fn Course.square(
     first,
     last,
     steps,
-    segment: at,
+    leg: at,
     shape,
-    origin: route.segments[at].from,
+    origin: outline.corners[at],
     gap,
     motion: :square(square),
   }
 }
 
-fn Course.slanting(route: Route, at: Size, side: F64, shape: Shape, gap: Length) -> Course {
-  segment = route.segments[at]
-  (across, down) = (F64(segment.to.x - segment.from.x), F64(segment.to.y - segment.from.y))
-  length = segment.length()
+fn Course.slanting(outline: Outline, at: Size, side: F64, shape: Shape, gap: Length) -> Course {
+  leg = outline.leg(at)
+  (across, down) = (F64(leg.to.x - leg.from.x), F64(leg.to.y - leg.from.y))
+  length = leg.length()
   steps = whole(length.ceil())
   heading = Vector { x: across / length, y: down / length }
   slant = Slant {
@@ -189,9 +182,9 @@ fn Course.slanting(route: Route, at: Size, side: F64, shape: Shape, gap: Length)
     first: 0,
     last: steps,
     steps,
-    segment: at,
+    leg: at,
     shape,
-    origin: segment.from,
+    origin: leg.from,
     gap,
     motion: :slant(slant),
   }
@@ -224,7 +217,7 @@ fn Course.rounded_rect(self, offset: Vector, outward: Vector) -> Rect {
 
 pub fn Course.anchor(self, step: Int) -> Anchor {
   part = if @motion is :swing(_) { 0 } else { step.clamp(0, @steps) }
-  Anchor { segment: @segment, at: Fraction { part, whole: max(@steps, 1) } }
+  Anchor { leg: @leg, at: Fraction { part, whole: max(@steps, 1) } }
 }
 
 // The direction that the label slides in, and the one that leads away from the line. A swing's are

@@ -2,9 +2,8 @@
 part proofs/fork
 
 import ./diagram { Line }
-import ./geometry {
-  Point, Rect, Segment, Share, cut_changes_nothing, ends_lie_on, lies_on, lies_on_longer,
-}
+import ./geometry { Point, Rect, cut_changes_nothing, ends_lie_on, lies_on, lies_on_longer }
+import ./outline { Outline, is_on_the_way, leg_to, line_is_its_path, look_alike, passes }
 import ./rules
 
 // A line that ends with the trunk has no branch.
@@ -18,7 +17,7 @@ pub fn Fork.of(lines: [Line]) -> Fork {
     line.points.first() == result.trunk.points.first() and result.carries(line)
   }
 
-  paths = lines.map(line => corners(line.points))
+  paths = lines.map(line => Outline.of(line).corners)
   trunk = Line { points: trunk_of(paths) }
   rests = paths.map(path => Line { points: rest_after(trunk.points, path) })
   fork = Fork { trunk, branches: rests.filter(rest => rest.points.size >= 2) }
@@ -27,30 +26,6 @@ pub fn Fork.of(lines: [Line]) -> Fork {
   }
 
   fork
-}
-
-// A line's ends, and the points where it turns or doubles back. These don't depend on how it was
-// cut into segments.
-fn corners(points: [Point]) -> List<Point> {
-  claim look_alike(result, points)
-    and result.size <= points.size
-    and result.first() == points.first()
-
-  var kept = List<Point>()
-  for at, point in points {
-    invariant look_alike(kept, points[..at])  // What's been dropped made no difference.
-
-    spec before = kept
-    if kept.size >= 2 and is_on_the_way(kept[kept.size - 2], kept[kept.size - 1], point) {
-      kept[kept.size - 1] = point
-    } else if kept.last() != point {
-      kept.push(point)
-    }
-
-    proof next_point_is_followed(before, kept, points[..at + 1])
-  }
-
-  kept
 }
 
 fn trunk_of(paths: [List<Point>]) -> List<Point> {
@@ -96,14 +71,6 @@ fn rest_after(trunk: [Point], path: [Point]) -> List<Point> {
 
   last = trunk.size - 1
   if trunk[last] == path[last] { path[last..] } else { [trunk[last]] + path[last..] }
-}
-
-// Whether a point is exactly on the straight way between two others, and isn't either of them.
-fn is_on_the_way(from: Point, point: Point, to: Point) -> Bool {
-  claim if result { lies_on(point, from, to) } by { on_the_way_lies_on(from, point, to) }
-
-  (x, y, next_x, next_y) = (point.x - from.x, point.y - from.y, to.x - point.x, to.y - point.y)
-  x * next_y == y * next_x and x * next_x + y * next_y > 0
 }
 
 // Whether all of the trunk is part of a line, and the rest of that line is among the branches.

@@ -3,6 +3,7 @@ part proofs/route
 
 import ./diagram { Line, Role }
 import ./geometry { Coordinate, Direction, Divider, Point, Rect, Segment }
+import ./outline { Outline }
 import ./rules { Midpoint }
 
 // `starts` says how far along the line each segment begins, and like `length` it's in millionths of
@@ -14,6 +15,7 @@ pub data Route {
   midpoint: Midpoint,
   first_half: List<Segment>,
   second_half: List<Segment>,
+  outline: Outline,
 }
 
 pub fn Route.of(line: Line) -> Route {
@@ -44,6 +46,7 @@ pub fn Route.of(line: Line) -> Route {
     midpoint: Midpoint { segment: cut, point },
     first_half: segments[..cut] + [Segment { ..segments[cut], to: point }],
     second_half: [Segment { ..segments[cut], from: point }] + segments[cut + 1..],
+    outline: Outline.of(line),
   }
 }
 
@@ -56,8 +59,15 @@ pub fn Route.home(self, role: Role) -> Point {
   }
 }
 
-// Whether a segment starts at a point that has some of the line before it, and some after.
-pub fn Route.is_bend(self, at: Size) -> Bool { at < @starts.size and 0 < @starts[at] < @length }
+// The legs that have some of a label's part of the line, as the first and one past the last.
+pub fn Route.legs_for(self, role: Role) -> (Int, Int) {
+  to_midpoint = @outline.legs_to[@midpoint.segment + 1]
+  match role {
+    :start => (0, to_midpoint)
+    :middle => (0, @outline.leg_count())
+    :end => (max(0, to_midpoint - 1), @outline.leg_count())
+  }
+}
 
 // The part of the line that a label has to stay away from.
 pub fn Route.wrong_half(self, role: Role) -> [Segment] {
@@ -105,6 +115,7 @@ pub spec fn Route.follows(self, line: Line) -> Bool {
     and rules.is_midpoint(line, @midpoint)
     and @first_half == rules.first_half(line, @midpoint)
     and @second_half == rules.second_half(line, @midpoint)
+    and @outline.follows(line)
 }
 
 // The distance is doubled, so that half of a line's length is a whole number.

@@ -292,8 +292,28 @@ pub spec fn is_open_on_trunk(rect: Rect, set: TwinSet, diagram: Diagram, options
 pub spec fn is_side_spot(rect: Rect, line: Line, gap: Int) -> Bool {
   any at in 0..line.points.size - 1 {
     lies_along(rect, segment_of(line, at), gap)
-      or (0 < length_to(line, at) < length_of(line) and lies_across(rect, line.points[at], gap))
+      or (is_bend(line, at) and lies_across(rect, line.points[at], gap))
   }
+}
+
+// Whether a line turns or doubles back as it leaves one of its points.
+pub spec fn is_bend(line: Line, at: Int) -> Bool {
+  leaving = segment_of(line, at)
+  leaving.from != leaving.to
+    and came_from(line, at) is some(before)
+    and not goes_straight(before, leaving.from, leaving.to)
+}
+
+// The last point before one of a line's points that isn't a repeat of it.
+pub spec fn came_from(line: Line, at: Int) -> Point? {
+  if at <= 0 { return none }
+  arriving = segment_of(line, at - 1)
+  if arriving.from != arriving.to { arriving.from } else { came_from(line, at - 1) }
+}
+
+pub spec fn goes_straight(a: Point, b: Point, c: Point) -> Bool {
+  (b.x - a.x) * (c.y - b.y) == (b.y - a.y) * (c.x - b.x)
+    and (b.x - a.x) * (c.x - b.x) + (b.y - a.y) * (c.y - b.y) > 0
 }
 
 pub spec fn lies_along(rect: Rect, segment: Segment, gap: Int) -> Bool {

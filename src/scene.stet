@@ -4,11 +4,12 @@ import ./geometry {
   Bounds, Distance, Divider, Fraction, Length, Rect, Segment, near_segment_meets_piece,
 }
 import ./index { Index }
+import ./outline { leg_is_on_line }
 import ./route { Route }
 import ./rules
 
 // The point on a label's own line that it sits beside.
-pub data Anchor { segment: Size, at: Fraction }
+pub data Anchor { leg: Size, at: Fraction }
 
 // Something that a label has to stay away from.
 pub type Obstacle = area(Rect, Length) | stroke(Segment, Distance) | beyond(Divider)
@@ -144,12 +145,15 @@ pub fn Scene.is_beside_line(self, label: Label, rect: Rect, anchor: Anchor?) -> 
 
   claim if anchor is none and @allows(label, rect) { result }
 
-  (segments, reach) = (@routes[label.line].segments[..], @options.reach())
+  route = @routes[label.line]
+  reach = @options.reach()
   if anchor is some(point) {
-    return segments[point.segment].is_near_at(point.at, rect, reach)
+    leg = route.outline.leg(point.leg)
+    proof leg_is_on_line(route.outline, @diagram.lines[label.line], point.leg, rect, reach)
+    return leg.is_near_at(point.at, rect, reach)
   }
 
-  segments.any(segment => not segment.keeps_away(rect, reach))
+  route.segments.any(segment => not segment.keeps_away(rect, reach))
 }
 
 // Whether a line that isn't the label's own is within twice the distance that it has to keep.

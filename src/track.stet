@@ -2,13 +2,13 @@
 import ./board { Placement }
 import ./course { Course, courses_beside, covers_part, whole }
 import ./diagram { Role }
-import ./geometry { Length, Shape, million }
+import ./geometry { Length, Shape }
 import ./route { Route }
 
 // What a unit of each fault costs. Overhang has to cost less than straying, or the cheapest step
 // wouldn't be the one that's nearest to the ideal.
 pub const straying_cost = 4  // A label is away from the place that it's meant for.
-const overhang_cost = 2      // It sticks out past the end of its segment.
+const overhang_cost = 2      // It sticks out past the end of its leg.
 const other_side_cost = 4    // It's below or to the left. This is charged once, and settles ties.
 
 pub type Track {
@@ -36,10 +36,17 @@ pub fn tracks_beside(
   )
 
   courses = courses_beside(route, if is_trunk { :middle } else { role }, shape, gap)
-  courses.map(course => Track.new(route, role, course))
+  var starts = List<F64>(), length = 0.0
+  for at in 0..route.outline.leg_count() {
+    starts.push(length)
+    length += route.outline.leg(at).length()
+  }
+
+  courses.map(course => Track.new(role, course, starts[course.leg], length))
 }
 
-fn Track.new(route: Route, role: Role, course: Course) -> Track {
+// `start` is how far along the line the course's leg begins.
+fn Track.new(role: Role, course: Course, start: F64, length: F64) -> Track {
   (heading, outward) = course.directions()
   across = heading.x * F64(course.shape.width)
   down = heading.y * F64(course.shape.height)
@@ -48,8 +55,8 @@ fn Track.new(route: Route, role: Role, course: Course) -> Track {
   // How far along the line the label's center belongs, and how far that's ahead of where it faces.
   wanted = match role {
     :start => extent / 2.0
-    :middle => in_units(route.length) / 2.0
-    :end => in_units(route.length) - extent / 2.0
+    :middle => length / 2.0
+    :end => length - extent / 2.0
   }
 
   lead = (sign(outward.x) * across + sign(outward.y) * down) / 2.0
@@ -58,7 +65,7 @@ fn Track.new(route: Route, role: Role, course: Course) -> Track {
     extent: whole(extent),
     overrun: if course.is_slanting() { 0 } else { whole(extent) / 2 },
     is_usual_side: outward.y < 0.0 or outward.x == 1.0,
-    ideal: course.step_at(wanted - lead - in_units(route.starts[course.segment])),
+    ideal: course.step_at(wanted - lead - start),
   }
 }
 
@@ -74,7 +81,5 @@ pub fn Track.cost(self, step: Int) -> Int {
 pub fn Track.placement(self, step: Int) -> Placement {
   Placement { rect: @course.rect(step), anchor: @course.anchor(step), cost: @cost(step) }
 }
-
-fn in_units(millionths: i128) -> F64 { F64(millionths) / F64(million) }
 
 fn sign(x: F64) -> F64 { F64(Int(x > 0.0) - Int(x < 0.0)) }

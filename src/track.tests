@@ -34,19 +34,22 @@ test "a label can slide past a bend and swing around it, but not slide off the e
     == [(0, 120), (0, 120), (1, 5), (-5, 50), (-5, 50)]
 }
 
-test "a slight bend has a short swing, and a point in a straight run has none" {
-  (end, expected) =
-    each<((Coordinate, Coordinate), List<(Int, Int)>)>(((200, 50), [(1, 1)]), ((200, 0), []))
-
-  // The first two tracks and the last two are the sides of the segments.
-  tracks = tracks_of([(0, 0), (100, 0), end], :middle)
+test "a slight bend has a short swing" {
+  // The first two tracks and the last two are the sides of the legs.
+  tracks = tracks_of([(0, 0), (100, 0), (200, 50)], :middle)
   expect tracks[2..tracks.size - 2].map(track => (track.course.first, track.course.last))
-    == expected
+    == [(1, 1)]
+}
+
+test "a straight run has just its two sides, however it's cut" {
+  expect tracks_of([(0, 0), (100, 0), (100, 0), (200, 0)], :middle)
+      .map(track => (track.course.first, track.course.last))
+    == [(0, 200), (0, 200)]
 }
 
 test "there are no tracks in the wrong half, or beside a repeated point" {
-  expect tracks_of([(0, 0), (0, 0), (100, 0), (100, 50)], :start).map(track => track.course.segment)
-    == [1, 1]
+  expect tracks_of([(0, 0), (0, 0), (100, 0), (100, 50)], :start).map(track => track.course.leg)
+    == [0, 0]
 }
 
 test "a float's rounding doesn't bring a label inside the gap" {
@@ -87,7 +90,7 @@ test "every step of a swing is the gap away from both arms" (
     step = track.course.first + Int(pick) % (track.course.last - track.course.first + 1)
     placement = track.placement(step)
     expect placement.anchor is some(anchor)
-      and route.segments[1].is_near_at(anchor.at, placement.rect, gap + 2)
+      and route.outline.leg(1).is_near_at(anchor.at, placement.rect, gap + 2)
     expect route.segments.all(segment => segment.keeps_away(placement.rect, gap))
     expect track.cost(track.cheapest_step()) <= track.cost(step)
   }

@@ -224,8 +224,9 @@ pub fn bends(path: [Dot]) -> List<Dot> {
 pub fn is_off_end(rect: Rect, start: Dot, end: Dot) -> Bool {
   middle = Dot { x: F64(rect.x + rect.width / 2), y: F64(rect.y + rect.height / 2) }
   (across, down, length) = (end.x - start.x, end.y - start.y, apart(start, end))
-  corner = area_of(rect).corners()
-    .min_by(dot => ((dot.x - start.x) * down - (dot.y - start.y) * across).abs())
+  corner = area_of(rect)
+      .corners()
+      .min_by(dot => ((dot.x - start.x) * down - (dot.y - start.y) * across).abs())
     else panic("it has four")
 
   (facing, spare) = if across == 0.0 or down == 0.0 { (middle, 0.0) } else { (corner, 1.0) }

@@ -30,19 +30,29 @@ pub proof fn every_spot_is_reached(
     }
   }
 
+  outline = route.outline
   prove every at, segment in route.segments {
     if rules.lies_along(rect, segment, gap) { reach(courses, rect) }
   } by {
     along_is_near(rect, segment, gap)
-    prove covers_segment(courses, route, at, rect.shape(), gap)
+    prove has_segment(outline.corners, outline.legs_to, line, at)
+    prove covers_leg(courses, outline, outline.legs_to[at + 1] - 1, rect.shape(), gap)
   }
 
   prove every at, segment in route.segments {
-    if route.is_bend(at) and rules.lies_across(rect, segment.from, gap) { reach(courses, rect) }
+    if rules.is_bend(line, at) and rules.lies_across(rect, segment.from, gap) {
+      reach(courses, rect)
+    }
   } by {
     prove at > 0 and route.segments[at - 1].to == segment.from
     across_is_near(rect, route.segments[at - 1], gap)
-    bend_is_reached(courses, route, at, rect, gap)
+    across_is_near(rect, segment, gap)
+    prove has_bend(outline.corners, outline.legs_to, line, at)
+    bend = outline.legs_to[at]
+    leg_is_on_line(outline, line, bend - 1, rect, gap)
+    leg_is_on_line(outline, line, bend, rect, gap)
+    prove route.legs_for(label.role).0 < bend < route.legs_for(label.role).1
+    bend_is_reached(courses, outline, bend, rect, gap)
   }
 }
 
@@ -63,9 +73,10 @@ pub spec fn covers_part(
   shape: Shape,
   gap: Int,
 ) -> Bool {
-  (from, to) = (part_start(route, role), part_end(route, role))
-  (every at in from..to { covers_segment(courses, route, at, shape, gap) })
-    and every at in from + 1..to { covers_tip(courses, route, at, shape, gap) }
+  if route.midpoint.segment + 1 >= route.outline.legs_to.size { return false }
+  (from, to) = route.legs_for(role)
+  (every at in from..to { covers_leg(courses, route.outline, at, shape, gap) })
+    and every at in from + 1..to { covers_tip(courses, route.outline, at, shape, gap) }
 }
 
 spec fn part_start(route: Route, role: Role) -> Int {
@@ -82,48 +93,47 @@ spec fn extends(courses: [Course], before: [Course]) -> Bool {
   }
 }
 
-spec fn covers_segment(courses: [Course], route: Route, at: Int, shape: Shape, gap: Int) -> Bool {
+spec fn covers_leg(courses: [Course], outline: Outline, at: Int, shape: Shape, gap: Int) -> Bool {
   every rect: Rect {
-    if rect.shape() == shape and is_by_segment(rect, route, at, gap) { reach(courses, rect) }
+    if rect.shape() == shape and is_by_leg(rect, outline, at, gap) { reach(courses, rect) }
   }
 }
 
-// Beside a level or upright segment, or beside a bend at one of its ends.
-spec fn is_by_segment(rect: Rect, route: Route, at: Int, gap: Int) -> Bool {
-  segment = route.segments.get(at) else return false
-  rules.lies_along(rect, segment, gap) or any outward in ways {
-    segment.from != segment.to
-      and rise(outward, segment.from, segment.to) == 0
-      and ((route.is_bend(at) and faces(rect, segment.from, outward, gap))
-        or (route.is_bend(at + 1) and faces(rect, segment.to, outward, gap)))
+// Beside a level or upright leg, or beside a bend at one of its ends.
+spec fn is_by_leg(rect: Rect, outline: Outline, at: Int, gap: Int) -> Bool {
+  if not (0 <= at < outline.corners.size - 1) { return false }
+  leg = outline.leg(at)
+  rules.lies_along(rect, leg, gap) or any outward in ways {
+    leg.from != leg.to
+      and rise(outward, leg.from, leg.to) == 0
+      and ((outline.is_bend(at) and faces(rect, leg.from, outward, gap))
+        or (outline.is_bend(at + 1) and faces(rect, leg.to, outward, gap)))
   }
 }
 
-spec fn covers_tip(courses: [Course], route: Route, at: Int, shape: Shape, gap: Int) -> Bool {
-  every outward in ways { covers_tip_from(courses, route, at, outward, shape, gap) }
+spec fn covers_tip(courses: [Course], outline: Outline, at: Int, shape: Shape, gap: Int) -> Bool {
+  every outward in ways { covers_tip_from(courses, outline, at, outward, shape, gap) }
 }
 
 spec fn covers_tip_from(
   courses: [Course],
-  route: Route,
+  outline: Outline,
   at: Int,
   outward: Way,
   shape: Shape,
   gap: Int,
 ) -> Bool {
   every rect: Rect {
-    if rect.shape() == shape and is_by_tip(rect, route, at, outward, gap) { reach(courses, rect) }
+    if rect.shape() == shape and is_by_tip(rect, outline, at, outward, gap) { reach(courses, rect) }
   }
 }
 
-spec fn is_by_tip(rect: Rect, route: Route, at: Int, outward: Way, gap: Int) -> Bool {
-  if not (0 < at < route.segments.size) { return false }
-  (before, tip, after) =
-    (route.segments[at - 1].from, route.segments[at].from, route.segments[at].to)
-  route.is_bend(at)
-    and faces(rect, tip, outward, gap)
-    and (before == tip or rise(outward, tip, before) < 0)
-    and (after == tip or rise(outward, tip, after) < 0)
+spec fn is_by_tip(rect: Rect, outline: Outline, at: Int, outward: Way, gap: Int) -> Bool {
+  if not (0 < at < outline.corners.size - 1) { return false }
+  (before, tip, after) = (outline.corners[at - 1], outline.corners[at], outline.corners[at + 1])
+  faces(rect, tip, outward, gap)
+    and rise(outward, tip, before) < 0
+    and rise(outward, tip, after) < 0
 }
 
 spec fn rise(way: Way, from: Point, to: Point) -> Int {
@@ -144,18 +154,19 @@ spec fn faces(rect: Rect, point: Point, outward: Way, gap: Int) -> Bool {
     }
 }
 
-proof fn bend_is_reached(courses: [Course], route: Route, at: Size, rect: Rect, gap: Length) {
-  require 0 < at < route.segments.size, route.is_bend(at), gap >= 1
-  require route.segments[at - 1].to == route.segments[at].from
-  require rules.lies_across(rect, route.segments[at].from, gap)
-  require not route.segments[at - 1].comes_within(rect, gap)
-  require not route.segments[at].comes_within(rect, gap)
-  require covers_segment(courses, route, at - 1, rect.shape(), gap)
-  require covers_segment(courses, route, at, rect.shape(), gap)
-  require covers_tip(courses, route, at, rect.shape(), gap)
+proof fn bend_is_reached(courses: [Course], outline: Outline, at: Size, rect: Rect, gap: Length) {
+  require outline.is_bend(at), gap >= 1
+  require outline.corners[at - 1] != outline.corners[at],
+    outline.corners[at] != outline.corners[at + 1]
+  require rules.lies_across(rect, outline.corners[at], gap)
+  require not outline.leg(at - 1).comes_within(rect, gap)
+  require not outline.leg(at).comes_within(rect, gap)
+  require covers_leg(courses, outline, at - 1, rect.shape(), gap)
+  require covers_leg(courses, outline, at, rect.shape(), gap)
+  require covers_tip(courses, outline, at, rect.shape(), gap)
   claim reach(courses, rect)
 
-  (arriving, leaving) = (route.segments[at - 1], route.segments[at])
+  (arriving, leaving) = (outline.leg(at - 1), outline.leg(at))
   tip = leaving.from
   prove every outward in ways {
     if faces(rect, tip, outward, gap) { reach(courses, rect) }
@@ -168,9 +179,9 @@ proof fn bend_is_reached(courses: [Course], route: Route, at: Size, rect: Rect, 
     }
 
     // So both arms fall away, or else one of them runs along the label's side.
-    prove is_by_tip(rect, route, at, outward, gap)
-      or is_by_segment(rect, route, at, gap)
-      or is_by_segment(rect, route, at - 1, gap)
+    prove is_by_tip(rect, outline, at, outward, gap)
+      or is_by_leg(rect, outline, at, gap)
+      or is_by_leg(rect, outline, at - 1, gap)
   }
 }
 
