@@ -1,0 +1,34 @@
+// Labels that land near the place that they're meant for.
+import link_labels { Diagram, Length, Rect, place }
+import /src/samples { label, line, rect }
+
+test "a wide start or end label stays at its end, and doesn't go to a bend" {
+  path = line([(0, 0), (290, 95), (290, 190)])
+  expect place(Diagram { lines: [path], labels: [label(0, :end, 100, 13)] }).outcomes
+    == [:placed(rect(293, 178, 100, 13))]
+
+  layout = place(Diagram {
+    boxes: [rect(240, 190, 100, 60)],
+    lines: [line([(290, 190), (290, 95), (0, 0)])],
+    labels: [label(0, :start, 100, 13)],
+  })
+
+  expect layout.outcomes == [:placed(rect(293, 175, 100, 13))]
+}
+
+test "an end label of any width goes to the end of a link with rounded corners" {
+  width = each<Length>(28, 60, 100)
+  layout = place(Diagram {
+    boxes: [rect(150, 100, 100, 60)],
+    lines: [line([(0, 0), (0, 42), (2, 48), (8, 50), (192, 50), (198, 52), (200, 58), (200, 100)])],
+    labels: [label(0, :end, width, 13)],
+  })
+
+  expect layout.outcomes == [:placed(rect(203, 85, width, 13))]
+}
+
+test "a wide middle label stays at the midpoint, and doesn't go to a bend" {
+  path = line([(0, 0), (290, 95), (290, 490)])
+  expect place(Diagram { lines: [path], labels: [label(0, :middle, 100, 13)] }).outcomes
+    == [:placed(rect(293, 134, 100, 13))]
+}
