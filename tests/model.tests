@@ -136,7 +136,6 @@ pub fn missed_spot(
     else free_spot(diagram, options, layout, at, try kin.on_trunk(diagram, at), width, height)
 }
 
-// This starts from every whole position that's less than a unit farther from the line than the gap.
 pub fn free_spot(
   diagram: Diagram,
   options: Options,
@@ -145,6 +144,20 @@ pub fn free_spot(
   setting: Setting,
   width: Int,
   height: Int,
+) -> Spot? {
+  free_spot_where(diagram, options, layout, at, setting, width, height, _ => true)
+}
+
+// This starts from every whole position that's less than a unit farther from the line than the gap.
+pub fn free_spot_where(
+  diagram: Diagram,
+  options: Options,
+  layout: Layout,
+  at: Size,
+  setting: Setting,
+  width: Int,
+  height: Int,
+  is_wanted: fn(Area) -> Bool,
 ) -> Spot? {
   path = setting.own
   hull = hull_of(path).grown(F64(options.gap + 1))
@@ -155,6 +168,7 @@ pub fn free_spot(
       excess = distance(area, path) - F64(options.gap)
       if excess < 1.0
           and spot_toward(path, area, options.gap) is some(spot)
+          and is_wanted(spot.area)
           and obstruction(diagram, options, layout, at, setting, spot.room) is none {
         return spot
       }
@@ -338,7 +352,7 @@ fn are_close(a: Area, rect: Rect, padding: Int) -> Bool {
     < F64(padding) - tolerance
 }
 
-fn first_half(path: [Dot]) -> List<Dot> {
+pub fn first_half(path: [Dot]) -> List<Dot> {
   var left = 0.0
   for i in 1..path.size { left += apart(path[i - 1], path[i]) / 2.0 }
   for i in 1..path.size {

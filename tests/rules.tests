@@ -3,9 +3,11 @@ import link_labels {
   Corner, Diagram, Label, Layout, Line, Options, Outcome, Point, Rect, Role, place,
 }
 import random { Rng }
+import /src/samples
 import ./kin
 import ./model
 import ./plane { Area, Dot, area_of, distance, dots, mix, whole }
+import ./straying
 
 // A small, crowded diagram. Its lines bend, slant, curve, cross, double back and repeat points.
 fn crowded_diagram(edit rng: Rng) -> Diagram {
@@ -149,7 +151,13 @@ fn wandering_line(edit rng: Rng, size: Size) -> Line {
 
 // A Bézier curve, flattened into some number of segments.
 fn curve(edit rng: Rng, segments: Size) -> Line {
-  controls = List.filled_by(4, _ => Dot { x: F64(rng.below(200)), y: F64(rng.below(200)) })
+  flattened(
+    List.filled_by(4, _ => Dot { x: F64(rng.below(200)), y: F64(rng.below(200)) }),
+    segments,
+  )
+}
+
+fn flattened(controls: [Dot], segments: Size) -> Line {
   points = List.filled_by(segments + 1, at => {
     var row = copy controls
     while row.size > 1 {
@@ -160,6 +168,38 @@ fn curve(edit rng: Rng, segments: Size) -> Line {
   })
 
   Line { points }
+}
+
+type Link = slanting | slanting_then_upright | square_corners | rounded_corners | curved
+
+// Two boxes, and a line from the bottom of one to the top of the other.
+fn link_between_boxes(kind: Link, edit rng: Rng) -> Diagram {
+  (x, y) = (rng.below(601) - 300, 40 + rng.below(200))
+  (turn, radius) = (16 + rng.below(y - 31), x.clamp(-16, 16) / 2)
+  line = match kind {
+    :slanting => samples.line([(0, 0), (x, y)])
+    :slanting_then_upright => samples.line([(0, 0), (x, turn), (x, y)])
+    :square_corners => samples.line([(0, 0), (0, turn), (x, turn), (x, y)])
+    :rounded_corners => samples.line([
+      (0, 0),
+      (0, turn - 8),
+      (radius / 4, turn - 2),
+      (radius, turn),
+      (x - radius, turn),
+      (x - radius / 4, turn + 2),
+      (x, turn + 8),
+      (x, y),
+    ])
+    :curved => {
+      controls = [(0, 0), (0, rng.below(y)), (x, y - rng.below(y)), (x, y)]
+      flattened(controls.map(dot => Dot { x: F64(dot.0), y: F64(dot.1) }), 8 + rng.below(193))
+    }
+  }
+
+  boxes = [(-rng.below(101), -60), (x - rng.below(101), y)].map(
+    ((left, top)) => samples.rect(left, top, 100, 60)
+  )
+  Diagram { boxes, lines: [line], labels: [] }
 }
 
 // Four boxes that leave as little as they can around an area.
@@ -332,6 +372,43 @@ test "a label finds the one spot that's left for it" (seed: u32, drawing: Drawin
     layout = place(diagram, options)
     expect layout.outcomes[0] is :placed(_) and model.fault(diagram, options, layout) is none
   }
+}
+
+test "a start or end label with a free spot within 8 of its end lands within 30" (
+  seed: u32,
+  kind: Link,
+) {
+  var rng = random.new(seed)
+  var diagram = link_between_boxes(kind, edit rng)
+  (role, width) = (each(Role.start, Role.end), 28 + rng.below(73))
+  diagram.labels.push(Label { line: 0, role, width, height: 13 })
+  layout = place(diagram)
+
+  setting = kin.alone(diagram, 0)
+  end = setting.own[if role == :start { 0 } else { setting.own.size - 1 }]
+  if layout.outcomes[0] is :placed(rect) and straying.from_dot(area_of(rect), end) <= 30.0 {
+    return
+  }
+
+  expect model.free_spot_where(diagram, Options {}, layout, 0, setting, width, 13, area => {
+    straying.from_dot(area, end) <= 8.0
+  }) is none
+}
+
+test "a label that has a diagram to itself has no free spot that's much nearer" (
+  seed: u32,
+  role: Role,
+) {
+  var rng = random.new(seed)
+  var diagram = if each(false, true) {
+    link_between_boxes(Link.all[rng.below(Link.all.size)], edit rng)
+  } else {
+    crowded_diagram(edit rng)
+  }
+
+  diagram.labels = [Label { line: 0, role, width: rng.below(150), height: rng.below(25) }]
+  options = any_options(edit rng)
+  expect straying.nearer_spot(diagram, options, place(diagram, options), 0) is none
 }
 
 test "no label or key is moved off an end of a straight line, however it's cut" (seed: u32) {
