@@ -1,7 +1,11 @@
 # Notes
 
 ## Open questions about the spec
-None.
+- **Should a start or end label that's alone on a straight level or upright line stick out past its
+  end, to be nearer to it?** The ticket says that it "lands where it does today", and also that no
+  label is far from its place while a much nearer spot is free. Those clash where a box or a crossing
+  is just inside the end. I kept today's place there, so the label may go up to three quarters of
+  its length farther off. With a second label on the line, it sticks out like any other.
 
 ## Rules that must always hold
 1. My label is nearer to its own line than to any other. It's less than `gap + 2` from its own, and
@@ -54,10 +58,11 @@ None.
 - The narrow keys go to the first nine labels that have room for one. A later label is reported if
   only a narrow key fits, even if swapping numbers would key them all.
 - A diagram may be any size. Every spot is tried before a label is keyed, however long that takes.
-- A label prefers the place that it's meant for, and then not to stick out past a bend. In a tie it
-  goes above a line, or to the right of an upright one.
-- A label's spots are about half its length apart. It takes one that strays by up to twice its
-  thickness to get well away from another line, but isn't nudged between spots to do so.
+- Distances from the place that a label is meant for are straight across the page, and not along its
+  line. So a label may be beside another stretch of a line that loops back near that place.
+- In a tie a label goes above a line, or to the right of an upright one.
+- A label's spots are about half its length apart. It may take one that strays to get well away from
+  another line, but isn't nudged between spots to do so.
 - Labels are never rotated, and one faces a slanting line with a corner. At a bend it may lie across
   the tip, or face the outside with a corner.
 - A label isn't off the end of its line while some of it is beside a bend, or its middle is beside a

@@ -75,6 +75,22 @@ line, with the default gap, it stops 6 short of the midpoint. Where the line sla
 of the label reaches past the midpoint, going straight from the start to the end. That last rule is
 waived if the label's half reaches past the midpoint itself, or the line ends where it starts.
 
+## How near a label lands to its place
+
+A start or end label is meant for its end of the line, and its distance is from that point to the
+label's nearest point. A middle label's is from the midpoint to its center, not counting how far that
+stands out from the line. A label that's placed afresh takes about the nearest spot that's free, but
+may be farther off than that by the sum of these. Its *thickness* is the lesser of its width and height.
+
+| Why it strays | At most | For 60 by 13 |
+|-|-|-|
+| To get well away from another line, which is twice as far as it has to be | Twice its thickness | 26 |
+| So as not to stick out past a bend or an end | Its thickness | 13 |
+| For rounding, and to be above its line or to the right of it | `2 * gap + 4` | 10 |
+
+There's one exception. If a straight level or upright line has just one label, and that's for its
+start or end, it may go three quarters of its length, instead of its thickness, so as not to stick out.
+
 ## One label for links that share a trunk
 
 Give labels that read the same the same `mark`, which is any Int, as in

@@ -39,8 +39,8 @@ pub type Course {
   pub readonly steps: Distance,
   pub readonly leg: Size,
   pub readonly shape: Shape,
+  pub readonly gap: Length,
   origin: Point,
-  gap: Length,
   motion: Motion,
 }
 
@@ -230,6 +230,13 @@ pub fn Course.directions(self) -> (Vector, Vector) {
   }
 }
 
+// How far a point is from the origin in each of those directions.
+pub fn Course.bearings_of(self, point: Vector) -> (F64, F64) {
+  (heading, outward) = @directions()
+  (x, y) = (point.x - F64(@origin.x), point.y - F64(@origin.y))
+  (heading.x * x + heading.y * y, outward.x * x + outward.y * y)
+}
+
 pub fn Course.is_slanting(self) -> Bool { @motion is :slant(_) }
 
 // The step at which the label has gone some way past the origin.
@@ -256,6 +263,8 @@ fn blend(swing: Swing, early: Int, late: Int) -> Vector {
   y = F64(swing.from.y * early + swing.to.y * late)
   Vector { x, y }.times(1.0 / x.hypot(y))
 }
+
+pub fn Vector.to(point: Point) -> Vector { Vector { x: F64(point.x), y: F64(point.y) } }
 
 fn Vector.times(self, factor: F64) -> Vector { Vector { x: @x * factor, y: @y * factor } }
 

@@ -24,6 +24,7 @@ pub type Scene {
   pub readonly diagram: Diagram,
   pub readonly options: Options,
   pub readonly routes: List<Route>,
+  label_counts: List<Size>,
   strokes: List<Stroke>,
   box_index: Index,
   stroke_index: Index,
@@ -70,10 +71,14 @@ pub fn Scene.new(diagram: Diagram, options: Options) -> Scene {
     strokes.append(strokes_of(line, route.segments, options))
   }
 
+  var label_counts = List<Size>.filled(routes.size, 0)
+  for label in diagram.labels { label_counts[label.line] += 1 }
+
   Scene {
     diagram,
     options,
     routes,
+    label_counts,
     strokes,
     box_index: Index.of(diagram.boxes.map(box => box.bounds())),
     stroke_index: Index.of(strokes.map(stroke => stroke.bounds())),
@@ -155,6 +160,9 @@ pub fn Scene.is_beside_line(self, label: Label, rect: Rect, anchor: Anchor?) -> 
 
   route.segments.any(segment => not segment.keeps_away(rect, reach))
 }
+
+// Whether a label is the only one on its line.
+pub fn Scene.is_alone(self, label: Label) -> Bool { @label_counts[label.line] == 1 }
 
 // Whether a line that isn't the label's own is within twice the distance that it has to keep.
 pub fn Scene.has_other_line_near(self, label: Label, rect: Rect) -> Bool {

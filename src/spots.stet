@@ -81,7 +81,8 @@ fn tracks_of(board: Board, label: Size) -> List<Track> {
   route = board.roster.route(label)
   role = board.roster.label(label).role
   is_trunk = board.roster.trunk(label) is not none
-  tracks = tracks_beside(route, role, board.shapes[label], board.options().gap, is_trunk)
+  is_alone = not is_trunk and board.roster.scene.is_alone(board.roster.label(label))
+  tracks = tracks_beside(route, role, board.shapes[label], board.options().gap, is_trunk, is_alone)
   proof spots_are_passed(tracks, board, label)
   tracks
 }

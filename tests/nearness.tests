@@ -1,5 +1,5 @@
 // Labels that land near the place that they're meant for.
-import link_labels { Diagram, Length, Rect, place }
+import link_labels { Diagram, Length, Role, place }
 import /src/samples { label, line, rect }
 
 test "a wide start or end label stays at its end, and doesn't go to a bend" {
@@ -31,4 +31,24 @@ test "a wide middle label stays at the midpoint, and doesn't go to a bend" {
   path = line([(0, 0), (290, 95), (290, 490)])
   expect place(Diagram { lines: [path], labels: [label(0, :middle, 100, 13)] }).outcomes
     == [:placed(rect(293, 134, 100, 13))]
+}
+
+test "a wide label on a slanting line takes the side where it's at its end and doesn't stick out" {
+  (role, expected) = each((Role.start, rect(9, -9, 100, 13)), (Role.end, rect(191, 296, 100, 13)))
+  expect place(Diagram {
+    lines: [line([(0, 0), (300, 300)])],
+    labels: [label(0, role, 100, 13)],
+  }).outcomes == [:placed(expected)]
+}
+
+test "only a label that's alone on a level line goes far so as not to stick out past its end" {
+  // A line crosses near the start, and before it there's only room for half of the label.
+  var diagram = Diagram {
+    lines: [line([(0, 0), (600, 0)]), line([(60, -50), (60, 50)])],
+    labels: [label(0, :start, 100, 13)],
+  }
+
+  expect place(diagram).outcomes == [:placed(rect(69, -16, 100, 13))]
+  diagram.labels.push(label(0, :end))
+  expect place(diagram).outcomes[0] == :placed(rect(-49, -16, 100, 13))
 }

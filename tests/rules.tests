@@ -386,13 +386,11 @@ test "a start or end label with a free spot within 8 of its end lands within 30"
 
   setting = kin.alone(diagram, 0)
   end = setting.own[if role == :start { 0 } else { setting.own.size - 1 }]
-  if layout.outcomes[0] is :placed(rect) and straying.from_dot(area_of(rect), end) <= 30.0 {
-    return
-  }
-
-  expect model.free_spot_where(diagram, Options {}, layout, 0, setting, width, 13, area => {
-    straying.from_dot(area, end) <= 8.0
-  }) is none
+  is_at_end = layout.outcomes[0] is :placed(rect) and straying.from_dot(area_of(rect), end) <= 30.0
+  expect is_at_end
+    or model.free_spot_where(diagram, Options {}, layout, 0, setting, width, 13, area => {
+      straying.from_dot(area, end) <= 8.0
+    }) is none
 }
 
 test "a label that has a diagram to itself has no free spot that's much nearer" (

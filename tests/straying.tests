@@ -1,5 +1,5 @@
-// How far the model lets a label stray from the place that it's meant for, as README.md gives it. It
-// calls none of the package's code.
+// How far the model lets a label stray from the place that it's meant for, as README.md gives it.
+// It calls none of the package's code.
 import link_labels { Diagram, Layout, Options, Rect }
 import ./kin { Setting }
 import ./model { Spot }
@@ -21,9 +21,16 @@ pub fn nearer_spot(diagram: Diagram, options: Options, layout: Layout, at: Size)
   if role == :middle {
     limit = from_midpoint(area_of(rect), path, options.gap).least - allowed
     if limit <= 0.0 { return none }
-    return model.free_spot_where(diagram, options, layout, at, setting, rect.width, rect.height, area => {
-      from_midpoint(area, path, options.gap).most < limit
-    })
+    return model.free_spot_where(
+      diagram,
+      options,
+      layout,
+      at,
+      setting,
+      rect.width,
+      rect.height,
+      area => { from_midpoint(area, path, options.gap).most < limit },
+    )
   }
 
   // The model's trunks all lead away from the label's end.
