@@ -52,3 +52,16 @@ test "only a label that's alone on a level line goes far so as not to stick out 
   diagram.labels.push(label(0, :end))
   expect place(diagram).outcomes[0] == :placed(rect(-49, -16, 100, 13))
 }
+
+test "a label goes back to its midpoint once the others have moved out of the way" {
+  layout = place(Diagram {
+    lines: [line([(90, 0), (260, 0)]), line([(60, 30), (180, 30)]), line([(100, -60), (100, 140)])],
+    labels: [label(1, :middle, 90, 10), label(1, :middle, 20, 10), label(1, :middle, 90, 20)],
+  })
+
+  expect layout.outcomes == [
+    :placed(rect(109, 17, 90, 10)),
+    :placed(rect(110, 33, 20, 10)),
+    :placed(rect(135, 33, 90, 20)),
+  ]
+}
