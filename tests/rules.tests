@@ -101,6 +101,18 @@ fn edited_diagram(edit rng: Rng, options: Options) -> Diagram {
   diagram
 }
 
+// Many thin labels on a few short lines, so that they push each other about. The long ones get
+// keys.
+fn jostling_diagram(edit rng: Rng) -> Diagram {
+  lines = List.filled_by(1 + rng.below(3), _ => wandering_line(edit rng, 150))
+  labels = List.filled_by(4 + rng.below(20), _ => {
+    role = if rng.below(2) == 0 { Role.middle } else { Role.all[rng.below(3)] }
+    Label { line: rng.below(lines.size), role, width: 5 + rng.below(90), height: 2 + rng.below(10) }
+  })
+
+  Diagram { lines, labels }
+}
+
 // Where a label's text is drawn, by itself or by a twin.
 fn corner_of(layout: Layout, at: Size) -> Corner? {
   drawn = if layout.outcomes[at] is :shared(first) { first } else { at }
@@ -407,6 +419,27 @@ test "a label that has a diagram to itself has no free spot that's much nearer" 
   diagram.labels = [Label { line: 0, role, width: rng.below(150), height: rng.below(25) }]
   options = any_options(edit rng)
   expect straying.nearer_spot(diagram, options, place(diagram, options), 0) is none
+}
+
+type Crowd = crowded | forking | edited | jostling
+
+test "no label or key that's drawn afresh has a free spot that's much nearer" (
+  seed: u32,
+  crowd: Crowd,
+) {
+  var rng = random.new(seed)
+  options = any_options(edit rng)
+  diagram = match crowd {
+    :crowded => crowded_diagram(edit rng)
+    :forking => forking_diagram(edit rng)
+    :edited => edited_diagram(edit rng, options)
+    :jostling => jostling_diagram(edit rng)
+  }
+
+  layout = place(diagram, options)
+  for at, outcome in model.staying_outcomes(diagram, options) {
+    expect outcome is not :unplaced or straying.nearer_spot(diagram, options, layout, at) is none
+  }
 }
 
 test "no label or key is moved off an end of a straight line, however it's cut" (seed: u32) {
