@@ -36,6 +36,8 @@
     moves.
 11. No label is moved off an end of its line to make it fit, however many points lie along a straight
     stretch. A point where a line goes exactly straight on isn't a bend.
+12. Unless it stays in its former place, my label isn't left far from where it's meant to be while a
+    much nearer spot is free. Nor is a key. README.md says how far they may stray.
 
 ## Other rules that a user would notice
 - A label whose former place now breaks a rule is laid out as if it had none, and isn't drawn toward

@@ -79,8 +79,9 @@ waived if the label's half reaches past the midpoint itself, or the line ends wh
 
 A start or end label is meant for its end of the line, and its distance is from that point to the
 label's nearest point. A middle label's is from the midpoint to its center, not counting how far that
-stands out from the line. A label that's placed afresh takes about the nearest spot that's free, but
-may be farther off than that by the sum of these. Its *thickness* is the lesser of its width and height.
+stands out from the line. A label or key that's placed afresh ends up in about the nearest spot that
+the others leave free, but may be farther off than that by the sum of these. Its *thickness* is the
+lesser of its width and height.
 
 | Why it strays | At most | For 60 by 13 |
 |-|-|-|
@@ -169,8 +170,9 @@ still at 80, 3
 Each label slides along both sides of its line and around its bends, and skips the spots that are
 blocked or ambiguous. Spots that conflict are grouped, and a matching gives groups to as many labels
 as it can, at the least cost. Labels that lose try again among the winners, and may push others
-aside. Keys are then placed in the same way. It's a heuristic, so a cleverer layout might sometimes
-fit more labels. A line with exactly enough room for 8 may get 6.
+aside. Then each moves to a cheaper spot, until none has one. Keys are placed in the same way. It's a
+heuristic, so a cleverer layout might sometimes fit more labels. A line with exactly enough room for
+8 may get 6.
 
 A grid of 10,000 boxes, 40,000 links and 120,000 labels takes about 7 seconds (test/large.stet),
 and about 1 second to lay out again from its former places. Crowding costs much more than size does:

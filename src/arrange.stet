@@ -1,9 +1,10 @@
 // Shares the free spots among the labels that want them.
 import ./board { Board, Placement }
-import ./geometry { Length }
+import ./geometry { Length, Rect }
 import ./groups { group_conflicts }
+import ./index { Index }
 import ./matching { Offer, cheapest_matching }
-import ./spots { Spot, free_spots, possible_spots }
+import ./spots { Spot, area_of_cheaper_spots, free_spots, possible_spots }
 
 // How many spots a label asks for at first. That's plenty unless many labels share a line.
 const first_limit = 8
@@ -23,28 +24,59 @@ pub fn arrange(edit board: Board, labels: [Size]) {
     }
   }
 
-  settle(edit board, labels)
+  // Moves may open new spots, and so may the settling that follows each round.
+  loop {
+    invariant board.only_moved(labels, old board)
 
-  // Moves may have opened new spots, and so may the settling that follows each round.
-  while fill(edit board, labels) > 0 {}
+    settle_fully(edit board, labels)
+    if fill(edit board, labels) == 0 { return }
+  }
 }
 
-// Moves each label to a cheaper spot, if one is free. Matching only sees spots that are some way
-// apart, so this also closes the gaps that it leaves. The cheapest go first, to clear the way.
-fn settle(edit board: Board, labels: [Size]) {
+// Settles the labels until none has a cheaper spot. Each move lowers the total cost, so this ends.
+// One move can set off a long chain of them, so only the labels near a move are tried again.
+pub fn settle_fully(edit board: Board, labels: [Size]) {
   claim board.only_moved(labels, old board)
   claim every label, was in old board.placements {
-    if was is none { board.placements[label] is none }
+    (was is none) == (board.placements[label] is none)
   }
 
-  var placed = labels.filter(label => board.placements[label] is not none)
+  placed = labels.filter(label => board.placements[label] is not none)
+  watched = Index.of(placed.map(label => area_of_cheaper_spots(board, label)))
+  var unsettled = copy placed
+  while not unsettled.is_empty() {
+    var nearby = Set<Size>()
+    for rect in settle(edit board, unsettled) {
+      area = rect.bounds(board.options().padding)
+      while watched.find(area, at => not nearby.has(at)) is some(at) { nearby.add(at) }
+    }
+
+    unsettled = nearby.keys().sorted().map(at => placed[at])
+  }
+}
+
+// Moves each label to a cheaper spot, if one is free, and returns the places that were left and
+// taken. Matching only sees spots that are some way apart, so this also closes the gaps that it
+// leaves. The cheapest go first, to clear the way.
+fn settle(edit board: Board, labels: [Size]) -> List<Rect> {
+  claim board.only_moved(labels, old board)
+  claim every label, was in old board.placements {
+    (was is none) == (board.placements[label] is none)
+  }
+
+  var placed = labels.filter(label => board.placements[label] is not none), changed = List<Rect>()
   placed.sort_by_int(label => board.placement(label).cost)
   for label in placed {
-    cost = board.placement(label).cost
-    if cost == 0 { continue }
+    was = board.placement(label)
+    if was.cost == 0 { continue }
     best = free_spots(board, label, first_limit).min_by(spot => spot.placement.cost) else continue
-    if best.placement.cost < cost { board.put(label, best.placement) }
+    if best.placement.cost < was.cost {
+      board.put(label, best.placement)
+      changed.extend([was.rect, best.placement.rect])
+    }
   }
+
+  changed
 }
 
 // Takes a spot if the labels in its way can all move elsewhere, and otherwise changes nothing.
@@ -144,7 +176,7 @@ pub fn fill(edit board: Board, labels: [Size]) -> Size {
     }
 
     added += winners.size
-    settle(edit board, waiting)
+    _ = settle(edit board, waiting)
 
     var losers = List<Size>()
     for at, label in waiting {

@@ -78,6 +78,8 @@ fn place_keys(edit board: Board, labels: [Size], limit: Size) -> List<Size> {
       board.remove(label)
     }
 
+    arrange.settle_fully(edit board, keyed)
+
     // A key that came off may have been all that kept some twins from their trunk. Then they give
     // up their keys for one that's earlier in the order, so this ends.
     stand_ins = Set.of(keyed.filter_map(label => board.roster.stand_in(label)))

@@ -3,7 +3,7 @@ part proofs/spots
 
 import ./board { Board, Placement }
 import ./course { Course, covers_part, every_spot_is_reached, slides_straight }
-import ./geometry { Rect }
+import ./geometry { Bounds, Rect }
 import ./scene { Obstacle, covers_between }
 import ./track { Track, straying_cost, tracks_beside }
 import ./trunk { fork_allows_as_much, on_trunk }
@@ -22,6 +22,21 @@ pub fn free_spots(board: Board, label: Size, limit: Size) -> List<Spot> {
 // The spots that would be free if there were no other labels.
 pub fn possible_spots(board: Board, label: Size, limit: Size) -> List<Spot> {
   find_spots(board, label, limit, avoids_labels: false)
+}
+
+// Covers every spot that would cost a label less than its place does, with some to spare. A spot
+// costs at least as much as straying to it.
+pub fn area_of_cheaper_spots(board: Board, label: Size) -> Bounds {
+  placed = board.placement(label)
+  home = board.roster.route(label).home(board.roster.label(label).role)
+  size = placed.rect.width + placed.rect.height
+  radius = placed.cost / straying_cost + 2 * (size + board.options().reach())
+  Bounds {
+    left: home.x - radius,
+    top: home.y - radius,
+    right: home.x + radius,
+    bottom: home.y + radius,
+  }
 }
 
 fn find_spots(board: Board, label: Size, limit: Size, avoids_labels: Bool) -> List<Spot> {

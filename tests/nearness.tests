@@ -62,6 +62,6 @@ test "a label goes back to its midpoint once the others have moved out of the wa
   expect layout.outcomes == [
     :placed(rect(109, 17, 90, 10)),
     :placed(rect(110, 33, 20, 10)),
-    :placed(rect(135, 33, 90, 20)),
+    :placed(rect(132, 33, 90, 20)),
   ]
 }
