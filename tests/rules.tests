@@ -357,6 +357,71 @@ fn expect_no_missed_spot(diagram: Diagram, options: Options) {
   }
 }
 
+// Lines in pockets that have room for a key or two, and labels that are far too large for them.
+// Some of the lines are doubled, and have twins.
+fn pocketed_diagram(count: Size, edit rng: Rng) -> Diagram {
+  var diagram = Diagram { lines: [], labels: [] }
+  for pocket in 0..count {
+    (y, left, room) = (60 * pocket, rng.below(30), 16 + rng.below(30))
+    diagram.boxes.extend([
+      samples.rect(-100, y + 1, 300, 39),
+      samples.rect(-100, y - 20, 100 + left, 20),
+      samples.rect(left + room, y - 20, 100, 20),
+    ])
+
+    (line, copies) = (diagram.lines.size, 1 + rng.below(2))
+    for _ in 0..copies { diagram.lines.push(samples.line([(0, y), (120, y)])) }
+    for mark in 0..=rng.below(4) {
+      role = if copies == 1 and rng.below(2) == 0 { Role.middle } else { Role.start }
+      for at in line..line + copies {
+        diagram.labels.push(Label { line: at, role, width: 120, height: 13, mark })
+      }
+    }
+  }
+
+  rng.shuffle(edit diagram.labels)
+  diagram
+}
+
+test "no label is reported or has a wider key while it has room for a later label's key" (
+  seed: u32,
+) {
+  var rng = random.new(seed)
+  var diagram = match rng.below(3) {
+    0 => pocketed_diagram(6 + rng.below(10), edit rng)
+    1 => jostling_diagram(edit rng)
+    else => forking_diagram(edit rng)
+  }
+
+  for edit label in diagram.labels { label.height += 100 }
+  expect_narrow_keys_first(diagram, Options { digit_width: rng.below(12) })
+}
+
+test "that goes for keys with two digits too" {
+  var rng = random.new(each(0..5))
+  diagram = pocketed_diagram(110, edit rng)
+  expect place(diagram, Options { digit_width: 3 }).legend.size >= 99
+  expect_narrow_keys_first(diagram, Options { digit_width: 3 })
+}
+
+fn expect_narrow_keys_first(diagram: Diagram, options: Options) {
+  layout = place(diagram, options)
+  for at, outcome in layout.outcomes {
+    drawn = if outcome is :shared(first) { first } else { at }
+    if layout.outcomes[drawn] is :placed(_) { continue }
+
+    var widths = Set<Int>()
+    for later in layout.outcomes[at + 1..] {
+      if later is :keyed(key) { widths.add(key.rect.width) }
+    }
+
+    for width in widths {
+      if layout.outcomes[drawn] is :keyed(own) and own.rect.width <= width { continue }
+      expect model.missed_spot(diagram, options, layout, at, width, options.key_size) is none
+    }
+  }
+}
+
 type Drawing = bends | tight_bends | coarse_curve | fine_curve | single_steps
 
 test "a label finds the one spot that's left for it" (seed: u32, drawing: Drawing) {
