@@ -38,6 +38,8 @@
     stretch. A point where a line goes exactly straight on isn't a bend.
 12. Unless it stays in its former place, my label isn't left far from where it's meant to be while a
     much nearer spot is free. Nor is a key. README.md says how far they may stray.
+13. My label isn't reported, or given a wider key, while it has a free spot for a key as narrow as a
+    later label's. That goes for any number of digits, and on a trunk too.
 
 ## Other rules that a user would notice
 - A label whose former place now breaks a rule is laid out as if it had none, and isn't drawn toward

@@ -57,6 +57,7 @@ demo/main.stet draws a class diagram with a legend and a shared trunk. Build it 
   page. For a container that has links inside it, pass its four borders as thin boxes.
 - `layout.outcomes` has an entry for each label, in order. `layout.legend` lists the keyed labels by
   number, starting with key 1, and `layout.unplaced` lists those that have no room at all.
+- Keys get wider with each digit, and the narrow ones go to the first labels that have room for them.
 - `place` fails with a `Problem` if a line has fewer than two points, or a label names no line.
 
 Pass `Options { … }` as a second argument to change these. One that's out of range panics. The first

@@ -35,7 +35,7 @@ pub fn arrange(edit board: Board, labels: [Size]) {
 
 // Settles the labels until none has a cheaper spot. Each move lowers the total cost, so this ends.
 // One move can set off a long chain of them, so only the labels near a move are tried again.
-pub fn settle_fully(edit board: Board, labels: [Size]) {
+fn settle_fully(edit board: Board, labels: [Size]) {
   claim board.only_moved(labels, old board)
   claim every label, was in old board.placements {
     (was is none) == (board.placements[label] is none)
@@ -140,7 +140,7 @@ spec fn can_be_undone(
 
 // Puts labels on the board in rounds, and returns how many. Grouping leaves some spots out, so
 // those that lose a round try again among the winners, and ask for more.
-pub fn fill(edit board: Board, labels: [Size]) -> Size {
+fn fill(edit board: Board, labels: [Size]) -> Size {
   claim board.only_moved(labels, old board)
   claim if result == 0 {
     board.is_full_for(labels) and board.placements == old board.placements

@@ -1,9 +1,12 @@
 // Gives small numbered keys to the labels that found no room.
-import ./arrange
 import ./board { Board }
 import ./geometry { Shape }
 import ./rules
 import ./sharing
+
+// Each round of taking off surplus keys may let in just one earlier key. After this many, it's
+// quicker to start again and go in order.
+const most_rounds = 16
 
 // Puts keys on the board, and returns the labels that they stand for, in order of their numbers. A
 // key on a trunk is its stand-in's.
@@ -58,19 +61,22 @@ fn place_keys(edit board: Board, labels: [Size], limit: Size) -> List<Size> {
   claim result.size == limit
     or every label in labels { board.is_done_with(label) or board.is_spoken_for(label) }
 
-  loop {
-    sharing.share_out(edit board, labels)
-    var keyed = labels.filter(label => board.placements[label] is not none)
-    if keyed.size <= limit { return keyed }
+  // They all compete at first. A surplus key may have kept an earlier label from its only spot, so
+  // when those come off, the labels before them try again.
+  var count = labels.size, round = 0
+  var keyed = share_keys(edit board, labels)
+  while keyed.size > limit {
+    invariant board.only_moved(labels, old board) and are_tried(labels, count, keyed, board)
 
-    spec arranged = board
-    spec all = keyed
-    surplus = keyed.split_off(limit)
-    prove every label in keyed { not surplus.has(label) } by {
-      prove all.count_of(label) <= 1
-      prove all.count_of(label) == keyed.count_of(label) + surplus.count_of(label)
+    round += 1
+    count = if round > most_rounds {
+      0
+    } else {
+      labels.find(keyed[limit]) else panic("it's one of the labels")
     }
 
+    spec arranged = board
+    surplus = labels[count..]
     for at, label in surplus {
       invariant board.only_moved(surplus, arranged)
       invariant every done in surplus[..at] { board.placements[done] is none }
@@ -78,12 +84,67 @@ fn place_keys(edit board: Board, labels: [Size], limit: Size) -> List<Size> {
       board.remove(label)
     }
 
-    arrange.settle_fully(edit board, keyed)
+    proof parts_are_apart(labels, count)
+    keyed = share_keys(edit board, labels[..count])
+  }
 
-    // A key that came off may have been all that kept some twins from their trunk. Then they give
-    // up their keys for one that's earlier in the order, so this ends.
-    stand_ins = Set.of(keyed.filter_map(label => board.roster.stand_in(label)))
-    if arrange.fill(edit board, labels.filter(label => stand_ins.has(label))) == 0 { return keyed }
+  // If that leaves numbers to spare, the next labels are tried, but no more than could all have
+  // one.
+  while keyed.size < limit and count < labels.size {
+    invariant board.only_moved(labels, old board) and are_tried(labels, count, keyed, board)
+    invariant keyed.size <= limit
+
+    next = labels[count..min(labels.size, count + limit - keyed.size)]
+    spec before = board
+    keyed.append(share_keys(edit board, next))
+    proof {
+      parts_are_apart(labels, count)
+      parts_are_apart(labels, count + next.size)
+      more_make_no_room(board, before, next)
+    }
+
+    count += next.size
+  }
+
+  keyed
+}
+
+// Puts as many of the labels on the board as it can, and returns those in order.
+fn share_keys(edit board: Board, labels: [Size]) -> List<Size> {
+  claim board.only_moved(labels, old board) and result.size <= labels.size
+  claim are_tried(labels, labels.size, result, board)
+
+  sharing.share_out(edit board, labels)
+  labels.filter(label => board.placements[label] is not none)
+}
+
+// Whether the first of the labels have a key or no room for one, and the rest are off the board.
+spec fn are_tried(labels: [Size], count: Int, keyed: [Size], board: Board) -> Bool {
+  0 <= count <= labels.size
+    and (every label in keyed { labels[..count].has(label) })
+    and (every label in labels {
+      label < board.placements.size and keyed.has(label) == (board.placements[label] is not none)
+    })
+    and every label in labels[..count] { board.is_done_with(label) or board.is_spoken_for(label) }
+}
+
+proof fn parts_are_apart(labels: [Size], count: Size) {
+  require count <= labels.size, every label in labels { labels.count_of(label) == 1 }
+  claim every label in labels[..count] { not labels[count..].has(label) } by {
+    prove labels.count_of(label)
+      == labels[..count].count_of(label) + labels[count..].count_of(label)
+  }
+}
+
+proof fn more_make_no_room(board: Board, before: Board, added: [Size]) {
+  require board.only_moved(added, before)
+  require every label in added {
+    label < before.placements.size and before.placements[label] is none
+  }
+
+  claim every label in 0..before.placements.size {
+    (if before.is_done_with(label) { board.is_done_with(label) })
+      and if before.is_spoken_for(label) { board.is_spoken_for(label) }
   }
 }
 
