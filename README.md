@@ -216,8 +216,8 @@ These are proved of the search itself:
 - A label isn't keyed or reported while it has a free *side spot*. That's a place where one of its
   sides is exactly `gap` from its line or trunk, with its middle beside a level or upright segment or
   some of it beside a bend. Keys don't count as being in its way, and sharing a key counts as keyed.
-- A label isn't reported while the next unused key has a free side spot. Here other keys do count.
-  The next key may be wider than the earlier ones, so a narrow key might still have fitted.
+- A label isn't reported while it has a free side spot for the next unused key, or for a key of the
+  size that any later label has. Here other keys do count.
 - A label stays in a former place that the rules allow, unless an earlier label stays in its way. On
   a trunk, the text stays there for the set, unless an earlier twin stays on that trunk.
 - Lay out an unchanged diagram again, passing its places on as `remember` does above, and no label
@@ -235,9 +235,7 @@ a plain model:
   leaves out no twin that needs it.
 - No label on a trunk moves when an unchanged diagram is laid out again.
 - A former place that can't be kept makes no difference to the layout.
+- A label doesn't get a wider key while it has a free spot for a later label's narrower one.
+- A label or key lands as near to its place as is said above, and isn't moved off an end of its line.
 - The matching is the cheapest.
 - `place` finishes, without a panic.
-
-Two more rules are only tested, and REVIEWS.md has a case that breaks each: that the narrow keys go
-to the first nine labels with room for one, and that a label lands as near as it can to the place
-that it's meant for.

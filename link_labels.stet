@@ -57,6 +57,7 @@ pub fn place(drawing: Diagram, options: Options = Options {}) -> Layout fails Pr
   claim if succeeds { shares_with_twins(result, sets, drawing, options) }
   claim if succeeds { misses_no_spot(result, sets, drawing, options) }
   claim if succeeds { misses_no_key_spot(result, sets, drawing, options) }
+  claim if succeeds { misses_no_narrow_key(result, sets, drawing, options) }
   claim if succeeds { keeps_former_places(result, sets, drawing, options) }
 
   if drawing.problem() is some(problem) { fail problem }
@@ -75,6 +76,7 @@ pub fn place(drawing: Diagram, options: Options = Options {}) -> Layout fails Pr
     stand_ins_are_used(board, legend, without_keys)
     labels_carry_over(layout, board, legend, without_keys, sets)
     keys_carry_over(layout, board, legend, sets)
+    narrow_keys_carry_over(layout, board, legend, sets)
     places_carry_over(layout, stayers, sets)
   }
 
@@ -277,6 +279,30 @@ spec fn misses_no_key_spot(
           and is_spot_for(rect, at, sets, drawing, options) {
         any outcome in layout.outcomes {
           rect_of(outcome) is some(other) and not rules.are_apart(rect, other, options.padding)
+        }
+      }
+    }
+  }
+}
+
+// Nor is there room for a key of the size that any later label has.
+spec fn misses_no_narrow_key(
+  layout: Layout,
+  sets: [TwinSet],
+  drawing: Diagram,
+  options: Options,
+) -> Bool {
+  every later, found in layout.outcomes {
+    every at in 0..later {
+      if found is :keyed(key) and layout.outcomes[at] is :unplaced {
+        every rect: Rect {
+          if rect.width == key.rect.width
+              and rect.height == key.rect.height
+              and is_spot_for(rect, at, sets, drawing, options) {
+            any outcome in layout.outcomes {
+              rect_of(outcome) is some(other) and not rules.are_apart(rect, other, options.padding)
+            }
+          }
         }
       }
     }

@@ -81,6 +81,10 @@ pub fn Board.placement(self, label: Size) -> Placement {
 // The diagram's labels that have nothing on the board, in order.
 pub fn Board.missing_labels(self) -> List<Size> {
   claim every label in result { label < @roster.given_count() }
+  claim every i, early in result {
+    every j in i + 1..result.size { early < result[j] }
+  }
+
   claim every label in 0..@roster.given_count() {
     result.count_of(label) == Int(@is_missing(label))
   }
@@ -88,6 +92,10 @@ pub fn Board.missing_labels(self) -> List<Size> {
   var missing = List<Size>()
   for label in 0..@roster.given_count() {
     invariant every done in missing { done < label }
+    invariant every i, early in missing {
+      every j in i + 1..missing.size { early < missing[j] }
+    }
+
     invariant every done in 0..label { missing.count_of(done) == Int(@is_missing(done)) }
 
     if @is_missing(label) { missing.push(label) }
@@ -155,8 +163,12 @@ pub spec fn Board.is_done_with(self, label: Size) -> Bool {
 
 // Whether other labels are in the way of every open spot that a label has, at its present size.
 pub spec fn Board.has_no_room(self, label: Size) -> Bool {
-  label < @placements.size and every rect: Rect {
-    if rect.shape() == @shapes[label] and @roster.is_open_spot(label, rect) {
+  label < @placements.size and @has_no_room_for(label, @shapes[label])
+}
+
+pub spec fn Board.has_no_room_for(self, label: Size, shape: Shape) -> Bool {
+  every rect: Rect {
+    if rect.shape() == shape and @roster.is_open_spot(label, rect) {
       any other, placement in @placements {
         other != label
           and placement is some(placed)

@@ -1,4 +1,6 @@
 // Gives small numbered keys to the labels that found no room.
+part proofs/keys
+
 import ./board { Board }
 import ./geometry { Shape }
 import ./rules
@@ -16,10 +18,12 @@ const most_rounds = 16
 pub fn add_keys(edit board: Board) -> List<Size> {
   claim has_keys(board, result, old board)
   claim leaves_no_room(board, result.size + 1)
+  claim every source in result { jumps_no_queue(board, source) }
 
   var legend = List<Size>()
   for extra_digits in 0..18 {
     invariant has_keys(board, legend, old board) and legend.size == 10.power(extra_digits) - 1
+    invariant every source in legend { jumps_no_queue(board, source) }
 
     options = board.options()
     shape = Shape {
@@ -27,6 +31,7 @@ pub fn add_keys(edit board: Board) -> List<Size> {
       height: options.key_size,
     }
 
+    spec before = board
     waiting = sharing.waiting_labels(board)
     for at, label in waiting {
       invariant every done in waiting[..at] { board.shapes[done] == shape }
@@ -35,7 +40,13 @@ pub fn add_keys(edit board: Board) -> List<Size> {
     }
 
     highest_number = 10.pow(extra_digits + 1) - 1
-    legend.append(place_keys(edit board, waiting, highest_number - legend.size))
+    keyed = place_keys(edit board, waiting, highest_number - legend.size)
+    proof {
+      earlier_keys_keep_their_turns(board, before, waiting, legend)
+      new_keys_took_their_turns(board, before, waiting, keyed, shape)
+    }
+
+    legend.append(keyed)
     prove every number in 10.power(extra_digits)..=highest_number {
       rules.digit_count(number) == extra_digits + 1
     } by {
@@ -51,7 +62,11 @@ pub fn add_keys(edit board: Board) -> List<Size> {
 // Gives keys to the first of the labels that have room, up to a limit, and returns those in order.
 fn place_keys(edit board: Board, labels: [Size], limit: Size) -> List<Size> {
   proved require every label in labels { labels.count_of(label) == 1 }
+  proved require every at, label in labels {
+    if board.roster.stand_in(label) is some(stand_in) { labels[..at].has(stand_in) }
+  }
 
+  claim any count in 0..=labels.size { are_tried(labels, count, result, board) }
   claim board.only_moved(labels, old board) and result.size <= limit
   claim every label in result { labels.has(label) }
   claim every label in labels {
@@ -118,36 +133,6 @@ fn share_keys(edit board: Board, labels: [Size]) -> List<Size> {
   labels.filter(label => board.placements[label] is not none)
 }
 
-// Whether the first of the labels have a key or no room for one, and the rest are off the board.
-spec fn are_tried(labels: [Size], count: Int, keyed: [Size], board: Board) -> Bool {
-  0 <= count <= labels.size
-    and (every label in keyed { labels[..count].has(label) })
-    and (every label in labels {
-      label < board.placements.size and keyed.has(label) == (board.placements[label] is not none)
-    })
-    and every label in labels[..count] { board.is_done_with(label) or board.is_spoken_for(label) }
-}
-
-proof fn parts_are_apart(labels: [Size], count: Size) {
-  require count <= labels.size, every label in labels { labels.count_of(label) == 1 }
-  claim every label in labels[..count] { not labels[count..].has(label) } by {
-    prove labels.count_of(label)
-      == labels[..count].count_of(label) + labels[count..].count_of(label)
-  }
-}
-
-proof fn more_make_no_room(board: Board, before: Board, added: [Size]) {
-  require board.only_moved(added, before)
-  require every label in added {
-    label < before.placements.size and before.placements[label] is none
-  }
-
-  claim every label in 0..before.placements.size {
-    (if before.is_done_with(label) { board.is_done_with(label) })
-      and if before.is_spoken_for(label) { board.is_spoken_for(label) }
-  }
-}
-
 // The labels that were on the board are as they were, and all that's new is the legend's keys.
 pub spec fn has_keys(board: Board, legend: [Size], before: Board) -> Bool {
   identical(board.roster, before.roster)
@@ -188,12 +173,21 @@ spec fn has_no_room_for_key(board: Board, label: Size, number: Int) -> Bool {
     )
 }
 
-proof fn digits_between(number: Int, extra_digits: Int) {
-  require extra_digits >= 0
-  decreases extra_digits
-  claim if 10.power(extra_digits) <= number < 10.power(extra_digits + 1) {
-    rules.digit_count(number) == extra_digits + 1
-  }
+// Whether each missing label that's before a key's own label has no room for a key of that size.
+pub spec fn jumps_no_queue(board: Board, source: Size) -> Bool {
+  any turn in 0..board.roster.given_count() { has_its_turn(board, source, turn) }
+}
 
-  if extra_digits > 0 { digits_between(number / 10, extra_digits - 1) }
+spec fn has_its_turn(board: Board, source: Size, turn: Size) -> Bool {
+  turn < board.roster.given_count()
+    and board.drawn_as(turn) == source
+    and board.placements[source] is some(key)
+    and every earlier in 0..turn {
+      if board.is_missing(earlier) { is_shut_out(board, earlier, key.rect.shape()) }
+    }
+}
+
+pub spec fn is_shut_out(board: Board, label: Size, shape: Shape) -> Bool {
+  board.has_no_room_for(label, shape)
+    and if board.roster.stand_in(label) is some(stand_in) { board.has_no_room_for(stand_in, shape) }
 }

@@ -11,7 +11,7 @@ pub fn waiting_labels(board: Board) -> List<Size> {
     if board.is_missing(label) { has_with_stand_in(result, label, board) }
   }
 
-  claim has_no_lone_stand_in(result, board)
+  claim has_no_lone_stand_in(result, board) and are_in_turn(result, board)
 
   missing = board.missing_labels()
   var waiting = Set<Size>()
@@ -21,9 +21,18 @@ pub fn waiting_labels(board: Board) -> List<Size> {
     }
 
     invariant every done in missing[..at] { has_with_stand_in(waiting.keys(), done, board) }
-    invariant has_no_lone_stand_in(waiting.keys(), board)
+    invariant has_no_lone_stand_in(waiting.keys(), board) and are_in_turn(waiting.keys(), board)
 
-    if board.roster.stand_in(label) is some(stand_in) { waiting.add(stand_in) }
+    prove every earlier in 0..label {
+      if board.is_missing(earlier) { missing[..at].has(earlier) }
+    }
+
+    if board.roster.stand_in(label) is some(stand_in) {
+      prove takes_turn(waiting.keys(), stand_in, label, board)
+      waiting.add(stand_in)
+    }
+
+    prove takes_turn(waiting.keys(), label, label, board) and are_in_turn(waiting.keys(), board)
     waiting.add(label)
   }
 
@@ -95,6 +104,24 @@ pub spec fn has_no_lone_stand_in(labels: [Size], board: Board) -> Bool {
       twin < board.roster.given_count() and board.roster.stand_in(twin) == label
     }
   }
+}
+
+// Whether each label comes after its stand-in, and after all that's missing before it or its first
+// twin.
+pub spec fn are_in_turn(labels: [Size], board: Board) -> Bool {
+  every at, label in labels {
+    (if board.roster.stand_in(label) is some(stand_in) { labels[..at].has(stand_in) })
+      and any turn in 0..board.roster.given_count() { takes_turn(labels[..at], label, turn, board) }
+  }
+}
+
+pub spec fn takes_turn(ahead: [Size], label: Size, turn: Size, board: Board) -> Bool {
+  turn < board.roster.given_count()
+    and board.is_missing(turn)
+    and (turn == label or board.roster.stand_in(turn) == label)
+    and every earlier in 0..turn {
+      if board.is_missing(earlier) { has_with_stand_in(ahead, earlier, board) }
+    }
 }
 
 spec fn are_withdrawn(labels: [Size], board: Board, before: Board) -> Bool {

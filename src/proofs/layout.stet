@@ -192,6 +192,29 @@ proof fn keys_carry_over(layout: Layout, board: Board, legend: [Size], sets: [Tw
   spots_carry_over(board, sets)
 }
 
+proof fn narrow_keys_carry_over(layout: Layout, board: Board, legend: [Size], sets: [TwinSet]) {
+  require are_read_from(layout.outcomes, board, legend),
+    are_sets_of(sets, board),
+    has_no_idle_stand_in(board)
+  require every source in legend { keys.jumps_no_queue(board, source) }
+  claim misses_no_narrow_key(layout, sets, board.roster.scene.diagram, board.options())
+
+  all_is_shown(layout, board, legend)
+  spots_carry_over(board, sets)
+  prove every later, found in layout.outcomes {
+    every at in 0..later {
+      if found is :keyed(key) and layout.outcomes[at] is :unplaced {
+        keys.is_shut_out(board, at, geometry.Shape {
+          width: key.rect.width,
+          height: key.rect.height,
+        })
+      }
+    }
+  } by {
+    prove keys.jumps_no_queue(board, board.drawn_as(later))
+  }
+}
+
 // Whether the layout has the text of each label that's on a board just where the board has it.
 spec fn shows_all_of(layout: Layout, board: Board) -> Bool {
   every at in 0..board.roster.given_count() {
