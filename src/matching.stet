@@ -19,8 +19,12 @@ type Market {
 }
 
 // Takes each label's offers, whose costs can't be negative, and returns the index of the one that
-// it gets. There may be several from one group.
-pub fn cheapest_matching(offers: [List<Offer>], group_count: Size) -> List<Size?> {
+// it gets. There may be several from one group. `first_limit` only affects the speed, and ties.
+pub fn cheapest_matching(
+  offers: [List<Offer>],
+  group_count: Size,
+  first_limit: Size = 64,
+) -> List<Size?> {
   // Going without costs more than any matching does, so it's never chosen to save on others.
   var cost_of_none: i128 = 1
   for row in offers { cost_of_none += row.map(offer => offer.cost).max() else 0 }
@@ -36,22 +40,37 @@ pub fn cheapest_matching(offers: [List<Offer>], group_count: Size) -> List<Size?
     prices: List.filled(group_count + offers.size, 0),
   }
 
-  for label in 0..offers.size { market.add(label) }
+  // In a chain of labels that each want their neighbor's group, every new one would search all of
+  // the chain so far. So a label that needs a long search waits, which breaks the chain into
+  // pieces, and each round joins those into fewer and longer ones.
+  var waiting = List<Size>.filled_by(offers.size, label => label), limit = first_limit
+  while not waiting.is_empty() {
+    waiting = waiting.filter(label => not market.add(label, limit))
+    limit = 8 * limit + 1
+  }
+
   List.filled_by(offers.size, label => {
     choice = market.choices[label]
     if choice < offers[label].size { some(choice) } else { none }
   })
 }
 
-// Finds the cheapest chain of moves that gives a new label a group, and makes those moves.
-fn Market.add(edit self, label: Size) {
+// Finds the cheapest chain of moves that gives a new label a group, and makes those moves. If that
+// means searching through more than `limit` groups that are held, it changes nothing and returns
+// false.
+fn Market.add(edit self, label: Size, limit: Size) -> Bool {
   var frontier = Heap<Move>(), reached = Map<Size, Move>()
   @queue_moves(label, 0, reached, edit frontier)
   loop {
     move = frontier.pop(is_shorter) else panic("a new label can always go without")
     if reached.has(move.group) { continue }
     reached[move.group] = move
-    holder = @holders[move.group] else return @make_moves(label, move, reached)
+    holder = @holders[move.group] else {
+      @make_moves(label, move, reached)
+      return true
+    }
+
+    if reached.size > limit { return false }
     @queue_moves(holder, move.distance - @priced(holder, @choices[holder]), reached, edit frontier)
   }
 }

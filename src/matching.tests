@@ -37,7 +37,8 @@ test "the count and the cost are those of the library's assignment" (seed: u32) 
     expected += if column is some(group) { costs[label * groups + group] } else { forbidden }
   }
 
-  for label, choice in cheapest_matching(offers, groups) {
+  // With a low limit, labels wait for later rounds.
+  for label, choice in cheapest_matching(offers, groups, each(0, 2, 64)) {
     if choice is some(at) {
       expect not taken.has(offers[label][at].group)
       taken.add(offers[label][at].group)
