@@ -46,7 +46,7 @@ pub fn cheapest_matching(
   var waiting = List<Size>.filled_by(offers.size, label => label), limit = first_limit
   while not waiting.is_empty() {
     waiting = waiting.filter(label => not market.add(label, limit))
-    limit = 8 * limit + 1
+    limit = 32 * limit + 1
   }
 
   List.filled_by(offers.size, label => {
