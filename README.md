@@ -176,7 +176,8 @@ heuristic, so a cleverer layout might sometimes fit more labels. A line with exa
 8 may get 6.
 
 A grid of 10,000 boxes, 40,000 links and 120,000 labels takes about 7 seconds (test/large.stet),
-and about 1 second to lay out again from its former places. Crowding costs much more than size does:
+and about 1 second to lay out again from its former places. A column of 40,000 parallel links takes
+under a second, in any order (test/columns.stet). Crowding costs much more than size does:
 
 | Crowding | Time |
 |-|-|
@@ -216,8 +217,8 @@ These are proved of the search itself:
 - A label isn't keyed or reported while it has a free *side spot*. That's a place where one of its
   sides is exactly `gap` from its line or trunk, with its middle beside a level or upright segment or
   some of it beside a bend. Keys don't count as being in its way, and sharing a key counts as keyed.
-- A label isn't reported while it has a free side spot for the next unused key, or for a key of the
-  size that any later label has. Here other keys do count.
+- A label isn't reported while it has a free side spot for the next unused key, or for one the size
+  of a later label's key. Here other keys do count, and a shared key is its first twin's.
 - A label stays in a former place that the rules allow, unless an earlier label stays in its way. On
   a trunk, the text stays there for the set, unless an earlier twin stays on that trunk.
 - Lay out an unchanged diagram again, passing its places on as `remember` does above, and no label

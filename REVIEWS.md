@@ -1,5 +1,8 @@
 # Reviews
 
+The four bugs below have been fixed, and the owner has settled the questions. README.md and NOTES.md
+say what holds today.
+
 ## 2027-01-09, at af96735
 
 I called `place` from another package, and checked its answers with separate code.

@@ -6,8 +6,8 @@ import ./geometry { Length, Shape }
 import ./outline { Outline }
 import ./route { Route }
 
-// What a unit of each fault costs. Overhang has to cost less than straying, or the cheapest step
-// wouldn't be the one that's nearest to the ideal.
+// What a unit of each fault costs. Overhang costs less than straying, so a label that can be where
+// it's meant for doesn't slide away to avoid it.
 pub const straying_cost = 4  // A label is away from the place that it's meant for.
 const overhang_cost = 2      // It sticks out past the end of its leg.
 const other_side_cost = 4    // It's below or to the left. This is charged once, and settles ties.
