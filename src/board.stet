@@ -92,10 +92,6 @@ pub fn Board.missing_labels(self) -> List<Size> {
   var missing = List<Size>()
   for label in 0..@roster.given_count() {
     invariant every done in missing { done < label }
-    invariant every i, early in missing {
-      every j in i + 1..missing.size { early < missing[j] }
-    }
-
     invariant every done in 0..label { missing.count_of(done) == Int(@is_missing(done)) }
 
     if @is_missing(label) { missing.push(label) }

@@ -20,8 +20,8 @@ pub fn Outline.of(line: Line) -> Outline {
   points = line.points[..]
   var kept = List<Point>(), legs_to = List<Size>()
   for at, point in points {
-    invariant look_alike(kept, points[..at])  // What's been dropped made no difference.
-    invariant are_traced(kept, legs_to, line, at)
+    invariant look_alike(kept, points[..at])       // What's been dropped made no difference.
+    invariant are_traced(kept, legs_to, line, at)  // Every bend so far is a corner.
 
     spec (before, counts) = (kept, legs_to)
     if kept.size >= 2 and is_on_the_way(kept[kept.size - 2], kept[kept.size - 1], point) {

@@ -44,7 +44,6 @@ pub proof fn every_spot_is_reached(
       reach(courses, rect)
     }
   } by {
-    prove at > 0 and route.segments[at - 1].to == segment.from
     across_is_near(rect, route.segments[at - 1], gap)
     across_is_near(rect, segment, gap)
     prove has_bend(outline.corners, outline.legs_to, line, at)

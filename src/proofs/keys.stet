@@ -14,10 +14,7 @@ spec fn are_tried(labels: [Size], count: Int, keyed: [Size], board: Board) -> Bo
 
 proof fn parts_are_apart(labels: [Size], count: Size) {
   require count <= labels.size, every label in labels { labels.count_of(label) == 1 }
-  claim every label in labels[..count] { not labels[count..].has(label) } by {
-    prove labels.count_of(label)
-      == labels[..count].count_of(label) + labels[count..].count_of(label)
-  }
+  claim every label in labels[..count] { not labels[count..].has(label) }
 }
 
 proof fn more_make_no_room(board: Board, before: Board, added: [Size]) {
