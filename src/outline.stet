@@ -44,6 +44,18 @@ pub fn Outline.leg(self, at: Size) -> Segment {
   Segment { from: @corners[at], to: @corners[at + 1] }
 }
 
+// All of the line as a few segments. These are its legs, or just its point if it has none.
+pub fn Outline.stretches(self) -> List<Segment> {
+  claim every line: Line {
+    if @follows(line) and line.points.size >= 2 { draw(result, line) }
+  } by {
+    stretches_draw_line(self, result, line)
+  }
+
+  if @corners is [point] { return [Segment { from: point, to: point }] }
+  List.filled_by(@leg_count(), at => @leg(at))
+}
+
 // Whether a corner has some of the line before it, and some after.
 pub fn Outline.is_bend(self, at: Size) -> Bool { 0 < at < @leg_count() }
 
@@ -59,4 +71,15 @@ pub fn is_on_the_way(from: Point, point: Point, to: Point) -> Bool {
 pub spec fn Outline.follows(self, line: Line) -> Bool {
   opaque
   look_alike(@corners, line.points) and are_traced(@corners, @legs_to, line, line.points.size)
+}
+
+// Whether some segments are near exactly the things that a line is.
+pub spec fn draw(segments: [Segment], line: Line) -> Bool {
+  opaque
+  every rect: Rect {
+    every distance: Int {
+      rules.comes_within(line, rect, distance)
+        == any segment in segments { segment.comes_within(rect, distance) }
+    }
+  }
 }

@@ -4,7 +4,7 @@ import ./geometry {
   Bounds, Distance, Divider, Fraction, Length, Rect, Segment, near_segment_meets_piece,
 }
 import ./index { Index }
-import ./outline { leg_is_on_line }
+import ./outline { draw, leg_is_on_line }
 import ./route { Route }
 import ./rules
 
@@ -14,7 +14,8 @@ pub data Anchor { leg: Size, at: Fraction }
 // Something that a label has to stay away from.
 pub type Obstacle = area(Rect, Length) | stroke(Segment, Distance) | beyond(Divider)
 
-// One piece of a line's segment. It's indexed by the piece, and then measured by the whole segment.
+// One piece of a line's straight stretch. It's indexed by the piece, and then measured by the
+// whole.
 data Stroke { line: Size, segment: Segment, piece: Distance, count: Distance } where piece < count
 
 // More pieces than this cost more to search than they save.
@@ -33,12 +34,12 @@ pub type Scene {
   claim every at, route in @routes { route.follows(@diagram.lines[at]) }
   claim every label in @diagram.labels { 0 <= label.line < @routes.size }
   claim every line, route in @routes {
-    every segment in route.segments {
+    every segment in route.stretches {
       has_pieces(@strokes, line, segment, piece_count(segment, @options))
     }
   }
   claim every stroke in @strokes {
-    stroke.line < @routes.size and @routes[stroke.line].segments.has(stroke.segment)
+    stroke.line < @routes.size and @routes[stroke.line].stretches.has(stroke.segment)
   }
   claim @box_index.count() == @diagram.boxes.size and @stroke_index.count() == @strokes.size
   claim every at, box in @diagram.boxes { @box_index.area_of(at) == box.bounds() }
@@ -63,12 +64,12 @@ pub fn Scene.new(diagram: Diagram, options: Options) -> Scene {
   var strokes = List<Stroke>()
   for line, route in routes {
     invariant every done in 0..line {
-      every segment in routes[done].segments {
+      every segment in routes[done].stretches {
         has_pieces(strokes, done, segment, piece_count(segment, options))
       }
     }
 
-    strokes.append(strokes_of(line, route.segments, options))
+    strokes.append(strokes_of(line, route.stretches, options))
   }
 
   var label_counts = List<Size>.filled(routes.size, 0)
@@ -126,15 +127,15 @@ pub fn Scene.obstacle(self, label: Label, rect: Rect) -> Obstacle? {
 
   claim if result is some(found) { found.covers(rect) and @upholds(label, found) }
 
-  // Each segment of each line has a stroke.
+  // Each line is near just what its strokes are.
   prove every line, path in @diagram.lines {
-    every at in 0..path.points.size - 1 {
-      any stroke in @strokes {
-        stroke.line == line and stroke.segment == rules.segment_of(path, at)
+    every distance: Int {
+      rules.comes_within(path, rect, distance) == any stroke in @strokes {
+        stroke.line == line and stroke.segment.comes_within(rect, distance)
       }
     }
   } by {
-    prove @routes[line].follows(path)
+    prove @routes[line].follows(path) and draw(@routes[line].stretches, path)
   }
 
   @box_in_way(rect) else @line_in_way(label, rect) else @wrong_half_in_way(label, rect)
@@ -184,22 +185,27 @@ pub fn Scene.segment_near(
 
   claim if result is some(segment) {
     segment.comes_within(rect, distance)
-      and any at, route in @routes { counts(at) and route.segments.has(segment) }
+      and any at, route in @routes { counts(at) and route.stretches.has(segment) }
   }
 
   prove every line, path in @diagram.lines {
-    every at in 0..path.points.size - 1 {
-      if rules.segment_of(path, at).comes_within(rect, distance) {
+    rules.comes_within(path, rect, distance)
+      == any segment in @routes[line].stretches { segment.comes_within(rect, distance) }
+  } by {
+    prove @routes[line].follows(path) and draw(@routes[line].stretches, path)
+  }
+
+  prove every line, route in @routes {
+    every segment in route.stretches {
+      if segment.comes_within(rect, distance) {
         any stroke in @strokes {
           stroke.line == line
-            and stroke.segment == rules.segment_of(path, at)
+            and stroke.segment == segment
             and stroke.bounds().meets(rect.bounds(distance))
         }
       }
     }
   } by {
-    prove @routes[line].follows(path)
-    segment = @routes[line].segments[at]
     prove has_pieces(@strokes, line, segment, piece_count(segment, @options))
     near_segment_meets_piece(segment, piece_count(segment, @options), rect, distance)
   }

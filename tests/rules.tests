@@ -533,8 +533,14 @@ test "no label or key is moved off an end of a straight line, however it's cut" 
   }
 }
 
+test "lines that look the same get the same layout" (seed: u32) { expect_cuts_are_ignored(seed) }
+
+test "that holds where a label passes a slanting line with less than a unit to spare" {
+  expect_cuts_are_ignored(each<u32>(4_117_377_610, 2857, 16_198))
+}
+
 // Cutting a slanting line can change how its halves are rounded, so there only middle labels count.
-test "lines that look the same get the same layout" (seed: u32) {
+fn expect_cuts_are_ignored(seed: u32) {
   var rng = random.new(seed)
   var diagram = crowded_diagram(edit rng)
   for edit line in diagram.lines { line.points = stroll([line.points[0]], edit rng) }
