@@ -14,6 +14,53 @@ test "start, middle and end labels line up along a link between two boxes" {
   ]
 }
 
+test "labels keep the gap, the padding and the clearance that the options give" {
+  var link = Diagram {
+    boxes: [rect(-50, -20, 50, 40), rect(200, -20, 50, 40)],
+    lines: [line([(0, 0), (200, 0)])],
+    labels: [label(0, :start), label(0, :middle), label(0, :end)],
+  }
+
+  options = Options { gap: 6, padding: 5 }
+  expect place(link, options).outcomes
+    == [5, 80, 155].map(x => Outcome.placed(rect(x, -16, 40, 10)))
+
+  link.lines.push(line([(0, -40), (200, -40)]))
+  expect place(link, Options { ..options, clearance: 8 }).outcomes
+    == [5, 80, 155].map(x => Outcome.placed(rect(x, 6, 40, 10)))
+}
+
+test "the labels of a link from a box back to itself go around the outside of the loop" {
+  layout = place(Diagram {
+    boxes: [rect(0, 0, 100, 60)],
+    lines: [line([(100, 15), (150, 15), (150, 45), (100, 45)])],
+    labels: [label(0, :start, 9, 13), label(0, :middle, 60, 13), label(0, :end, 28, 13)],
+  })
+
+  expect layout.outcomes == [
+    :placed(rect(102, -1, 9, 13)),
+    :placed(rect(153, 24, 60, 13)),
+    :placed(rect(102, 48, 28, 13)),
+  ]
+}
+
+test "a label can be inside a container that's given as its borders, but not as one box" {
+  borders = [
+    rect(-50, -50, 300, 0),
+    rect(-50, 50, 300, 0),
+    rect(-50, -50, 0, 100),
+    rect(250, -50, 0, 100),
+  ]
+  (boxes, expected) = each<(List<Rect>, Outcome)>(
+    ([rect(-50, -50, 300, 100)], :unplaced),
+    (borders, :placed(rect(80, -13, 40, 10))),
+    ([rect(-50, -10, 300, 0)], :placed(rect(80, 3, 40, 10))),
+  )
+
+  expect place(Diagram { boxes, lines: [line([(0, 0), (200, 0)])], labels: [label(0)] }).outcomes
+    == [expected]
+}
+
 test "the labels of two opposite arrows go outside them, and never between" {
   arrows = Diagram {
     lines: [line([(0, 0), (200, 0)]), line([(200, 18), (0, 18)])],
@@ -267,7 +314,29 @@ test "a line of no length has no sides to put a label on" {
     == [:unplaced]
 }
 
+test "a line of no length still keeps another line's label away" {
+  layout = place(Diagram {
+    lines: [line([(0, 0), (200, 0)]), line([(100, -8), (100, -8)])],
+    labels: [label(0), label(1)],
+  })
+
+  expect layout.outcomes == [:placed(rect(80, 3, 40, 10)), :unplaced]
+}
+
 test "a faulty diagram is refused" {
   expect place(Diagram { lines: [line([(5, 5)])], labels: [] }) fails :too_few_points(0)
   expect place(Diagram { lines: [], labels: [label(0)] }) fails :no_such_line(0)
+}
+
+fn problem_with(drawing: Diagram) -> Text? {
+  _ = place(drawing) catch problem { return "{problem}" }
+  none
+}
+
+test "a problem names the first faulty line, or else the first faulty label" {
+  level = line([(0, 0), (200, 0)])
+  expect problem_with(Diagram { lines: [level, line([(1, 1)])], labels: [label(5)] })
+    == "line 1 has fewer than two points"
+  expect problem_with(Diagram { lines: [level], labels: [label(0), label(5), label(-1)] })
+    == "label 1 names a line that isn't in the diagram"
 }

@@ -53,6 +53,19 @@ test "only a label that's alone on a level line goes far so as not to stick out 
   expect place(diagram).outcomes[0] == :placed(rect(-49, -16, 100, 13))
 }
 
+test "an end label goes behind a box if it's alone on its line, and otherwise sticks out" {
+  var diagram = Diagram {
+    boxes: [rect(535, -50, 10, 100)],
+    lines: [line([(0, 0), (600, 0)])],
+    labels: [label(0, :end, 100, 13)],
+  }
+
+  expect place(diagram).outcomes == [:placed(rect(433, -16, 100, 13))]
+  diagram.labels.push(label(0, :start))
+  expect place(diagram).outcomes
+    == [:placed(rect(547, -16, 100, 13)), :placed(rect(0, -13, 40, 10))]
+}
+
 test "a label goes back to its midpoint once the others have moved out of the way" {
   layout = place(Diagram {
     lines: [line([(90, 0), (260, 0)]), line([(60, 30), (180, 30)]), line([(100, -60), (100, 140)])],

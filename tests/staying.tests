@@ -19,6 +19,20 @@ test "a label stays at its present size, far from the spot that it prefers" {
     == [:placed(rect(30, 3, 40, 10))]
 }
 
+test "an end label stays just past the midpoint of a line that has grown" {
+  (lines, end) = ([line([(0, 0), (330, 0)])], label(0, :end, 28))
+  expect place(Diagram { lines, labels: [end] }).outcomes == [:placed(rect(302, -13, 28, 10))]
+  expect place(Diagram { lines, labels: [was_at(172, -13, end)] }).outcomes
+    == [:placed(rect(172, -13, 28, 10))]
+}
+
+test "a label loses its former place if a new height leaves it too far from its line, or too near" {
+  expected = each(rect(20, -13, 40, 9), rect(180, -11, 40, 8), rect(180, -14, 40, 11))
+  labels = [was_at(20, -13, label(0, height: expected.height))]
+  expect place(Diagram { lines: [line([(0, 0), (400, 0)])], labels }).outcomes
+    == [:placed(expected)]
+}
+
 test "a label that stays comes before an earlier one that has no former place" {
   expect place(level_line([label(0), was_at(80, -13, label(0))])).outcomes
     == [:placed(rect(80, 3, 40, 10)), :placed(rect(80, -13, 40, 10))]

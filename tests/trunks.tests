@@ -69,6 +69,19 @@ test "nothing goes on a trunk in the wrong half of one of its lines" {
   expect place(diagram) == place(without_marks(diagram))
 }
 
+test "one twin that forks early ends the trunk for those that run on together" {
+  var diagram = Diagram {
+    boxes: [rect(0, 0, 100, 40)],
+    lines: [0, 100].map(x => line([(50, 40), (50, 140), (x, 140), (x, 160)])),
+    labels: [twin(0), twin(1)],
+  }
+
+  expect place(diagram).outcomes == [on_trunk, :shared(0)]
+  diagram.lines.push(line([(50, 40), (50, 48), (200, 48)]))
+  diagram.labels.push(twin(2))
+  expect place(diagram).outcomes == [:unplaced, :unplaced, :placed(rect(74, 51, 28, 13))]
+}
+
 test "a trunk may slant, however its lines are cut" {
   layout = place(Diagram {
     lines: [
