@@ -1,6 +1,6 @@
 // All the labels that can be put on a board, and the rules for each. The diagram's labels come
 // first. After them each set of twins has one more, which stands for it on its trunk.
-import ./diagram { Label }
+import ./diagram { Label, Role }
 import ./geometry { Rect }
 import ./route { Route }
 import ./rules
@@ -65,6 +65,12 @@ pub fn Roster.label(self, label: Size) -> Label {
 pub fn Roster.route(self, label: Size) -> read Route {
   if @trunk(label) is some(trunk) { return trunk.fork.routes[0] }
   @scene.routes[@scene.diagram.labels[label].line]
+}
+
+// The part of its route that a label has to be beside. A trunk isn't halved, so a stand-in may be
+// beside any of it, as a middle label may.
+pub fn Roster.part_of_route(self, label: Size) -> Role {
+  if @trunk(label) is none { @label(label).role } else { :middle }
 }
 
 // Returns something in the scene that keeps a label out of a rectangle, if anything does.

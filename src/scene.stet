@@ -162,8 +162,8 @@ pub fn Scene.is_beside_line(self, label: Label, rect: Rect, anchor: Anchor?) -> 
   route.segments.any(segment => not segment.keeps_away(rect, reach))
 }
 
-// Whether a label is the only one on its line.
-pub fn Scene.is_alone(self, label: Label) -> Bool { @label_counts[label.line] == 1 }
+// How many labels a line has.
+pub fn Scene.label_count(self, line: Int) -> Size { @label_counts[line] }
 
 // Whether a line that isn't the label's own is within twice the distance that it has to keep.
 pub fn Scene.has_other_line_near(self, label: Label, rect: Rect) -> Bool {

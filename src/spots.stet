@@ -3,14 +3,16 @@ part proofs/spots
 
 import ./board { Board, Placement }
 import ./course { Course, covers_part, every_spot_is_reached, slides_straight }
+import ./fit { Aim }
 import ./geometry { Bounds, Rect }
 import ./scene { Obstacle, covers_between }
-import ./track { Track, straying_cost, tracks_beside }
+import ./track { Track, keeps_flush, straying_that_costs, tracks_beside }
 import ./trunk { fork_allows_as_much, on_trunk }
 
 pub data Spot { label: Size, placement: Placement }
 
-// A walk goes along a track from its cheapest step, in a direction that's 1 or -1.
+// A walk goes along a track from its cheapest step, in a direction that's 1 or -1. `cost` is the
+// base cost of the step that it has got to.
 data Walk { track: Size, direction: Int, step: Int, cost: Int }
 
 // Returns up to `limit` spots, spaced out along the line. If any step of a track is free, it finds
@@ -24,13 +26,12 @@ pub fn possible_spots(board: Board, label: Size, limit: Size) -> List<Spot> {
   find_spots(board, label, limit, avoids_labels: false)
 }
 
-// Covers every spot that would cost a label less than its place does, with some to spare. A spot
-// costs at least as much as straying to it.
+// Covers every spot that would cost a label less than its place does, with some to spare.
 pub fn area_of_cheaper_spots(board: Board, label: Size) -> Bounds {
   placed = board.placement(label)
   home = board.roster.route(label).home(board.roster.label(label).role)
   size = placed.rect.width + placed.rect.height
-  radius = placed.cost / straying_cost + 2 * (size + board.options().reach())
+  radius = straying_that_costs(placed.cost) + 2 * (size + board.options().reach())
   Bounds {
     left: home.x - radius,
     top: home.y - radius,
@@ -48,8 +49,8 @@ fn find_spots(board: Board, label: Size, limit: Size, avoids_labels: Bool) -> Li
   for at, track in tracks {
     invariant every done in 0..at { has_walks(walks.items(), board, label, tracks, done) }
 
-    step = track.cheapest_step()
-    walk = Walk { track: at, direction: 1, step, cost: track.cost(step) }
+    step = track.cheapest_step
+    walk = Walk { track: at, direction: 1, step, cost: track.base_cost(step) }
     walks.push(walk, goes_first)
     walks.push(Walk { ..walk, direction: -1 }, goes_first)
   }
@@ -61,8 +62,9 @@ fn find_spots(board: Board, label: Size, limit: Size, avoids_labels: Bool) -> Li
     }
 
     track = tracks[walk.track]
-    end = if walk.direction == 1 { track.course.last } else { track.course.first }
-    rect = track.course.rect(walk.step)
+    course = track.fit.course
+    end = if walk.direction == 1 { course.last } else { course.first }
+    rect = course.rect(walk.step)
     in_way = if avoids_labels {
       board.obstacle(label, rect)
     } else {
@@ -70,19 +72,20 @@ fn find_spots(board: Board, label: Size, limit: Size, avoids_labels: Bool) -> Li
     }
 
     if in_way is some(obstacle) {
-      step = step_past(obstacle, track.course, walk.step, end) else continue
-      walks.push(Walk { ..walk, step, cost: track.cost(step) }, goes_first)
+      step = step_past(obstacle, course, walk.step, end) else continue
+      walks.push(Walk { ..walk, step, cost: track.base_cost(step) }, goes_first)
       continue
     }
 
     // Both walks start at the cheapest step, and only one should report it.
-    if spots.is_empty() or walk.direction == 1 or walk.step != track.cheapest_step() {
-      spots.push(spot_at(board, label, track.placement(walk.step)))
+    if spots.is_empty() or walk.direction == 1 or walk.step != track.cheapest_step {
+      is_near_another_line = board.roster.has_other_line_near(label, rect)
+      spots.push(Spot { label, placement: track.placement(walk.step, is_near_another_line) })
     }
 
     if walk.step != end {
-      step = walk.step + walk.direction * min(track.extent / 2 + 1, (end - walk.step).abs())
-      walks.push(Walk { ..walk, step, cost: track.cost(step) }, goes_first)
+      step = walk.step + walk.direction * min(track.fit.extent / 2 + 1, (end - walk.step).abs())
+      walks.push(Walk { ..walk, step, cost: track.base_cost(step) }, goes_first)
     }
   }
 
@@ -93,11 +96,10 @@ fn find_spots(board: Board, label: Size, limit: Size, avoids_labels: Bool) -> Li
 fn tracks_of(board: Board, label: Size) -> List<Track> {
   claim label < board.placements.size and pass_every_spot(result, board, label)
 
-  route = board.roster.route(label)
-  role = board.roster.label(label).role
-  is_trunk = board.roster.trunk(label) is not none
-  is_alone = not is_trunk and board.roster.scene.is_alone(board.roster.label(label))
-  tracks = tracks_beside(route, role, board.shapes[label], board.options().gap, is_trunk, is_alone)
+  (roster, shape, gap) = (board.roster, board.shapes[label], board.options().gap)
+  (route, part) = (roster.route(label), roster.part_of_route(label))
+  aim = Aim.on(route, roster.label(label).role)
+  tracks = tracks_beside(route, part, shape, gap, aim, keeps_flush(roster, label))
   proof spots_are_passed(tracks, board, label)
   tracks
 }
@@ -142,14 +144,4 @@ fn step_past(obstacle: Obstacle, course: Course, blocked: Int, end: Int) -> Int?
 
   proof hides_between(obstacle, course, blocked, inside)
   outside
-}
-
-// A spot where another line is only just far enough away is allowed, but it's worth straying by
-// twice the label's thickness to avoid one.
-fn spot_at(board: Board, label: Size, placement: Placement) -> Spot {
-  thickness = min(placement.rect.width, placement.rect.height)
-  penalty = if board.roster.has_other_line_near(label, placement.rect) { 2 * thickness } else { 0 }
-
-  cost = placement.cost + penalty * straying_cost
-  Spot { label, placement: Placement { ..placement, cost } }
 }

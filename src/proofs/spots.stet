@@ -37,9 +37,9 @@ proof fn hides_between(obstacle: Obstacle, course: Course, from: Int, to: Int) {
 spec fn has_walks(walks: [Walk], board: Board, label: Size, tracks: [Track], at: Int) -> Bool {
   track = tracks.get(at) else return true
   every rect: Rect {
-    if track.course.passes(rect) and board.permits(label, rect) {
+    if track.fit.course.passes(rect) and board.permits(label, rect) {
       any walk in walks {
-        walk.track == at and walk.has_ahead(track.course.step_of(rect))
+        walk.track == at and walk.has_ahead(track.fit.course.step_of(rect))
       }
     }
   }
@@ -52,19 +52,19 @@ spec fn Walk.has_ahead(self, step: Int) -> Bool {
 spec fn pass_every_spot(tracks: [Track], board: Board, label: Size) -> Bool {
   label < board.placements.size and every rect: Rect {
     if rect.shape() == board.shapes[label] and board.roster.is_open_spot(label, rect) {
-      board.roster.allows(label, rect) and any track in tracks { track.course.passes(rect) }
+      board.roster.allows(label, rect) and any track in tracks { track.fit.course.passes(rect) }
     }
   }
 }
 
 proof fn spots_are_passed(tracks: [Track], board: Board, label: Size) {
-  spec (roster, courses) = (board.roster, tracks.map(track => track.course))
+  spec (roster, courses) = (board.roster, tracks.map(track => track.fit.course))
 
   require label < board.placements.size
   require covers_part(
     courses,
     roster.route(label),
-    if roster.trunk(label) is none { roster.label(label).role } else { :middle },
+    roster.part_of_route(label),
     board.shapes[label],
     board.options().gap,
   )
@@ -73,7 +73,7 @@ proof fn spots_are_passed(tracks: [Track], board: Board, label: Size) {
 
   prove every rect: Rect {
     if rect.shape() == board.shapes[label] and roster.is_open_spot(label, rect) {
-      roster.allows(label, rect) and any track in tracks { track.course.passes(rect) }
+      roster.allows(label, rect) and any track in tracks { track.fit.course.passes(rect) }
     }
   } by {
     (route, options) = (roster.route(label), board.options())
