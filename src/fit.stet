@@ -104,6 +104,11 @@ pub fn Fit.distance(self, step: Int) -> Int {
   max(0, length_of(across, down) - @course.gap - 2)
 }
 
+// How much farther from its aim the label is when it's lined up than it need be.
+pub fn Fit.detour(self) -> Int {
+  if @lined_up == @nearest { 0 } else { max(0, @distance(@lined_up) - @distance(@nearest)) }
+}
+
 fn length_of(x: F64, y: F64) -> Int { whole((x * x + y * y).sqrt().round()) }
 
 fn sign(x: F64) -> F64 { F64(Int(x > 0.0) - Int(x < 0.0)) }

@@ -71,7 +71,7 @@ fn Track.new(fit: Fit, is_flush: Bool) -> Track {
   // Beside a slanting leg, a wide label can be in line with an end and still be far from it. That
   // detour comes out of what it will stray, and if that's not enough it sticks out instead.
   allowed = worth_straying(:sticking_out, fit.course.shape)
-  detour = max(0, fit.distance(fit.lined_up) - fit.distance(fit.nearest))
+  detour = fit.detour()
   if detour <= allowed { return Track.lined_up(fit, :up_to(allowed - detour)) }
 
   least_cost = (fit.distance(fit.nearest) + allowed) * straying_cost
