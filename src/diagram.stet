@@ -39,8 +39,11 @@ pub data Options {
 // whole units can add up to 1.42 to the gap.
 internal fn Options.reach(self) -> Distance { @gap + 2 }
 
-// A label prefers to be this far from other lines, which is twice what it has to be.
-internal fn Options.wide_berth(self) -> Distance { 2 * (@reach() + @clearance) }
+// A label has to be at least this far from every other line.
+internal fn Options.berth(self) -> Distance { @reach() + @clearance }
+
+// It prefers to be twice as far.
+internal fn Options.wide_berth(self) -> Distance { 2 * @berth() }
 
 pub type Problem = too_few_points(Int) | no_such_line(Int)
 

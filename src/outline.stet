@@ -44,12 +44,12 @@ pub fn Outline.leg(self, at: Size) -> Segment {
   Segment { from: @corners[at], to: @corners[at + 1] }
 }
 
-// All of the line as a few segments. These are its legs, or just its point if it has none.
-pub fn Outline.stretches(self) -> List<Segment> {
+// A line of no length has no legs, but still keeps labels away, so this gives its point as one.
+pub fn Outline.legs(self) -> List<Segment> {
   claim every line: Line {
-    if @follows(line) and line.points.size >= 2 { draw(result, line) }
+    if @follows(line) and line.points.size >= 2 { look_like(result, line) }
   } by {
-    stretches_draw_line(self, result, line)
+    legs_look_like_line(self, result, line)
   }
 
   if @corners is [point] { return [Segment { from: point, to: point }] }
@@ -74,7 +74,7 @@ pub spec fn Outline.follows(self, line: Line) -> Bool {
 }
 
 // Whether some segments are near exactly the things that a line is.
-pub spec fn draw(segments: [Segment], line: Line) -> Bool {
+pub spec fn look_like(segments: [Segment], line: Line) -> Bool {
   opaque
   every rect: Rect {
     every distance: Int {

@@ -3,7 +3,7 @@ part proofs/route
 
 import ./diagram { Line, Role }
 import ./geometry { Coordinate, Direction, Divider, Point, Rect, Segment }
-import ./outline { Outline, draw }
+import ./outline { Outline }
 import ./rules { Midpoint }
 
 // `starts` says how far along the line each segment begins, and like `length` it's in millionths of
@@ -16,7 +16,6 @@ pub data Route {
   first_half: List<Segment>,
   second_half: List<Segment>,
   outline: Outline,
-  stretches: List<Segment>,
 }
 
 pub fn Route.of(line: Line) -> Route {
@@ -40,7 +39,6 @@ pub fn Route.of(line: Line) -> Route {
 
   cut = starts.find_last_where(start => 2 * start <= length) else panic("the first start is 0")
   point = point_along(segments[cut], length - 2 * starts[cut])
-  outline = Outline.of(line)
   Route {
     segments,
     starts,
@@ -48,8 +46,7 @@ pub fn Route.of(line: Line) -> Route {
     midpoint: Midpoint { segment: cut, point },
     first_half: segments[..cut] + [Segment { ..segments[cut], to: point }],
     second_half: [Segment { ..segments[cut], from: point }] + segments[cut + 1..],
-    outline,
-    stretches: outline.stretches(),
+    outline: Outline.of(line),
   }
 }
 
@@ -119,7 +116,6 @@ pub spec fn Route.follows(self, line: Line) -> Bool {
     and @first_half == rules.first_half(line, @midpoint)
     and @second_half == rules.second_half(line, @midpoint)
     and @outline.follows(line)
-    and draw(@stretches, line)
 }
 
 // The distance is doubled, so that half of a line's length is a whole number.

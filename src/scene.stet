@@ -1,10 +1,12 @@
 // The boxes and lines of a diagram, which never move, and the rules that they set for a label.
-import ./diagram { Diagram, Label, Options }
+part proofs/scene
+
+import ./diagram { Diagram, Label, Line, Options }
 import ./geometry {
   Bounds, Distance, Divider, Fraction, Length, Rect, Segment, near_segment_meets_piece,
 }
 import ./index { Index }
-import ./outline { draw, leg_is_on_line }
+import ./outline { look_like, leg_is_on_line }
 import ./route { Route }
 import ./rules
 
@@ -14,9 +16,8 @@ pub data Anchor { leg: Size, at: Fraction }
 // Something that a label has to stay away from.
 pub type Obstacle = area(Rect, Length) | stroke(Segment, Distance) | beyond(Divider)
 
-// One piece of a line's straight stretch. It's indexed by the piece, and then measured by the
-// whole.
-data Stroke { line: Size, segment: Segment, piece: Distance, count: Distance } where piece < count
+// One piece of a line's leg. It's indexed by the piece, and then measured by the whole leg.
+data Stroke { line: Size, leg: Segment, piece: Distance, count: Distance } where piece < count
 
 // More pieces than this cost more to search than they save.
 const most_pieces = 16
@@ -33,14 +34,8 @@ pub type Scene {
   claim @routes.size == @diagram.lines.size
   claim every at, route in @routes { route.follows(@diagram.lines[at]) }
   claim every label in @diagram.labels { 0 <= label.line < @routes.size }
-  claim every line, route in @routes {
-    every segment in route.stretches {
-      has_pieces(@strokes, line, segment, piece_count(segment, @options))
-    }
-  }
-  claim every stroke in @strokes {
-    stroke.line < @routes.size and @routes[stroke.line].stretches.has(stroke.segment)
-  }
+  claim every at, line in @diagram.lines { lead_to_line(@strokes, at, line) }
+  claim every stroke in @strokes { stroke.is_on_its_line(@diagram.lines) }
   claim @box_index.count() == @diagram.boxes.size and @stroke_index.count() == @strokes.size
   claim every at, box in @diagram.boxes { @box_index.area_of(at) == box.bounds() }
   claim every at, stroke in @strokes { @stroke_index.area_of(at) == stroke.bounds() }
@@ -62,14 +57,14 @@ pub fn Scene.new(diagram: Diagram, options: Options) -> Scene {
 
   routes = diagram.lines.map(Route.of)
   var strokes = List<Stroke>()
-  for line, route in routes {
-    invariant every done in 0..line {
-      every segment in routes[done].stretches {
-        has_pieces(strokes, done, segment, piece_count(segment, options))
-      }
-    }
+  for at, route in routes {
+    invariant every done in 0..at { lead_to_line(strokes, done, diagram.lines[done]) }
+    invariant every stroke in strokes { stroke.is_on_its_line(diagram.lines) }
 
-    strokes.append(strokes_of(line, route.stretches, options))
+    legs = route.outline.legs()
+    added = strokes_of(at, legs, options)
+    proof pieces_follow_line(added, at, legs, diagram.lines, options)
+    strokes.append(added)
   }
 
   var label_counts = List<Size>.filled(routes.size, 0)
@@ -86,35 +81,33 @@ pub fn Scene.new(diagram: Diagram, options: Options) -> Scene {
   }
 }
 
-fn strokes_of(line: Size, segments: [Segment], options: Options) -> List<Stroke> {
-  claim every stroke in result { stroke.line == line and segments.has(stroke.segment) }
-  claim every segment in segments {
-    has_pieces(result, line, segment, piece_count(segment, options))
-  }
+fn strokes_of(line: Size, legs: [Segment], options: Options) -> List<Stroke> {
+  claim every stroke in result { stroke.line == line and legs.has(stroke.leg) }
+  claim every leg in legs { has_pieces(result, line, leg, piece_count(leg, options)) }
 
   var strokes = List<Stroke>()
-  for at, segment in segments {
-    invariant every done in segments[..at] {
+  for at, leg in legs {
+    invariant every done in legs[..at] {
       has_pieces(strokes, line, done, piece_count(done, options))
     }
 
-    count = piece_count(segment, options)
-    pieces = List.filled_by(count, piece => Stroke { line, segment, piece, count })
-    prove has_pieces(pieces, line, segment, count)
+    count = piece_count(leg, options)
+    pieces = List.filled_by(count, piece => Stroke { line, leg, piece, count })
+    prove has_pieces(pieces, line, leg, count)
     strokes.append(pieces)
   }
 
   strokes
 }
 
-// The bounds of a long slanting segment are mostly empty, and would meet searches from far away. So
+// The bounds of a long slanting leg are mostly empty, and would meet searches from far away. So
 // it's cut into pieces, which are kept much larger than the distance that a label has to keep.
-fn piece_count(segment: Segment, options: Options) -> Distance {
-  thickness = min((segment.to.x - segment.from.x).abs(), (segment.to.y - segment.from.y).abs())
-  (thickness / (16 * (options.reach() + options.clearance))).clamp(1, most_pieces)
+fn piece_count(leg: Segment, options: Options) -> Distance {
+  thickness = min((leg.to.x - leg.from.x).abs(), (leg.to.y - leg.from.y).abs())
+  (thickness / (16 * options.berth())).clamp(1, most_pieces)
 }
 
-fn Stroke.bounds(self) -> Bounds { @segment.piece_bounds(@piece, @count) }
+fn Stroke.bounds(self) -> Bounds { @leg.piece_bounds(@piece, @count) }
 
 // Returns something that keeps a label out of a rectangle, if anything does.
 pub fn Scene.obstacle(self, label: Label, rect: Rect) -> Obstacle? {
@@ -127,18 +120,9 @@ pub fn Scene.obstacle(self, label: Label, rect: Rect) -> Obstacle? {
 
   claim if result is some(found) { found.covers(rect) and @upholds(label, found) }
 
-  // Each line is near just what its strokes are.
-  prove every line, path in @diagram.lines {
-    every distance: Int {
-      rules.comes_within(path, rect, distance) == any stroke in @strokes {
-        stroke.line == line and stroke.segment.comes_within(rect, distance)
-      }
-    }
-  } by {
-    prove @routes[line].follows(path) and draw(@routes[line].stretches, path)
-  }
-
-  @box_in_way(rect) else @line_in_way(label, rect) else @wrong_half_in_way(label, rect)
+  @box_in_way(rect)
+    else @line_in_way(rect, line => line == label.line, @options.gap, @options.berth())
+    else @wrong_half_in_way(label, rect)
 }
 
 // Whether a label is within reach of its anchor, or of any point of its line if it has none.
@@ -167,54 +151,43 @@ pub fn Scene.label_count(self, line: Int) -> Size { @label_counts[line] }
 
 // Whether a line that isn't the label's own is within twice the distance that it has to keep.
 pub fn Scene.has_other_line_near(self, label: Label, rect: Rect) -> Bool {
-  @segment_near(rect, @options.wide_berth(), line => line != label.line) is not none
+  @line_in_way(rect, line => line == label.line, 0, @options.wide_berth()) is not none
 }
 
-// Returns a segment that's within some distance of a rectangle, from any of the lines that count.
-pub fn Scene.segment_near(
+// Returns a leg that's too near a rectangle, which has to keep one distance from its own lines and
+// another from the rest. Nothing is nearer than 0.
+pub fn Scene.line_in_way(
   self,
   rect: Rect,
-  distance: Distance,
-  counts: pure fn(Size) -> Bool,
-) -> Segment? {
+  is_own: pure fn(Size) -> Bool,
+  from_own: Distance,
+  from_others: Distance,
+) -> Obstacle? {
+  require from_own <= from_others
+
   claim if result is none {
     every at, line in @diagram.lines {
-      not (counts(at) and rules.comes_within(line, rect, distance))
+      not rules.comes_within(line, rect, if is_own(at) { from_own } else { from_others })
     }
   }
 
-  claim if result is some(segment) {
-    segment.comes_within(rect, distance)
-      and any at, route in @routes { counts(at) and route.stretches.has(segment) }
-  }
-
-  prove every line, path in @diagram.lines {
-    rules.comes_within(path, rect, distance)
-      == any segment in @routes[line].stretches { segment.comes_within(rect, distance) }
-  } by {
-    prove @routes[line].follows(path) and draw(@routes[line].stretches, path)
-  }
-
-  prove every line, route in @routes {
-    every segment in route.stretches {
-      if segment.comes_within(rect, distance) {
-        any stroke in @strokes {
-          stroke.line == line
-            and stroke.segment == segment
-            and stroke.bounds().meets(rect.bounds(distance))
+  claim if result is some(found) {
+    found.covers(rect) and any at, line in @diagram.lines {
+      every other: Rect {
+        if found.covers(other) {
+          rules.comes_within(line, other, if is_own(at) { from_own } else { from_others })
         }
       }
     }
-  } by {
-    prove has_pieces(@strokes, line, segment, piece_count(segment, @options))
-    near_segment_meets_piece(segment, piece_count(segment, @options), rect, distance)
   }
 
-  at = try @stroke_index.find(rect.bounds(distance), found => {
-    counts(@strokes[found].line) and not @strokes[found].segment.keeps_away(rect, distance)
+  at = try @stroke_index.find(rect.bounds(from_others), found => {
+    stroke = @strokes[found]
+    not stroke.leg.keeps_away(rect, if is_own(stroke.line) { from_own } else { from_others })
   })
 
-  @strokes[at].segment
+  stroke = @strokes[at]
+  :stroke(stroke.leg, if is_own(stroke.line) { from_own } else { from_others })
 }
 
 pub fn Scene.box_in_way(self, rect: Rect) -> Obstacle? {
@@ -229,41 +202,6 @@ pub fn Scene.box_in_way(self, rect: Rect) -> Obstacle? {
   (boxes, padding) = (@diagram.boxes[..], @options.padding)
   box = try @box_index.find(rect.bounds(padding), found => boxes[found].crowds(rect, padding))
   :area(boxes[box], padding)
-}
-
-fn Scene.line_in_way(self, label: Label, rect: Rect) -> Obstacle? {
-  claim if result is none {
-    every stroke in @strokes {
-      not stroke.segment.comes_within(rect, @distance_to_keep(label, stroke))
-    }
-  }
-
-  claim if result is some(found) { found.covers(rect) and @upholds(label, found) }
-
-  prove every stroke in @strokes {
-    if stroke.segment.comes_within(rect, @distance_to_keep(label, stroke)) {
-      any other in @strokes {
-        other.line == stroke.line
-          and other.segment == stroke.segment
-          and other.bounds().meets(rect.bounds(@distance_to_keep(label, stroke)))
-      }
-    }
-  } by {
-    count = piece_count(stroke.segment, @options)
-    prove has_pieces(@strokes, stroke.line, stroke.segment, count)
-    near_segment_meets_piece(stroke.segment, count, rect, @distance_to_keep(label, stroke))
-  }
-
-  area = rect.bounds(@options.reach() + @options.clearance)
-  at = try @stroke_index.find(area, found => {
-    not @strokes[found].segment.keeps_away(rect, @distance_to_keep(label, @strokes[found]))
-  })
-
-  :stroke(@strokes[at].segment, @distance_to_keep(label, @strokes[at]))
-}
-
-fn Scene.distance_to_keep(self, label: Label, stroke: Stroke) -> Distance {
-  if stroke.line == label.line { @options.gap } else { @options.reach() + @options.clearance }
 }
 
 pub fn Scene.wrong_half_in_way(self, label: Label, rect: Rect) -> Obstacle? {
@@ -299,12 +237,6 @@ pub fn Scene.wrong_half_in_way(self, label: Label, rect: Rect) -> Obstacle? {
 
   divider = try route.divider(label.role)
   if divider.is_passed_by(rect.bounds()) { :beyond(divider) } else { none }
-}
-
-spec fn has_pieces(strokes: [Stroke], line: Size, segment: Segment, count: Distance) -> Bool {
-  count > 0
-    and strokes.has(Stroke { line, segment, piece: 0, count })
-    and every piece in 0..count { strokes.has(Stroke { line, segment, piece, count }) }
 }
 
 pub spec fn Scene.allows(self, label: Label, rect: Rect) -> Bool {

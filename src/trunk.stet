@@ -54,8 +54,7 @@ pub fn Trunk.is_beside_line(self, rect: Rect, anchor: Anchor?) -> Bool {
 
 pub fn Trunk.has_other_line_near(self, scene: Scene, rect: Rect) -> Bool {
   @fork.has_other_line_near(on_trunk, rect)
-    or scene.segment_near(rect, scene.options.wide_berth(), line => not @lines.has(line))
-      is not none
+    or scene.line_in_way(rect, line => @lines.has(line), 0, scene.options.wide_berth()) is not none
 }
 
 fn Trunk.outsider_in_way(self, scene: Scene, rect: Rect) -> Obstacle? {
@@ -67,8 +66,7 @@ fn Trunk.outsider_in_way(self, scene: Scene, rect: Rect) -> Obstacle? {
 
   claim if result is some(found) { found.covers(rect) and @upholds(scene, found) }
 
-  distance = scene.options.reach() + scene.options.clearance
-  :stroke(try scene.segment_near(rect, distance, line => not @lines.has(line)), distance)
+  scene.line_in_way(rect, line => @lines.has(line), 0, scene.options.berth())
 }
 
 fn Trunk.wrong_half_in_way(self, scene: Scene, rect: Rect) -> Obstacle? {

@@ -35,26 +35,24 @@ pub proof fn leg_is_on_line(outline: Outline, line: Line, at: Size, rect: Rect, 
   line_is_its_path(line, rect, distance)
 }
 
-proof fn stretches_draw_line(outline: Outline, stretches: [Segment], line: Line) {
+proof fn legs_look_like_line(outline: Outline, legs: [Segment], line: Line) {
   spec corners = outline.corners
 
   require outline.follows(line), line.points.size >= 2
-  require stretches.size == max(1, corners.size - 1)
-  require every at, stretch in stretches {
-    stretch == leg_to(corners, min(at + 1, corners.size - 1))
-  }
+  require legs.size == max(1, corners.size - 1)
+  require every at, leg in legs { leg == leg_to(corners, min(at + 1, corners.size - 1)) }
 
-  claim draw(stretches, line)
+  claim look_like(legs, line)
 
   prove every rect: Rect {
     every distance: Int {
       rules.comes_within(line, rect, distance)
-        == any stretch in stretches { stretch.comes_within(rect, distance) }
+        == any leg in legs { leg.comes_within(rect, distance) }
     }
   } by {
     line_is_its_path(line, rect, distance)
     prove passes(corners, rect, distance) == rules.comes_within(line, rect, distance)
-    prove every at in 1..corners.size { leg_to(corners, at) == stretches[at - 1] }
+    prove every at in 1..corners.size { leg_to(corners, at) == legs[at - 1] }
     if corners.size >= 2 {
       ends_lie_on(corners[0], corners[1])
       cut_changes_nothing(corners[0], corners[0], corners[1], rect, distance)
