@@ -6,11 +6,11 @@ import ./geometry { Coordinate, Direction, Divider, Point, Rect, Segment }
 import ./outline { Outline }
 import ./rules { Midpoint }
 
-// `starts` says how far along the line each segment begins, and like `length` it's in millionths of
-// a unit. The halves meet at the point with whole coordinates that's nearest to halfway.
+// The segments join the line's points as they were given, and the halves are made of those. The
+// outline's legs join its bends. `length` is in millionths of a unit, and the halves meet at the
+// point with whole coordinates that's nearest to halfway.
 pub data Route {
   segments: List<Segment>,
-  starts: List<i128>,
   length: i128,
   midpoint: Midpoint,
   first_half: List<Segment>,
@@ -28,6 +28,7 @@ pub fn Route.of(line: Line) -> Route {
     to: line.points[i + 1],
   })
 
+  // How far along the line each segment begins.
   var starts = List<i128>(), length: i128 = 0
   for at, segment in segments {
     invariant starts.size == at and length == rules.length_to(line, at)
@@ -41,7 +42,6 @@ pub fn Route.of(line: Line) -> Route {
   point = point_along(segments[cut], length - 2 * starts[cut])
   Route {
     segments,
-    starts,
     length,
     midpoint: Midpoint { segment: cut, point },
     first_half: segments[..cut] + [Segment { ..segments[cut], to: point }],
@@ -109,8 +109,6 @@ pub fn Route.divider(self, role: Role) -> Divider? {
 pub spec fn Route.follows(self, line: Line) -> Bool {
   @segments.size == line.points.size - 1
     and (every at, segment in @segments { segment == rules.segment_of(line, at) })
-    and @starts.size == @segments.size
-    and (every at, start in @starts { start == rules.length_to(line, at) })
     and @length == rules.length_of(line)
     and rules.is_midpoint(line, @midpoint)
     and @first_half == rules.first_half(line, @midpoint)

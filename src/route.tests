@@ -5,7 +5,7 @@ fn route_through(points: [(Coordinate, Coordinate)]) -> Route {
 test "a line is halved by its length, and not by its bends" {
   route = route_through([(0, 0), (10, 0), (10, 10), (110, 10)])
   midpoint = Point { x: 50, y: 10 }
-  expect route.length == 120_000_000 and route.starts == [0, 10_000_000, 20_000_000]
+  expect route.length == 120_000_000 and route.midpoint == Midpoint { segment: 2, point: midpoint }
   expect route.wrong_half(:start) == [Segment { from: midpoint, to: Point { x: 110, y: 10 } }]
   expect route.wrong_half(:end).map(segment => segment.to.x) == [10, 10, 50]
   expect route.wrong_half(:middle).is_empty()
