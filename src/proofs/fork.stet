@@ -40,7 +40,7 @@ proof fn parts_make_up(trunk: [Point], rest: [Point], path: [Point]) {
 
   // The legs after the fork's are the same.
   shift = path.size - rest.size
-  prove every at in last + 1..path.size { leg_to(path, at) == leg_to(rest, at - shift) }
+  prove every at in last..path.size - 1 { leg_of(path, at) == leg_of(rest, at - shift) }
   ends_lie_on(path[last - 1], trunk[last])
   prove every rect: Rect {
     every distance: Int {

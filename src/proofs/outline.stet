@@ -3,12 +3,17 @@ part of outline
 // Whether a path comes within some distance of a rectangle. Unlike a line, it may be a single
 // point.
 pub spec fn passes(path: [Point], rect: Rect, distance: Int) -> Bool {
-  any at in 0..path.size { leg_to(path, at).comes_within(rect, distance) }
+  any at in 0..leg_count_of(path) { leg_of(path, at).comes_within(rect, distance) }
 }
 
-pub spec fn leg_to(path: [Point], at: Int) -> Segment {
-  origin = Point { x: 0, y: 0 }
-  Segment { from: path.get(max(at - 1, 0)) else origin, to: path.get(at) else origin }
+// These are what `Outline.legs` gives for a list of corners, so a single point counts as one leg.
+pub spec fn leg_count_of(path: [Point]) -> Int {
+  if path.size <= 1 { path.size } else { path.size - 1 }
+}
+
+pub spec fn leg_of(path: [Point], at: Int) -> Segment {
+  from = path.get(at) else Point { x: 0, y: 0 }
+  Segment { from, to: path.get(at + 1) else from }
 }
 
 // Whether two paths are near exactly the same things.
@@ -22,15 +27,16 @@ pub proof fn line_is_its_path(line: Line, rect: Rect, distance: Int) {
   require line.points.size >= 2
   claim rules.comes_within(line, rect, distance) == passes(line.points, rect, distance)
 
-  ends_lie_on(line.points[0], line.points[1])
-  cut_changes_nothing(line.points[0], line.points[0], line.points[1], rect, distance)
+  prove every at in 0..line.points.size - 1 {
+    leg_of(line.points, at) == rules.segment_of(line, at)
+  }
 }
 
 pub proof fn leg_is_on_line(outline: Outline, line: Line, at: Size, rect: Rect, distance: Int) {
   require outline.follows(line), line.points.size >= 2, at < outline.leg_count()
   claim if outline.leg(at).comes_within(rect, distance) { rules.comes_within(line, rect, distance) }
 
-  prove leg_to(outline.corners, at + 1) == outline.leg(at)
+  prove leg_of(outline.corners, at) == outline.leg(at)
 
   line_is_its_path(line, rect, distance)
 }
@@ -39,8 +45,7 @@ proof fn legs_look_like_line(outline: Outline, legs: [Segment], line: Line) {
   spec corners = outline.corners
 
   require outline.follows(line), line.points.size >= 2
-  require legs.size == max(1, corners.size - 1)
-  require every at, leg in legs { leg == leg_to(corners, min(at + 1, corners.size - 1)) }
+  require legs.size == leg_count_of(corners), every at, leg in legs { leg == leg_of(corners, at) }
 
   claim look_like(legs, line)
 
@@ -52,11 +57,6 @@ proof fn legs_look_like_line(outline: Outline, legs: [Segment], line: Line) {
   } by {
     line_is_its_path(line, rect, distance)
     prove passes(corners, rect, distance) == rules.comes_within(line, rect, distance)
-    prove every at in 1..corners.size { leg_to(corners, at) == legs[at - 1] }
-    if corners.size >= 2 {
-      ends_lie_on(corners[0], corners[1])
-      cut_changes_nothing(corners[0], corners[0], corners[1], rect, distance)
-    }
   }
 }
 
@@ -66,8 +66,15 @@ proof fn last_leg_is_added(path: [Point], rect: Rect, distance: Int) {
   require last >= 0
 
   claim passes(path, rect, distance)
-    == (passes(path[..last], rect, distance) or leg_to(path, last).comes_within(rect, distance))
+    == (passes(path[..last], rect, distance) or last_leg(path).comes_within(rect, distance))
+
+  if last == 1 {
+    ends_lie_on(path[0], path[1])
+    cut_changes_nothing(path[0], path[0], path[1], rect, distance)
+  }
 }
+
+spec fn last_leg(path: [Point]) -> Segment { leg_of(path, leg_count_of(path) - 1) }
 
 // The path's last point is skipped as a repeat, or is kept, or replaces one that's on the way to
 // it.
@@ -89,8 +96,10 @@ proof fn next_point_is_followed(before: [Point], after: [Point], path: [Point]) 
     }
   } by {
     last_leg_is_added(after, rect, distance)
+    last_leg_is_added(path, rect, distance)
     if after.size == size {
-      leg = leg_to(before, size - 1)
+      last_leg_is_added(before, rect, distance)
+      leg = last_leg(before)
       ends_lie_on(leg.from, leg.to)
       cut_changes_nothing(leg.from, leg.to, path[last], rect, distance)
     }
@@ -135,7 +144,9 @@ spec fn are_traced(corners: [Point], legs_to: [Size], line: Line, count: Int) ->
 pub spec fn has_segment(corners: [Point], legs_to: [Size], line: Line, at: Int) -> Bool {
   segment = rules.segment_of(line, at)
   segment.from == segment.to
-    or (legs_to.get(at + 1) is some(legs) and legs > 0 and spans(leg_to(corners, legs), segment))
+    or (legs_to.get(at + 1) is some(legs)
+      and legs > 0
+      and spans(leg_of(corners, legs - 1), segment))
 }
 
 pub spec fn has_bend(corners: [Point], legs_to: [Size], line: Line, at: Int) -> Bool {
@@ -164,7 +175,7 @@ spec fn spans(leg: Segment, segment: Segment) -> Bool {
 // Whether going straight on from the last leg is going straight on from where the line came from.
 spec fn heads_the_same_way(corners: [Point], came_from: Point?) -> Bool {
   before = came_from else return true
-  leg = leg_to(corners, corners.size - 1)
+  leg = last_leg(corners)
   corners.size >= 2 and every next: Point {
     if rules.goes_straight(leg.from, leg.to, next) { rules.goes_straight(before, leg.to, next) }
   }
