@@ -10,6 +10,13 @@ import ./sharing
 // quicker to start again and go in order.
 const most_rounds = 16
 
+// An Int holds any number with this many digits, and no list has that many labels to number.
+const most_digits = 18
+
+// How far the giving out of keys has got. The first `tried` labels have had their chance, and
+// `keyed` has those that took it, in order.
+data Progress { tried: Size, keyed: List<Size> }
+
 // Puts keys on the board, and returns the labels that they stand for, in order of their numbers. A
 // key on a trunk is its stand-in's.
 //
@@ -21,7 +28,7 @@ pub fn add_keys(edit board: Board) -> List<Size> {
   claim every source in result { jumps_no_queue(board, source) }
 
   var legend = List<Size>()
-  for extra_digits in 0..18 {
+  for extra_digits in 0..most_digits {
     invariant has_keys(board, legend, old board) and legend.size == 10.power(extra_digits) - 1
     invariant every source in legend { jumps_no_queue(board, source) }
 
@@ -61,12 +68,9 @@ pub fn add_keys(edit board: Board) -> List<Size> {
 
 // Gives keys to the first of the labels that have room, up to a limit, and returns those in order.
 fn place_keys(edit board: Board, labels: [Size], limit: Size) -> List<Size> {
-  proved require every label in labels { labels.count_of(label) == 1 }
-  proved require every at, label in labels {
-    if board.roster.stand_in(label) is some(stand_in) { labels[..at].has(stand_in) }
-  }
+  proved require is_queue(labels, board)
 
-  claim any count in 0..=labels.size { are_tried(labels, count, result, board) }
+  claim any tried in 0..=labels.size { are_tried(labels, tried, result, board) }
   claim board.only_moved(labels, old board) and result.size <= limit
   claim every label in result { labels.has(label) }
   claim every label in labels {
@@ -76,52 +80,88 @@ fn place_keys(edit board: Board, labels: [Size], limit: Size) -> List<Size> {
   claim result.size == limit
     or every label in labels { board.is_done_with(label) or board.is_spoken_for(label) }
 
-  // They all compete at first. A surplus key may have kept an earlier label from its only spot, so
-  // when those come off, the labels before them try again.
-  var count = labels.size, round = 0
+  progress = compete(edit board, labels, limit)
+  go_on_in_order(edit board, labels, limit, progress)
+}
+
+// Lets all of the labels compete, and takes off the keys that are over the limit. One of those may
+// have kept an earlier label from its only spot, so the labels before them then try again.
+fn compete(edit board: Board, labels: [Size], limit: Size) -> Progress {
+  proved require is_queue(labels, board)
+
+  claim board.only_moved(labels, old board) and result.keyed.size <= limit
+  claim are_tried(labels, result.tried, result.keyed, board)
+
+  var tried = labels.size, round = 0
   var keyed = share_keys(edit board, labels)
   while keyed.size > limit {
-    invariant board.only_moved(labels, old board) and are_tried(labels, count, keyed, board)
+    invariant board.only_moved(labels, old board) and are_tried(labels, tried, keyed, board)
 
     round += 1
-    count = if round > most_rounds {
-      0
-    } else {
-      labels.find(keyed[limit]) else panic("it's one of the labels")
+    if round > most_rounds {
+      take_off(edit board, labels)
+      return Progress { tried: 0, keyed: [] }
     }
 
-    spec arranged = board
-    surplus = labels[count..]
-    for at, label in surplus {
-      invariant board.only_moved(surplus, arranged)
-      invariant every done in surplus[..at] { board.placements[done] is none }
-
-      board.remove(label)
-    }
-
-    proof parts_are_apart(labels, count)
-    keyed = share_keys(edit board, labels[..count])
+    tried = labels.find(keyed[limit]) else panic("it's one of the labels")
+    take_off(edit board, labels[tried..])
+    proof parts_are_apart(labels, tried)
+    keyed = share_keys(edit board, labels[..tried])
   }
 
-  // If that leaves numbers to spare, the next labels are tried, but no more than could all have
-  // one.
-  while keyed.size < limit and count < labels.size {
-    invariant board.only_moved(labels, old board) and are_tried(labels, count, keyed, board)
+  Progress { tried, keyed }
+}
+
+// Tries the next labels while there are numbers to spare, but no more at once than could all have
+// one. Returns all that have keys.
+fn go_on_in_order(
+  edit board: Board,
+  labels: [Size],
+  limit: Size,
+  take so_far: Progress,
+) -> List<Size> {
+  proved require is_queue(labels, board)
+  proved require are_tried(labels, so_far.tried, so_far.keyed, board) and so_far.keyed.size <= limit
+
+  claim board.only_moved(labels, old board) and result.size <= limit
+  claim any tried in 0..=labels.size {
+    are_tried(labels, tried, result, board) and (result.size == limit or tried == labels.size)
+  }
+
+  var tried = so_far.tried, keyed = take so_far.keyed
+  while keyed.size < limit and tried < labels.size {
+    invariant board.only_moved(labels, old board) and are_tried(labels, tried, keyed, board)
     invariant keyed.size <= limit
 
-    next = labels[count..min(labels.size, count + limit - keyed.size)]
+    next = labels[tried..min(labels.size, tried + limit - keyed.size)]
     spec before = board
     keyed.append(share_keys(edit board, next))
     proof {
-      parts_are_apart(labels, count)
-      parts_are_apart(labels, count + next.size)
+      parts_are_apart(labels, tried)
+      parts_are_apart(labels, tried + next.size)
       more_make_no_room(board, before, next)
     }
 
-    count += next.size
+    tried += next.size
   }
 
   keyed
+}
+
+fn take_off(edit board: Board, labels: [Size]) {
+  claim board.only_moved(labels, old board)
+  claim every label in labels {
+    label < board.placements.size and board.placements[label] is none
+  }
+
+  for at, label in labels {
+    invariant board.only_moved(labels, old board)
+    invariant every done in labels[..at] {
+      done < board.placements.size and board.placements[done] is none
+    }
+
+    board.remove(label)
+  }
 }
 
 // Puts as many of the labels on the board as it can, and returns those in order.

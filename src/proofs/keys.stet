@@ -1,20 +1,27 @@
 part of keys
 
+// Whether each label is there once, and after its stand-in.
+spec fn is_queue(labels: [Size], board: Board) -> Bool {
+  (every label in labels { labels.count_of(label) == 1 }) and every at, label in labels {
+    if board.roster.stand_in(label) is some(stand_in) { labels[..at].has(stand_in) }
+  }
+}
+
 // Whether the first of the labels have a key or no room for one, and the rest are off the board.
-spec fn are_tried(labels: [Size], count: Int, keyed: [Size], board: Board) -> Bool {
-  0 <= count <= labels.size
-    and (every label in keyed { labels[..count].has(label) })
+spec fn are_tried(labels: [Size], tried: Int, keyed: [Size], board: Board) -> Bool {
+  0 <= tried <= labels.size
+    and (every label in keyed { labels[..tried].has(label) })
     and (every label in labels {
       label < board.placements.size
         and keyed.has(label) == (board.placements[label] is not none)
         and not (keyed.has(label) and board.is_spoken_for(label))
     })
-    and every label in labels[..count] { board.is_done_with(label) or board.is_spoken_for(label) }
+    and every label in labels[..tried] { board.is_done_with(label) or board.is_spoken_for(label) }
 }
 
-proof fn parts_are_apart(labels: [Size], count: Size) {
-  require count <= labels.size, every label in labels { labels.count_of(label) == 1 }
-  claim every label in labels[..count] { not labels[count..].has(label) }
+proof fn parts_are_apart(labels: [Size], tried: Size) {
+  require tried <= labels.size, every label in labels { labels.count_of(label) == 1 }
+  claim every label in labels[..tried] { not labels[tried..].has(label) }
 }
 
 proof fn more_make_no_room(board: Board, before: Board, added: [Size]) {
@@ -77,13 +84,13 @@ proof fn new_keys_took_their_turns(
   }
 
   require every label in waiting { board.shapes[label] == shape }
-  require any count in 0..=waiting.size { are_tried(waiting, count, keyed, board) }
+  require any tried in 0..=waiting.size { are_tried(waiting, tried, keyed, board) }
   claim every source in keyed { jumps_no_queue(board, source) }
 
-  prove every count in 0..=waiting.size {
-    every at in 0..count {
+  prove every tried in 0..=waiting.size {
+    every at in 0..tried {
       every turn in 0..board.roster.given_count() {
-        if are_tried(waiting, count, keyed, board)
+        if are_tried(waiting, tried, keyed, board)
             and keyed.has(waiting[at])
             and sharing.takes_turn(waiting[..at], waiting[at], turn, before) {
           has_its_turn(board, waiting[at], turn)
