@@ -57,7 +57,6 @@ pub fn place(drawing: Diagram, options: Options = Options {}) -> Layout fails Pr
   claim if succeeds { shares_with_twins(result, sets, drawing, options) }
   claim if succeeds { misses_no_spot(result, sets, drawing, options) }
   claim if succeeds { misses_no_key_spot(result, sets, drawing, options) }
-  claim if succeeds { misses_no_narrow_key(result, sets, drawing, options) }
   claim if succeeds { keeps_former_places(result, sets, drawing, options) }
 
   if drawing.problem() is some(problem) { fail problem }
@@ -76,7 +75,6 @@ pub fn place(drawing: Diagram, options: Options = Options {}) -> Layout fails Pr
     stand_ins_are_used(board, legend, without_keys)
     labels_carry_over(layout, board, legend, without_keys, sets)
     keys_carry_over(layout, board, legend, sets)
-    narrow_keys_carry_over(layout, board, legend, sets)
     places_carry_over(layout, stayers, sets)
   }
 
@@ -266,7 +264,8 @@ spec fn misses_no_spot(
   }
 }
 
-// It's reported only if there's no room for the next key, either.
+// A label is reported only if labels and keys are in all of its spots for a key that it could have
+// had.
 spec fn misses_no_key_spot(
   layout: Layout,
   sets: [TwinSet],
@@ -275,7 +274,7 @@ spec fn misses_no_key_spot(
 ) -> Bool {
   every at in 0..drawing.labels.size {
     layout.outcomes.get(at) is not some(:unplaced) or every rect: Rect {
-      if rules.fits_number(rect.width, rect.height, layout.legend.size + 1, options)
+      if could_be_key_for(rect, at, layout, options)
           and is_spot_for(rect, at, sets, drawing, options) {
         any outcome in layout.outcomes {
           rect_of(outcome) is some(other) and not rules.are_apart(rect, other, options.padding)
@@ -285,28 +284,15 @@ spec fn misses_no_key_spot(
   }
 }
 
-// Nor is there room for a key of the size that any later label has.
-spec fn misses_no_narrow_key(
-  layout: Layout,
-  sets: [TwinSet],
-  drawing: Diagram,
-  options: Options,
-) -> Bool {
-  every later, found in layout.outcomes {
-    every at in 0..later {
-      if found is :keyed(key) and layout.outcomes[at] is :unplaced {
-        every rect: Rect {
-          if rect.width == key.rect.width
-              and rect.height == key.rect.height
-              and is_spot_for(rect, at, sets, drawing, options) {
-            any outcome in layout.outcomes {
-              rect_of(outcome) is some(other) and not rules.are_apart(rect, other, options.padding)
-            }
-          }
-        }
-      }
+// Whether a rectangle is the size of the next unused key, or of any later label's key.
+spec fn could_be_key_for(rect: Rect, at: Int, layout: Layout, options: Options) -> Bool {
+  rules.fits_number(rect.width, rect.height, layout.legend.size + 1, options)
+    or any later, outcome in layout.outcomes {
+      later > at
+        and outcome is :keyed(key)
+        and rect.width == key.rect.width
+        and rect.height == key.rect.height
     }
-  }
 }
 
 // Where a label's text is, by itself or by a twin.

@@ -174,6 +174,12 @@ pub spec fn Board.has_no_room_for(self, label: Size, shape: Shape) -> Bool {
   }
 }
 
+// Whether a label has no room for some shape, either alone or on its trunk.
+pub spec fn Board.is_shut_out(self, label: Size, shape: Shape) -> Bool {
+  @has_no_room_for(label, shape)
+    and if @roster.stand_in(label) is some(stand_in) { @has_no_room_for(stand_in, shape) }
+}
+
 // Whether the label is kept out of all that an obstacle covers.
 pub spec fn Board.upholds(self, label: Size, obstacle: Obstacle) -> Bool {
   every rect: Rect { not (obstacle.covers(rect) and @permits(label, rect)) }

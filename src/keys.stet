@@ -191,26 +191,16 @@ pub spec fn has_keys(board: Board, legend: [Size], before: Board) -> Bool {
     }
 }
 
-// Whether no missing label has room for a key with some number, alone or on its trunk.
+// Whether no missing label has room for a key with some number.
 pub spec fn leaves_no_room(board: Board, number: Int) -> Bool {
   every label in 0..board.roster.given_count() {
-    if board.is_missing(label) {
-      has_no_room_for_key(board, label, number)
-        and if board.roster.stand_in(label) is some(stand_in) {
-          has_no_room_for_key(board, stand_in, number)
-        }
+    every shape: Shape {
+      if board.is_missing(label)
+          and rules.fits_number(shape.width, shape.height, number, board.options()) {
+        board.is_shut_out(label, shape)
+      }
     }
   }
-}
-
-spec fn has_no_room_for_key(board: Board, label: Size, number: Int) -> Bool {
-  board.has_no_room(label)
-    and rules.fits_number(
-      board.shapes[label].width,
-      board.shapes[label].height,
-      number,
-      board.options(),
-    )
 }
 
 // Whether each missing label that's before a key's own label has no room for a key of that size.
@@ -223,11 +213,6 @@ spec fn has_its_turn(board: Board, source: Size, turn: Size) -> Bool {
     and board.drawn_as(turn) == source
     and board.placements[source] is some(key)
     and every earlier in 0..turn {
-      if board.is_missing(earlier) { is_shut_out(board, earlier, key.rect.shape()) }
+      if board.is_missing(earlier) { board.is_shut_out(earlier, key.rect.shape()) }
     }
-}
-
-pub spec fn is_shut_out(board: Board, label: Size, shape: Shape) -> Bool {
-  board.has_no_room_for(label, shape)
-    and if board.roster.stand_in(label) is some(stand_in) { board.has_no_room_for(stand_in, shape) }
 }

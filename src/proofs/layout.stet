@@ -58,10 +58,7 @@ spec fn is_ready_for_keys(board: Board) -> Bool {
   (every label, shape in board.shapes { is_size_of(shape, board.roster.label(label)) })
     and has_no_idle_stand_in(board)
     and every at in 0..board.roster.given_count() {
-      if board.is_missing(at) {
-        board.has_no_room(at)
-          and if board.roster.stand_in(at) is some(stand_in) { board.has_no_room(stand_in) }
-      }
+      if board.is_missing(at) { board.is_shut_out(at, board.shapes[at]) }
     }
 }
 
@@ -185,29 +182,16 @@ proof fn keys_carry_over(layout: Layout, board: Board, legend: [Size], sets: [Tw
     are_sets_of(sets, board),
     has_no_idle_stand_in(board)
   require keys.leaves_no_room(board, layout.legend.size + 1)
+  require every source in legend { keys.jumps_no_queue(board, source) }
   claim misses_no_key_spot(layout, sets, board.roster.scene.diagram, board.options())
 
   // Whatever is in the way on the board is in the layout, and the spots are the same in both.
   all_is_shown(layout, board, legend)
   spots_carry_over(board, sets)
-}
-
-proof fn narrow_keys_carry_over(layout: Layout, board: Board, legend: [Size], sets: [TwinSet]) {
-  require are_read_from(layout.outcomes, board, legend),
-    are_sets_of(sets, board),
-    has_no_idle_stand_in(board)
-  require every source in legend { keys.jumps_no_queue(board, source) }
-  claim misses_no_narrow_key(layout, sets, board.roster.scene.diagram, board.options())
-
-  all_is_shown(layout, board, legend)
-  spots_carry_over(board, sets)
   prove every later, found in layout.outcomes {
     every at in 0..later {
       if found is :keyed(key) and layout.outcomes[at] is :unplaced {
-        keys.is_shut_out(board, at, geometry.Shape {
-          width: key.rect.width,
-          height: key.rect.height,
-        })
+        board.is_shut_out(at, geometry.Shape { width: key.rect.width, height: key.rect.height })
       }
     }
   } by {
