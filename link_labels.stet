@@ -13,6 +13,7 @@ import ./src/rules
 import ./src/scene { Scene }
 import ./src/sharing
 import ./src/staying
+import ./src/turns
 import ./src/twins { TwinSet }
 
 pub type Coordinate = geometry.Coordinate
@@ -64,7 +65,7 @@ pub fn place(drawing: Diagram, options: Options = Options {}) -> Layout fails Pr
   var board = Board.new(Scene.new(drawing, options))
   staying.keep_places(edit board)
   spec stayers = board
-  waiting = sharing.waiting_labels(board)
+  waiting = turns.waiting_labels(board)
   sharing.share_out(edit board, waiting)
   spec without_keys = board
   proof others_go_around(without_keys, stayers, waiting)
@@ -84,12 +85,12 @@ pub fn place(drawing: Diagram, options: Options = Options {}) -> Layout fails Pr
 fn layout_of(board: Board, legend: [Size]) -> Layout {
   claim accounts_for_each_label(result, board.roster.given_count())
   claim are_read_from(result.outcomes, board, legend) and result.legend.size == legend.size
-  claim every at, source in legend { board.drawn_as(result.legend[at]) == source }
+  claim every at, source in legend { board.source_of(result.legend[at]) == source }
 
   drawn = outcomes_on(board, legend)
   firsts = first_users(board)
   outcomes = List.filled_by(board.roster.given_count(), label => {
-    source = board.drawn_as(label)
+    source = board.source_of(label)
     first = firsts[source] else panic("this label is one of its users")
     if first == label or drawn[source] is :unplaced { drawn[source] } else { Outcome.shared(first) }
   })
@@ -123,7 +124,7 @@ fn outcomes_on(board: Board, legend: [Size]) -> List<Outcome> {
   outcomes
 }
 
-// For each of the board's labels, the first of the diagram's that's drawn as it.
+// For each of the board's labels, the first of the diagram's that has it as its source.
 fn first_users(board: Board) -> List<Size?> {
   claim are_first_users(result, board, board.roster.given_count())
 
@@ -131,7 +132,7 @@ fn first_users(board: Board) -> List<Size?> {
   for label in 0..board.roster.given_count() {
     invariant are_first_users(firsts, board, label)
 
-    source = board.drawn_as(label)
+    source = board.source_of(label)
     if firsts[source] is none { firsts[source] = label }
   }
 

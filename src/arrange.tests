@@ -4,6 +4,7 @@ import ./keys
 import ./samples { label, line, rect }
 import ./scene { Scene }
 import ./sharing
+import ./turns
 
 test "no label or key is left with a free spot that's cheaper than its own" (seed: u32) {
   var rng = random.new(seed)
@@ -19,7 +20,7 @@ test "no label or key is left with a free spot that's cheaper than its own" (see
   boxes = [-200, 400].map(x => rect(x, -1000, 10, 2000))
   options = Options { key_size: 6, digit_width: 10_000 }
   var board = Board.new(Scene.new(Diagram { boxes, lines, labels }, options))
-  waiting = sharing.waiting_labels(board)
+  waiting = turns.waiting_labels(board)
   sharing.share_out(edit board, waiting)
   expect are_settled(board, waiting)
   legend = keys.add_keys(edit board)

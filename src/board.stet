@@ -109,8 +109,9 @@ pub fn Board.is_spoken_for(self, label: Size) -> Bool {
   @roster.stand_in(label) is some(stand_in) and @placements[stand_in] is not none
 }
 
-// The label whose place counts for a label. For a twin with none of its own, that's its stand-in.
-pub fn Board.drawn_as(self, label: Size) -> Size {
+// A label's *source* is the one on the board whose place counts for it. That's the label itself,
+// unless it's a twin with no place of its own, whose source is its stand-in.
+pub fn Board.source_of(self, label: Size) -> Size {
   if @placements[label] is none { @roster.stand_in(label) else label } else { label }
 }
 

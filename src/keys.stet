@@ -5,6 +5,7 @@ import ./board { Board }
 import ./geometry { Shape }
 import ./rules
 import ./sharing
+import ./turns
 
 // Each round of taking off surplus keys may let in just one earlier key. After this many, it's
 // quicker to start again and go in order.
@@ -17,20 +18,20 @@ const most_digits = 18
 // `keyed` has those that took it, in order.
 data Progress { tried: Size, keyed: List<Size> }
 
-// Puts keys on the board, and returns the labels that they stand for, in order of their numbers. A
-// key on a trunk is its stand-in's.
+// Puts keys on the board, and returns their sources in order of their numbers. The source of a key
+// on a trunk is a stand-in.
 //
 // A key's width depends on its number, which depends on how many others find room. So keys 1 to 9
 // are placed first, then the wider 10 to 99, and so on.
 pub fn add_keys(edit board: Board) -> List<Size> {
   claim has_keys(board, result, old board)
   claim leaves_no_room(board, result.size + 1)
-  claim every source in result { jumps_no_queue(board, source) }
+  claim turns.are_keyed_in_turn(result, board)
 
   var legend = List<Size>()
   for extra_digits in 0..most_digits {
     invariant has_keys(board, legend, old board) and legend.size == 10.power(extra_digits) - 1
-    invariant every source in legend { jumps_no_queue(board, source) }
+    invariant turns.are_keyed_in_turn(legend, board)
 
     options = board.options()
     shape = Shape {
@@ -39,7 +40,7 @@ pub fn add_keys(edit board: Board) -> List<Size> {
     }
 
     spec before = board
-    waiting = sharing.waiting_labels(board)
+    waiting = turns.waiting_labels(board)
     for at, label in waiting {
       invariant every done in waiting[..at] { board.shapes[done] == shape }
 
@@ -201,18 +202,4 @@ pub spec fn leaves_no_room(board: Board, number: Int) -> Bool {
       }
     }
   }
-}
-
-// Whether each missing label that's before a key's own label has no room for a key of that size.
-pub spec fn jumps_no_queue(board: Board, source: Size) -> Bool {
-  any turn in 0..board.roster.given_count() { has_its_turn(board, source, turn) }
-}
-
-spec fn has_its_turn(board: Board, source: Size, turn: Size) -> Bool {
-  turn < board.roster.given_count()
-    and board.drawn_as(turn) == source
-    and board.placements[source] is some(key)
-    and every earlier in 0..turn {
-      if board.is_missing(earlier) { board.is_shut_out(earlier, key.rect.shape()) }
-    }
 }

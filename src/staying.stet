@@ -64,7 +64,7 @@ fn stay(edit board: Board, label: Size, rect: Rect) -> Bool {
 pub spec fn kept_rect(board: Board, label: Size) -> Rect? {
   given = board.roster.scene.diagram.labels.get(label) else return none
   rect = rules.former_rect(given) else return none
-  if board.placements[board.drawn_as(label)]?.rect == rect { rect } else { none }
+  if board.placements[board.source_of(label)]?.rect == rect { rect } else { none }
 }
 
 // Whether all that's on the board is in the former place of one of the first labels.
@@ -72,7 +72,7 @@ pub spec fn holds_only_stayers(board: Board, count: Size) -> Bool {
   count <= board.roster.given_count() and every source, placement in board.placements {
     if placement is some(placed) {
       any label in 0..count {
-        board.drawn_as(label) == source and kept_rect(board, label) == placed.rect
+        board.source_of(label) == source and kept_rect(board, label) == placed.rect
       }
     }
   }
@@ -92,7 +92,7 @@ pub spec fn stays_if_it_can(board: Board, label: Size) -> Bool {
       and if board.roster.stand_in(label) is some(stand_in)
           and board.roster.allows(stand_in, rect) {
             kept_rect(board, label) == rect or any earlier in 0..label {
-              board.drawn_as(earlier) == stand_in and kept_rect(board, earlier) is not none
+              board.source_of(earlier) == stand_in and kept_rect(board, earlier) is not none
             }
           })
 }

@@ -61,12 +61,14 @@ proof fn earlier_keys_keep_their_turns(
   legend: [Size],
 ) {
   require only_adds(board, before, waiting)
-  require every source in legend { jumps_no_queue(before, source) }
-  claim every source in legend { jumps_no_queue(board, source) }
+  require turns.are_keyed_in_turn(legend, before)
+  claim turns.are_keyed_in_turn(legend, board)
 
   prove every source in legend {
     every turn in 0..board.roster.given_count() {
-      if has_its_turn(before, source, turn) { has_its_turn(board, source, turn) }
+      if turns.is_keyed_in_turn(source, turn, before) {
+        turns.is_keyed_in_turn(source, turn, board)
+      }
     }
   }
 }
@@ -78,22 +80,22 @@ proof fn new_keys_took_their_turns(
   keyed: [Size],
   shape: Shape,
 ) {
-  require only_adds(board, before, waiting), sharing.are_in_turn(waiting, before)
+  require only_adds(board, before, waiting), turns.are_waiting_in_turn(waiting, before)
   require every label in 0..before.roster.given_count() {
     if before.is_missing(label) { waiting.has(label) }
   }
 
   require every label in waiting { board.shapes[label] == shape }
   require any tried in 0..=waiting.size { are_tried(waiting, tried, keyed, board) }
-  claim every source in keyed { jumps_no_queue(board, source) }
+  claim turns.are_keyed_in_turn(keyed, board)
 
   prove every tried in 0..=waiting.size {
     every at in 0..tried {
       every turn in 0..board.roster.given_count() {
         if are_tried(waiting, tried, keyed, board)
             and keyed.has(waiting[at])
-            and sharing.takes_turn(waiting[..at], waiting[at], turn, before) {
-          has_its_turn(board, waiting[at], turn)
+            and turns.is_waiting_in_turn(waiting[..at], waiting[at], turn, before) {
+          turns.is_keyed_in_turn(waiting[at], turn, board)
         }
       }
     }

@@ -12,18 +12,18 @@ spec fn shows(outcome: Outcome, label: Size, board: Board, legend: [Size]) -> Bo
     }
 }
 
-// Each of the board's labels is shown once, by the first label that's drawn as it.
+// Each source is shown once, by the first label that has it.
 spec fn are_read_from(outcomes: [Outcome], board: Board, legend: [Size]) -> Bool {
   outcomes.size == board.roster.given_count() and every at, outcome in outcomes {
-    source = board.drawn_as(at)
+    source = board.source_of(at)
     if outcome is :shared(first) {
       first < at
-        and board.drawn_as(first) == source
+        and board.source_of(first) == source
         and board.placements[source] is not none
         and shows(outcomes[first], source, board, legend)
     } else {
       shows(outcome, source, board, legend)
-        and (outcome is :unplaced or every earlier in 0..at { board.drawn_as(earlier) != source })
+        and (outcome is :unplaced or every earlier in 0..at { board.source_of(earlier) != source })
     }
   }
 }
@@ -31,16 +31,16 @@ spec fn are_read_from(outcomes: [Outcome], board: Board, legend: [Size]) -> Bool
 spec fn are_first_users(firsts: [Size?], board: Board, count: Size) -> Bool {
   count <= board.roster.given_count()
     and firsts.size == board.placements.size
-    and (every at in 0..count { firsts[board.drawn_as(at)] is some(first) and first <= at })
+    and (every at in 0..count { firsts[board.source_of(at)] is some(first) and first <= at })
     and every source, user in firsts {
-      if user is some(first) { first < count and board.drawn_as(first) == source }
+      if user is some(first) { first < count and board.source_of(first) == source }
     }
 }
 
 // Whether each stand-in that's on the board has a twin that isn't.
 spec fn has_no_idle_stand_in(board: Board) -> Bool {
   every source, placement in board.placements {
-    placement is none or any at in 0..board.roster.given_count() { board.drawn_as(at) == source }
+    placement is none or any at in 0..board.roster.given_count() { board.source_of(at) == source }
   }
 }
 
@@ -77,10 +77,10 @@ proof fn others_go_around(board: Board, stayers: Board, waiting: [Size]) {
   }
 
   require every label in 0..stayers.roster.given_count() {
-    if stayers.is_missing(label) { sharing.has_with_stand_in(waiting, label, stayers) }
+    if stayers.is_missing(label) { turns.has_with_stand_in(waiting, label, stayers) }
   }
 
-  require sharing.has_no_lone_stand_in(waiting, stayers), board.only_moved(waiting, stayers)
+  require turns.has_no_lone_stand_in(waiting, stayers), board.only_moved(waiting, stayers)
   require every label in waiting {
     if board.is_spoken_for(label) {
       board.placements[label] is none
@@ -102,7 +102,7 @@ proof fn rules_carry_over(layout: Layout, board: Board, legend: [Size], sets: [T
   claim shares_with_twins(layout, sets, drawing, options)
 
   prove every at in 0..drawing.labels.size {
-    source = board.drawn_as(at)
+    source = board.source_of(at)
     if source != at and board.placements[source] is some(placed) {
       sets.get(source - drawing.labels.size) is some(set)
         and set.has(at)
@@ -136,7 +136,7 @@ proof fn spots_carry_over(board: Board, sets: [TwinSet]) {
 proof fn stand_ins_are_used(board: Board, legend: [Size], without_keys: Board) {
   require is_ready_for_keys(without_keys), keys.has_keys(board, legend, without_keys)
   require every source in legend {
-    any at in 0..board.roster.given_count() { board.drawn_as(at) == source }
+    any at in 0..board.roster.given_count() { board.source_of(at) == source }
   }
 
   claim has_no_idle_stand_in(board)
@@ -182,7 +182,7 @@ proof fn keys_carry_over(layout: Layout, board: Board, legend: [Size], sets: [Tw
     are_sets_of(sets, board),
     has_no_idle_stand_in(board)
   require keys.leaves_no_room(board, layout.legend.size + 1)
-  require every source in legend { keys.jumps_no_queue(board, source) }
+  require turns.are_keyed_in_turn(legend, board)
   claim misses_no_key_spot(layout, sets, board.roster.scene.diagram, board.options())
 
   // Whatever is in the way on the board is in the layout, and the spots are the same in both.
@@ -195,14 +195,14 @@ proof fn keys_carry_over(layout: Layout, board: Board, legend: [Size], sets: [Tw
       }
     }
   } by {
-    prove keys.jumps_no_queue(board, board.drawn_as(later))
+    prove legend.has(board.source_of(later))
   }
 }
 
 // Whether the layout has the text of each label that's on a board just where the board has it.
 spec fn shows_all_of(layout: Layout, board: Board) -> Bool {
   every at in 0..board.roster.given_count() {
-    (if board.placements[board.drawn_as(at)] is some(placed) {
+    (if board.placements[board.source_of(at)] is some(placed) {
       text_rect(layout, at) == placed.rect
     }) and if board.placements[at] is not none { layout.outcomes.get(at) is some(:placed(_)) }
   }
