@@ -7,7 +7,7 @@ import ./matching { Offer, cheapest_matching }
 import ./spots { Spot, area_of_cheaper_spots, free_spots, possible_spots }
 
 // How many spots a label asks for at first. That's plenty unless many labels share a line.
-const first_limit = 8
+const first_spot_count = 8
 
 // Puts as many of the labels on the board as it can. The others don't move.
 pub fn arrange(edit board: Board, labels: [Size]) {
@@ -19,7 +19,7 @@ pub fn arrange(edit board: Board, labels: [Size]) {
   movable = Set.of(labels)
   for label in labels {
     if board.placements[label] is not none { continue }
-    for spot in possible_spots(board, label, first_limit) {
+    for spot in possible_spots(board, label, first_spot_count) {
       if push_in(edit board, spot, movable) { break }
     }
   }
@@ -69,7 +69,8 @@ fn settle(edit board: Board, labels: [Size]) -> List<Rect> {
   for label in placed {
     was = board.placement(label)
     if was.cost == 0 { continue }
-    best = free_spots(board, label, first_limit).min_by(spot => spot.placement.cost) else continue
+    best =
+      free_spots(board, label, first_spot_count).min_by(spot => spot.placement.cost) else continue
     if best.placement.cost < was.cost {
       board.put(label, best.placement)
       changed.extend([was.rect, best.placement.rect])
@@ -147,7 +148,7 @@ fn fill(edit board: Board, labels: [Size]) -> Size {
   }
 
   var waiting = labels.filter(label => board.placements[label] is none)
-  var limit = first_limit, added = 0
+  var limit = first_spot_count, added = 0
   while not waiting.is_empty() {
     invariant board.only_moved(labels, old board) and every label in waiting { labels.has(label) }
     invariant limit > 0 and added >= 0
@@ -193,7 +194,7 @@ fn fill(edit board: Board, labels: [Size]) -> Size {
     }
 
     waiting = losers
-    limit = min(2 * limit, first_limit + waiting.size)
+    limit = min(2 * limit, first_spot_count + waiting.size)
   }
 
   added

@@ -30,6 +30,6 @@ test "no label or key is left with a free spot that's cheaper than its own" (see
 fn are_settled(board: Board, labels: [Size]) -> Bool {
   labels.all(at => {
     placed = board.placements[at] else return true
-    free_spots(board, at, first_limit).all(spot => spot.placement.cost >= placed.cost)
+    free_spots(board, at, first_spot_count).all(spot => spot.placement.cost >= placed.cost)
   })
 }

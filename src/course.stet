@@ -295,7 +295,7 @@ fn Way.vector(self) -> Vector { Vector { x: F64(@x), y: F64(@y) } }
 pub fn whole(x: F64) -> Int { x.to_int() else panic("a line's measurements are finite") }
 
 // Whether some course that needs no rounding has a step at a rectangle.
-pub spec fn reach(courses: [Course], rect: Rect) -> Bool {
+pub spec fn have_step_at(courses: [Course], rect: Rect) -> Bool {
   any course in courses { course.passes(rect) }
 }
 

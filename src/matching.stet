@@ -3,6 +3,10 @@
 // This is the Hungarian method by shortest paths. graph.min_cost_assignment needs the whole table,
 // but a label only has offers from a few groups, so a search here only visits the ones nearby.
 
+// A search that's cut short is done again in the next round. Its limit grows this many times over,
+// so that labels that all need long searches, as in a pile, have few rounds to repeat them in.
+const limit_growth = 32
+
 pub data Offer { group: Size, cost: Int }
 
 // One way that a search can reach a group: by moving a label to it.
@@ -19,11 +23,12 @@ type Market {
 }
 
 // Takes each label's offers, whose costs can't be negative, and returns the index of the one that
-// it gets. There may be several from one group. `first_limit` only affects the speed, and ties.
+// it gets. There may be several from one group. `first_search_size` is how many groups a search may
+// go through in the first round, which only affects the speed, and ties.
 pub fn cheapest_matching(
   offers: [List<Offer>],
   group_count: Size,
-  first_limit: Size = 64,
+  first_search_size: Size = 64,
 ) -> List<Size?> {
   // Going without costs more than any matching does, so it's never chosen to save on others.
   var cost_of_none: i128 = 1
@@ -43,10 +48,10 @@ pub fn cheapest_matching(
   // In a chain of labels that each want their neighbor's group, every new one would search all of
   // the chain so far. So a label that needs a long search waits, which breaks the chain into
   // pieces, and each round joins those into fewer and longer ones.
-  var waiting = List<Size>.filled_by(offers.size, label => label), limit = first_limit
+  var waiting = List<Size>.filled_by(offers.size, label => label), limit = first_search_size
   while not waiting.is_empty() {
     waiting = waiting.filter(label => not market.add(label, limit))
-    limit = 32 * limit + 1
+    limit = limit_growth * limit + 1  // Adding 1 makes even 0 grow.
   }
 
   List.filled_by(offers.size, label => {

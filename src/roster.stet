@@ -63,7 +63,7 @@ pub fn Roster.label(self, label: Size) -> Label {
 }
 
 pub fn Roster.route(self, label: Size) -> read Route {
-  if @trunk(label) is some(trunk) { return trunk.fork.routes[0] }
+  if @trunk(label) is some(trunk) { return trunk.own_scene.routes[0] }
   @scene.routes[@scene.diagram.labels[label].line]
 }
 

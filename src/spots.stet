@@ -7,7 +7,7 @@ import ./fit { Aim }
 import ./geometry { Bounds, Rect }
 import ./scene { Obstacle, covers_between }
 import ./track { Track, keeps_flush, straying_that_costs, tracks_beside }
-import ./trunk { fork_allows_as_much, on_trunk }
+import ./trunk { own_scene_allows_as_much, placeholder_label }
 
 pub data Spot { label: Size, placement: Placement }
 

@@ -5,19 +5,20 @@ import ./rules
 import ./scene { Anchor, Obstacle, Scene }
 import ./twins { TwinSet }
 
-// A trunk isn't halved, so within the fork its label has a middle label's rules.
-pub const on_trunk = Label { line: 0, role: :middle, width: 0, height: 0 }
+// A trunk's own scene has no labels, so it's asked about this one. Only its line and its role
+// count. A trunk isn't halved, so that role is the middle.
+pub const placeholder_label = Label { line: 0, role: :middle, width: 0, height: 0 }
 
-// `fork` is a scene of its own, whose line 0 is the trunk and whose other lines are the branches.
-// They take the place of `lines` in the whole scene, which the methods are given.
+// In `own_scene`, line 0 is the trunk and the other lines are the branches. They take the place of
+// `lines` in the whole scene, which the methods are given.
 pub type Trunk {
   pub readonly set: TwinSet,
-  pub readonly fork: Scene,
+  pub readonly own_scene: Scene,
   lines: Set<Int>,
   twins: List<Label>,
 }
-  claim @fork.diagram.lines == [@set.fork.trunk] + @set.fork.branches
-    and @fork.diagram.boxes.is_empty()
+  claim @own_scene.diagram.lines == [@set.fork.trunk] + @set.fork.branches
+    and @own_scene.diagram.boxes.is_empty()
 
 pub fn Trunk.new(set: TwinSet, scene: Scene) -> Trunk {
   claim result.set == set and result.is_part_of(scene)
@@ -28,7 +29,7 @@ pub fn Trunk.new(set: TwinSet, scene: Scene) -> Trunk {
 
   // The shortest line's wrong half is the likeliest to be in the way, so it's tested first.
   twins.sort_by(twin => scene.routes[twin.line].length)
-  Trunk { set, fork: Scene.new(parts, scene.options), lines, twins }
+  Trunk { set, own_scene: Scene.new(parts, scene.options), lines, twins }
 }
 
 // Returns something that keeps the label out of a rectangle, if anything does.
@@ -41,19 +42,19 @@ pub fn Trunk.obstacle(self, scene: Scene, rect: Rect) -> Obstacle? {
 
   claim if result is some(found) { found.covers(rect) and @upholds(scene, found) }
 
-  proof fork_allows_as_much(self, scene)
+  proof own_scene_allows_as_much(self, scene)
   scene.box_in_way(rect)
-    else @fork.obstacle(on_trunk, rect)
+    else @own_scene.obstacle(placeholder_label, rect)
     else @outsider_in_way(scene, rect)
     else @wrong_half_in_way(scene, rect)
 }
 
 pub fn Trunk.is_beside_line(self, rect: Rect, anchor: Anchor?) -> Bool {
-  @fork.is_beside_line(on_trunk, rect, anchor)
+  @own_scene.is_beside_line(placeholder_label, rect, anchor)
 }
 
 pub fn Trunk.has_other_line_near(self, scene: Scene, rect: Rect) -> Bool {
-  @fork.has_other_line_near(on_trunk, rect)
+  @own_scene.has_other_line_near(placeholder_label, rect)
     or scene.line_in_way(rect, line => @lines.has(line), 0, scene.options.wide_berth()) is not none
 }
 
@@ -88,7 +89,7 @@ fn Trunk.wrong_half_in_way(self, scene: Scene, rect: Rect) -> Obstacle? {
 // Whether this is the scene that the trunk was made for.
 pub spec fn Trunk.is_part_of(self, scene: Scene) -> Bool {
   labels = scene.diagram.labels
-  @fork.options == scene.options
+  @own_scene.options == scene.options
     and (every twin in @set.labels { twin < labels.size and @twins.has(labels[twin]) })
     and (every label in @twins {
       any twin in @set.labels { labels[twin] == label }
@@ -107,9 +108,9 @@ spec fn Trunk.upholds(self, scene: Scene, obstacle: Obstacle) -> Bool {
   every rect: Rect { not (obstacle.covers(rect) and @allows(scene, rect)) }
 }
 
-pub proof fn fork_allows_as_much(trunk: Trunk, scene: Scene) {
+pub proof fn own_scene_allows_as_much(trunk: Trunk, scene: Scene) {
   require trunk.is_part_of(scene)
   claim every rect: Rect {
-    if trunk.allows(scene, rect) { trunk.fork.allows(on_trunk, rect) }
+    if trunk.allows(scene, rect) { trunk.own_scene.allows(placeholder_label, rect) }
   }
 }

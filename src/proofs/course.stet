@@ -13,7 +13,7 @@ pub proof fn every_spot_is_reached(
   require covers_part(courses, route, label.role, rect.shape(), options.gap)
   require rules.is_side_spot(rect, diagram.lines[label.line], options.gap)
   require rules.is_allowed(rect, label, diagram, options)
-  claim reach(courses, rect)
+  claim have_step_at(courses, rect)
 
   (line, gap, cut) = (diagram.lines[label.line], options.gap, route.midpoint.segment)
   rules.keeps_from_half(rect, label, line, options, route.midpoint)
@@ -32,7 +32,7 @@ pub proof fn every_spot_is_reached(
 
   outline = route.outline
   prove every at, segment in route.segments {
-    if rules.lies_along(rect, segment, gap) { reach(courses, rect) }
+    if rules.lies_along(rect, segment, gap) { have_step_at(courses, rect) }
   } by {
     along_is_near(rect, segment, gap)
     prove has_segment(outline.corners, outline.legs_to, line, at)
@@ -41,7 +41,7 @@ pub proof fn every_spot_is_reached(
 
   prove every at, segment in route.segments {
     if rules.is_bend(line, at) and rules.lies_across(rect, segment.from, gap) {
-      reach(courses, rect)
+      have_step_at(courses, rect)
     }
   } by {
     across_is_near(rect, route.segments[at - 1], gap)
@@ -88,13 +88,13 @@ spec fn part_end(route: Route, role: Role) -> Int {
 
 spec fn extends(courses: [Course], before: [Course]) -> Bool {
   every rect: Rect {
-    if reach(before, rect) { reach(courses, rect) }
+    if have_step_at(before, rect) { have_step_at(courses, rect) }
   }
 }
 
 spec fn covers_leg(courses: [Course], outline: Outline, at: Int, shape: Shape, gap: Int) -> Bool {
   every rect: Rect {
-    if rect.shape() == shape and is_by_leg(rect, outline, at, gap) { reach(courses, rect) }
+    if rect.shape() == shape and is_by_leg(rect, outline, at, gap) { have_step_at(courses, rect) }
   }
 }
 
@@ -123,7 +123,9 @@ spec fn covers_tip_from(
   gap: Int,
 ) -> Bool {
   every rect: Rect {
-    if rect.shape() == shape and is_by_tip(rect, outline, at, outward, gap) { reach(courses, rect) }
+    if rect.shape() == shape and is_by_tip(rect, outline, at, outward, gap) {
+      have_step_at(courses, rect)
+    }
   }
 }
 
@@ -163,12 +165,12 @@ proof fn bend_is_reached(courses: [Course], outline: Outline, at: Size, rect: Re
   require covers_leg(courses, outline, at - 1, rect.shape(), gap)
   require covers_leg(courses, outline, at, rect.shape(), gap)
   require covers_tip(courses, outline, at, rect.shape(), gap)
-  claim reach(courses, rect)
+  claim have_step_at(courses, rect)
 
   (arriving, leaving) = (outline.leg(at - 1), outline.leg(at))
   tip = leaving.from
   prove every outward in ways {
-    if faces(rect, tip, outward, gap) { reach(courses, rect) }
+    if faces(rect, tip, outward, gap) { have_step_at(courses, rect) }
   } by {
     // An arm that rises toward the label would be too near it.
     if rise(outward, tip, leaving.to) > 0 { rising_arm_is_near(rect, leaving, outward, gap) }

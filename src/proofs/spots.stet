@@ -78,8 +78,10 @@ proof fn spots_are_passed(tracks: [Track], board: Board, label: Size) {
   } by {
     (route, options) = (roster.route(label), board.options())
     if roster.trunk(label) is some(trunk) {
-      fork_allows_as_much(trunk, roster.scene)
-      every_spot_is_reached(courses, route, rect, on_trunk, trunk.fork.diagram, options)
+      own_scene_allows_as_much(trunk, roster.scene)
+      every_spot_is_reached(
+        courses, route, rect, placeholder_label, trunk.own_scene.diagram, options,
+      )
     } else {
       every_spot_is_reached(
         courses,
