@@ -11,7 +11,7 @@ import ./turns
 // quicker to start again and go in order.
 const most_rounds = 16
 
-// An Int holds any number with this many digits, and no list has that many labels to number.
+// An Int holds every number with this many digits, and no list has enough labels to use them up.
 const most_digits = 18
 
 // How far the giving out of keys has got. The first `tried` labels have had their chance, and
