@@ -4,10 +4,11 @@ import link_labels {
 }
 import random { Rng }
 import /src/samples
-import ./kin
-import ./model
-import ./plane { Area, Dot, area_of, distance, dots, mix, whole }
-import ./straying
+import ./helpers/diagrams { walls_around }
+import ./model/judge
+import ./model/plane { Area, Dot, area_of, distance, dots, mix, whole }
+import ./model/straying
+import ./model/twins
 
 // A small, crowded diagram. Its lines bend, slant, curve, cross, double back and repeat points.
 fn crowded_diagram(edit rng: Rng) -> Diagram {
@@ -214,17 +215,6 @@ fn link_between_boxes(kind: Link, edit rng: Rng) -> Diagram {
   Diagram { boxes, lines: [line], labels: [] }
 }
 
-// Four boxes that leave as little as they can around an area.
-fn walls_around(room: Area, padding: Int) -> List<Rect> {
-  inner = room.grown(F64(padding) - 1e-9)
-  [
-    Rect { x: whole(inner.left.floor()) - 1000, y: -1000, width: 1000, height: 3000 },
-    Rect { x: whole(inner.right.ceil()), y: -1000, width: 1000, height: 3000 },
-    Rect { x: -1000, y: whole(inner.top.floor()) - 1000, width: 3000, height: 1000 },
-    Rect { x: -1000, y: whole(inner.bottom.ceil()), width: 3000, height: 1000 },
-  ]
-}
-
 fn any_options(edit rng: Rng) -> Options {
   Options {
     gap: 1 + rng.below(5),
@@ -238,14 +228,14 @@ test "a crowded diagram follows every rule" (seed: u32) {
   var rng = random.new(seed)
   diagram = crowded_diagram(edit rng)
   options = any_options(edit rng)
-  expect model.fault(diagram, options, place(diagram, options)) is none
+  expect judge.fault(diagram, options, place(diagram, options)) is none
 }
 
 test "a diagram with trunks follows every rule" (seed: u32) {
   var rng = random.new(seed)
   diagram = forking_diagram(edit rng)
   options = any_options(edit rng)
-  expect model.fault(diagram, options, place(diagram, options)) is none
+  expect judge.fault(diagram, options, place(diagram, options)) is none
 }
 
 test "an edited diagram follows every rule, and each label that can stay does" (seed: u32) {
@@ -253,8 +243,8 @@ test "an edited diagram follows every rule, and each label that can stay does" (
   options = any_options(edit rng)
   diagram = edited_diagram(edit rng, options)
   layout = place(diagram, options)
-  expect model.fault(diagram, options, layout) is none
-  for at, outcome in model.staying_outcomes(diagram, options) {
+  expect judge.fault(diagram, options, layout) is none
+  for at, outcome in judge.staying_outcomes(diagram, options) {
     expect outcome is :unplaced or layout.outcomes[at] == outcome
   }
 }
@@ -264,7 +254,7 @@ test "former places that can't be kept make no difference" (seed: u32) {
   options = any_options(edit rng)
   var diagram = edited_diagram(edit rng, options)
   layout = place(diagram, options)
-  for at, outcome in model.staying_outcomes(diagram, options) {
+  for at, outcome in judge.staying_outcomes(diagram, options) {
     if outcome is :unplaced { diagram.labels[at].former_place = none }
   }
 
@@ -312,18 +302,18 @@ test "a twin that doesn't stay still tries its trunk first" (seed: u32) {
 
 fn expect_trunks_first(diagram: Diagram, options: Options) {
   layout = place(diagram, options)
-  staying = model.staying_outcomes(diagram, options)
+  staying = judge.staying_outcomes(diagram, options)
 
   var without_keys = copy layout
   for at in layout.legend { without_keys.outcomes[at] = :unplaced }
   for at, outcome in layout.outcomes {
     if staying[at] is not :unplaced { continue }
-    rect = model.rect_of(outcome) else continue
-    trunk = kin.on_trunk(diagram, at) else continue
+    rect = judge.rect_of(outcome) else continue
+    trunk = twins.on_trunk(diagram, at) else continue
     if distance(area_of(rect), trunk.own) < F64(options.gap + 2) - 1e-6 { continue }
 
     others = if outcome is :placed(_) { without_keys } else { layout }
-    expect model.free_spot(diagram, options, others, at, trunk, rect.width, rect.height) is none
+    expect judge.free_spot(diagram, options, others, at, trunk, rect.width, rect.height) is none
   }
 }
 
@@ -348,12 +338,12 @@ fn expect_no_missed_spot(diagram: Diagram, options: Options) {
   for at, label in diagram.labels {
     drawn = if layout.outcomes[at] is :shared(first) { first } else { at }
     if layout.outcomes[drawn] is :placed(_) { continue }
-    expect model.missed_spot(diagram, options, without_keys, at, label.width, label.height) is none
+    expect judge.missed_spot(diagram, options, without_keys, at, label.width, label.height) is none
   }
 
-  key_width = model.key_width(layout.legend.size + 1, options)
+  key_width = judge.key_width(layout.legend.size + 1, options)
   for at in layout.unplaced {
-    expect model.missed_spot(diagram, options, layout, at, key_width, options.key_size) is none
+    expect judge.missed_spot(diagram, options, layout, at, key_width, options.key_size) is none
   }
 }
 
@@ -417,7 +407,7 @@ fn expect_narrow_keys_first(diagram: Diagram, options: Options) {
 
     for width in widths {
       if layout.outcomes[drawn] is :keyed(own) and own.rect.width <= width { continue }
-      expect model.missed_spot(diagram, options, layout, at, width, options.key_size) is none
+      expect judge.missed_spot(diagram, options, layout, at, width, options.key_size) is none
     }
   }
 }
@@ -439,7 +429,7 @@ test "a label finds the one spot that's left for it" (seed: u32, drawing: Drawin
     label = Label { line: 0, width: rng.below(70), height: rng.below(25) }
     (x, y) = (rng.below(400) - 130, rng.below(400) - 110)
     start = area_of(Rect { x, y, width: label.width, height: label.height })
-    spot = model.spot_toward(dots(line), start, options.gap) else continue
+    spot = judge.spot_toward(dots(line), start, options.gap) else continue
     diagram = Diagram {
       boxes: walls_around(spot.room, options.padding),
       lines: [line],
@@ -447,7 +437,7 @@ test "a label finds the one spot that's left for it" (seed: u32, drawing: Drawin
     }
 
     layout = place(diagram, options)
-    expect layout.outcomes[0] is :placed(_) and model.fault(diagram, options, layout) is none
+    expect layout.outcomes[0] is :placed(_) and judge.fault(diagram, options, layout) is none
   }
 }
 
@@ -461,11 +451,11 @@ test "a start or end label with a free spot within 8 of its end lands within 30"
   diagram.labels.push(Label { line: 0, role, width, height: 13 })
   layout = place(diagram)
 
-  setting = kin.alone(diagram, 0)
+  setting = twins.alone(diagram, 0)
   end = setting.own[if role == :start { 0 } else { setting.own.size - 1 }]
   is_at_end = layout.outcomes[0] is :placed(rect) and straying.from_dot(area_of(rect), end) <= 30.0
   expect is_at_end
-    or model.free_spot_where(diagram, Options {}, layout, 0, setting, width, 13, area => {
+    or judge.free_spot_where(diagram, Options {}, layout, 0, setting, width, 13, area => {
       straying.from_dot(area, end) <= 8.0
     }) is none
 }
@@ -502,7 +492,7 @@ test "no label or key that's drawn afresh has a free spot that's much nearer" (
   }
 
   layout = place(diagram, options)
-  for at, outcome in model.staying_outcomes(diagram, options) {
+  for at, outcome in judge.staying_outcomes(diagram, options) {
     expect outcome is not :unplaced or straying.nearer_spot(diagram, options, layout, at) is none
   }
 }
@@ -528,8 +518,8 @@ test "no label or key is moved off an end of a straight line, however it's cut" 
     Diagram { boxes: [box], lines: [line], labels },
     any_options(edit rng),
   ).outcomes {
-    rect = model.rect_of(outcome) else continue
-    expect not model.is_off_end(rect, path[0], path[path.size - 1])
+    rect = judge.rect_of(outcome) else continue
+    expect not judge.is_off_end(rect, path[0], path[path.size - 1])
   }
 }
 
@@ -581,7 +571,7 @@ test "sizes and coordinates from the whole range follow every rule" (
     labels: labels.map(label => Label { ..label, line: label.line.floor_mod(3) }),
   }
 
-  expect model.fault(diagram, options, place(diagram, options)) is none
+  expect judge.fault(diagram, options, place(diagram, options)) is none
 }
 
 test "trunks from the whole range follow every rule" (
@@ -598,7 +588,7 @@ test "trunks from the whole range follow every rule" (
 
   labels = texts.flat_map(text => List.filled_by(3, line => Label { ..text, line, role, mark: 1 }))
   diagram = Diagram { lines, labels }
-  expect model.fault(diagram, options, place(diagram, options)) is none
+  expect judge.fault(diagram, options, place(diagram, options)) is none
 }
 
 test "a midpoint within a millionth of a tie follows every rule" {
@@ -606,82 +596,5 @@ test "a midpoint within a millionth of a tie follows every rule" {
   label = Label { line: 0, role: :start, width: 0, height: 196_605 }
   diagram = Diagram { lines: [Line { points }], labels: [label] }
   options = Options { gap: 1 }
-  expect model.fault(diagram, options, place(diagram, options)) is none
-}
-
-test "the model notices each kind of fault" {
-  lines = [0, 30].map(y => Line { points: [Point { x: 0, y }, Point { x: 200, y }] })
-  label = Label { line: 0, role: :start, width: 20, height: 20 }
-  diagram = Diagram {
-    boxes: [Rect { x: 50, y: -30, width: 5, height: 20 }],
-    lines,
-    labels: [label, label],
-  }
-
-  (x, y, expected) = each(
-    (40, -23, "covers a box"),
-    (5, -23, "covers another"),
-    (70, -40, "isn't beside its line"),
-    (70, 3, "is too near another line"),
-    (85, -23, "is in the wrong half"),
-    (75, -23, "is in the wrong half"),
-  )
-
-  var layout = place(diagram)
-  layout.outcomes[0] = :placed(Rect { x, y, width: 20, height: 20 })
-  layout.outcomes[1] = :placed(Rect { x: 0, y: -23, width: 20, height: 20 })
-  expect model.fault(diagram, Options {}, layout) == "label 0 {expected}"
-}
-
-test "the model notices each kind of fault on a trunk" {
-  paths = [[(0, 0), (100, 0), (100, -20)], [(0, 0), (100, 0), (100, 900)], [(0, 0), (9, 0), (9, 0)]]
-  lines = paths.map(path => Line { points: path.map(((x, y)) => Point { x, y }) })
-  labels = [0, 1].map(line => Label { line, role: :start, width: 10, height: 10, mark: 1 })
-  (x, second, expected) = each<(Int, Outcome, Text?)>(
-    (30, :shared(0), none),
-    (30, :shared(1), "label 0 leaves out a twin"),
-    (10, :shared(0), "label 0 is too near another line"),
-    (85, :shared(0), "label 0 is too near another line"),
-    (60, :shared(0), "label 0 is in the wrong half"),
-  )
-
-  outcomes: List<Outcome> = [:placed(Rect { x, y: 3, width: 10, height: 10 }), second]
-  layout = Layout { outcomes, legend: [], unplaced: [] }
-  expect model.fault(Diagram { lines, labels }, Options {}, layout) == expected
-}
-
-test "the model notices a label that's clear of the other half, but reaches past the midpoint" {
-  (width, expected) = each<(Int, Text?)>((100, none), (101, "label 0 reaches past the midpoint"))
-  diagram = Diagram {
-    lines: [Line { points: [Point { x: 0, y: 0 }, Point { x: 200, y: 40 }] }],
-    labels: [Label { line: 0, role: :start, width, height: 13 }],
-  }
-
-  outcomes: List<Outcome> = [:placed(Rect { x: 4, y: -16, width, height: 13 })]
-  expect model.fault(diagram, Options {}, Layout { outcomes, legend: [], unplaced: [] }) == expected
-}
-
-test "the model finds a missed spot of each kind, and none off the end of a line" {
-  (corners, room, is_spot) = each<(List<(Int, Int)>, (Int, Int, Int), Bool)>(
-    ([(0, 0), (100, 0)], (30, -13, 0), true),              // Beside a level segment.
-    ([(0, 0), (100, 0), (100, 50)], (100, -13, 0), true),  // Past a bend.
-    ([(0, 50), (50, 0), (100, 50)], (30, -13, 0), true),   // Across the tip of one.
-    ([(0, 0), (100, 0), (100, 50)], (102, -12, 2), true),  // Around one.
-    ([(0, 0), (100, 100)], (52, 38, 2), true),             // Beside a slanting segment.
-    ([(0, 0), (100, 0)], (80, -13, 0), true),              // Half of it is past the end.
-    ([(0, 0), (100, 0)], (81, -13, 0), false),
-    ([(0, 0), (100, 0)], (103, -5, 2), false),
-    ([(0, 0), (95, 0), (100, 0)], (81, -13, 0), false),  // Going straight on isn't a bend.
-    ([(0, 0), (100, 0), (95, 0)], (81, -13, 0), true),   // Doubling back is.
-  )
-
-  (x, y, spare) = room
-  diagram = Diagram {
-    boxes: walls_around(area_of(Rect { x, y, width: 40, height: 10 }), 2 + spare),
-    lines: [Line { points: corners.map(((across, down)) => Point { x: across, y: down }) }],
-    labels: [Label { line: 0, width: 40, height: 10 }],
-  }
-
-  reported = Layout { outcomes: [:unplaced], legend: [], unplaced: [0] }
-  expect (model.missed_spot(diagram, Options {}, reported, 0, 40, 10) is not none) == is_spot
+  expect judge.fault(diagram, options, place(diagram, options)) is none
 }

@@ -1,7 +1,8 @@
-// The rules, written from the spec as plainly as can be. It calls none of the package's code.
+// The model's rules, written from the spec as plainly as can be. This folder has no tests, and
+// calls none of the package's code.
 import link_labels { Diagram, Label, Layout, Line, Options, Outcome, Point, Rect, Role }
-import ./kin { Setting }
 import ./plane { Area, Dot, apart, area_of, distance, dots, hull_of, mix, nearest_dots, whole }
+import ./twins { Setting }
 
 // `room` is what has to be free for a spot to count. It's larger if the spot has to be rounded.
 pub data Spot { area: Area, room: Area }
@@ -42,7 +43,7 @@ pub fn fault(diagram: Diagram, options: Options, layout: Layout) -> Text? {
         and (key.rect.width, key.rect.height) == (key_width(key.number, options), options.key_size)
       :shared(first) => listed == (0, 0)
         and first < at
-        and kin.set_of(diagram, at).has(first)
+        and twins.set_of(diagram, at).has(first)
         and rect_of(layout.outcomes[first]) is not none
       :unplaced => listed == (0, 1)
     }
@@ -66,15 +67,15 @@ fn drawing_fault(
   at: Size,
   rect: Rect,
 ) -> Text? {
-  fault_alone = place_fault(diagram, options, layout, at, kin.alone(diagram, at), rect)
+  fault_alone = place_fault(diagram, options, layout, at, twins.alone(diagram, at), rect)
   if fault_alone is none and not layout.outcomes.has(:shared(at)) { return none }
 
-  trunk = kin.on_trunk(diagram, at) else return fault_alone
-  for twin in kin.set_of(diagram, at) {
+  trunk = twins.on_trunk(diagram, at) else return fault_alone
+  for twin in twins.set_of(diagram, at) {
     needs_no_key = layout.outcomes[at] is :keyed(_) and layout.outcomes[twin] is :placed(_)
     stays_alone = former_rect(diagram.labels[twin]) is some(former)
       and layout.outcomes[twin] == :placed(former)
-      and place_fault(diagram, options, layout, twin, kin.alone(diagram, twin), former) is none
+      and place_fault(diagram, options, layout, twin, twins.alone(diagram, twin), former) is none
     if twin != at and layout.outcomes[twin] != :shared(at) and not (needs_no_key or stays_alone) {
       return "leaves out a twin"
     }
@@ -90,10 +91,10 @@ pub fn staying_outcomes(diagram: Diagram, options: Options) -> List<Outcome> {
   var kept = Layout { outcomes, legend: [], unplaced: [] }, on_trunks = List<Size>()
   for at, label in diagram.labels {
     rect = former_rect(label) else continue
-    if can_stay(diagram, options, kept, at, kin.alone(diagram, at), rect) {
+    if can_stay(diagram, options, kept, at, twins.alone(diagram, at), rect) {
       kept.outcomes[at] = :placed(rect)
-    } else if kin.on_trunk(diagram, at) is some(trunk)
-        and not kin.set_of(diagram, at).any(twin => on_trunks.has(twin))
+    } else if twins.on_trunk(diagram, at) is some(trunk)
+        and not twins.set_of(diagram, at).any(twin => on_trunks.has(twin))
         and can_stay(diagram, options, kept, at, trunk, rect) {
       kept.outcomes[at] = :placed(rect)
       on_trunks.push(at)
@@ -102,9 +103,9 @@ pub fn staying_outcomes(diagram: Diagram, options: Options) -> List<Outcome> {
 
   for at in on_trunks {
     drawn = kept.outcomes[at]
-    twins = kin.set_of(diagram, at).filter(twin => twin == at or kept.outcomes[twin] is :unplaced)
-    for twin in twins {
-      kept.outcomes[twin] = if twin == twins[0] { drawn } else { :shared(twins[0]) }
+    users = twins.set_of(diagram, at).filter(twin => twin == at or kept.outcomes[twin] is :unplaced)
+    for twin in users {
+      kept.outcomes[twin] = if twin == users[0] { drawn } else { :shared(users[0]) }
     }
   }
 
@@ -132,8 +133,8 @@ pub fn missed_spot(
   width: Int,
   height: Int,
 ) -> Spot? {
-  free_spot(diagram, options, layout, at, kin.alone(diagram, at), width, height)
-    else free_spot(diagram, options, layout, at, try kin.on_trunk(diagram, at), width, height)
+  free_spot(diagram, options, layout, at, twins.alone(diagram, at), width, height)
+    else free_spot(diagram, options, layout, at, try twins.on_trunk(diagram, at), width, height)
 }
 
 pub fn free_spot(

@@ -1,5 +1,4 @@
-// The model's twins and trunks, written from the ticket's words. It calls none of the package's
-// code.
+// The model's twins and trunks, as README.md gives them. It calls none of the package's code.
 import link_labels { Diagram, Label, Line, Point }
 import ./plane { Dot, dots }
 
