@@ -1,9 +1,7 @@
-fn route_through(points: [(Coordinate, Coordinate)]) -> Route {
-  Route.of(Line { points: points.map(((x, y)) => Point { x, y }) })
-}
+import ./samples
 
 test "a line is halved by its length, and not by its bends" {
-  route = route_through([(0, 0), (10, 0), (10, 10), (110, 10)])
+  route = Route.of(samples.line([(0, 0), (10, 0), (10, 10), (110, 10)]))
   midpoint = Point { x: 50, y: 10 }
   expect route.length == 120_000_000 and route.midpoint == Midpoint { segment: 2, point: midpoint }
   expect route.wrong_half(:start) == [Segment { from: midpoint, to: Point { x: 110, y: 10 } }]
@@ -12,17 +10,18 @@ test "a line is halved by its length, and not by its bends" {
 }
 
 test "a line of no length has a point for each half" {
-  route = route_through([(4, 5), (4, 5), (4, 5)])
+  route = Route.of(samples.line([(4, 5), (4, 5), (4, 5)]))
   expect route.second_half == [route.segments[0]] and route.length == 0
 }
 
 test "a midpoint between two whole points rounds up, wherever the line is" {
-  expect route_through([(0, 0), (71, 0)]).home(:middle) == Point { x: 36, y: 0 }
-  expect route_through([(0, 0), (-71, -3)]).home(:middle) == Point { x: -35, y: -1 }
+  expect Route.of(samples.line([(0, 0), (71, 0)])).home(:middle) == Point { x: 36, y: 0 }
+  expect Route.of(samples.line([(0, 0), (-71, -3)])).home(:middle) == Point { x: -35, y: -1 }
 }
 
 test "a line's length may be more than 64 bits hold" {
-  route = route_through(List.filled_by(50_002, at => (at % 2 * 200_000_000 - 100_000_000, 7)))
+  route =
+    Route.of(samples.line(List.filled_by(50_002, at => (at % 2 * 200_000_000 - 100_000_000, 7))))
   expect route.length > Int.max_value() and route.home(:middle) == Point { x: 0, y: 7 }
 }
 

@@ -1,6 +1,7 @@
 // Labels that are drawn once, on the trunk that their lines share.
 import link_labels { Diagram, Key, Label, Layout, Line, Outcome, Rect, Role, place }
 import /src/samples { label, line, rect, twin, was_at }
+import ./helpers/diagrams { without_marks }
 
 // Three links leave a box along one trunk, and fork at y = 100.
 fn trident(labels: [Label], boxes: [Rect] = []) -> Diagram {
@@ -13,10 +14,6 @@ fn trident(labels: [Label], boxes: [Rect] = []) -> Diagram {
     ],
     labels,
   }
-}
-
-fn without_marks(diagram: Diagram) -> Diagram {
-  Diagram { ..diagram, labels: diagram.labels.map(each => Label { ..each, mark: none }) }
 }
 
 const on_trunk = Outcome.placed(rect(53, 42, 28, 13))

@@ -1,5 +1,5 @@
 // Builds and edits diagrams for the tests in tests/.
-import link_labels { Rect }
+import link_labels { Diagram, Label, Rect }
 import ../model/plane { Area, whole }
 
 // Four boxes that leave as little as they can around an area.
@@ -11,4 +11,8 @@ pub fn walls_around(room: Area, padding: Int) -> List<Rect> {
     Rect { x: -1000, y: whole(inner.top.floor()) - 1000, width: 3000, height: 1000 },
     Rect { x: -1000, y: whole(inner.bottom.ceil()), width: 3000, height: 1000 },
   ]
+}
+
+pub fn without_marks(diagram: Diagram) -> Diagram {
+  Diagram { ..diagram, labels: diagram.labels.map(label => Label { ..label, mark: none }) }
 }
