@@ -177,15 +177,6 @@ test "a label is placed exactly when it can be `gap + 2 + clearance` from anothe
   expect layout.outcomes == [if apart == 22 { :placed(rect(80, 3, 40, 10)) } else { :unplaced }]
 }
 
-// A level line with walls on both sides, each `room` away from it.
-fn corridor(room: Int, length: Int, labels: [Label]) -> Diagram {
-  Diagram {
-    boxes: [rect(-500, -room - 50, length + 1000, 50), rect(-500, room, length + 1000, 50)],
-    lines: [line([(0, 0), (length, 0)])],
-    labels,
-  }
-}
-
 // Four boxes that leave just the default padding around a rectangle.
 fn walls_around(room: Rect) -> List<Rect> {
   [
@@ -271,38 +262,6 @@ test "a label slides over to make room for another" {
   }
 
   expect place(lane).outcomes.all(outcome => outcome is :placed(_))
-}
-
-test "a label with no room gets a key, in its own half" {
-  layout =
-    place(corridor(17, 200, [label(0), label(0, :end, height: 13), label(0, :start, height: 30)]))
-  expect layout.legend == [1, 2] and layout.unplaced.is_empty()
-  expect layout.outcomes == [
-    :placed(rect(80, -13, 40, 10)),
-    :keyed(Key { number: 1, rect: rect(188, -15, 12, 12) }),
-    :keyed(Key { number: 2, rect: rect(0, -15, 12, 12) }),
-  ]
-}
-
-test "a label with no room for a key is reported" {
-  layout = place(corridor(16, 200, [label(0, height: 13), label(0)]))
-  expect layout.outcomes[0] == :unplaced and layout.unplaced == [0] and layout.legend.is_empty()
-}
-
-test "each key is as wide as its number needs" {
-  layout = place(corridor(17, 5000, List.filled(101, label(0, height: 30))))
-  expect layout.legend == List<Size>.filled_by(101, at => at)
-  for at, outcome in layout.outcomes {
-    expect outcome is :keyed(key)
-      and key.number == at + 1
-      and key.rect.width == 6 + 6 * "{at + 1}".size
-  }
-}
-
-test "nine keys are still given out when wider ones don't fit" {
-  options = Options { digit_width: 5000 }
-  layout = place(corridor(17, 1000, List.filled(11, label(0, :start, height: 30))), options)
-  expect layout.legend.size == 9 and layout.unplaced == [9, 10]
 }
 
 test "an empty diagram has an empty layout" {

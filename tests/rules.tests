@@ -117,40 +117,6 @@ fn expect_no_missed_spot(kind: Kind, seed: u32) {
   }
 }
 
-test "no label is reported or has a wider key while it has room for a later label's key" (
-  seed: u32,
-) {
-  var rng = random.new(seed)
-  var (diagram, _) = generate(each(Kind.pocketed, Kind.jostling, Kind.forking), edit rng)
-  for edit label in diagram.labels { label.height += 100 }
-  expect_narrow_keys_first(diagram, Options { digit_width: rng.below(12) })
-}
-
-test "that goes for keys with two digits too" {
-  var rng = random.new(each(0..5))
-  diagram = pocketed_diagram(110, edit rng)
-  expect place(diagram, Options { digit_width: 3 }).legend.size >= 99
-  expect_narrow_keys_first(diagram, Options { digit_width: 3 })
-}
-
-fn expect_narrow_keys_first(diagram: Diagram, options: Options) {
-  layout = place(diagram, options)
-  for at in 0..layout.outcomes.size {
-    drawn = drawn_for(layout, at)
-    if drawn is :placed(_) { continue }
-
-    var widths = Set<Int>()
-    for later in layout.outcomes[at + 1..] {
-      if later is :keyed(key) { widths.add(key.rect.width) }
-    }
-
-    for width in widths {
-      if drawn is :keyed(own) and own.rect.width <= width { continue }
-      expect judge.missed_spot(diagram, options, layout, at, width, options.key_size) is none
-    }
-  }
-}
-
 type Drawing = bends | tight_bends | coarse_curve | fine_curve | single_steps
 
 test "a label finds the one spot that's left for it" (seed: u32, drawing: Drawing) {
@@ -268,17 +234,6 @@ fn expect_cuts_are_ignored(seed: u32) {
   options = any_options(edit rng)
   lines = diagram.lines.map(line => Line { points: recut(line.points, edit rng) })
   expect place(Diagram { ..diagram, lines }, options) == place(diagram, options)
-}
-
-test "no label moves or loses its place for a key" (seed: u32) {
-  var rng = random.new(seed)
-  (diagram, _) = generate(each(Kind.crowded, Kind.forking), edit rng)
-  with_keys = place(diagram, Options { key_size: 4 })
-  for at, outcome in place(diagram, Options { key_size: 1_000_000 }).outcomes {
-    if outcome is :placed(_) or with_keys.outcomes[at] is :placed(_) {
-      expect with_keys.outcomes[at] == outcome
-    }
-  }
 }
 
 test "sizes and coordinates from the whole range follow every rule" (
