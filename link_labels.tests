@@ -243,16 +243,6 @@ test "a point where a line goes straight on doesn't let a label slide off its en
   expect layout.outcomes == [:keyed(Key { number: 1, rect: rect(key, -15, 12, 12) })]
 }
 
-test "a label may still stay off an end, in its former place" {
-  layout = place(Diagram {
-    boxes: [rect(10, -50, 200, 100)],
-    lines: [line([(0, 0), (5, 0), (200, 0)])],
-    labels: [was_at(-32, -13, label(0, :start))],
-  })
-
-  expect layout.outcomes == [:placed(rect(-32, -13, 40, 10))]
-}
-
 test "a label slides over to make room for another" {
   // There's one free side, and the first label's best spot leaves too little at either end of it.
   lane = Diagram {

@@ -1,6 +1,12 @@
 // Labels that land near the place that they're meant for.
-import link_labels { Diagram, Length, Role, place }
+import link_labels { Diagram, Label, Length, Options, Role, place }
+import random
 import /src/samples { label, line, rect }
+import ./helpers/generators { Kind, Link, generate, link_between_boxes }
+import ./model/judge
+import ./model/plane { area_of }
+import ./model/straying
+import ./model/twins
 
 test "a wide start or end label stays at its end, and doesn't go to a bend" {
   path = line([(0, 0), (290, 95), (290, 190)])
@@ -77,4 +83,43 @@ test "a label goes back to its midpoint once the others have moved out of the wa
     :placed(rect(110, 33, 20, 10)),
     :placed(rect(132, 33, 90, 20)),
   ]
+}
+
+test "a start or end label with a free spot within 8 of its end lands within 30" (
+  seed: u32,
+  link: Link,
+) {
+  var rng = random.new(seed)
+  var diagram = link_between_boxes(link, edit rng)
+  (role, width) = (each(Role.start, Role.end), 28 + rng.below(73))
+  diagram.labels.push(Label { line: 0, role, width, height: 13 })
+  layout = place(diagram)
+
+  setting = twins.alone(diagram, 0)
+  end = setting.own[if role == :start { 0 } else { setting.own.size - 1 }]
+  is_at_end = layout.outcomes[0] is :placed(rect) and straying.from_dot(area_of(rect), end) <= 30.0
+  expect is_at_end
+    or judge.free_spot_where(diagram, Options {}, layout, 0, setting, width, 13, area => {
+      straying.from_dot(area, end) <= 8.0
+    }) is none
+}
+
+test "a label that has a diagram to itself has no free spot that's much nearer" (
+  seed: u32,
+  role: Role,
+) {
+  var rng = random.new(seed)
+  var (diagram, options) = generate(each(Kind.crowded, Kind.one_link), edit rng)
+  diagram.labels = [Label { line: 0, role, width: rng.below(150), height: rng.below(25) }]
+  expect straying.nearer_spot(diagram, options, place(diagram, options), 0) is none
+}
+
+test "no label or key that's drawn afresh has a free spot that's much nearer" (seed: u32) {
+  var rng = random.new(seed)
+  kind = each(Kind.crowded, Kind.forking, Kind.edited, Kind.jostling)
+  (diagram, options) = generate(kind, edit rng)
+  layout = place(diagram, options)
+  for at, outcome in judge.staying_outcomes(diagram, options) {
+    expect outcome is not :unplaced or straying.nearer_spot(diagram, options, layout, at) is none
+  }
 }

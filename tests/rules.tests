@@ -27,72 +27,6 @@ test "a diagram with trunks follows every rule" (seed: u32) {
   expect judge.fault(diagram, options, place(diagram, options)) is none
 }
 
-test "an edited diagram follows every rule, and each label that can stay does" (seed: u32) {
-  var rng = random.new(seed)
-  (diagram, options) = generate(:edited, edit rng)
-  layout = place(diagram, options)
-  expect judge.fault(diagram, options, layout) is none
-  for at, outcome in judge.staying_outcomes(diagram, options) {
-    expect outcome is :unplaced or layout.outcomes[at] == outcome
-  }
-}
-
-test "former places that can't be kept make no difference" (seed: u32) {
-  var rng = random.new(seed)
-  var (diagram, options) = generate(:edited, edit rng)
-  layout = place(diagram, options)
-  for at, outcome in judge.staying_outcomes(diagram, options) {
-    if outcome is :unplaced { diagram.labels[at].former_place = none }
-  }
-
-  expect place(diagram, options) == layout
-}
-
-// Which labels are given a former place besides those that were placed.
-type Others = have_none | keep_old_ones | follow_their_twins
-
-test "no label moves when an unchanged diagram is laid out again" (seed: u32, others: Others) {
-  var rng = random.new(seed)
-  var (diagram, options) = generate(each(Kind.crowded, Kind.forking, Kind.edited), edit rng)
-  before = place(diagram, options)
-  for at, edit label in diagram.labels {
-    if before.outcomes[at] is :placed(_) or others == :follow_their_twins {
-      label.former_place = corner_of(before, at)
-    } else if others == :have_none {
-      label.former_place = none
-    }
-  }
-
-  after = place(diagram, options)
-  for at, outcome in before.outcomes {
-    expect corner_of(before, at) is none or after.outcomes[at] == outcome
-  }
-}
-
-test "a twin is only placed or keyed alone when its trunk has no free spot" (seed: u32) {
-  expect_trunks_first(:forking, seed)
-}
-
-test "a twin that doesn't stay still tries its trunk first" (seed: u32) {
-  expect_trunks_first(:edited, seed)
-}
-
-fn expect_trunks_first(kind: Kind, seed: u32) {
-  var rng = random.new(seed)
-  (diagram, options) = generate(kind, edit rng)
-  layout = place(diagram, options)
-  staying = judge.staying_outcomes(diagram, options)
-  for at, outcome in layout.outcomes {
-    if staying[at] is not :unplaced { continue }
-    rect = judge.rect_of(outcome) else continue
-    trunk = twins.on_trunk(diagram, at) else continue
-    if distance(area_of(rect), trunk.own) < F64(options.gap + 2) - 1e-6 { continue }
-
-    others = if outcome is :placed(_) { without_keys(layout) } else { layout }
-    expect judge.free_spot(diagram, options, others, at, trunk, rect.width, rect.height) is none
-  }
-}
-
 test "a label is only keyed or reported when it has no free spot" (seed: u32) {
   expect_no_missed_spot(each(Kind.crowded, Kind.forking), seed)
 }
@@ -143,45 +77,6 @@ test "a label finds the one spot that's left for it" (seed: u32, drawing: Drawin
 
     layout = place(diagram, options)
     expect layout.outcomes[0] is :placed(_) and judge.fault(diagram, options, layout) is none
-  }
-}
-
-test "a start or end label with a free spot within 8 of its end lands within 30" (
-  seed: u32,
-  kind: Link,
-) {
-  var rng = random.new(seed)
-  var diagram = link_between_boxes(kind, edit rng)
-  (role, width) = (each(Role.start, Role.end), 28 + rng.below(73))
-  diagram.labels.push(Label { line: 0, role, width, height: 13 })
-  layout = place(diagram)
-
-  setting = twins.alone(diagram, 0)
-  end = setting.own[if role == :start { 0 } else { setting.own.size - 1 }]
-  is_at_end = layout.outcomes[0] is :placed(rect) and straying.from_dot(area_of(rect), end) <= 30.0
-  expect is_at_end
-    or judge.free_spot_where(diagram, Options {}, layout, 0, setting, width, 13, area => {
-      straying.from_dot(area, end) <= 8.0
-    }) is none
-}
-
-test "a label that has a diagram to itself has no free spot that's much nearer" (
-  seed: u32,
-  role: Role,
-) {
-  var rng = random.new(seed)
-  var (diagram, options) = generate(each(Kind.crowded, Kind.one_link), edit rng)
-  diagram.labels = [Label { line: 0, role, width: rng.below(150), height: rng.below(25) }]
-  expect straying.nearer_spot(diagram, options, place(diagram, options), 0) is none
-}
-
-test "no label or key that's drawn afresh has a free spot that's much nearer" (seed: u32) {
-  var rng = random.new(seed)
-  kind = each(Kind.crowded, Kind.forking, Kind.edited, Kind.jostling)
-  (diagram, options) = generate(kind, edit rng)
-  layout = place(diagram, options)
-  for at, outcome in judge.staying_outcomes(diagram, options) {
-    expect outcome is not :unplaced or straying.nearer_spot(diagram, options, layout, at) is none
   }
 }
 

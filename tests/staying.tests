@@ -1,6 +1,10 @@
 // Labels that stay where they were in the last layout.
 import link_labels { Diagram, Label, Line, Outcome, Rect, Role, place }
+import random
 import /src/samples { label, line, rect, was_at }
+import ./helpers/generators { Kind, generate }
+import ./helpers/layouts { corner_of }
+import ./model/judge
 
 fn level_line(labels: [Label]) -> Diagram { Diagram { lines: [line([(0, 0), (200, 0)])], labels } }
 
@@ -110,8 +114,60 @@ test "a label can stay beside a line of no length" {
   expect place(diagram).outcomes == [:placed(rect(0, 8, 40, 10))]
 }
 
+test "a label may stay off an end of its line, in its former place" {
+  layout = place(Diagram {
+    boxes: [rect(10, -50, 200, 100)],
+    lines: [line([(0, 0), (5, 0), (200, 0)])],
+    labels: [was_at(-32, -13, label(0, :start))],
+  })
+
+  expect layout.outcomes == [:placed(rect(-32, -13, 40, 10))]
+}
+
 test "a label can stay beyond the range of a point" {
   edge = line([(100_000_000, 0), (100_000_000, 200)])
   expect place(Diagram { lines: [edge], labels: [was_at(100_000_003, 7, label(0))] }).outcomes
     == [:placed(rect(100_000_003, 7, 40, 10))]
+}
+
+test "an edited diagram follows every rule, and each label that can stay does" (seed: u32) {
+  var rng = random.new(seed)
+  (diagram, options) = generate(:edited, edit rng)
+  layout = place(diagram, options)
+  expect judge.fault(diagram, options, layout) is none
+  for at, outcome in judge.staying_outcomes(diagram, options) {
+    expect outcome is :unplaced or layout.outcomes[at] == outcome
+  }
+}
+
+test "former places that can't be kept make no difference" (seed: u32) {
+  var rng = random.new(seed)
+  var (diagram, options) = generate(:edited, edit rng)
+  layout = place(diagram, options)
+  for at, outcome in judge.staying_outcomes(diagram, options) {
+    if outcome is :unplaced { diagram.labels[at].former_place = none }
+  }
+
+  expect place(diagram, options) == layout
+}
+
+// Which labels are given a former place besides those that were placed.
+type Others = have_none | keep_old_ones | follow_their_twins
+
+test "no label moves when an unchanged diagram is laid out again" (seed: u32, others: Others) {
+  var rng = random.new(seed)
+  var (diagram, options) = generate(each(Kind.crowded, Kind.forking, Kind.edited), edit rng)
+  before = place(diagram, options)
+  for at, edit label in diagram.labels {
+    if before.outcomes[at] is :placed(_) or others == :follow_their_twins {
+      label.former_place = corner_of(before, at)
+    } else if others == :have_none {
+      label.former_place = none
+    }
+  }
+
+  after = place(diagram, options)
+  for at, outcome in before.outcomes {
+    expect corner_of(before, at) is none or after.outcomes[at] == outcome
+  }
 }

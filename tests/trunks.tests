@@ -1,7 +1,13 @@
 // Labels that are drawn once, on the trunk that their lines share.
 import link_labels { Diagram, Key, Label, Layout, Line, Outcome, Rect, Role, place }
+import random
 import /src/samples { label, line, rect, twin, was_at }
 import ./helpers/diagrams { without_marks }
+import ./helpers/generators { Kind, generate }
+import ./helpers/layouts { without_keys }
+import ./model/judge
+import ./model/plane { area_of, distance }
+import ./model/twins
 
 // Three links leave a box along one trunk, and fork at y = 100.
 fn trident(labels: [Label], boxes: [Rect] = []) -> Diagram {
@@ -226,4 +232,28 @@ test "a thousand twins share one label" {
 
   layout = place(Diagram { ..trident(List.filled_by(1000, k => twin(k))), lines })
   expect layout.outcomes == [on_trunk] + List.filled(999, Outcome.shared(0))
+}
+
+test "a twin is only placed or keyed alone when its trunk has no free spot" (seed: u32) {
+  expect_trunks_first(:forking, seed)
+}
+
+test "a twin that doesn't stay still tries its trunk first" (seed: u32) {
+  expect_trunks_first(:edited, seed)
+}
+
+fn expect_trunks_first(kind: Kind, seed: u32) {
+  var rng = random.new(seed)
+  (diagram, options) = generate(kind, edit rng)
+  layout = place(diagram, options)
+  staying = judge.staying_outcomes(diagram, options)
+  for at, outcome in layout.outcomes {
+    if staying[at] is not :unplaced { continue }
+    rect = judge.rect_of(outcome) else continue
+    trunk = twins.on_trunk(diagram, at) else continue
+    if distance(area_of(rect), trunk.own) < F64(options.gap + 2) - 1e-6 { continue }
+
+    others = if outcome is :placed(_) { without_keys(layout) } else { layout }
+    expect judge.free_spot(diagram, options, others, at, trunk, rect.width, rect.height) is none
+  }
 }
