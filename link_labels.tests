@@ -1,4 +1,5 @@
-import ./src/samples { label, line, rect, was_at }
+// Small diagrams that show what `place` does. Each further subject has a file in tests/.
+import ./src/samples { label, line, rect }
 
 test "start, middle and end labels line up along a link between two boxes" {
   link = Diagram {
@@ -175,72 +176,6 @@ test "a label is placed exactly when it can be `gap + 2 + clearance` from anothe
   })
 
   expect layout.outcomes == [if apart == 22 { :placed(rect(80, 3, 40, 10)) } else { :unplaced }]
-}
-
-// Four boxes that leave just the default padding around a rectangle.
-fn walls_around(room: Rect) -> List<Rect> {
-  [
-    rect(room.x - 502, -500, 500, 1000),
-    rect(room.right() + 2, -500, 500, 1000),
-    rect(-500, room.y - 502, 1000, 500),
-    rect(-500, room.bottom() + 2, 1000, 500),
-  ]
-}
-
-fn fits_walled_in(path: Line, room: Rect) -> Bool {
-  labels = [label(0, :middle, room.width, room.height)]
-  place(Diagram { boxes: walls_around(room), lines: [path], labels }).outcomes == [:placed(room)]
-}
-
-test "a label can lie across the tip of a bend" {
-  expect fits_walled_in(line([(0, 50), (50, 0), (100, 50)]), rect(30, -13, 40, 10))
-  expect fits_walled_in(line([(0, 50), (50, 0), (50, 0), (100, 50)]), rect(30, -13, 40, 10))
-  expect fits_walled_in(line([(0, 0), (50, 0), (0, 40)]), rect(53, -5, 40, 10))
-}
-
-test "a label can face the outside of a bend with a corner" {
-  expect fits_walled_in(line([(0, 0), (100, 0), (100, 50)]), rect(103, -13, 40, 10))
-}
-
-test "a spot is found halfway around a bend, when another line blocks both sides of it" {
-  layout = place(
-    Diagram {
-      boxes: [rect(-500, 0, 490, 500)],
-      lines: [line([(-10, 0), (0, 0), (0, 200)]), line([(-514, -500), (486, 500)])],
-      labels: [label(0, :middle, 4, 4)],
-    },
-    Options { gap: 100, clearance: 0 },
-  )
-
-  expect layout.outcomes[0] is :placed(found) and found.x > 0 and found.bottom() < 0
-}
-
-test "a curve that's been flattened into single steps has room for a label at its middle" {
-  stairs = line(List.filled_by(401, at => ((at + 1) / 2, at / 2)))
-  [outcome] =
-    place(Diagram { lines: [stairs], labels: [label(0)] }).outcomes else panic("one label")
-  expect outcome is :placed(found) and (found.x + 20 + found.y + 5 - 200).abs() <= 4
-}
-
-test "a label can be anywhere beside a bend that's near the end of its line" {
-  expect fits_walled_in(line([(100, 0), (101, 0), (101, 50)]), rect(61, -13, 40, 10))
-}
-
-test "a label of odd width slides past a bend until just its corner is beside the line" {
-  expect fits_walled_in(line([(0, 50), (0, 0), (100, 0)]), rect(-41, -13, 41, 10))
-  expect fits_walled_in(line([(100, 0), (0, 0), (0, 50)]), rect(-41, -13, 41, 10))
-}
-
-test "a point where a line goes straight on doesn't let a label slide off its end" {
-  (role, box, x, key) = each<(Role, Int, Int, Int)>((:start, 10, 5, -4), (:end, -10, 195, 192))
-  points = each<List<(Coordinate, Coordinate)>>([], [(x, 0)], [(x, 0), (x, 0), (x, 0)])
-  layout = place(Diagram {
-    boxes: [rect(box, -50, 200, 100)],
-    lines: [line([(0, 0)] + points + [(200, 0)])],
-    labels: [label(0, role)],
-  })
-
-  expect layout.outcomes == [:keyed(Key { number: 1, rect: rect(key, -15, 12, 12) })]
 }
 
 test "a label slides over to make room for another" {

@@ -1,11 +1,12 @@
 // Tests of the model in tests/model/, which would pass any layout if it noticed nothing.
-import link_labels { Diagram, Label, Layout, Line, Options, Outcome, Point, Rect, place }
+import link_labels { Coordinate, Diagram, Label, Layout, Options, Outcome, Rect, place }
+import /src/samples { line }
 import ./helpers/diagrams { walls_around }
 import ./model/judge
 import ./model/plane { area_of }
 
 test "the model notices each kind of fault" {
-  lines = [0, 30].map(y => Line { points: [Point { x: 0, y }, Point { x: 200, y }] })
+  lines = [0, 30].map(y => line([(0, y), (200, y)]))
   label = Label { line: 0, role: :start, width: 20, height: 20 }
   diagram = Diagram {
     boxes: [Rect { x: 50, y: -30, width: 5, height: 20 }],
@@ -29,9 +30,13 @@ test "the model notices each kind of fault" {
 }
 
 test "the model notices each kind of fault on a trunk" {
-  paths = [[(0, 0), (100, 0), (100, -20)], [(0, 0), (100, 0), (100, 900)], [(0, 0), (9, 0), (9, 0)]]
-  lines = paths.map(path => Line { points: path.map(((x, y)) => Point { x, y }) })
-  labels = [0, 1].map(line => Label { line, role: :start, width: 10, height: 10, mark: 1 })
+  paths: List<List<(Coordinate, Coordinate)>> = [
+    [(0, 0), (100, 0), (100, -20)],
+    [(0, 0), (100, 0), (100, 900)],
+    [(0, 0), (9, 0), (9, 0)],
+  ]
+  lines = paths.map(path => line(path))
+  labels = [0, 1].map(at => Label { line: at, role: :start, width: 10, height: 10, mark: 1 })
   (x, second, expected) = each<(Int, Outcome, Text?)>(
     (30, :shared(0), none),
     (30, :shared(1), "label 0 leaves out a twin"),
@@ -48,7 +53,7 @@ test "the model notices each kind of fault on a trunk" {
 test "the model notices a label that's clear of the other half, but reaches past the midpoint" {
   (width, expected) = each<(Int, Text?)>((100, none), (101, "label 0 reaches past the midpoint"))
   diagram = Diagram {
-    lines: [Line { points: [Point { x: 0, y: 0 }, Point { x: 200, y: 40 }] }],
+    lines: [line([(0, 0), (200, 40)])],
     labels: [Label { line: 0, role: :start, width, height: 13 }],
   }
 
@@ -57,7 +62,7 @@ test "the model notices a label that's clear of the other half, but reaches past
 }
 
 test "the model finds a missed spot of each kind, and none off the end of a line" {
-  (corners, room, is_spot) = each<(List<(Int, Int)>, (Int, Int, Int), Bool)>(
+  (corners, room, is_spot) = each<(List<(Coordinate, Coordinate)>, (Int, Int, Int), Bool)>(
     ([(0, 0), (100, 0)], (30, -13, 0), true),              // Beside a level segment.
     ([(0, 0), (100, 0), (100, 50)], (100, -13, 0), true),  // Past a bend.
     ([(0, 50), (50, 0), (100, 50)], (30, -13, 0), true),   // Across the tip of one.
@@ -73,7 +78,7 @@ test "the model finds a missed spot of each kind, and none off the end of a line
   (x, y, spare) = room
   diagram = Diagram {
     boxes: walls_around(area_of(Rect { x, y, width: 40, height: 10 }), 2 + spare),
-    lines: [Line { points: corners.map(((across, down)) => Point { x: across, y: down }) }],
+    lines: [line(corners)],
     labels: [Label { line: 0, width: 40, height: 10 }],
   }
 

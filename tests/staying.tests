@@ -1,5 +1,5 @@
 // Labels that stay where they were in the last layout.
-import link_labels { Diagram, Label, Line, Outcome, Rect, Role, place }
+import link_labels { Diagram, Label, Rect, Role, place }
 import random
 import /src/samples { label, line, rect, was_at }
 import ./helpers/generators { Kind, generate }

@@ -1,5 +1,5 @@
 // Labels that are drawn once, on the trunk that their lines share.
-import link_labels { Diagram, Key, Label, Layout, Line, Outcome, Rect, Role, place }
+import link_labels { Diagram, Key, Label, Layout, Outcome, Rect, Role, place }
 import random
 import /src/samples { label, line, rect, twin, was_at }
 import ./helpers/diagrams { without_marks }

@@ -1,6 +1,6 @@
 // The model's rules, written from the spec as plainly as can be. This folder has no tests, and
 // calls none of the package's code.
-import link_labels { Diagram, Label, Layout, Line, Options, Outcome, Point, Rect, Role }
+import link_labels { Diagram, Label, Layout, Line, Options, Outcome, Point, Rect }
 import ./plane { Area, Dot, apart, area_of, distance, dots, hull_of, mix, nearest_dots, whole }
 import ./twins { Setting }
 
