@@ -1,7 +1,7 @@
 // The positions that a label takes as it slides along its line, at the gap from it.
 part proofs/course
 
-import ./diagram { Diagram, Label, Line, Options, Role }
+import ./diagram { Diagram, Label, Options, Role }
 import ./geometry { Distance, Fraction, Length, Point, Position, Rect, Segment, Shape, Share }
 import ./outline { Outline, has_bend, has_segment, leg_is_on_line }
 import ./route { Route }

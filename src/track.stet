@@ -1,7 +1,7 @@
 // What a spot costs a label. It pays for straying from the place that it's meant for, and each
 // other fault is priced as the distance that it would stray to avoid it.
 import ./board { Placement }
-import ./course { Course, courses_beside, covers_part }
+import ./course { courses_beside, covers_part }
 import ./diagram { Role }
 import ./fit { Aim, Fit }
 import ./geometry { Length, Shape }
