@@ -3,7 +3,7 @@ part proofs/fork
 
 import ./diagram { Line }
 import ./geometry { Point, Rect, cut_changes_nothing, ends_lie_on, lies_on, lies_on_longer }
-import ./outline { Outline, is_on_the_way, leg_of, line_is_its_path, look_alike, passes }
+import ./outline { Outline, is_on_the_way, look_alike, passes }
 import ./rules
 
 // A line that ends with the trunk has no branch.

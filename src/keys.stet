@@ -106,7 +106,6 @@ fn compete(edit board: Board, labels: [Size], limit: Size) -> Progress {
 
     tried = labels.find(keyed[limit]) else panic("it's one of the labels")
     take_off(edit board, labels[tried..])
-    proof parts_are_apart(labels, tried)
     keyed = share_keys(edit board, labels[..tried])
   }
 
@@ -155,14 +154,7 @@ fn take_off(edit board: Board, labels: [Size]) {
     label < board.placements.size and board.placements[label] is none
   }
 
-  for at, label in labels {
-    invariant board.only_moved(labels, old board)
-    invariant every done in labels[..at] {
-      done < board.placements.size and board.placements[done] is none
-    }
-
-    board.remove(label)
-  }
+  for label in labels { board.remove(label) }
 }
 
 // Puts as many of the labels on the board as it can, and returns those in order.

@@ -180,6 +180,8 @@ pub proof fn ends_are_never_swapped(
   } by {
     keeps_from_half(start, Label { ..label, role: :start }, line, options, midpoint)
     keeps_from_half(end, Label { ..label, role: :end }, line, options, midpoint)
+
+    // A straight line's halves never double back, so neither label is let past it.
     straight_half_stops(start, :start, line, midpoint)
     straight_half_stops(end, :end, line, midpoint)
   }

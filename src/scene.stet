@@ -58,9 +58,6 @@ pub fn Scene.new(diagram: Diagram, options: Options) -> Scene {
   routes = diagram.lines.map(Route.of)
   var strokes = List<Stroke>()
   for at, route in routes {
-    invariant every done in 0..at { lead_to_line(strokes, done, diagram.lines[done]) }
-    invariant every stroke in strokes { stroke.is_on_its_line(diagram.lines) }
-
     legs = route.outline.legs()
     added = strokes_of(at, legs, options)
     proof pieces_follow_line(added, at, legs, diagram.lines, options)

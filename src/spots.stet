@@ -7,7 +7,7 @@ import ./fit { Aim }
 import ./geometry { Bounds, Rect }
 import ./scene { Obstacle, covers_between }
 import ./track { Track, keeps_flush, straying_that_costs, tracks_beside }
-import ./trunk { own_scene_allows_as_much, placeholder_label }
+import ./trunk { placeholder_label }
 
 pub data Spot { label: Size, placement: Placement }
 
@@ -56,7 +56,6 @@ fn find_spots(board: Board, label: Size, limit: Size, avoids_labels: Bool) -> Li
   }
 
   while spots.size < limit and walks.pop(goes_first) is some(walk) {
-    invariant every spot in spots { spot.label == label }
     invariant if spots.is_empty() {
       every at in 0..tracks.size { has_walks(walks.items(), board, label, tracks, at) }
     }
@@ -89,7 +88,6 @@ fn find_spots(board: Board, label: Size, limit: Size, avoids_labels: Bool) -> Li
     }
   }
 
-  proof none_is_left(walks.items(), board, label, tracks)
   spots
 }
 

@@ -108,7 +108,7 @@ spec fn Trunk.upholds(self, scene: Scene, obstacle: Obstacle) -> Bool {
   every rect: Rect { not (obstacle.covers(rect) and @allows(scene, rect)) }
 }
 
-pub proof fn own_scene_allows_as_much(trunk: Trunk, scene: Scene) {
+proof fn own_scene_allows_as_much(trunk: Trunk, scene: Scene) {
   require trunk.is_part_of(scene)
   claim every rect: Rect {
     if trunk.allows(scene, rect) { trunk.own_scene.allows(placeholder_label, rect) }

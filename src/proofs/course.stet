@@ -17,7 +17,6 @@ pub proof fn every_spot_is_reached(
 
   (line, gap, cut) = (diagram.lines[label.line], options.gap, route.midpoint.segment)
   rules.keeps_from_half(rect, label, line, options, route.midpoint)
-  prove every segment in route.segments { not segment.comes_within(rect, gap) }
   prove every at, segment in route.segments {
     if not (part_start(route, label.role) <= at < part_end(route, label.role)) {
       not segment.comes_within(rect, gap + 3)

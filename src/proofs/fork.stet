@@ -38,10 +38,6 @@ proof fn parts_make_up(trunk: [Point], rest: [Point], path: [Point]) {
 
   claim make_up(trunk, rest, path)
 
-  // The legs after the fork's are the same.
-  shift = path.size - rest.size
-  prove every at in last..path.size - 1 { leg_of(path, at) == leg_of(rest, at - shift) }
-  ends_lie_on(path[last - 1], trunk[last])
   prove every rect: Rect {
     every distance: Int {
       passes(path, rect, distance)
@@ -58,10 +54,4 @@ proof fn line_is_carried(fork: Fork, line: Line, path: [Point], rest: Line) {
     fork.trunk.points.size >= 2,
     rest.points.size < 2 or fork.branches.has(rest)
   claim fork.carries(line)
-
-  prove every rect: Rect {
-    every distance: Int { fork.carries_by(line, rect, distance) }
-  } by {
-    line_is_its_path(line, rect, distance)
-  }
 }

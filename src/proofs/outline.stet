@@ -7,11 +7,11 @@ pub spec fn passes(path: [Point], rect: Rect, distance: Int) -> Bool {
 }
 
 // These are what `Outline.legs` gives for a list of corners, so a single point counts as one leg.
-pub spec fn leg_count_of(path: [Point]) -> Int {
+spec fn leg_count_of(path: [Point]) -> Int {
   if path.size <= 1 { path.size } else { path.size - 1 }
 }
 
-pub spec fn leg_of(path: [Point], at: Int) -> Segment {
+spec fn leg_of(path: [Point], at: Int) -> Segment {
   from = path.get(at) else Point { x: 0, y: 0 }
   Segment { from, to: path.get(at + 1) else from }
 }
@@ -23,22 +23,12 @@ pub spec fn look_alike(a: [Point], b: [Point]) -> Bool {
   }
 }
 
-pub proof fn line_is_its_path(line: Line, rect: Rect, distance: Int) {
-  require line.points.size >= 2
-  claim rules.comes_within(line, rect, distance) == passes(line.points, rect, distance)
-
-  prove every at in 0..line.points.size - 1 {
-    leg_of(line.points, at) == rules.segment_of(line, at)
-  }
-}
-
 pub proof fn leg_is_on_line(outline: Outline, line: Line, at: Size, rect: Rect, distance: Int) {
   require outline.follows(line), line.points.size >= 2, at < outline.leg_count()
   claim if outline.leg(at).comes_within(rect, distance) { rules.comes_within(line, rect, distance) }
 
   prove leg_of(outline.corners, at) == outline.leg(at)
-
-  line_is_its_path(line, rect, distance)
+  prove passes(outline.corners, rect, distance) == passes(line.points, rect, distance)
 }
 
 proof fn legs_look_like_line(outline: Outline, legs: [Segment], line: Line) {
@@ -55,7 +45,6 @@ proof fn legs_look_like_line(outline: Outline, legs: [Segment], line: Line) {
         == any leg in legs { leg.comes_within(rect, distance) }
     }
   } by {
-    line_is_its_path(line, rect, distance)
     prove passes(corners, rect, distance) == rules.comes_within(line, rect, distance)
   }
 }
@@ -96,9 +85,7 @@ proof fn next_point_is_followed(before: [Point], after: [Point], path: [Point]) 
     }
   } by {
     last_leg_is_added(after, rect, distance)
-    last_leg_is_added(path, rect, distance)
     if after.size == size {
-      last_leg_is_added(before, rect, distance)
       leg = last_leg(before)
       ends_lie_on(leg.from, leg.to)
       cut_changes_nothing(leg.from, leg.to, path[last], rect, distance)

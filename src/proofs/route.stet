@@ -19,7 +19,6 @@ proof fn divider_follows_rule(route: Route, role: Role, divider: Divider, double
     }
   } by {
     midpoint = route.midpoint
-    prove divides(divider, role, line, midpoint)
     prove every point: Point {
       divider.is_passed_by(point.bounds()) == rules.is_past(point.x, point.y, role, line, midpoint)
     }

@@ -29,7 +29,6 @@ pub proof fn keeps_from_half(
     // A later segment would start past halfway.
     if other.segment < midpoint.segment { length_grows(line, other.segment + 1, midpoint.segment) }
     if midpoint.segment < other.segment { length_grows(line, midpoint.segment + 1, other.segment) }
-    prove other.segment == midpoint.segment
 
     // These steps keep the proof quick.
     length = segment_of(line, midpoint.segment).true_length()
@@ -210,9 +209,6 @@ pub proof fn trunk_is_true_of(
 
     // The branches are far off, so the line is as near as the trunk is.
     prove parts[0] == set.fork.trunk
-    prove every i, branch in set.fork.branches {
-      parts[i + 1] == branch and not comes_within(branch, rect, far)
-    }
 
     prove every segment: Segment {
       if segment.comes_within(rect, options.gap) { segment.comes_within(rect, far) }

@@ -78,7 +78,6 @@ proof fn spots_are_passed(tracks: [Track], board: Board, label: Size) {
   } by {
     (route, options) = (roster.route(label), board.options())
     if roster.trunk(label) is some(trunk) {
-      own_scene_allows_as_much(trunk, roster.scene)
       every_spot_is_reached(
         courses, route, rect, placeholder_label, trunk.own_scene.diagram, options,
       )
@@ -92,13 +91,5 @@ proof fn spots_are_passed(tracks: [Track], board: Board, label: Size) {
         options,
       )
     }
-  }
-}
-
-proof fn none_is_left(walks: [Walk], board: Board, label: Size, tracks: [Track]) {
-  require pass_every_spot(tracks, board, label)
-  claim if walks.is_empty()
-      and every at in 0..tracks.size { has_walks(walks, board, label, tracks, at) } {
-    board.has_no_room(label)
   }
 }
