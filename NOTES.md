@@ -16,10 +16,10 @@
    it stands for are shared with that one.
 6. Whatever is drawn beside a trunk is true of every line that runs there, since each has a twin in
    that set.
-7. My label is only ever moved to a *spot*, which is `gap` from its line and isn't off an end of it.
-   At a spot, some of the label is beside a bend, or its middle is beside a level or upright segment,
-   or it faces a slanting segment or the outside of a bend with a corner. A twin's spots are those on
-   its trunk and those that it has alone.
+7. My label is only ever moved to a *spot*, which is `gap` from its line, apart from rounding, and
+   isn't off an end of it. At a spot, some of the label is beside a bend, or its middle is beside a
+   level or upright segment, or it faces a slanting segment or the outside of a bend with a corner.
+   A twin's spots are those on its trunk and those that it has alone.
 8. My label isn't keyed or reported while it has a *free* spot, which is one that meets rules 1 to 3
    and the padding. A spot that faces the line with a side needs nothing to spare. One that faces it
    with a corner has to be rounded, and may be missed if it can't move by a unit across and down.
